@@ -1,0 +1,23 @@
+// The quantities that an inspector writes down. They're exact, so that a reading which sits on a
+// limit is never pushed over it by rounding. Their bounds are far beyond any real weld's.
+
+pub type Amps = Int where 1 <= it <= 9999
+
+pub type Tenths = Decimal(1)
+pub type Volts = Tenths where 0.1 <= it <= 999.9
+
+// How fast the torch travels, in mm/min.
+pub type Speed = Int where 1 <= it <= 99_999
+
+// A plate's thickness, in mm.
+pub type Thickness = Tenths where 0.1 <= it <= 999.9, "Enter from 0.1 to 999.9 mm."
+
+// Heat input, in kJ/mm.
+pub type Heat = Decimal(2)
+
+// Both ends are inside the limits.
+pub data Limits<T> { low: T, high: T }
+
+pub fn between<T: Owned>(take low: T, take high: T) -> Limits<T> { Limits { low, high } }
+
+pub fn Limits.has<T: Ordered>(self, value: T) -> Bool { @low <= value and value <= @high }

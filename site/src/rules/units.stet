@@ -1,5 +1,6 @@
 // The quantities that an inspector writes down. They're exact, so that a reading which sits on a
 // limit is never pushed over it by rounding. Their bounds are far beyond any real weld's.
+import time { Date }
 
 pub type Amps = Int where 1 <= it <= 9999
 
@@ -21,3 +22,13 @@ pub data Limits<T> { low: T, high: T }
 pub fn between<T: Owned>(take low: T, take high: T) -> Limits<T> { Limits { low, high } }
 
 pub fn Limits.has<T: Ordered>(self, value: T) -> Bool { @low <= value and value <= @high }
+
+// The two plates that a joint joins.
+pub data Plates { first: Thickness, second: Thickness }
+
+pub fn Plates.fit(self, limits: Limits<Tenths>) -> Bool {
+  limits.has(@first) and limits.has(@second)
+}
+
+// Reads a date that's written in the source.
+pub fn known_date(text: Str) -> Date { Date.parse(text) else panic("that isn't a date") }

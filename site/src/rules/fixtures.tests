@@ -1,0 +1,25 @@
+// Values that several files of tests start from.
+import time { Date }
+import ./pass { Pass }
+import ./units { Plates }
+import ./weld { Seam, Weld }
+
+pub const fillet = Seam { shape: :fillet, plates: Plates { first: 12.0, second: 20.0 } }
+
+// Of the flux-cored procedures for fillets, only WPS-101 allows the first, and only WPS-102 the
+// second.
+pub const strong_pass = Pass { current: 260, voltage: 27.0, speed: 330 }
+pub const gentle_pass = Pass { current: 190, voltage: 24.0, speed: 200 }
+
+pub fn january(day: Int) -> Date { Date.of(2027, 1, day) else panic("January has no such day") }
+
+pub fn good_weld(day: Int = 4) -> Weld {
+  Weld {
+    extent: :whole,
+    procedure: :wps_101,
+    welder: :okafor,
+    day: january(day),
+    position: :flat,
+    passes: [strong_pass, strong_pass],
+  }
+}

@@ -1,0 +1,68 @@
+// Checks one welder's work on a joint against its procedure and the welder's qualifications.
+import time { Date }
+import ./pass { Pass }
+import ./procedure { Procedure, is_inside }
+import ./terms { Position, Shape }
+import ./units { Plates }
+import ./welder { Qualification, Welder, Work, qualifications, qualifies }
+
+// The steel that's to be joined.
+pub data Seam { shape: Shape, plates: Plates }
+
+// A whole weld is a joint's first, or one that's made after all the old metal has been cut out. A
+// local repair replaces just the defect, so the earlier passes stay in the joint.
+pub type Extent = whole | local
+
+pub data Weld {
+  extent: Extent,
+  procedure: Procedure,
+  welder: Welder,
+  day: Date,
+  position: Position,
+  passes: List<Pass>,
+} where passes.size >= 1
+
+// A reason that a weld fails. `pass` has the pass's index.
+pub type Finding = shape | position | plates | pass(Int) | welder
+
+pub fn Weld.work(self, seam: Seam) -> Work {
+  Work { process: @procedure.process, position: @position, plates: seam.plates }
+}
+
+pub fn Weld.qualification(self, seam: Seam) -> Qualification? {
+  @welder.qualification_for(@work(seam), @day)
+}
+
+pub spec fn follows(weld: Weld, seam: Seam, procedure: Procedure) -> Bool {
+  procedure.shapes().has(seam.shape)
+    and procedure.positions().has(weld.position)
+    and procedure.plates().low <= seam.plates.first <= procedure.plates().high
+    and procedure.plates().low <= seam.plates.second <= procedure.plates().high
+    and every pass in weld.passes { is_inside(pass, procedure.limits()) }
+}
+
+pub spec fn was_qualified(weld: Weld, seam: Seam) -> Bool {
+  work = Work { process: weld.procedure.process, position: weld.position, plates: seam.plates }
+  any held in qualifications { qualifies(held, weld.welder, work, weld.day) }
+}
+
+pub fn Weld.conforms(self, seam: Seam) -> Bool {
+  claim result == (follows(self, seam, @procedure) and was_qualified(self, seam))
+
+  @findings(seam).is_empty()
+}
+
+pub fn Weld.findings(self, seam: Seam) -> List<Finding> {
+  claim result.is_empty() == (follows(self, seam, @procedure) and was_qualified(self, seam))
+
+  var found = List<Finding>()
+  if not @procedure.shapes().has(seam.shape) { found.push(:shape) }
+  if not @procedure.positions().has(@position) { found.push(:position) }
+  if not seam.plates.fit(@procedure.plates()) { found.push(:plates) }
+  for index, pass in @passes {
+    if not @procedure.allows(pass) { found.push(:pass(index)) }
+  }
+
+  if @qualification(seam) is none { found.push(:welder) }
+  found
+}

@@ -1,5 +1,7 @@
 // Values that several files of tests start from.
 import time { Date }
+import ./attempt { Inspection, Verdict }
+import ./joint { Setup }
 import ./pass { Pass }
 import ./units { Plates }
 import ./weld { Seam, Weld }
@@ -22,4 +24,15 @@ pub fn good_weld(day: Int = 4) -> Weld {
     position: :flat,
     passes: [strong_pass, strong_pass],
   }
+}
+
+pub fn bad_weld(day: Int = 4) -> Weld {
+  Weld { ..good_weld(day: day), passes: [strong_pass, gentle_pass] }
+}
+
+pub const friday = january(8)
+pub const stiffener = Setup { detail: :stiffener, distance: 3000, plates: fillet.plates }
+
+pub fn inspected(verdict: Verdict, day: Int = 4) -> Inspection {
+  Inspection { inspector: "Ines", day: january(day), method: :ultrasonic, verdict, note: "" }
 }

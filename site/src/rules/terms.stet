@@ -19,3 +19,31 @@ pub table Shape | label: Str {
   fillet        | "Fillet"
   groove        | "Groove"
 }
+
+// What a joint attaches to the beam.
+pub table Detail | label: Str      | shape: Shape {
+  stiffener      | "Stiffener"     | :fillet
+  end_plate      | "End plate"     | :fillet
+  shear_tab      | "Shear tab"     | :fillet
+  cover_plate    | "Cover plate"   | :fillet
+  lifting_lug    | "Lifting lug"   | :fillet
+  flange_splice  | "Flange splice" | :groove
+  web_splice     | "Web splice"    | :groove
+}
+
+pub table Method | label: Str {
+  visual         | "Visual"
+  magnetic       | "Magnetic particle"
+  ultrasonic     | "Ultrasonic"
+  radiographic   | "Radiographic"
+}
+
+pub table Defect | label: Str {
+  porosity       | "Porosity"
+  crack          | "Crack"
+  lack_of_fusion | "Lack of fusion"
+  slag           | "Slag inclusion"
+  undercut       | "Undercut"
+  undersize      | "Undersize weld"
+  other          | "Other defect"
+}

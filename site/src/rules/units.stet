@@ -13,6 +13,9 @@ pub type Speed = Int where 1 <= it <= 99_999
 // A plate's thickness, in mm.
 pub type Thickness = Tenths where 0.1 <= it <= 999.9, "Enter from 0.1 to 999.9 mm."
 
+// A distance along a beam, in mm.
+pub type Distance = Int where 0 <= it <= 999_999, "Enter a whole number of millimeters."
+
 // Heat input, in kJ/mm.
 pub type Heat = Decimal(2)
 

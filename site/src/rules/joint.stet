@@ -1,0 +1,146 @@
+// A joint and its history: the first weld, and then a repair after each failure.
+import time { Date }
+import ./attempt { Attempt, Inspection, Status }
+import ./procedure { Procedure }
+import ./refusal { Refusal }
+import ./terms { Detail, Method }
+import ./units { Distance, Plates }
+import ./weld { Seam, Weld, follows, was_qualified }
+
+// `distance` is from the beam's left end.
+pub data Setup { detail: Detail, distance: Distance, plates: Plates }
+
+pub fn Setup.seam(self) -> Seam { Seam { shape: @detail.shape, plates: @plates } }
+
+pub type Joint { pub readonly setup: Setup, pub readonly attempts: List<Attempt> }
+  claim if @attempts.first() is some(first) { first.weld.extent == :whole }
+  claim every i in 1..@attempts.size { repairs(@attempts[i].weld, @attempts[i - 1], @setup.seam()) }
+  claim every attempt in @attempts { attempt.weld.day <= attempt.last_day() }
+  claim every a in @attempts {
+    every b in @attempts { use_one_method(a, b) }
+  }
+  claim every method { keeps_results(old self, self) }
+
+// A repair comes after a failure. A local one leaves old passes in the joint, so those have to
+// conform too, and to the same procedure.
+fn repairs(weld: Weld, earlier: Attempt, seam: Seam) -> Bool {
+  can_stay = earlier.weld.conforms(seam) and earlier.weld.procedure == weld.procedure
+  earlier.status(seam) == :failed
+    and earlier.last_day() <= weld.day
+    and (weld.extent == :whole or can_stay)
+}
+
+// A look at the surface can't clear a defect that ultrasound found.
+fn use_one_method(a: Attempt, b: Attempt) -> Bool {
+  a.inspection is none or b.inspection is none or a.inspection?.method == b.inspection?.method
+}
+
+// Every result is still there, with the same readings, and is still judged on the same steel.
+pub spec fn keeps_results(was: Joint, now: Joint) -> Bool {
+  every i in 0..was.attempts.size {
+    if was.attempts[i].status(was.seam()) != :uninspected {
+      now.setup == was.setup and i < now.attempts.size and now.attempts[i] == was.attempts[i]
+    }
+  }
+}
+
+pub fn Joint.new(setup: Setup) -> Joint { Joint { setup, attempts: [] } }
+
+pub fn Joint.seam(self) -> Seam { @setup.seam() }
+
+pub fn Joint.status(self) -> Status {
+  latest = @attempts.last() else return :unwelded
+  latest.status(@seam())
+}
+
+// The procedure that a local repair has to follow, or none if the whole weld has to be made.
+pub fn Joint.local_procedure(self) -> Procedure? {
+  latest = try @attempts.last()
+  if latest.weld.conforms(@seam()) { latest.weld.procedure } else { none }
+}
+
+// The method of the joint's earlier inspections, if it has had any.
+pub fn Joint.required_method(self) -> Method? {
+  for attempt in @attempts {
+    if attempt.inspection is some(inspection) { return inspection.method }
+  }
+
+  none
+}
+
+pub fn Joint.set_up(edit self, setup: Setup) {
+  if not @attempts.is_empty() { fail Refusal.has_welds }
+  @setup = setup
+}
+
+// A weld that doesn't conform is recorded like any other, since it happened.
+pub fn Joint.add_weld(edit self, weld: Weld, today: Date) {
+  claim if succeeds {
+    @attempts == old @attempts + [Attempt { weld }]
+  } else {
+    identical(self, old self)
+  }
+
+  claim if succeeds { @status() != :accepted }
+  spec fits = if old @attempts.last() is some(latest) {
+    repairs(weld, latest, old @seam())
+  } else {
+    weld.extent == :whole
+  }
+
+  claim succeeds == (fits and weld.day <= today)
+
+  if @attempts.last() is some(latest) {
+    if @status() != :failed { fail Refusal.no_repair_needed }
+    if weld.day < latest.last_day() { fail Refusal.too_early(latest.last_day()) }
+  }
+
+  if weld.day > today { fail Refusal.in_the_future }
+  if weld.extent == :local and @local_procedure() != weld.procedure {
+    fail Refusal.needs_whole_weld
+  }
+
+  @attempts.push(Attempt { weld })
+}
+
+pub fn Joint.inspect(edit self, inspection: Inspection, today: Date) {
+  claim if fails { identical(self, old self) }
+  claim if succeeds {
+    @attempts.last()?.inspection == inspection and inspection.day <= today
+  }
+
+  claim if succeeds {
+    (@status() == :accepted) == (inspection.verdict == :accepted)
+  }
+
+  if @status() != :uninspected { fail Refusal.nothing_to_inspect }
+  latest = @attempts.size - 1
+  welded_on = @attempts[latest].weld.day
+  if inspection.day < welded_on { fail Refusal.too_early(welded_on) }
+  if inspection.day > today { fail Refusal.in_the_future }
+  if @required_method() is some(method) and method != inspection.method {
+    fail Refusal.needs_method(method)
+  }
+
+  @attempts[latest].inspection = inspection
+}
+
+// Takes back a weld that has no result yet, so that a slip in its entry can be corrected.
+pub fn Joint.withdraw(edit self) {
+  if @status() != :uninspected { fail Refusal.has_result }
+  @attempts.pop()
+}
+
+// The harm that must never happen is that bad metal stays in an accepted joint. The metal of
+// attempt `i` is still there if every repair since has been local.
+pub proof fn accepted_metal_is_sound(joint: Joint, i: Int) {
+  require joint.status() == :accepted and 0 <= i < joint.attempts.size
+  require every later in i + 1..joint.attempts.size { joint.attempts[later].weld.extent == :local }
+
+  spec final_procedure = joint.attempts[joint.attempts.size - 1].weld.procedure
+  claim joint.attempts[i].weld.procedure == final_procedure
+  claim follows(joint.attempts[i].weld, joint.seam(), final_procedure)
+  claim was_qualified(joint.attempts[i].weld, joint.seam())
+
+  if i + 1 < joint.attempts.size { accepted_metal_is_sound(joint, i + 1) }
+}

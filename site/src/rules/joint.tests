@@ -1,0 +1,76 @@
+import ./fixtures { bad_weld, friday, gentle_pass, good_weld, inspected, january, stiffener }
+
+fn welded(weld: Weld) -> Joint {
+  var joint = Joint(stiffener)
+  joint.add_weld(weld, friday)
+  joint
+}
+
+fn cracked() -> Joint {
+  var joint = welded(good_weld())
+  joint.inspect(inspected(:rejected(:crack), day: 5), friday)
+  joint
+}
+
+test "a joint is accepted once a conforming weld has passed its inspection" {
+  expect Joint(stiffener).status() == :unwelded
+  var joint = welded(good_weld())
+  expect joint.status() == :uninspected
+  expect joint.add_weld(good_weld(), friday) fails :no_repair_needed
+  joint.inspect(inspected(:accepted), friday)
+  expect joint.status() == :accepted
+  expect joint.add_weld(good_weld(), friday) fails :no_repair_needed
+}
+
+test "no inspection can rescue a failed weld" {
+  for start in [welded(bad_weld()), cracked()] {
+    var joint = copy start
+    expect joint.inspect(inspected(:accepted, day: 6), friday) fails :nothing_to_inspect
+    expect joint.status() == :failed
+  }
+}
+
+test "a repair keeps the failure, and waits for its own inspection by the same method" {
+  var joint = cracked()
+  joint.add_weld(Weld { ..good_weld(day: 6), extent: :local }, friday)
+  expect joint.status() == :uninspected
+  by_eye = Inspection { ..inspected(:accepted, day: 7), method: :visual }
+  expect joint.inspect(by_eye, friday) fails :needs_method(:ultrasonic)
+  joint.inspect(inspected(:accepted, day: 7), friday)
+  expect joint.status() == :accepted and joint.attempts[0] == cracked().attempts[0]
+}
+
+test "a repair can change the procedure only by replacing the whole weld" {
+  var joint = cracked()
+  other = Weld { ..good_weld(day: 6), procedure: :wps_102, passes: [gentle_pass] }
+  expect joint.add_weld(Weld { ..other, extent: :local }, friday) fails :needs_whole_weld
+  joint.add_weld(other, friday)
+}
+
+test "a weld that broke its limits can't be patched, and nor can bare steel" {
+  for start in [welded(bad_weld()), Joint(stiffener)] {
+    var joint = copy start
+    expect joint.add_weld(Weld { ..good_weld(), extent: :local }, friday) fails :needs_whole_weld
+  }
+}
+
+test "nothing is dated before the step that it follows, or after today" {
+  var joint = cracked()
+  expect joint.add_weld(good_weld(day: 4), friday) fails :too_early(_)
+  expect joint.add_weld(good_weld(day: 9), friday) fails :in_the_future
+  joint.add_weld(good_weld(day: 5), friday)
+  expect joint.inspect(inspected(:accepted, day: 4), friday) fails :too_early(_)
+  expect joint.inspect(inspected(:accepted, day: 9), friday) fails :in_the_future
+  joint.inspect(inspected(:accepted, day: 8), friday)
+}
+
+test "a weld can be withdrawn only while it has no result" {
+  var pending = welded(good_weld())
+  pending.withdraw()
+  expect pending == Joint(stiffener)
+  for start in [welded(bad_weld()), cracked()] {
+    var joint = copy start
+    expect joint.withdraw() fails :has_result
+    expect joint.set_up(Setup { ..stiffener, detail: :web_splice }) fails :has_welds
+  }
+}

@@ -11,3 +11,7 @@ pub type Refusal =
   | has_welds
   | too_early(Date)
   | in_the_future
+  | off_the_beam
+  | no_such_joint
+  | not_all_accepted
+  | released

@@ -1,4 +1,5 @@
 // A beam's record: its joints, and the signature that lets it leave the plant.
+import json { Json }
 import time { Date }
 import ./attempt { Inspection, Status }
 import ./joint { Joint, Setup, keeps_results }
@@ -28,6 +29,8 @@ pub type Beam {
   }
   claim every method { keeps_history(old self, self) }
   claim every method { old @release is none or identical(self, old self) }
+
+pub Beam is Json
 
 fn was_accepted_by(joint: Joint, day: Date) -> Bool {
   latest = joint.attempts.last() else return false

@@ -1,4 +1,5 @@
 // A joint and its history: the first weld, and then a repair after each failure.
+import json { Json }
 import time { Date }
 import ./attempt { Attempt, Inspection, Status }
 import ./procedure { Procedure }
@@ -16,10 +17,13 @@ pub type Joint { pub readonly setup: Setup, pub readonly attempts: List<Attempt>
   claim if @attempts.first() is some(first) { first.weld.extent == :whole }
   claim every i in 1..@attempts.size { repairs(@attempts[i].weld, @attempts[i - 1], @setup.seam()) }
   claim every attempt in @attempts { attempt.weld.day <= attempt.last_day() }
+  // allow(slow-guard): A joint is repaired a few times at most.
   claim every a in @attempts {
     every b in @attempts { use_one_method(a, b) }
   }
   claim every method { keeps_results(old self, self) }
+
+pub Joint is Json
 
 // A repair comes after a failure. A local one leaves old passes in the joint, so those have to
 // conform too, and to the same procedure.

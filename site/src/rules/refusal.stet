@@ -15,3 +15,5 @@ pub type Refusal =
   | no_such_joint
   | not_all_accepted
   | released
+  | no_such_beam
+  | mark_taken

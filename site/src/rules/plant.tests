@@ -1,0 +1,35 @@
+import ./fixtures { friday }
+import ./samples { sample_plant }
+
+fn marked(mark: Str) -> Piece { Piece { mark, project: "", section: "", length: 12_000 } }
+
+test "no two records have the same mark, however it's typed" {
+  var plant = sample_plant()
+  expect plant.add(Beam(marked("g-204"))) fails :mark_taken
+  expect plant.change(2, :describe(marked("B-117")), friday) fails :mark_taken
+  plant.change(2, :describe(marked("G-204")), friday)
+  plant.remove(2)
+  expect plant.change(2, :describe(marked("G-205")), friday) fails :no_such_beam
+  expect plant.add(Beam(marked("G-204"))) == 3
+}
+
+test "the records read back as they were saved" {
+  expect json.try_decode<Plant>(json.encode(sample_plant())) == sample_plant()
+}
+
+test "saved text whose history breaks a rule isn't read" {
+  saved = json.encode(sample_plant())
+  forgeries: List<(Str, Str)> = [
+    (`{"rejected":"undercut"}`, `"accepted"`),  // A repair follows an acceptance.
+    (`"current":560`, `"current":760`),         // A released beam has a pass that's over its limit.
+    (`"extent":"whole"`, `"extent":"local"`),
+    (`"2026-12-11"`, `"2026-12-01"`),  // The release comes before the inspections.
+    (`"next_number":8`, `"next_number":2`),
+    (`[{"current":560,"voltage":31.0,"speed":480}]`, "[]"),
+  ]
+
+  for (real, forged) in forgeries {
+    expect saved.contains(real)
+    expect json.try_decode<Plant>(saved.replace(real, forged)) is none
+  }
+}

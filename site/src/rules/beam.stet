@@ -11,6 +11,11 @@ pub type Length = Int where 1 <= it <= 999_999, "Enter a whole number of millime
 // `mark` is what's painted on the beam, such as B-204.
 pub data Piece { mark: Text, project: Text, section: Text, length: Length }
 
+pub fn Piece.summary(self) -> Text {
+  parts: List<Text> = [@project, @section, "{@length.with_commas()} mm"]
+  parts.filter(part => not part.is_empty()).join(" · ")
+}
+
 pub data Release { inspector: Text, day: Date }
 
 pub type JointChange = set_up(Setup) | weld(Weld) | inspect(Inspection) | withdraw

@@ -1,0 +1,38 @@
+// The frame around every screen.
+import icons { Icon }
+import router
+import ./records
+
+pub view Layout(children: view()) {
+  live section = router.segments().first() else "beams"
+
+  <div class="shell">
+    <header>
+      <a class="brand" href="/">
+        <img src="/icon.svg" alt="" width="28" height="28"/>"Steel Weld Record"
+      </a>
+      <nav>
+        <a href="/" aria-current={if @section == "beams" { "page" }}>
+          <Icon name={icons.clipboard_list}/>"Beams"
+        </a>
+      </nav>
+    </header>
+    <main class="flow">
+      if records.is_unreadable {
+        <p class="alert danger" role="alert">
+          "The records in this browser are damaged, or break the rules. These are the samples instead."
+        </p>
+      }
+      children()
+    </main>
+  </div>
+}
+
+pub view Missing(what: Str) {
+  <title>"Not found"</title>
+  <div class="empty">
+    <h1>"There's no such {what}"</h1>
+    <p>"Records are kept only in the browser that made them."</p>
+    <a class="button" href="/">"See all beams"</a>
+  </div>
+}

@@ -1,0 +1,2 @@
+.badge { color: var(--tone); background: var(--tone-soft) }
+.progress { --gap: .4rem }

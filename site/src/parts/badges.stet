@@ -2,6 +2,8 @@ import icons { Icon }
 import locale
 import ../rules/attempt { Status }
 import ../rules/beam { Beam }
+import ../rules/joint { Joint }
+import ../words { outcome }
 
 pub view StatusBadge(status: Status, children: view()) {
   <span class="badge" data-status={status}>children()</span>
@@ -22,4 +24,28 @@ pub view Progress(beam: Beam) {
       }
     }
   </div>
+}
+
+pub view StatusIcon(status: Status) {
+  match status {
+    :accepted => <Icon name={icons.check}/>
+    :failed => <Icon name={icons.x}/>
+    :uninspected => <Icon name={icons.search}/>
+    :unwelded => <Icon name={icons.minus}/>
+  }
+}
+
+// A joint's attempts in a line, each with its own outcome.
+pub view Trail(joint: Joint) {
+  <span class="trail">
+    for index, attempt in joint.attempts key index {
+      status = attempt.status(joint.seam())
+      if index > 0 { <Icon name={icons.chevron_right}/> }
+      <StatusBadge status={status}>
+        <StatusIcon status={status}/>
+        if index == 0 { "Weld" } else { "R{index}" }
+        <span class="sr-only">" {outcome(status)}. "</span>
+      </StatusBadge>
+    }
+  </span>
 }

@@ -43,3 +43,6 @@ h3 { font-size: 1.1rem }
       var(--paper);
   }
 }
+
+/* A form's fields, side by side where there's room. */
+.fields { display: grid; gap: 1rem; align-items: start; grid-template-columns: repeat(auto-fit, minmax(min(14rem, 100%), 1fr)) }

@@ -1,6 +1,7 @@
 // The frame around every screen.
 import icons { Icon }
 import router
+import widgets/dialog
 import ./records
 
 pub view Layout(children: view()) {
@@ -25,6 +26,7 @@ pub view Layout(children: view()) {
       }
       children()
     </main>
+    <dialog.ConfirmDialog/>
   </div>
 }
 

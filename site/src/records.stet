@@ -1,8 +1,30 @@
 // The records, which are saved in the browser. Other files change them only by these functions.
+import locale
 import storage
+import time { Date }
+import ./rules/beam { Beam }
+import ./rules/joint { Setup }
+import ./rules/plant { Change }
 import ./rules/samples { sample_plant }
 
 live store = storage.slot("records", sample_plant(), area: :unsent)
 
 pub live beams = @store.value.beams
 pub live is_unreadable = @store.is_unreadable
+
+pub fn today() -> Date { locale.local_date(Clock.now()) else time.date(Clock.now()) }
+
+// Returns the beam's id.
+pub fn add_beam(beam: Beam) -> Int { @store.change(plant => plant.add(beam)) }
+
+pub fn remove_beam(id: Int) { @store.change(plant => plant.remove(id)) }
+
+// Returns the joint's number.
+pub fn add_joint(id: Int, setup: Setup) -> Int {
+  @store.change(plant => plant.add_joint(id, setup))
+}
+
+pub fn apply(id: Int, change: Change) {
+  day = today()
+  @store.change(plant => plant.change(id, change, day))
+}

@@ -1,6 +1,9 @@
 // How the page names things.
+import locale
+import unicode
 import ./rules/units { Plates, Tenths }
 import ./rules/attempt { Status }
+import ./rules/refusal { Refusal }
 
 pub fn thickness_text(thickness: Tenths) -> Text { thickness.text().without_trailing_zeros() }
 
@@ -18,4 +21,23 @@ pub table outcome(status: Status) -> Str {
   :failed      => "Failed"
   :uninspected => "Needs inspection"
   :unwelded    => "Not recorded yet"
+}
+
+pub fn refusal_text(refusal: Refusal) -> Text {
+  match refusal {
+    :no_repair_needed => "This joint's latest weld hasn't failed, so it can't be repaired."
+    :nothing_to_inspect => "This joint has no weld that's waiting for inspection."
+    :needs_whole_weld => "A local repair needs a conforming weld under it, by the same procedure."
+    :needs_method(method) => "Use {unicode.lower(method.label)} testing, which found the defect."
+    :has_result => "This weld has a result, so it can't be changed."
+    :has_welds => "This joint has been welded, so it can't be changed or removed."
+    :too_early(day) => "The date can't be before {locale.date(day)}, when the last step was done."
+    :in_the_future => "The date can't be in the future."
+    :off_the_beam => "That would put a joint beyond the end of the beam."
+    :no_such_joint => "This joint has been removed."
+    :not_all_accepted => "Every joint has to be accepted first."
+    :released => "This beam has been released, so its record is locked."
+    :no_such_beam => "This beam's record has been deleted."
+    :mark_taken => "Another beam already has that mark."
+  }
 }

@@ -1,4 +1,10 @@
+import icons { Icon }
+import router
+import widgets/dialog
+import widgets/menus
 import ../drawings/beam_drawing { BeamDrawing }
+import ../forms/beam_dialog { BeamDialog }
+import ../forms/joint_dialog { JointDialog }
 import ../layout { Layout, Missing }
 import ../parts/badges { Progress }
 import ../parts/joints_table { JointsTable }
@@ -14,13 +20,58 @@ view BeamScreen(id: Int) at "/beams/{id}" in Layout {
 }
 
 view Overview(id: Int, beam: Beam) {
+  var is_adding = false
+
   <title>"{beam.piece.mark} · Steel Weld Record"</title>
   <header>
     <hgroup><h1>"Beam {beam.piece.mark}"</h1><p>{beam.piece.summary()}</p></hgroup>
+    <div class="row">
+      <BeamMenu id={id} beam={beam}/>
+      if beam.release is none {
+        <button class="primary" on.click={@is_adding = true}>
+          <Icon name={icons.plus}/>"Add joint"
+        </button>
+      }
+    </div>
   </header>
   <BeamDrawing beam={beam} id={id}/>
   <section>
     <header><h2>"Joints"</h2><Progress beam={beam}/></header>
     <JointsTable id={id} beam={beam}/>
   </section>
+  if @is_adding {
+    <JointDialog id={id} beam={beam} on.close={@is_adding = false}/>
+  }
+}
+
+view BeamMenu(id: Int, beam: Beam) {
+  var is_editing = false
+
+  <menus.Menu aria-label="More" class="icon">
+    view label() { <Icon name={icons.ellipsis}/> }
+    if beam.release is none {
+      <menus.MenuItem on.click={@is_editing = true}>"Edit details"</menus.MenuItem>
+    }
+    <menus.MenuItem on.click={ask_to_delete(id, beam.piece.mark)}>
+      "Delete this record"
+    </menus.MenuItem>
+  </menus.Menu>
+  if @is_editing {
+    <BeamDialog id={id} piece={beam.piece} on.close={@is_editing = false}/>
+  }
+}
+
+action ask_to_delete(id: Int, mark: Text) {
+  skip if running
+
+  detail = "All of its welds, inspections and repairs go with it. This can't be undone."
+  if await dialog.confirm(
+    "Delete the whole record of {mark}?",
+    detail: detail,
+    accept: "Delete",
+    is_destructive: true,
+  ) {
+    records.remove_beam(id)
+    router.replace("/")
+  }
 }

@@ -1,4 +1,5 @@
 import test_tabs { css, open_tab }
+import ../steps { add_stiffener, problems, start_beam }
 
 with test_tabs
 
@@ -21,4 +22,46 @@ test "the table gives each joint's latest weld, its history and its status" {
 
 test "a beam that isn't in this browser says so" {
   expect open_tab("/beams/9").is_visible("There's no such beam")
+}
+
+test "a new beam and its joint are still there after a reload" {
+  tab = open_tab("/")
+  start_beam(tab, " C-1 ")
+  expect tab.is_visible("Add the first joint to begin this record.")
+  add_stiffener(tab)
+  tab.reload()
+  expect tab.texts(css("h1")) == ["Beam C-1"]
+  expect tab.is_visible("J1 Stiffener at 2,000 mm") and tab.has_text(css("tbody"), "12.5 + 20 mm")
+}
+
+test "a blank mark, a mark that's taken and a joint off the end are refused" {
+  tab = open_tab("/")
+  start_beam(tab, "  ")
+  expect problems(tab) == ["Enter the mark that's painted on the beam."]
+  tab.click("Cancel")
+  start_beam(tab, "g-204")
+  expect problems(tab) == ["Another beam already has that mark."]
+  tab.visit("/beams/2")
+  add_stiffener(tab, distance: "12001")
+  expect problems(tab) == ["That would put a joint beyond the end of the beam."]
+}
+
+test "a beam's details can be edited" {
+  tab = open_tab("/beams/2")
+  tab.click("More")
+  tab.click("Edit details")
+  tab.type("Project (optional)", "Pier 4")
+  tab.click("Save beam")
+  expect tab.texts(css("hgroup p")) == ["Pier 4 · Plate girder 900 × 300 · 12,000 mm"]
+}
+
+test "a record is deleted only after a yes" {
+  tab = open_tab("/beams/2")
+  for answer in ["Cancel", "Delete"] {
+    tab.click("More")
+    tab.click("Delete this record")
+    tab.click(answer)
+  }
+
+  expect tab.texts(css("article h2")) == ["B-117"]
 }

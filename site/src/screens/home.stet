@@ -1,10 +1,13 @@
+import icons { Icon }
 import ../drawings/beam_drawing { BeamDrawing }
+import ../forms/beam_dialog { BeamDialog }
 import ../layout { Layout }
 import ../parts/badges { Progress }
 import ../records
 import ../rules/beam { Beam }
 
 view Home() at "/" in Layout {
+  var is_adding = false
   live newest_first = records.beams.map((id, beam) => (id, beam)).reversed()
 
   <title>"Steel Weld Record"</title>
@@ -13,8 +16,14 @@ view Home() at "/" in Layout {
       <h1>"Every pass checked. Every joint traced."</h1>
       <p>"Document a steel beam's welds before it leaves the plant. Open a beam to begin."</p>
     </hgroup>
+    <button class="primary" on.click={@is_adding = true}>
+      <Icon name={icons.plus}/>"New beam"
+    </button>
   </header>
-  if records.beams.is_empty() { <p class="empty">"There are no beams yet."</p> }
+  if @is_adding { <BeamDialog on.close={@is_adding = false}/> }
+  if records.beams.is_empty() {
+    <p class="empty">"There are no beams yet. Choose New beam to start a record."</p>
+  }
   <div class="beams">
     for (id, beam) in @newest_first key id { <BeamCard id={id} beam={beam}/> }
   </div>

@@ -1,0 +1,84 @@
+import time { Date }
+import widgets/dialog
+import ../drawings/beam_drawing { BeamDrawing }
+import ../parts/problem { Problem }
+import ../records
+import ../rules/beam { Beam }
+import ../rules/joint { Setup }
+import ../rules/terms { Detail }
+import ../rules/units { Distance, Plates, Thickness }
+import ../words { refusal_text }
+
+// Edits the joint that has this number, or without one, adds a joint.
+pub view JointDialog(id: Int, beam: Beam, number: Int? = none, setup: Setup? = none, on.close) {
+  var detail = setup?.detail else Detail.stiffener
+  var distance: Distance? = setup?.distance else (beam.piece.length / 2)
+  var first: Thickness? = setup?.plates.first
+  var second: Thickness? = setup?.plates.second
+  var problem: Text? = none
+  var today = records.today()
+
+  fn save() {
+    plates = Plates { first: @first else return, second: @second else return }
+    entered = Setup { detail: @detail, distance: @distance else return, plates }
+    if number is some(existing) {
+      records.apply(id, :joint(existing, :set_up(entered)))
+    } else {
+      _ = records.add_joint(id, entered)
+    }
+
+    on.close()
+  }
+
+  <dialog.AlertDialog aria-label="Joint details" style.width="38rem" on.close={on.close()}>
+    <form on.submit={save() catch refusal { @problem = refusal_text(refusal) }}>
+      <h2>
+        if number is none { "Add a joint" } else { "Joint details" }
+      </h2>
+      <BeamDrawing beam={preview(beam, number, @detail, @distance, @today)}/>
+      <div class="fields">
+        <label>
+          "Kind of joint"
+          <select value={edit @detail}>
+            for choice in Detail.all { <option value={choice.name}>{choice.label}</option> }
+          </select>
+        </label>
+        <label>
+          "From the left end, in mm" <input required inputmode="numeric" value={edit @distance}/>
+        </label>
+        <label>
+          "First plate's thickness, in mm" <input required inputmode="decimal" value={edit @first}/>
+        </label>
+        <label>
+          "Second plate's thickness, in mm"
+          <input required inputmode="decimal" value={edit @second}/>
+        </label>
+      </div>
+      <Problem text={@problem}/>
+      <footer>
+        <button type="button" on.click={on.close()}>"Cancel"</button>
+        <button class="primary">"Save joint"</button>
+      </footer>
+    </form>
+  </dialog.AlertDialog>
+}
+
+// The beam as it would be with this joint, or as it is if the joint doesn't fit. The drawing shows
+// no thickness, so any will do.
+fn preview(
+  take beam: Beam,
+  number: Int?,
+  detail: Detail,
+  distance: Distance?,
+  today: Date,
+) -> Beam {
+  plates = Plates { first: 10.0, second: 10.0 }
+  setup = Setup { detail, distance: distance else return beam, plates }
+  if number is some(existing) {
+    beam.change_joint(existing, :set_up(setup), today) catch _ {}
+  } else {
+    _ = beam.add_joint(setup) catch _ {}
+  }
+
+  beam
+}

@@ -1,7 +1,8 @@
 // How the page names things.
 import locale
 import unicode
-import ./rules/units { Plates, Tenths }
+import ./rules/terms { Position }
+import ./rules/units { Limits, Plates, Tenths }
 import ./rules/attempt { Status }
 import ./rules/refusal { Refusal }
 
@@ -9,6 +10,15 @@ pub fn thickness_text(thickness: Tenths) -> Text { thickness.text().without_trai
 
 pub fn plates_text(plates: Plates) -> Text {
   "{thickness_text(plates.first)} + {thickness_text(plates.second)} mm"
+}
+
+pub fn plate_range(limits: Limits<Tenths>) -> Text {
+  "{thickness_text(limits.low)}–{thickness_text(limits.high)} mm"
+}
+
+pub fn positions_text(positions: [Position]) -> Text {
+  if positions.size == Position.all.size { return "all positions" }
+  positions.map(position => position.name).join(", ")
 }
 
 pub fn attempt_title(index: Int) -> Text {

@@ -52,13 +52,19 @@ pub fn Weld.conforms(self, seam: Seam) -> Bool {
   @findings(seam).is_empty()
 }
 
+// The findings that are known before any pass is made.
+pub fn Seam.misfits(self, procedure: Procedure, position: Position) -> List<Finding> {
+  var found = List<Finding>()
+  if not procedure.shapes().has(@shape) { found.push(:shape) }
+  if not procedure.positions().has(position) { found.push(:position) }
+  if not @plates.fit(procedure.plates()) { found.push(:plates) }
+  found
+}
+
 pub fn Weld.findings(self, seam: Seam) -> List<Finding> {
   claim result.is_empty() == (follows(self, seam, @procedure) and was_qualified(self, seam))
 
-  var found = List<Finding>()
-  if not @procedure.shapes().has(seam.shape) { found.push(:shape) }
-  if not @procedure.positions().has(@position) { found.push(:position) }
-  if not seam.plates.fit(@procedure.plates()) { found.push(:plates) }
+  var found = seam.misfits(@procedure, @position)
   for index, pass in @passes {
     if not @procedure.allows(pass) { found.push(:pass(index)) }
   }

@@ -1,0 +1,125 @@
+// The three checks on a weld, in sentences. The rules decide, and this file says why.
+import locale
+import time { Date }
+import unicode
+import ./rules/attempt { Status }
+import ./rules/gauge { gauge, range_text }
+import ./rules/pass { Pass }
+import ./rules/procedure { Procedure, Reading }
+import ./rules/terms { Position }
+import ./rules/weld { Seam, Weld }
+import ./rules/welder { Qualification, Welder, Work }
+import ./words { plate_range, plates_text, positions_text }
+
+pub data Check { title: Text, status: Status, reasons: List<Text> = [] }
+
+pub fn checks_of(weld: Weld, seam: Seam) -> List<Check> {
+  [
+    check_procedure(weld.procedure, seam, weld.position),
+    check_welder(weld.welder, weld.work(seam), weld.day),
+    check_passes(weld.procedure, seam, weld.position, weld.passes.map(pass => some(pass))),
+  ]
+}
+
+pub fn check_procedure(procedure: Procedure, seam: Seam, position: Position) -> Check {
+  misfits = seam.misfits(procedure, position)
+  if misfits.is_empty() {
+    return Check { title: "{procedure.code} covers this joint", status: :accepted }
+  }
+
+  var reasons = List<Text>()
+  if misfits.has(:shape) {
+    reasons.push("It isn't approved for {seam.shape.name} welds.")
+  }
+
+  if misfits.has(:position) {
+    reasons.push("It isn't approved for the {position.name} position.")
+  }
+
+  if misfits.has(:plates) {
+    reasons.push(
+      "It's for {plate_range(procedure.plates())} plate, and this is {plates_text(seam.plates)}."
+    )
+  }
+
+  Check { title: "{procedure.code} doesn't cover this joint", status: :failed, reasons }
+}
+
+pub fn check_welder(welder: Welder, work: Work, day: Date) -> Check {
+  if welder.qualification_for(work, day) is some(held) {
+    (from, until) = (locale.date(held.valid.low), locale.date(held.valid.high))
+    return Check {
+      title: "{welder.full_name} was qualified on {locale.date(day)}",
+      status: :accepted,
+      reasons: ["{held.number} runs from {from} to {until}."],
+    }
+  }
+
+  for_process = welder.holds().filter(held => held.process == work.process)
+  var reasons = for_process.map(held => shortfall(held, work, day))
+  if reasons.is_empty() {
+    reasons.push("There's no {work.process.code} qualification on file.")
+  }
+
+  Check {
+    title: "{welder.full_name} wasn't qualified on {locale.date(day)}",
+    status: :failed,
+    reasons,
+  }
+}
+
+// Why a qualification for the right process doesn't count.
+fn shortfall(held: Qualification, work: Work, day: Date) -> Text {
+  if not held.covers(work) {
+    "{held.number} is only for {plate_range(held.plates)} plate ({positions_text(held.positions)})."
+  } else if day < held.valid.low {
+    "{held.number} didn't begin until {locale.date(held.valid.low)}."
+  } else {
+    "{held.number} ended on {locale.date(held.valid.high)}."
+  }
+}
+
+// A pass that's none hasn't been filled in yet.
+pub fn check_passes(
+  procedure: Procedure,
+  seam: Seam,
+  position: Position,
+  passes: [Pass?],
+) -> Check {
+  var reasons = List<Text>()
+  for index, entered in passes {
+    pass = entered else continue
+    reasons.extend(breaches(procedure, pass, index + 1))
+    if lender(procedure, seam, position, pass) is some(other) {
+      reasons.push("Pass {index + 1} would fit {other.code}, but limits can't be borrowed.")
+    }
+  }
+
+  if reasons.is_empty() {
+    return Check { title: "Every pass is within {procedure.code}", status: :accepted }
+  }
+
+  Check { title: "Not every pass is within {procedure.code}", status: :failed, reasons }
+}
+
+fn breaches(procedure: Procedure, pass: Pass, number: Int) -> List<Text> {
+  var found = List<Text>()
+  for reading in Reading.all {
+    shown = gauge(procedure, pass, reading)
+    if shown.side == :within { continue }
+    (name, range) = (unicode.lower(reading.label), range_text(procedure, reading))
+    found.push("Pass {number}: {name} of {shown.figure} is {shown.side.name} {range}.")
+  }
+
+  found
+}
+
+// Another procedure for the same work, which would have allowed a pass that this one doesn't.
+fn lender(procedure: Procedure, seam: Seam, position: Position, pass: Pass) -> Procedure? {
+  if procedure.allows(pass) { return none }
+  Procedure.all.first_where(other => {
+    other.process == procedure.process
+      and seam.misfits(other, position).is_empty()
+      and other.allows(pass)
+  })
+}

@@ -46,3 +46,14 @@ h3 { font-size: 1.1rem }
 
 /* A form's fields, side by side where there's room. */
 .fields { display: grid; gap: 1rem; align-items: start; grid-template-columns: repeat(auto-fit, minmax(min(14rem, 100%), 1fr)) }
+
+/* A weld, whether it's being entered or is on record, has its passes beside its checks. */
+.weld-sheet { display: grid; gap: 1.25rem 2rem; grid-template-columns: minmax(0, 1fr); align-items: start }
+@media (width > 60rem) { .weld-sheet { grid-template-columns: minmax(0, 1fr) 21rem } }
+
+.passes table { table-layout: fixed; min-width: 0 !important }
+.passes :is(th, td) { padding: .4rem .6rem; vertical-align: top }
+.passes :is(th, td):first-child { width: 3.2rem }
+
+.history { gap: 1.5rem }
+.back { display: inline-flex; align-items: center; gap: .3rem; margin-inline-end: auto; text-decoration: none }

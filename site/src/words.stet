@@ -3,7 +3,9 @@ import locale
 import unicode
 import ./rules/terms { Position }
 import ./rules/units { Limits, Plates, Tenths }
-import ./rules/attempt { Status }
+import ./rules/weld { Extent, Seam }
+import ./rules/attempt { Attempt, Status }
+import ./rules/joint { Setup }
 import ./rules/refusal { Refusal }
 
 pub fn thickness_text(thickness: Tenths) -> Text { thickness.text().without_trailing_zeros() }
@@ -50,4 +52,33 @@ pub fn refusal_text(refusal: Refusal) -> Text {
     :no_such_beam => "This beam's record has been deleted."
     :mark_taken => "Another beam already has that mark."
   }
+}
+
+pub table extent_text(extent: Extent) -> Str {
+  :whole => "Full reweld"
+  :local => "Local repair"
+}
+
+// Why an attempt failed, in a few words.
+pub fn failure_text(attempt: Attempt, seam: Seam) -> Text {
+  if attempt.inspection?.verdict is some(:rejected(defect)) { return unicode.lower(defect.label) }
+
+  findings = attempt.weld.findings(seam)
+  bad_passes = findings.count(finding => finding is :pass(_))
+  var causes = List<Text>()
+  if findings.any(finding => finding is :shape | :position | :plates) {
+    causes.push("wrong procedure")
+  }
+
+  if bad_passes > 0 {
+    causes.push("{bad_passes.with_noun("pass", "passes")} out of limits")
+  }
+
+  if findings.has(:welder) { causes.push("welder not qualified") }
+  causes.join(", ")
+}
+
+pub fn setup_text(setup: Setup) -> Text {
+  distance = setup.distance.with_commas()
+  "{setup.detail.shape.label} weld · {plates_text(setup.plates)} · {distance} mm from the left end"
 }

@@ -34,12 +34,12 @@ fn joint_row(number: Int, joint: Joint) -> JointRow {
 
 pub view JointsTable(id: Int, beam: Beam) {
   live columns = [
-    column("name", "Joint"),
+    column("name", "Joint", width: 250),
     column("plates", "Plates", sortable: false),
     column("procedure", "Procedure"),
     column("welder", "Latest welder"),
-    column("history", "History", has_data: false),
-    column("status", "Status"),
+    column("history", "History", width: 260, has_data: false),
+    column("status", "Status", width: 150, cell_class: "card-top"),
   ]
   live rows = beam.joints.map(joint_row)
   live table = data_table.table(@rows, row => "{row.number}", @columns, is_paged: false)

@@ -1,0 +1,15 @@
+.attempt { position: relative; border-inline-start: 4px solid var(--tone); outline: none; scroll-margin-top: 5rem }
+.attempt:target { box-shadow: 0 0 0 3px var(--tone-soft) }
+header { justify-content: start; margin: 0 }
+h3 { flex: none; margin: 0; font-size: 1.3rem }
+.cause { display: inline-flex; gap: .3rem; font-size: .9rem; color: var(--bad) }
+
+/* A line ties each repair to the failure above it. */
+.attempt:has(.cause)::before { content: ""; position: absolute; bottom: 100%; left: 2rem; height: calc(1.5rem + 1px); border-left: 2px dashed var(--bad) }
+
+.facts { display: flex; flex-wrap: wrap; gap: .5rem 1.6rem; margin: 0 }
+.facts div { display: block }
+dt { font-size: .8rem; color: var(--muted-foreground) }
+dd { margin: 0; font-weight: 600 }
+.inspection { max-width: none; margin: 0; padding: .6rem .9rem; border-radius: var(--radius); background: var(--tone-soft); overflow-wrap: anywhere }
+.inspection b { color: var(--tone) }

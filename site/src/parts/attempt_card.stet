@@ -1,0 +1,69 @@
+// One section of a joint's history, as it stands on record.
+import icons { Icon }
+import locale
+import unicode
+import ../checks { checks_of }
+import ../rules/attempt { Attempt, Inspection, Status }
+import ../rules/joint { Joint }
+import ../rules/weld { Seam, Weld }
+import ../words { attempt_title, extent_text, failure_text, outcome }
+import ./badges { StatusBadge, StatusIcon }
+import ./check_list { CheckList }
+import ./pass_table { PassTable }
+
+// The frame of the attempt at `index`, which may not be recorded yet. A repair's frame links to the
+// failure that it answers.
+pub view AttemptCard(number: Int, joint: Joint, index: Int, children: view()) {
+  live status = joint.attempts.get(index)?.status(joint.seam()) else Status.unwelded
+
+  <article class="attempt card stack" id="j{number}-{index}" data-status={@status} tabindex="-1">
+    <header class="row">
+      <h3>{attempt_title(index)}</h3>
+      <StatusBadge status={@status}><StatusIcon status={@status}/>{outcome(@status)}</StatusBadge>
+      if joint.attempts.get(index - 1) is some(failed) {
+        <a class="cause end" href="#j{number}-{index - 1}">
+          <Icon name={icons.corner_left_up}/>
+          "{attempt_title(index - 1)} failed: {failure_text(failed, joint.seam())}"
+        </a>
+      }
+    </header>
+    children()
+  </article>
+}
+
+pub view RecordedAttempt(attempt: Attempt, seam: Seam, is_repair: Bool) {
+  <div class="weld-sheet">
+    <div class="stack">
+      <WeldFacts weld={attempt.weld} is_repair={is_repair}/>
+      <PassTable weld={attempt.weld}/>
+    </div>
+    <div class="stack">
+      <CheckList checks={checks_of(attempt.weld, seam)}/>
+    </div>
+  </div>
+  if attempt.inspection is some(inspection) { <InspectionResult inspection={inspection}/> }
+}
+
+view WeldFacts(weld: Weld, is_repair: Bool) {
+  <dl class="facts">
+    <div><dt>"Welder"</dt><dd>"{weld.welder.full_name} ({weld.welder.stamp})"</dd></div>
+    <div><dt>"Welded on"</dt><dd>{locale.date(weld.day)}</dd></div>
+    <div><dt>"Procedure"</dt><dd>"{weld.procedure.code}, {weld.procedure.process.code}"</dd></div>
+    <div><dt>"Position"</dt><dd>{weld.position.label}</dd></div>
+    if is_repair {
+      <div><dt>"Extent"</dt><dd>{extent_text(weld.extent)}</dd></div>
+    }
+  </dl>
+}
+
+view InspectionResult(inspection: Inspection) {
+  <p class="inspection">
+    <b>
+      match inspection.verdict {
+        :accepted => "Accepted."
+        :rejected(defect) => "Rejected: {unicode.lower(defect.label)}."
+      }
+    </b>
+    " {inspection.method.label} inspection by {inspection.inspector} on {locale.date(inspection.day)}. {inspection.note}"
+  </p>
+}

@@ -1,0 +1,7 @@
+.checks { display: grid; gap: .6rem; margin: 0; padding: 0; list-style: none }
+li { display: flex; gap: .55rem; margin: 0 }
+b { font-weight: 600 }
+p { margin: .1rem 0 0; font-size: .85rem; color: var(--muted-foreground) }
+.mark { display: grid; flex: none; place-items: center; width: 1.4rem; height: 1.4rem; border-radius: 50%; color: var(--tone); background: var(--tone-soft) }
+[data-status=failed] b, [data-status=unwelded] b { color: var(--tone) }
+[data-status=failed] p { color: var(--foreground) }

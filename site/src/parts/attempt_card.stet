@@ -3,6 +3,7 @@ import icons { Icon }
 import locale
 import unicode
 import ../checks { checks_of }
+import ../drawings/cross_section { CrossSection }
 import ../rules/attempt { Attempt, Inspection, Status }
 import ../rules/joint { Joint }
 import ../rules/weld { Seam, Weld }
@@ -38,6 +39,12 @@ pub view RecordedAttempt(attempt: Attempt, seam: Seam, is_repair: Bool) {
       <PassTable weld={attempt.weld}/>
     </div>
     <div class="stack">
+      <CrossSection
+        seam={seam}
+        extent={attempt.weld.extent}
+        procedure={attempt.weld.procedure}
+        passes={attempt.weld.passes.map(pass => some(pass))}
+      />
       <CheckList checks={checks_of(attempt.weld, seam)}/>
     </div>
   </div>

@@ -43,3 +43,11 @@ test "a welder who is qualified today wasn't on the day of this weld" {
     "Q-1402 didn't begin until Dec 21, 2026.",
   ]
 }
+
+test "the cross section has a bead for each pass, and marks the one that failed" {
+  tab = open_tab("/beams/2/joints/3")
+  expect tab.texts(css("#j3-0 .bead[data-status=accepted]")) == ["6", "5", "4", "2", "1"]
+  expect tab.texts(css("#j3-0 .bead[data-status=failed]")) == ["3"]
+  expect tab.texts(css("#j3-0 .thickness")) == ["25 mm", "30 mm"]
+  expect tab.count(css(".old-metal")) == 1 and tab.count(css("#j3-2 .old-metal")) == 1
+}

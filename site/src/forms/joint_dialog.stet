@@ -35,7 +35,7 @@ pub view JointDialog(id: Int, beam: Beam, number: Int? = none, setup: Setup? = n
       <h2>
         if number is none { "Add a joint" } else { "Joint details" }
       </h2>
-      <BeamDrawing beam={preview(beam, number, @detail, @distance, @today)}/>
+      <BeamDrawing beam={preview(copy beam, number, @detail, @distance, @today)}/>
       <div class="fields">
         <label>
           "Kind of joint"

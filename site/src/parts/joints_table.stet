@@ -1,6 +1,6 @@
 import fields
 import extra/data_table { column }
-import ../rules/attempt { Status }
+import ../rules/attempt { Attempt, Status }
 import ../rules/beam { Beam }
 import ../rules/joint { Joint }
 import ../words { plates_text }
@@ -20,7 +20,7 @@ data JointRow {
 JointRow is fields.Fields
 
 fn joint_row(number: Int, joint: Joint) -> JointRow {
-  latest = joint.attempts.last()
+  latest: read Attempt? = joint.attempts.last()
   JointRow {
     number,
     name: "J{number}",

@@ -1,0 +1,97 @@
+// A weld as it's being entered, with its readings just as they were typed.
+import time { Date }
+import ./joint { Joint }
+import ./pass { Pass }
+import ./procedure { Procedure, Reading }
+import ./terms { Position }
+import ./units { Amps, Speed, Tenths, Volts }
+import ./weld { Extent, Weld }
+import ./welder { Welder }
+
+pub data Row { current: Text = "", voltage: Text = "", speed: Text = "" }
+
+pub data Entry {
+  extent: Extent = :whole,
+  procedure: Procedure? = none,
+  welder: Welder? = none,
+  day: Date? = none,
+  position: Position? = none,
+  rows: List<Row> = [Row {}],
+}
+
+// What's still to be entered. `pass` has the row's index.
+pub type Gap = welder | day | procedure | position | pass(Int, Reading)
+
+fn Row.amps(self) -> Amps? { Amps.of(try @current.trim().to_int()) }
+
+// Some keyboards for numbers have a comma, and no point.
+fn Row.volts(self) -> Volts? { Volts.of(try Tenths.read(@voltage.trim().replace(",", "."))) }
+
+fn Row.travel(self) -> Speed? { Speed.of(try @speed.trim().to_int()) }
+
+pub fn Row.pass(self) -> Pass? {
+  Pass { current: try @amps(), voltage: try @volts(), speed: try @travel() }
+}
+
+pub fn Row.is_blank(self) -> Bool {
+  @current.is_blank() and @voltage.is_blank() and @speed.is_blank()
+}
+
+pub fn Row.lacks(self, reading: Reading) -> Bool {
+  match reading {
+    :current => @amps() is none
+    :voltage => @volts() is none
+    :speed => @travel() is none
+    :heat => @pass() is none
+  }
+}
+
+// A repair starts from the weld that failed. Who made it and when are never assumed, since its
+// qualification depends on them.
+pub fn Entry.next_for(joint: Joint) -> Entry {
+  failed = joint.attempts.last() else return Entry {}
+  Entry {
+    extent: if joint.local_procedure() is none { :whole } else { :local },
+    procedure: failed.weld.procedure,
+    position: failed.weld.position,
+  }
+}
+
+// A pass for each row, which is none if it can't be read. Blank rows at the end don't count.
+pub fn Entry.passes(self) -> List<Pass?> {
+  last = @rows.find_last_where(row => not row.is_blank()) else return []
+  @rows[..last + 1].map(row => row.pass())
+}
+
+pub fn Entry.to_weld(self) -> Weld {
+  // A pass that's hard to read is never just left out, and so left unchecked.
+  claim if succeeds {
+    every i in 0..@rows.size {
+      @rows[i].is_blank() or (i < result.passes.size and @rows[i].pass() == result.passes[i])
+    }
+  }
+
+  Weld {
+    extent: @extent,
+    welder: @welder else fail Gap.welder,
+    day: @day else fail Gap.day,
+    procedure: @procedure else fail Gap.procedure,
+    position: @position else fail Gap.position,
+    passes: @complete_passes(),
+  }
+}
+
+fn Entry.complete_passes(self) -> List<Pass> {
+  var passes = List<Pass>()
+  for index, entered in @passes() {
+    pass = entered else {
+      lacking = Reading.all.first_where(reading => @rows[index].lacks(reading))
+      fail Gap.pass(index, lacking else panic("a row with no pass lacks a reading"))
+    }
+
+    passes.push(pass)
+  }
+
+  if passes.is_empty() { fail Gap.pass(0, :current) }
+  passes
+}

@@ -45,7 +45,7 @@ h3 { font-size: 1.1rem }
 }
 
 /* A form's fields, side by side where there's room. */
-.fields { display: grid; gap: 1rem; align-items: start; grid-template-columns: repeat(auto-fit, minmax(min(14rem, 100%), 1fr)) }
+.fields { display: grid; gap: 1rem; align-items: start; grid-template-columns: repeat(auto-fit, minmax(min(15rem, 100%), 1fr)) }
 
 /* A weld, whether it's being entered or is on record, has its passes beside its checks. */
 .weld-sheet { display: grid; gap: 1.25rem 2rem; grid-template-columns: minmax(0, 1fr); align-items: start }
@@ -56,4 +56,7 @@ h3 { font-size: 1.1rem }
 .passes :is(th, td):first-child { width: 3.2rem }
 
 .history { gap: 1.5rem }
+.history form { width: 100%; max-width: none }
 .back { display: inline-flex; align-items: center; gap: .3rem; margin-inline-end: auto; text-decoration: none }
+.passes.editing :is(th, td):last-child { width: 2.6rem; padding-inline: 0 }
+.passes td:has(.needle:not([data-side=within])) input { border-color: var(--bad); color: var(--bad); background: var(--destructive-soft) }

@@ -3,6 +3,7 @@ import locale
 import time { Date }
 import unicode
 import ./rules/attempt { Status }
+import ./rules/entry { Entry }
 import ./rules/gauge { gauge, range_text }
 import ./rules/pass { Pass }
 import ./rules/procedure { Procedure, Reading }
@@ -21,7 +22,7 @@ pub fn checks_of(weld: Weld, seam: Seam) -> List<Check> {
   ]
 }
 
-pub fn check_procedure(procedure: Procedure, seam: Seam, position: Position) -> Check {
+fn check_procedure(procedure: Procedure, seam: Seam, position: Position) -> Check {
   misfits = seam.misfits(procedure, position)
   if misfits.is_empty() {
     return Check { title: "{procedure.code} covers this joint", status: :accepted }
@@ -45,7 +46,7 @@ pub fn check_procedure(procedure: Procedure, seam: Seam, position: Position) -> 
   Check { title: "{procedure.code} doesn't cover this joint", status: :failed, reasons }
 }
 
-pub fn check_welder(welder: Welder, work: Work, day: Date) -> Check {
+fn check_welder(welder: Welder, work: Work, day: Date) -> Check {
   if welder.qualification_for(work, day) is some(held) {
     (from, until) = (locale.date(held.valid.low), locale.date(held.valid.high))
     return Check {
@@ -80,12 +81,7 @@ fn shortfall(held: Qualification, work: Work, day: Date) -> Text {
 }
 
 // A pass that's none hasn't been filled in yet.
-pub fn check_passes(
-  procedure: Procedure,
-  seam: Seam,
-  position: Position,
-  passes: [Pass?],
-) -> Check {
+fn check_passes(procedure: Procedure, seam: Seam, position: Position, passes: [Pass?]) -> Check {
   var reasons = List<Text>()
   for index, entered in passes {
     pass = entered else continue
@@ -122,4 +118,28 @@ fn lender(procedure: Procedure, seam: Seam, position: Position, pass: Pass) -> P
       and seam.misfits(other, position).is_empty()
       and other.allows(pass)
   })
+}
+
+// The checks that can be made so far. Each of the others says what it's waiting for.
+pub fn checks_so_far(entry: Entry, seam: Seam) -> List<Check> {
+  var checks: List<Check> = [
+    Check { title: "Choose the procedure and position", status: :unwelded },
+    Check { title: "Say who welded it, and when", status: :unwelded },
+    Check { title: "Enter all three readings of each pass", status: :unwelded },
+  ]
+
+  (some(procedure), some(position)) = (entry.procedure, entry.position) else return checks
+  checks[0] = check_procedure(procedure, seam, position)
+  if entry.welder is some(welder) and entry.day is some(day) {
+    checks[1] =
+      check_welder(welder, Work { process: procedure.process, position, plates: seam.plates }, day)
+  }
+
+  passes = entry.passes()
+  verdict = check_passes(procedure, seam, position, passes)
+  if verdict.status == :failed or not (passes.is_empty() or passes.has(none)) {
+    checks[2] = verdict
+  }
+
+  checks
 }

@@ -2,6 +2,7 @@
 import icons { Icon }
 import router
 import widgets/dialog
+import widgets/toasts
 import ./records
 
 pub view Layout(children: view()) {
@@ -27,6 +28,7 @@ pub view Layout(children: view()) {
       children()
     </main>
     <dialog.ConfirmDialog/>
+    <toasts.ToastList/>
   </div>
 }
 

@@ -17,3 +17,24 @@ pub fn add_stiffener(tab: BrowserTab, distance: Str = "2000") {
 }
 
 pub fn problems(tab: BrowserTab) -> List<Text> { tab.texts(css("form .alert[role=alert]")) }
+
+pub fn type_pass(tab: BrowserTab, number: Int, current: Str, voltage: Str, speed: Str) {
+  tab.type("Pass {number} current", current)
+  tab.type("Pass {number} voltage", voltage)
+  tab.type("Pass {number} speed", speed)
+}
+
+// Fills in a fillet weld of one pass, which conforms.
+pub fn fill_weld(tab: BrowserTab, day: Str = "2027-02-01") {
+  tab.type("Procedure", "WPS-101 Flux-cored fillets")
+  tab.type("Position", "Flat")
+  fill_work(tab, day)
+}
+
+pub fn fill_work(tab: BrowserTab, day: Str) {
+  tab.type("Welder", "Ada Okafor (W11)")
+  tab.type("Welding date", day)
+  type_pass(tab, 1, "250", "28", "300")
+}
+
+pub fn outcomes(tab: BrowserTab) -> List<Text> { tab.texts(css(".attempt .badge")) }

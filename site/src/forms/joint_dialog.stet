@@ -5,6 +5,7 @@ import ../parts/problem { Problem }
 import ../records
 import ../rules/beam { Beam }
 import ../rules/joint { Setup }
+import ../rules/refusal { Refusal }
 import ../rules/terms { Detail }
 import ../rules/units { Distance, Plates, Thickness }
 import ../words { refusal_text }
@@ -22,7 +23,8 @@ pub view JointDialog(id: Int, beam: Beam, number: Int? = none, setup: Setup? = n
     plates = Plates { first: @first else return, second: @second else return }
     entered = Setup { detail: @detail, distance: @distance else return, plates }
     if number is some(existing) {
-      records.apply(id, :joint(existing, :set_up(entered)))
+      seen = beam.joints.get(existing) else fail Refusal.no_such_joint
+      records.apply(id, :joint(existing, seen, :set_up(entered)))
     } else {
       _ = records.add_joint(id, entered)
     }

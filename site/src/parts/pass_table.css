@@ -1,7 +1,7 @@
 th small { display: block; font-weight: 400; white-space: normal }
-.figure { font-variant-numeric: tabular-nums }
+.figure { line-height: 1.5rem; font-variant-numeric: tabular-nums }
 .figure:not([data-side=within]) { color: var(--bad); font-weight: 700 }
-.figure small { display: inline; color: inherit }
+.figure small { line-height: 1; display: inline; color: inherit }
 
 .track {
   position: relative;

@@ -20,7 +20,7 @@ pub data Entry {
 }
 
 // What's still to be entered. `pass` has the row's index.
-pub type Gap = welder | day | procedure | position | pass(Int, Reading)
+pub type Gap = procedure | position | welder | day | pass(Int, Reading)
 
 fn Row.amps(self) -> Amps? { Amps.of(try @current.trim().to_int()) }
 
@@ -73,10 +73,10 @@ pub fn Entry.to_weld(self) -> Weld {
 
   Weld {
     extent: @extent,
-    welder: @welder else fail Gap.welder,
-    day: @day else fail Gap.day,
     procedure: @procedure else fail Gap.procedure,
     position: @position else fail Gap.position,
+    welder: @welder else fail Gap.welder,
+    day: @day else fail Gap.day,
     passes: @complete_passes(),
   }
 }

@@ -3,7 +3,7 @@ import json { Json }
 import time { Date }
 import unicode
 import ./beam { Beam, JointChange, Piece, Release }
-import ./joint { Setup }
+import ./joint { Joint, Setup }
 import ./refusal { Refusal }
 
 pub type Plant { pub readonly beams: Map<Int, Beam>, next_id: Int }
@@ -12,7 +12,12 @@ pub type Plant { pub readonly beams: Map<Int, Beam>, next_id: Int }
 
 pub Plant is Json
 
-pub type Change = describe(Piece) | joint(Int, JointChange) | remove_joint(Int) | sign(Release)
+// `seen` is the joint as the inspector saw it, since another tab may have changed it since.
+pub type Change =
+  | describe(Piece)
+  | joint(number: Int, seen: Joint, step: JointChange)
+  | remove_joint(Int)
+  | sign(Release)
 
 pub fn Plant.new() -> Plant { Plant { beams: Map(), next_id: 1 } }
 
@@ -50,7 +55,10 @@ pub fn Plant.change(edit self, id: Int, change: Change, today: Date) {
   edit beam = @beams.get(id) else fail Refusal.no_such_beam
   match change {
     :describe(piece) => beam.describe(piece)
-    :joint(number, step) => beam.change_joint(number, step, today)
+    :joint(number, seen, step) => {
+      if beam.joints.get(number) != seen { fail Refusal.out_of_date }
+      beam.change_joint(number, step, today)
+    }
     :remove_joint(number) => beam.remove_joint(number)
     :sign(release) => beam.sign(release, today)
   }

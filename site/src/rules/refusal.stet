@@ -17,3 +17,4 @@ pub type Refusal =
   | released
   | no_such_beam
   | mark_taken
+  | out_of_date

@@ -2,6 +2,7 @@ import icons { Icon }
 import router
 import widgets/dialog
 import widgets/menus
+import ../drafts
 import ../drawings/beam_drawing { BeamDrawing }
 import ../forms/beam_dialog { BeamDialog }
 import ../forms/joint_dialog { JointDialog }
@@ -72,6 +73,7 @@ action ask_to_delete(id: Int, mark: Text) {
     is_destructive: true,
   ) {
     records.remove_beam(id)
+    drafts.forget_beam(id)
     router.replace("/")
   }
 }

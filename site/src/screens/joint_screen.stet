@@ -1,4 +1,6 @@
 import icons { Icon }
+import ../drafts { Place }
+import ../forms/weld_form { WeldForm }
 import ../layout { Layout, Missing }
 import ../parts/attempt_card { AttemptCard, RecordedAttempt }
 import ../parts/badges { StatusBadge, StatusIcon }
@@ -20,7 +22,7 @@ view JointScreen(id: Int, number: Int) at "/beams/{id}/joints/{number}" in Layou
         <StatusBadge status={joint.status()}>{joint.status().label}</StatusBadge>
       </div>
     </header>
-    <History number={number} joint={joint}/>
+    <History id={id} number={number} joint={joint}/>
   } else {
     <Missing what="joint"/>
   }
@@ -43,12 +45,19 @@ view JointLinks(id: Int, beam: Beam, current: Int) {
   </nav>
 }
 
-view History(number: Int, joint: Joint) {
+view History(id: Int, number: Int, joint: Joint) {
+  live next = joint.attempts.size
+
   <div class="stack history">
     <h2 class="sr-only">"History"</h2>
     for index, attempt in joint.attempts key index {
       <AttemptCard number={number} joint={joint} index={index}>
         <RecordedAttempt attempt={attempt} seam={joint.seam()} is_repair={index > 0}/>
+      </AttemptCard>
+    }
+    if joint.status() is :unwelded | :failed {
+      <AttemptCard key={@next} number={number} joint={joint} index={@next}>
+        <WeldForm place={Place { beam: id, joint: number, attempt: @next }} joint={joint}/>
       </AttemptCard>
     }
   </div>

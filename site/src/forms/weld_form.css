@@ -1,0 +1,1 @@
+button { align-self: stretch; justify-self: stretch; min-height: 2.6rem }

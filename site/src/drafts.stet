@@ -23,3 +23,10 @@ pub fn forget(place: Place) {
 pub fn forget_beam(id: Int) {
   @store.change(it => it.entries.retain((place, _) => place.beam != id))
 }
+
+live last_inspector = storage.slot<Text>("inspector", "")
+
+// The name that was last signed in this browser, which the next form starts with.
+pub live inspector = @last_inspector.value
+
+pub fn remember_inspector(name: Text) { @last_inspector.set(name) }

@@ -38,3 +38,9 @@ pub fn fill_work(tab: BrowserTab, day: Str) {
 }
 
 pub fn outcomes(tab: BrowserTab) -> List<Text> { tab.texts(css(".attempt .badge")) }
+
+pub fn accept(tab: BrowserTab) {
+  tab.type("Inspector", "Mei Lin")
+  tab.click("Accept")
+  tab.click("Record inspection")
+}

@@ -57,6 +57,21 @@ pub fn Entry.next_for(joint: Joint) -> Entry {
   }
 }
 
+pub fn Entry.from_weld(weld: Weld) -> Entry {
+  Entry {
+    extent: weld.extent,
+    procedure: weld.procedure,
+    welder: weld.welder,
+    day: weld.day,
+    position: weld.position,
+    rows: weld.passes.map(it => Row {
+      current: "{it.current}",
+      voltage: "{it.voltage}",
+      speed: "{it.speed}",
+    }),
+  }
+}
+
 // A pass for each row, which is none if it can't be read. Blank rows at the end don't count.
 pub fn Entry.passes(self) -> List<Pass?> {
   last = @rows.find_last_where(row => not row.is_blank()) else return []

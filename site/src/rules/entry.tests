@@ -22,3 +22,7 @@ test "a reading has to be a number above zero" {
   expect with_rows([Row { ..typed, voltage: text }]).to_weld() fails :pass(0, :voltage)
   expect with_rows([Row { ..typed, speed: text }]).to_weld() fails :pass(0, :speed)
 }
+
+test "a weld that's put back in the form reads as the same weld" (weld: Weld) {
+  expect Entry.from_weld(weld).to_weld() == weld
+}

@@ -1,9 +1,11 @@
 import icons { Icon }
 import ../drafts { Place }
+import ../forms/inspection_form { InspectionForm }
 import ../forms/weld_form { WeldForm }
 import ../layout { Layout, Missing }
 import ../parts/attempt_card { AttemptCard, RecordedAttempt }
 import ../parts/badges { StatusBadge, StatusIcon }
+import ../parts/corrections { Corrections }
 import ../records
 import ../rules/beam { Beam }
 import ../rules/joint { Joint }
@@ -19,12 +21,28 @@ view JointScreen(id: Int, number: Int) at "/beams/{id}/joints/{number}" in Layou
         <p>{setup_text(joint.setup)}</p>
       </hgroup>
       <div class="row standing">
+        <Corrections id={id} beam={beam} number={number} joint={joint}/>
+        <OpenStepLink number={number} joint={joint}/>
         <StatusBadge status={joint.status()}>{joint.status().label}</StatusBadge>
       </div>
     </header>
     <History id={id} number={number} joint={joint}/>
+    if joint.status() == :accepted and beam.release is none { <NextStep id={id} beam={beam}/> }
   } else {
     <Missing what="joint"/>
+  }
+}
+
+// The step that's waiting is at the foot of the history, which may be long.
+view OpenStepLink(number: Int, joint: Joint) {
+  live count = joint.attempts.size
+
+  if joint.status() == :failed {
+    <a class="button" href="#j{number}-{@count}">
+      <Icon name={icons.arrow_down}/>"Enter the repair"
+    </a>
+  } else if joint.status() == :uninspected {
+    <a class="button" href="#j{number}-{@count - 1}"><Icon name={icons.arrow_down}/>"Inspect"</a>
   }
 }
 
@@ -53,12 +71,31 @@ view History(id: Int, number: Int, joint: Joint) {
     for index, attempt in joint.attempts key index {
       <AttemptCard number={number} joint={joint} index={index}>
         <RecordedAttempt attempt={attempt} seam={joint.seam()} is_repair={index > 0}/>
+        if attempt.status(joint.seam()) == :uninspected {
+          <InspectionForm id={id} number={number} joint={joint}/>
+        }
       </AttemptCard>
     }
     if joint.status() is :unwelded | :failed {
       <AttemptCard key={@next} number={number} joint={joint} index={@next}>
         <WeldForm place={Place { beam: id, joint: number, attempt: @next }} joint={joint}/>
       </AttemptCard>
+    }
+  </div>
+}
+
+view NextStep(id: Int, beam: Beam) {
+  live open = beam.joints.keys().first_where(number => beam.joints[number].status() != :accepted)
+
+  <div class="row">
+    if @open is some(number) {
+      <a class="button primary" href="/beams/{id}/joints/{number}">
+        "Go on to J{number}"<Icon name={icons.arrow_right}/>
+      </a>
+    } else {
+      <a class="button primary" href="/beams/{id}">
+        "Every joint is accepted. Back to the beam"<Icon name={icons.arrow_right}/>
+      </a>
     }
   </div>
 }

@@ -1,0 +1,67 @@
+// The corrections that are allowed while a joint's latest step has no result.
+import icons { Icon }
+import router
+import widgets/dialog
+import widgets/toasts
+import ../drafts { Place }
+import ../forms/joint_dialog { JointDialog }
+import ../records
+import ../rules/beam { Beam }
+import ../rules/entry { Entry }
+import ../rules/joint { Joint }
+import ../rules/plant { Change }
+import ../words { refusal_text }
+
+pub view Corrections(id: Int, beam: Beam, number: Int, joint: Joint) {
+  var is_editing = false
+
+  if joint.status() == :unwelded {
+    <button class="ghost" on.click={@is_editing = true}>
+      <Icon name={icons.pencil}/>"Edit joint"
+    </button>
+    <button class="ghost" on.click={ask_to_remove(id, number)}>
+      <Icon name={icons.trash}/>"Remove joint"
+    </button>
+    if @is_editing {
+      <JointDialog
+        id={id}
+        beam={beam}
+        number={number}
+        setup={joint.setup}
+        on.close={@is_editing = false}
+      />
+    }
+  } else if joint.status() == :uninspected {
+    <button class="ghost" on.click={reopen(id, number, joint)}>
+      <Icon name={icons.pencil}/>"Correct the latest weld"
+    </button>
+  }
+}
+
+// Returns false, and says why, if the change is refused.
+fn try_change(id: Int, change: Change) -> Bool {
+  records.apply(id, change) catch refusal {
+    toasts.show(refusal_text(refusal), kind: :warning)
+    return false
+  }
+
+  true
+}
+
+// Moves the latest weld from the record back into the form.
+fn reopen(id: Int, number: Int, joint: Joint) {
+  latest = joint.attempts.last() else return
+  index = joint.attempts.size - 1
+  drafts.keep(Place { beam: id, joint: number, attempt: index }, Entry.from_weld(latest.weld))
+  if try_change(id, :joint(number, joint, :withdraw)) { router.replace("#j{number}-{index}") }
+}
+
+action ask_to_remove(id: Int, number: Int) {
+  skip if running
+
+  if not await dialog.confirm("Remove J{number}?", accept: "Remove", is_destructive: true) {
+    return
+  }
+
+  if try_change(id, :remove_joint(number)) { router.replace("/beams/{id}") }
+}

@@ -1,0 +1,32 @@
+import test_tabs { css, open_tab }
+import ../steps { accept, fill_weld, outcomes }
+
+with test_tabs
+
+test "a weld can be corrected until it has a result" {
+  tab = open_tab("/beams/2/joints/3")
+  tab.click("Correct the latest weld")
+  expect outcomes(tab) == ["Failed", "Failed", "Not recorded yet"]
+  expect not tab.is_visible("Correct the latest weld")
+  tab.type("Pass 2 speed", "290")
+  tab.click("Record weld")
+  expect tab.texts(css("#j3-2 td:last-child .figure")) == ["1.60", "1.71"]
+  accept(tab)
+  expect not tab.is_visible("Correct the latest weld") and not tab.is_visible("Remove joint")
+}
+
+test "a weld that's being entered is checked again when its plates are corrected" {
+  tab = open_tab("/beams/2/joints/7")
+  fill_weld(tab)
+  tab.click("Edit joint")
+  tab.type("Second plate's thickness, in mm", "45")
+  tab.click("Save joint")
+  expect tab.is_visible("It's for 6–40 mm plate, and this is 14 + 45 mm.")
+}
+
+test "a joint that hasn't been welded can be removed" {
+  tab = open_tab("/beams/2/joints/7")
+  tab.click("Remove joint")
+  tab.click("Remove")
+  expect tab.address() == "/beams/2" and tab.count(css(".row-link")) == 6
+}

@@ -60,3 +60,8 @@ h3 { font-size: 1.1rem }
 .back { display: inline-flex; align-items: center; gap: .3rem; margin-inline-end: auto; text-decoration: none }
 .passes.editing :is(th, td):last-child { width: 2.6rem; padding-inline: 0 }
 .passes td:has(.needle:not([data-side=within])) input { border-color: var(--bad); color: var(--bad); background: var(--destructive-soft) }
+
+@media print {
+  :root { font-size: 11px; --font-size: 11px; --spacing: 3px }
+  .weld-sheet { grid-template-columns: minmax(0, 1fr) 19rem }
+}

@@ -2,10 +2,12 @@
 import locale
 import storage
 import time { Date }
+import widgets/toasts
 import ./rules/beam { Beam }
 import ./rules/joint { Setup }
 import ./rules/plant { Change }
 import ./rules/samples { sample_plant }
+import ./words { refusal_text }
 
 live store = storage.slot("records", sample_plant(), area: :unsent)
 
@@ -27,4 +29,14 @@ pub fn add_joint(id: Int, setup: Setup) -> Int {
 pub fn apply(id: Int, change: Change) {
   day = today()
   @store.change(plant => plant.change(id, change, day))
+}
+
+// For a change that has no form left to show a refusal in. Returns whether it was made.
+pub fn apply_or_warn(id: Int, change: Change) -> Bool {
+  apply(id, change) catch refusal {
+    toasts.show(refusal_text(refusal), kind: :warning)
+    return false
+  }
+
+  true
 }

@@ -5,7 +5,7 @@ import ./rules/terms { Position }
 import ./rules/units { Limits, Plates, Tenths }
 import ./rules/weld { Extent, Seam }
 import ./rules/attempt { Attempt, Status }
-import ./rules/joint { Setup }
+import ./rules/joint { Joint, Setup }
 import ./rules/refusal { Refusal }
 
 pub fn thickness_text(thickness: Tenths) -> Text { thickness.text().without_trailing_zeros() }
@@ -82,4 +82,14 @@ pub fn failure_text(attempt: Attempt, seam: Seam) -> Text {
 pub fn setup_text(setup: Setup) -> Text {
   distance = setup.distance.with_commas()
   "{setup.detail.shape.label} weld · {plates_text(setup.plates)} · {distance} mm from the left end"
+}
+
+pub fn acceptance_text(joint: Joint) -> Text {
+  if joint.status() == :accepted
+      and joint.attempts.last() is some(Attempt { inspection: some(final), .. }) {
+    weld = unicode.lower(attempt_title(joint.attempts.size - 1))
+    "Final acceptance: {weld}, by {final.inspector} on {locale.date(final.day)}"
+  } else {
+    "Not accepted: {unicode.lower(joint.status().label)}"
+  }
 }

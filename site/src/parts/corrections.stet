@@ -2,15 +2,12 @@
 import icons { Icon }
 import router
 import widgets/dialog
-import widgets/toasts
 import ../drafts { Place }
 import ../forms/joint_dialog { JointDialog }
 import ../records
 import ../rules/beam { Beam }
 import ../rules/entry { Entry }
 import ../rules/joint { Joint }
-import ../rules/plant { Change }
-import ../words { refusal_text }
 
 pub view Corrections(id: Int, beam: Beam, number: Int, joint: Joint) {
   var is_editing = false
@@ -38,22 +35,14 @@ pub view Corrections(id: Int, beam: Beam, number: Int, joint: Joint) {
   }
 }
 
-// Returns false, and says why, if the change is refused.
-fn try_change(id: Int, change: Change) -> Bool {
-  records.apply(id, change) catch refusal {
-    toasts.show(refusal_text(refusal), kind: :warning)
-    return false
-  }
-
-  true
-}
-
 // Moves the latest weld from the record back into the form.
 fn reopen(id: Int, number: Int, joint: Joint) {
   latest = joint.attempts.last() else return
   index = joint.attempts.size - 1
   drafts.keep(Place { beam: id, joint: number, attempt: index }, Entry.from_weld(latest.weld))
-  if try_change(id, :joint(number, joint, :withdraw)) { router.replace("#j{number}-{index}") }
+  if records.apply_or_warn(id, :joint(number, joint, :withdraw)) {
+    router.replace("#j{number}-{index}")
+  }
 }
 
 action ask_to_remove(id: Int, number: Int) {
@@ -63,5 +52,5 @@ action ask_to_remove(id: Int, number: Int) {
     return
   }
 
-  if try_change(id, :remove_joint(number)) { router.replace("/beams/{id}") }
+  if records.apply_or_warn(id, :remove_joint(number)) { router.replace("/beams/{id}") }
 }

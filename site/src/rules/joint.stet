@@ -57,6 +57,12 @@ pub fn Joint.status(self) -> Status {
   latest.status(@seam())
 }
 
+pub fn Joint.pass_count(self) -> Int { @attempts.sum(attempt => attempt.weld.passes.size) }
+
+pub fn Joint.failure_count(self) -> Int { @attempts.count(it => it.status(@seam()) == :failed) }
+
+pub fn Joint.repair_count(self) -> Int { max(0, @attempts.size - 1) }
+
 // The procedure that a local repair has to follow, or none if the whole weld has to be made.
 pub fn Joint.local_procedure(self) -> Procedure? {
   latest = try @attempts.last()

@@ -6,6 +6,7 @@ import ../drafts
 import ../drawings/beam_drawing { BeamDrawing }
 import ../forms/beam_dialog { BeamDialog }
 import ../forms/joint_dialog { JointDialog }
+import ../forms/release_form { ReleaseForm }
 import ../layout { Layout, Missing }
 import ../parts/badges { Progress }
 import ../parts/joints_table { JointsTable }
@@ -28,17 +29,22 @@ view Overview(id: Int, beam: Beam) {
     <hgroup><h1>"Beam {beam.piece.mark}"</h1><p>{beam.piece.summary()}</p></hgroup>
     <div class="row">
       <BeamMenu id={id} beam={beam}/>
+      <a class="button" href="/beams/{id}/record"><Icon name={icons.file_text}/>"Full record"</a>
       if beam.release is none {
-        <button class="primary" on.click={@is_adding = true}>
+        <button class.primary={not beam.is_complete()} on.click={@is_adding = true}>
           <Icon name={icons.plus}/>"Add joint"
         </button>
       }
     </div>
   </header>
+  if beam.is_complete() and beam.release is none { <ReleaseForm id={id}/> }
   <BeamDrawing beam={beam} id={id}/>
   <section>
     <header><h2>"Joints"</h2><Progress beam={beam}/></header>
     <JointsTable id={id} beam={beam}/>
+    if not beam.is_complete() {
+      <p class="muted">"The beam can be released once every joint is accepted."</p>
+    }
   </section>
   if @is_adding {
     <JointDialog id={id} beam={beam} on.close={@is_adding = false}/>

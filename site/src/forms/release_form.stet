@@ -1,0 +1,37 @@
+import icons { Icon }
+import router
+import unicode
+import widgets/dialog
+import ../drafts
+import ../parts/problem { Problem }
+import ../records
+import ../rules/beam { Release }
+
+pub view ReleaseForm(id: Int) {
+  var inspector = drafts.inspector
+  var problem: Text? = none
+
+  action sign() {
+    skip if running
+
+    name: Text = unicode.trim(@inspector)
+    @problem = if name.is_empty() { "Enter your name to sign." } else { none }
+    if @problem is not none { return }
+    detail = "Its record is signed with today's date and locked. No joint can be added afterward."
+    if not await dialog.confirm("Release this beam?", detail: detail, accept: "Release") { return }
+
+    drafts.remember_inspector(name)
+    if records.apply_or_warn(id, :sign(Release { inspector: name, day: records.today() })) {
+      router.push("/beams/{id}/record")
+    }
+  }
+
+  <form aria-label="Release" on.submit={sign()}>
+    <hgroup>
+      <h2>"Every joint is accepted"</h2><p>"Sign the record, and the beam may leave the plant."</p>
+    </hgroup>
+    <label>"Signed by" <input autocomplete="name" value={edit @inspector}/></label>
+    <button class="primary"><Icon name={icons.stamp}/>"Sign and release"</button>
+    <Problem text={@problem}/>
+  </form>
+}

@@ -1,0 +1,61 @@
+import test_tabs { BrowserTab, css, open_tab }
+import ../steps { accept, add_stiffener, fill_weld, outcomes, problems, start_beam }
+
+with test_tabs
+
+test "a finished record traces each joint to its final acceptance" {
+  tab = open_tab("/beams/1/record")
+  expect tab.texts(css(".stamp")) == ["Released Ines Carvalho, Dec 11, 2026"]
+  expect tab.texts(css(".stats dd")) == ["4 of 4", "10", "1", "1"]
+  expect outcomes(tab) == ["Accepted", "Accepted", "Failed", "Accepted", "Accepted"]
+  expect tab.texts(css(".acceptance")) == [
+    "Final acceptance: first weld, by Ines Carvalho on Dec 8, 2026",
+    "Final acceptance: first weld, by Ines Carvalho on Dec 8, 2026",
+    "Final acceptance: repair 1, by Ines Carvalho on Dec 10, 2026",
+    "Final acceptance: first weld, by Ines Carvalho on Dec 10, 2026",
+  ]
+}
+
+test "an unfinished record says so, and lists every pass" {
+  tab = open_tab("/beams/2/record")
+  expect tab.texts(css(".stamp b")) == ["Not released"]
+  expect tab.texts(css(".stats dd")) == ["3 of 7", "28", "4", "2"]
+  expect tab.count(css("td:last-child .figure")) == 28
+  expect tab.texts(css(".acceptance"))[2] == "Not accepted: needs inspection"
+}
+
+fn ready_beam() -> BrowserTab {
+  tab = open_tab("/")
+  start_beam(tab, "C-1")
+  add_stiffener(tab)
+  expect not tab.is_visible("Sign and release")
+  tab.click("J1 Stiffener at 2,000 mm")
+  fill_weld(tab)
+  tab.click("Record weld")
+  accept(tab)
+  tab.click("Every joint is accepted. Back to the beam")
+  tab
+}
+
+test "a beam goes from an empty record to a signed and locked one" {
+  tab = ready_beam()
+  tab.type("Signed by", " ")
+  tab.click("Sign and release")
+  expect problems(tab) == ["Enter your name to sign."]
+  tab.type("Signed by", "Rosa Diaz")
+  tab.click("Sign and release")
+  tab.click("Release")
+  expect tab.texts(css(".stamp")) == ["Released Rosa Diaz, Mar 1, 2027"]
+  tab.click("Beam C-1")
+  expect not tab.is_visible("Add joint") and not tab.is_visible("Sign and release")
+}
+
+test "a joint that another tab adds during the signing stops the release" {
+  tab = ready_beam()
+  tab.click("Sign and release")
+  add_stiffener(open_tab("/beams/3"))
+  tab.click("Release")
+  expect tab.is_visible("Every joint has to be accepted first.")
+  tab.click("Full record")
+  expect tab.texts(css(".stamp b")) == ["Not released"]
+}

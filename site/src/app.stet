@@ -5,7 +5,9 @@ import ./records
 import ./screens/beam_screen
 import ./screens/home
 import ./screens/joint_screen
+import ./screens/procedures_screen
 import ./screens/record_screen
+import ./screens/welders_screen
 
 // Deleting a whole record is the one way to lose a result, so the page always asks first.
 claim before records.remove_beam(_) { dialog.confirm returned true }

@@ -17,6 +17,12 @@ pub view Layout(children: view()) {
         <a href="/" aria-current={if @section == "beams" { "page" }}>
           <Icon name={icons.clipboard_list}/>"Beams"
         </a>
+        <a href="/procedures" aria-current={if @section == "procedures" { "page" }}>
+          <Icon name={icons.book_open}/>"Procedures"
+        </a>
+        <a href="/welders" aria-current={if @section == "welders" { "page" }}>
+          <Icon name={icons.hard_hat}/>"Welders"
+        </a>
       </nav>
     </header>
     <main class="flow">

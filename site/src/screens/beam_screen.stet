@@ -10,6 +10,7 @@ import ../forms/release_form { ReleaseForm }
 import ../layout { Layout, Missing }
 import ../parts/badges { Progress }
 import ../parts/joints_table { JointsTable }
+import ../record_files
 import ../records
 import ../rules/beam { Beam }
 
@@ -59,6 +60,7 @@ view BeamMenu(id: Int, beam: Beam) {
     if beam.release is none {
       <menus.MenuItem on.click={@is_editing = true}>"Edit details"</menus.MenuItem>
     }
+    <menus.MenuItem on.click={record_files.download(beam)}>"Download a copy"</menus.MenuItem>
     <menus.MenuItem on.click={ask_to_delete(id, beam.piece.mark)}>
       "Delete this record"
     </menus.MenuItem>

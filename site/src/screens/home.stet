@@ -1,8 +1,10 @@
 import icons { Icon }
+import uploads
 import ../drawings/beam_drawing { BeamDrawing }
 import ../forms/beam_dialog { BeamDialog }
 import ../layout { Layout }
 import ../parts/badges { Progress }
+import ../record_files
 import ../records
 import ../rules/beam { Beam }
 
@@ -16,9 +18,18 @@ view Home() at "/" in Layout {
       <h1>"Every pass checked. Every joint traced."</h1>
       <p>"Document a steel beam's welds before it leaves the plant. Open a beam to begin."</p>
     </hgroup>
-    <button class="primary" on.click={@is_adding = true}>
-      <Icon name={icons.plus}/>"New beam"
-    </button>
+    <div class="row">
+      <uploads.FileButton
+        accept=".json"
+        multiple={false}
+        on.files={for file in value { record_files.open(file) }}
+      >
+        <Icon name={icons.folder_open}/>"Open a file"
+      </uploads.FileButton>
+      <button class="primary" on.click={@is_adding = true}>
+        <Icon name={icons.plus}/>"New beam"
+      </button>
+    </div>
   </header>
   if @is_adding { <BeamDialog on.close={@is_adding = false}/> }
   if records.beams.is_empty() {

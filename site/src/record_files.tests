@@ -1,0 +1,36 @@
+import test_tabs { BrowserTab, css, open_tab }
+
+with test_tabs
+
+fn downloaded() -> Text {
+  tab = open_tab("/beams/1")
+  tab.click("More")
+  tab.click("Download a copy")
+  file = tab.downloads()[0]
+  expect file.name == "weld-record-B-117.json"
+  file.text()
+}
+
+fn opened(text: Str) -> BrowserTab {
+  tab = open_tab("/", browser: "office")
+  tab.add_file("record.json", "application/json", text.bytes)
+  tab.type(css("input[type=file]"), "record.json")
+  tab
+}
+
+test "a downloaded record opens in another browser, with its failures" {
+  tab = opened(downloaded().replace("B-117", "B-118"))
+  tab.click("Full record")
+  expect tab.texts(css("h1")) == ["Weld record B-118"]
+  expect tab.texts(css(".stats dd")) == ["4 of 4", "10", "1", "1"]
+}
+
+test "a file can't replace a record that's already here" {
+  expect opened(downloaded()).is_visible("B-117 wasn't opened. Another beam already has that mark.")
+}
+
+test "a released record that's been given an unqualified welder isn't opened" {
+  tab = opened(downloaded().replace("B-117", "B-118").replace("tanaka", "novak"))
+  expect tab.is_visible("That file isn't a weld record, or its history breaks the rules.")
+  expect tab.count(css("article")) == 2
+}

@@ -81,7 +81,7 @@ fn shortfall(held: Qualification, work: Work, day: Date) -> Text {
 }
 
 // A pass that's none hasn't been filled in yet.
-fn check_passes(procedure: Procedure, seam: Seam, position: Position, passes: [Pass?]) -> Check {
+fn check_passes(procedure: Procedure, seam: Seam, position: Position?, passes: [Pass?]) -> Check {
   var reasons = List<Text>()
   for index, entered in passes {
     pass = entered else continue
@@ -111,35 +111,43 @@ fn breaches(procedure: Procedure, pass: Pass, number: Int) -> List<Text> {
 }
 
 // Another procedure for the same work, which would have allowed a pass that this one doesn't.
-fn lender(procedure: Procedure, seam: Seam, position: Position, pass: Pass) -> Procedure? {
+fn lender(procedure: Procedure, seam: Seam, position: Position?, pass: Pass) -> Procedure? {
   if procedure.allows(pass) { return none }
+  chosen = try position
   Procedure.all.first_where(other => {
     other.process == procedure.process
-      and seam.misfits(other, position).is_empty()
+      and seam.misfits(other, chosen).is_empty()
       and other.allows(pass)
   })
 }
 
 // The checks that can be made so far. Each of the others says what it's waiting for.
 pub fn checks_so_far(entry: Entry, seam: Seam) -> List<Check> {
-  var checks: List<Check> = [
-    Check { title: "Choose the procedure and position", status: :unwelded },
-    Check { title: "Say who welded it, and when", status: :unwelded },
-    Check { title: "Enter all three readings of each pass", status: :unwelded },
+  [
+    procedure_so_far(entry, seam) else waiting("Procedure", "the procedure and the position"),
+    welder_so_far(entry, seam) else waiting("Welder", "the procedure, position, welder and date"),
+    passes_so_far(entry, seam) else waiting("Passes", "the procedure, and each pass's readings"),
   ]
+}
 
-  (some(procedure), some(position)) = (entry.procedure, entry.position) else return checks
-  checks[0] = check_procedure(procedure, seam, position)
-  if entry.welder is some(welder) and entry.day is some(day) {
-    checks[1] =
-      check_welder(welder, Work { process: procedure.process, position, plates: seam.plates }, day)
-  }
+fn waiting(subject: Str, needs: Str) -> Check {
+  Check { title: "{subject} not checked yet", status: :unwelded, reasons: ["This needs {needs}."] }
+}
 
+fn procedure_so_far(entry: Entry, seam: Seam) -> Check? {
+  check_procedure(try entry.procedure, seam, try entry.position)
+}
+
+fn welder_so_far(entry: Entry, seam: Seam) -> Check? {
+  process = try entry.procedure?.process
+  work = Work { process, position: try entry.position, plates: seam.plates }
+  check_welder(try entry.welder, work, try entry.day)
+}
+
+// One bad pass fails this at once, but it takes all of them to pass it.
+fn passes_so_far(entry: Entry, seam: Seam) -> Check? {
   passes = entry.passes()
-  verdict = check_passes(procedure, seam, position, passes)
-  if verdict.status == :failed or not (passes.is_empty() or passes.has(none)) {
-    checks[2] = verdict
-  }
-
-  checks
+  verdict = check_passes(try entry.procedure, seam, entry.position, passes)
+  is_unfinished = passes.is_empty() or passes.has(none)
+  if is_unfinished and verdict.status != :failed { none } else { verdict }
 }

@@ -21,6 +21,14 @@ pub view PassEditor(edit rows: List<Row>, procedure: Procedure?) {
     focus_reading(index, :current)
   }
 
+  fn go_on_from(index: Int, reading: Reading) {
+    match reading {
+      :current => focus_reading(index, :voltage)
+      :voltage => focus_reading(index, :speed)
+      :speed | :heat => go_to_pass(index + 1)
+    }
+  }
+
   fn remove(index: Int) {
     _ = @rows.remove(index)
     go_to_pass(max(0, index - 1))
@@ -33,28 +41,20 @@ pub view PassEditor(edit rows: List<Row>, procedure: Procedure?) {
       row = @rows.get(index) else return
       if Reading.from_name(field) is some(reading) {
         shown = gauge_for(procedure, row, reading)
-        match reading {
-          :current => <ReadingField
-            text={edit @rows[index].current}
-            index={index}
-            reading={reading}
-            on.done={focus_reading(index, :voltage)}
-          />
-          :voltage => <ReadingField
-            text={edit @rows[index].voltage}
-            index={index}
-            reading={reading}
-            on.done={focus_reading(index, :speed)}
-          />
-          :speed => <ReadingField
-            text={edit @rows[index].speed}
-            index={index}
-            reading={reading}
-            on.done={go_to_pass(index + 1)}
-          />
-          :heat => <output aria-label="Pass {index + 1} heat input">
+        if reading == :heat {
+          <output aria-label="Pass {index + 1} heat input">
             if shown is some(it) { <Figure shown={it}/> } else { "–" }
           </output>
+        } else {
+          <input
+            id="pass-{index}-{reading.name}"
+            aria-label="Pass {index + 1} {reading.name}"
+            inputmode="decimal"
+            autocomplete="off"
+            value={row.typed(reading)}
+            on.input={@rows[index].set(reading, value)}
+            on.keydown.enter.prevent={go_on_from(index, reading)}
+          />
         }
         <Needle shown={shown}/>
       } else if field == "actions" {
@@ -77,15 +77,4 @@ pub view PassEditor(edit rows: List<Row>, procedure: Procedure?) {
     </button>
     <small class="muted wide-only">"Enter moves on to the next reading."</small>
   </div>
-}
-
-view ReadingField(edit text: Text, index: Int, reading: Reading, on.done) {
-  <input
-    id="pass-{index}-{reading.name}"
-    aria-label="Pass {index + 1} {reading.name}"
-    inputmode="decimal"
-    autocomplete="off"
-    value={edit @text}
-    on.keydown.enter.prevent={on.done()}
-  />
 }

@@ -46,6 +46,12 @@ pub view WeldForm(place: Place, joint: Joint) {
 
   <form class="weld-sheet" on.submit={submit()}>
     <div class="stack">
+      if not joint.seam().is_weldable() {
+        <p class="alert warning">
+          "No procedure is approved for these plates, so this joint can't be accepted. "
+          "Their thicknesses can be corrected only before a weld is recorded."
+        </p>
+      }
       if place.attempt > 0 {
         <ExtentField entry={edit @entry} local_procedure={joint.local_procedure()}/>
       }

@@ -61,7 +61,7 @@ test "an unfinished form says what's missing, and goes there" {
   fill_weld(tab, day: "2027-03-02")
   tab.click("Add pass")
   tab.type("Pass 2 current", "250")
-  expect tab.is_visible("Enter all three readings of each pass")
+  expect tab.is_visible("Passes not checked yet")
   tab.click("Record weld")
   expect problems(tab) == ["Pass 2 needs a voltage such as 27.5."]
     and tab.is_focused("Pass 2 voltage")
@@ -88,4 +88,30 @@ test "a failure that two tabs are both confirming is recorded once" {
   second.click("Record failure")
   expect second.has_text(css(".toast"), "changed in another tab")
   expect outcomes(second) == ["Failed", "Not recorded yet"]
+}
+
+test "a bad pass fails as soon as there's a procedure to check it against" {
+  tab = open_tab("/beams/2/joints/7")
+  tab.type("Procedure", "WPS-101 Flux-cored fillets")
+  type_pass(tab, 1, "277", "27.1", "250")  // 1.8016 kJ/mm
+  expect tab.texts(css("output")) == ["1.81 over"]
+  expect tab.texts(css(".checks b"))
+    == ["Procedure not checked yet", "Welder not checked yet", "Not every pass is within WPS-101"]
+}
+
+test "a long weld can be typed to its end, and a slip far above is found" {
+  tab = filled_form()
+  row = `{"current":"250","voltage":"28","speed":"300"}`
+  draft = tab.stored(:local, "drafts") else panic("the draft wasn't kept")
+  tab.store(:local, "drafts", draft.replace(row, "{row},".repeat(58) + row))
+  tab.reload()
+  tab.type("Pass 1 speed", "30o")
+  tab.press_in("Pass 59 speed", "enter")
+  expect tab.is_focused("Pass 60 current")
+  type_pass(tab, 60, "250", "28", "300")
+  tab.click("Record weld")
+  expect tab.is_focused("Pass 1 speed")
+  tab.type("Pass 1 speed", "300")
+  tab.click("Record weld")
+  expect tab.count(css("td:last-child .figure")) == 60
 }

@@ -22,6 +22,15 @@ test "a weld that's being entered is checked again when its plates are corrected
   tab.type("Second plate's thickness, in mm", "45")
   tab.click("Save joint")
   expect tab.is_visible("It's for 6–40 mm plate, and this is 14 + 45 mm.")
+  expect not tab.is_visible(css(".alert.warning"))
+}
+
+test "plates that no procedure covers are pointed out while they can be corrected" {
+  tab = open_tab("/beams/2/joints/7")
+  tab.click("Edit joint")
+  tab.type("Second plate's thickness, in mm", "250")
+  tab.click("Save joint")
+  expect tab.has_text(css(".alert.warning"), "No procedure is approved for these plates")
 }
 
 test "a joint that hasn't been welded can be removed" {

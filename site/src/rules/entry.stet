@@ -22,6 +22,25 @@ pub data Entry {
 // What's still to be entered. `pass` has the row's index.
 pub type Gap = procedure | position | welder | day | pass(Int, Reading)
 
+// Heat input is worked out, so it's never typed.
+pub fn Row.typed(self, reading: Reading) -> Str {
+  match reading {
+    :current => @current
+    :voltage => @voltage
+    :speed => @speed
+    :heat => ""
+  }
+}
+
+pub fn Row.set(edit self, reading: Reading, text: Str) {
+  match reading {
+    :current => @current = text
+    :voltage => @voltage = text
+    :speed => @speed = text
+    :heat => {}
+  }
+}
+
 fn Row.amps(self) -> Amps? { Amps.of(try @current.trim().to_int()) }
 
 // Some keyboards for numbers have a comma, and no point.
@@ -37,7 +56,7 @@ pub fn Row.is_blank(self) -> Bool {
   @current.is_blank() and @voltage.is_blank() and @speed.is_blank()
 }
 
-pub fn Row.lacks(self, reading: Reading) -> Bool {
+fn Row.lacks(self, reading: Reading) -> Bool {
   match reading {
     :current => @amps() is none
     :voltage => @volts() is none

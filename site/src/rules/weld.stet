@@ -61,6 +61,11 @@ pub fn Seam.misfits(self, procedure: Procedure, position: Position) -> List<Find
   found
 }
 
+// Whether any procedure is approved for this steel, in any position.
+pub fn Seam.is_weldable(self) -> Bool {
+  Procedure.all.any(procedure => Position.all.any(it => @misfits(procedure, it).is_empty()))
+}
+
 pub fn Weld.findings(self, seam: Seam) -> List<Finding> {
   claim result.is_empty() == (follows(self, seam, @procedure) and was_qualified(self, seam))
 

@@ -55,6 +55,10 @@ h3 { font-size: 1.1rem }
 .passes :is(th, td) { padding: .4rem .6rem; vertical-align: top }
 .passes :is(th, td):first-child { width: 3.2rem }
 
+/* These tables wrap their cells on a tablet or on paper, so that no column is out of sight. */
+.fitted table { table-layout: auto !important; min-width: 0 !important }
+.fitted td { white-space: normal }
+
 .history { gap: 1.5rem }
 .history form { width: 100%; max-width: none }
 .back { display: inline-flex; align-items: center; gap: .3rem; margin-inline-end: auto; text-decoration: none }
@@ -64,4 +68,13 @@ h3 { font-size: 1.1rem }
 @media print {
   :root { font-size: 11px; --font-size: 11px; --spacing: 3px }
   .weld-sheet { grid-template-columns: minmax(0, 1fr) 19rem }
+}
+
+@media screen and (width < 40rem) {
+  nav .back { flex-basis: 100%; margin-bottom: .4rem }
+  .passes :is(th, td) { padding-inline: .2rem; white-space: normal }
+  .passes th { font-size: .75rem }
+  .passes th small { font-size: .7rem }
+  .passes :is(th, td):first-child { width: 2rem; padding-inline: 0 }
+  .passes.editing :is(th, td):last-child { width: 1.9rem }
 }

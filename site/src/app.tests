@@ -35,3 +35,21 @@ test "damaged records are reported" {
 test "an unknown address says so" {
   expect open_tab("/nowhere").is_visible("There's no such page")
 }
+
+test "every screen fits a phone" {
+  tab = open_tab("/")
+  tab.resize(360, 740)
+  addresses: List<Str> = [
+    "/", "/beams/2", "/beams/2/joints/2", "/beams/2/joints/3", "/beams/2/record", "/procedures",
+    "/welders",
+  ]
+  for address in addresses {
+    tab.visit(address)
+    expect not tab.overflows_horizontally(css("html"))
+  }
+}
+
+test "random clicks and typing break nothing" {
+  set_time_limit(120s)
+  open_tab(each("/beams/2", "/beams/2/joints/3", "/beams/2/joints/7")).run_random_steps(40)
+}

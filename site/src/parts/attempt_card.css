@@ -13,3 +13,6 @@ dt { font-size: .8rem; color: var(--muted-foreground) }
 dd { margin: 0; font-weight: 600 }
 .inspection { max-width: none; margin: 0; padding: .6rem .9rem; border-radius: var(--radius); background: var(--tone-soft); overflow-wrap: anywhere }
 .inspection b { color: var(--tone) }
+
+@media screen and (width < 40rem) { .attempt { padding-inline: .7rem } }
+@media print { .attempt::before { display: none } }

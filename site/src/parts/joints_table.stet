@@ -34,17 +34,22 @@ fn joint_row(number: Int, joint: Joint) -> JointRow {
 
 pub view JointsTable(id: Int, beam: Beam) {
   live columns = [
-    column("name", "Joint", width: 250),
+    column("name", "Joint"),
     column("plates", "Plates", sortable: false),
     column("procedure", "Procedure"),
     column("welder", "Latest welder"),
-    column("history", "History", width: 260, has_data: false),
-    column("status", "Status", width: 150, cell_class: "card-top"),
+    column("history", "History", has_data: false),
+    column("status", "Status", cell_class: "card-top"),
   ]
   live rows = beam.joints.map(joint_row)
   live table = data_table.table(@rows, row => "{row.number}", @columns, is_paged: false)
 
-  <data_table.Table table={@table} label="Joints" empty="Add the first joint to begin this record.">
+  <data_table.Table
+    table={@table}
+    label="Joints"
+    class="fitted"
+    empty="Add the first joint to begin this record."
+  >
     view cell(row, field) {
       match field {
         "name" => <a class="row-link" href="/beams/{id}/joints/{row.number}">

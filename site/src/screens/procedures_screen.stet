@@ -10,9 +10,9 @@ ProcedureRow is fields.Fields
 
 view ProceduresScreen() at "/procedures" in Layout {
   live columns = [
-    column("procedure", "Procedure", sortable: false, width: 240),
-    column("welds", "Approved for", width: 160, has_data: false),
-    column("plates", "Each plate", width: 110, has_data: false),
+    column("procedure", "Procedure", sortable: false),
+    column("welds", "Approved for", has_data: false),
+    column("plates", "Each plate", has_data: false),
   ] + Reading.all.map(reading => column(reading.name, reading.label, has_data: false))
   live rows = Procedure.all.map(procedure => ProcedureRow { procedure })
   live table = data_table.table(@rows, row => row.procedure.code, @columns, is_paged: false)
@@ -22,7 +22,7 @@ view ProceduresScreen() at "/procedures" in Layout {
     <h1>"Approved procedures"</h1>
     <p>"One row has to cover every pass in a joint. These are made up, so don't weld by them."</p>
   </hgroup>
-  <data_table.Table table={@table} label="Procedures">
+  <data_table.Table table={@table} label="Procedures" class="fitted">
     view cell(row, field) { <Cell procedure={row.procedure} field={field}/> }
   </data_table.Table>
   <section>

@@ -19,10 +19,10 @@ QualificationRow is fields.Fields
 view WeldersScreen() at "/welders" in Layout {
   var day = records.today()
   live columns = [
-    column("welder", "Welder", width: 180),
-    column("scope", "Qualified for", width: 210, has_data: false),
+    column("welder", "Welder"),
+    column("scope", "Qualified for", has_data: false),
     column("period", "Valid", has_data: false),
-    column("standing", "On that day", width: 130, cell_class: "card-top", has_data: false),
+    column("standing", "On that day", cell_class: "card-top", has_data: false),
   ]
   live rows = List.filled_by(qualifications.size, index => QualificationRow {
     welder: qualifications[index].welder.full_name,
@@ -41,7 +41,7 @@ view WeldersScreen() at "/welders" in Layout {
     </hgroup>
     <label>"Who was qualified on" <input type="date" value={edit @day}/></label>
   </header>
-  <data_table.Table table={@table} label="Qualifications">
+  <data_table.Table table={@table} label="Qualifications" class="fitted">
     view cell(row, field) {
       <Cell held={qualifications[row.index]} field={field} day={@day}/>
     }

@@ -29,11 +29,13 @@ pub type Beam {
 }
   claim every number, _ in @joints { number < @next_number }
   claim every _, joint in @joints { joint.setup.distance <= @piece.length }
+  // A beam leaves the plant only with every joint accepted, and its record is then locked.
   claim if @release is some(release) {
     not @joints.is_empty() and every _, joint in @joints { was_accepted_by(joint, release.day) }
   }
-  claim every method { keeps_history(old self, self) }
   claim every method { old @release is none or identical(self, old self) }
+  // No change to a beam loses a result from any of its joints.
+  claim every method { keeps_history(old self, self) }
 
 pub Beam is Json
 
@@ -42,7 +44,7 @@ fn was_accepted_by(joint: Joint, day: Date) -> Bool {
   latest.status(joint.seam()) == :accepted and latest.last_day() <= day
 }
 
-spec fn keeps_history(was: Beam, now: Beam) -> Bool {
+pub spec fn keeps_history(was: Beam, now: Beam) -> Bool {
   every number, joint in was.joints {
     joint.attempts.is_empty()
       or (now.joints.get(number) is some(kept) and keeps_results(joint, kept))
@@ -109,6 +111,8 @@ pub fn Beam.sign(edit self, release: Release, today: Date) {
   if release.day > today { fail Refusal.in_the_future }
   var earliest = release.day
   for _, joint in @joints {
+    invariant if is_ready { earliest <= release.day }
+
     if joint.attempts.last() is some(latest) { earliest = max(earliest, latest.last_day()) }
   }
 

@@ -14,8 +14,13 @@ pub data Setup { detail: Detail, distance: Distance, plates: Plates }
 pub fn Setup.seam(self) -> Seam { Seam { shape: @detail.shape, plates: @plates } }
 
 pub type Joint { pub readonly setup: Setup, pub readonly attempts: List<Attempt> }
+  // The history is one chain, in which each weld after the first repairs the one before it.
   claim if @attempts.first() is some(first) { first.weld.extent == :whole }
   claim every i in 1..@attempts.size { repairs(@attempts[i].weld, @attempts[i - 1], @setup.seam()) }
+  // Only a conforming weld is inspected, and never before it was made.
+  claim every attempt in @attempts {
+    attempt.inspection is none or attempt.weld.conforms(@setup.seam())
+  }
   claim every attempt in @attempts { attempt.weld.day <= attempt.last_day() }
   // allow(slow-guard): A joint is repaired a few times at most.
   claim every a in @attempts {
@@ -153,4 +158,14 @@ pub proof fn accepted_metal_is_sound(joint: Joint, i: Int) {
   claim was_qualified(joint.attempts[i].weld, joint.seam())
 
   if i + 1 < joint.attempts.size { accepted_metal_is_sound(joint, i + 1) }
+}
+
+// Nor may a joint be accepted on the strength of an inspection of some earlier weld.
+pub proof fn acceptance_is_of_the_latest_weld(joint: Joint) {
+  require joint.status() == :accepted
+
+  claim joint.attempts.last() is some(latest)
+    and latest.inspection is some(own)
+    and own.verdict == :accepted
+    and own.day >= latest.weld.day
 }

@@ -2,13 +2,17 @@
 import json { Json }
 import time { Date }
 import unicode
-import ./beam { Beam, JointChange, Piece, Release }
+import ./beam { Beam, JointChange, Piece, Release, keeps_history }
 import ./joint { Joint, Setup }
 import ./refusal { Refusal }
 
 pub type Plant { pub readonly beams: Map<Int, Beam>, next_id: Int }
   // A new record can't take the place of an old one.
   claim every id, _ in @beams { id < @next_id }
+  // Short of deleting a whole record, nothing loses a result.
+  claim every method except [remove] {
+    every id, beam in old @beams { @beams.get(id) is some(kept) and keeps_history(beam, kept) }
+  }
 
 pub Plant is Json
 
@@ -39,7 +43,11 @@ pub fn Plant.add(edit self, beam: Beam) -> Int {
   @next_id - 1
 }
 
-pub fn Plant.remove(edit self, id: Int) { @beams.retain((other, _) => other != id) }
+pub fn Plant.remove(edit self, id: Int) {
+  claim every other, beam in old @beams { other == id or @beams.get(other) == beam }
+
+  @beams.retain((other, _) => other != id)
+}
 
 // Returns the joint's number.
 pub fn Plant.add_joint(edit self, id: Int, setup: Setup) -> Int {

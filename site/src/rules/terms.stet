@@ -1,10 +1,10 @@
 // The welding shop's vocabulary.
 
-pub table Process | code: Str | label: Str {
-  stick           | "SMAW"    | "Stick"
-  solid_wire      | "GMAW"    | "Solid wire"
-  flux_cored      | "FCAW"    | "Flux-cored"
-  submerged_arc   | "SAW"     | "Submerged arc"
+pub table Process | code: Str {
+  stick           | "SMAW"
+  solid_wire      | "GMAW"
+  flux_cored      | "FCAW"
+  submerged_arc   | "SAW"
 }
 
 pub table Position | label: Str {

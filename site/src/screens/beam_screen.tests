@@ -65,3 +65,29 @@ test "a record is deleted only after a yes" {
 
   expect tab.texts(css("article h2")) == ["B-117"]
 }
+
+test "a new joint is drawn where it will go, and is saved as the kind that was chosen" {
+  tab = open_tab("/beams/2")
+  tab.click("Add joint")
+  tab.type("Kind of joint", "Web splice")
+  tab.type("From the left end, in mm", "3000")
+  expect tab.attribute(css("dialog [data-joint='8'] .part"), "transform") == "translate(285 140)"
+  tab.type("First plate's thickness, in mm", "10")
+  tab.type("Second plate's thickness, in mm", "0")
+  tab.click("Save joint")
+  expect tab.count(css(".row-link")) == 7
+  tab.type("Second plate's thickness, in mm", "12")
+  tab.click("Save joint")
+  expect tab.is_visible("J8 Web splice at 3,000 mm")
+}
+
+test "a deleted record leaves no half-entered weld behind" {
+  tab = open_tab("/beams/2/joints/7")
+  tab.type("Pass 1 current", "251")
+  expect (tab.stored(:local, "drafts") else "").contains("251")
+  tab.click("Beam G-204")
+  tab.click("More")
+  tab.click("Delete this record")
+  tab.click("Delete")
+  expect not (tab.stored(:local, "drafts") else "").contains("251")
+}

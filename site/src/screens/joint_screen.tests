@@ -51,3 +51,12 @@ test "the cross section has a bead for each pass, and marks the one that failed"
   expect tab.texts(css("#j3-0 .thickness")) == ["25 mm", "30 mm"]
   expect tab.count(css(".old-metal")) == 1 and tab.count(css("#j3-2 .old-metal")) == 1
 }
+
+test "a repair shows its own date, position, extent and gauges" {
+  tab = open_tab("/beams/1/joints/3")
+  expect tab.texts(css("#j3-1 dd"))
+    == ["Petr Novak (W32)", "Dec 9, 2026", "WPS-201, GMAW", "Horizontal", "Local repair"]
+
+  // 205 A is a quarter of the way from 180 to 280, and the band runs from 20% to 80%.
+  expect tab.attribute(css("#j3-1 td:nth-child(2) .needle"), "style") == "left: 35%;"
+}

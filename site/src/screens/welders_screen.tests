@@ -12,6 +12,8 @@ test "the list says which qualifications were valid on the chosen day" with test
     "Not yet valid",
   ]
   expect tab.count(css(".bar.valid")) == 8
+  tab.type("Who was qualified on", "2040-01-01")
+  expect tab.count(css(".bar.valid")) == 0 and tab.count(css(".day[style='left: 100%;']")) == 10
 }
 
 test "every qualification fits on the bar" {

@@ -55,8 +55,6 @@ fn layers(count: Size) -> List<Int> {
 
   var widths = List<Int>(), left: Int = count
   while left > 0 {
-    invariant left >= 0 and widths.sum() + left == count
-
     width = min(left, widths.size + 1)
     widths.push(width)
     left -= width

@@ -37,6 +37,14 @@ pub fn fill_work(tab: BrowserTab, day: Str) {
   type_pass(tab, 1, "250", "28", "300")
 }
 
+// Repeats the pass that `fill_weld` typed, by way of the draft, which is far quicker than typing.
+pub fn lengthen_weld(tab: BrowserTab, passes: Int) {
+  row = `{"current":"250","voltage":"28","speed":"300"}`
+  draft = tab.stored(:local, "drafts") else panic("the draft wasn't kept")
+  tab.store(:local, "drafts", draft.replace(row, "{row},".repeat(passes - 1) + row))
+  tab.reload()
+}
+
 pub fn outcomes(tab: BrowserTab) -> List<Text> { tab.texts(css(".attempt .badge")) }
 
 pub fn accept(tab: BrowserTab) {

@@ -1,5 +1,5 @@
 import test_tabs { BrowserTab, css, open_tab }
-import ../steps { fill_weld, outcomes, problems, type_pass }
+import ../steps { fill_weld, lengthen_weld, outcomes, problems, type_pass }
 
 with test_tabs
 
@@ -101,10 +101,7 @@ test "a bad pass fails as soon as there's a procedure to check it against" {
 
 test "a long weld can be typed to its end, and a slip far above is found" {
   tab = filled_form()
-  row = `{"current":"250","voltage":"28","speed":"300"}`
-  draft = tab.stored(:local, "drafts") else panic("the draft wasn't kept")
-  tab.store(:local, "drafts", draft.replace(row, "{row},".repeat(58) + row))
-  tab.reload()
+  lengthen_weld(tab, 59)
   tab.type("Pass 1 speed", "30o")
   tab.press_in("Pass 59 speed", "enter")
   expect tab.is_focused("Pass 60 current")

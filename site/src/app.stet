@@ -1,7 +1,7 @@
 // A fabrication record for the welds on steel beams.
 import widgets/dialog
 import ./layout { Layout, Missing }
-import ./records
+import ./rules/plant { Change, Plant }
 import ./screens/beam_screen
 import ./screens/home
 import ./screens/joint_screen
@@ -10,6 +10,19 @@ import ./screens/record_screen
 import ./screens/welders_screen
 
 // Deleting a whole record is the one way to lose a result, so the page always asks first.
-claim before records.remove_beam(_) { dialog.confirm returned true }
+claim before Plant.remove(_, _) { dialog.confirm returned true }
+
+// It also asks before it releases a beam, removes a joint, or records a weld that fails its checks.
+claim before Plant.change(_, _, change, _) {
+  if needs_a_yes(change) { dialog.confirm returned true }
+}
+
+spec fn needs_a_yes(change: Change) -> Bool {
+  match change {
+    :sign(_) | :remove_joint(_) => true
+    :joint(_, seen, step) => step is :weld(weld) and not weld.conforms(seen.seam())
+    :describe(_) => false
+  }
+}
 
 view NotFound() at else in Layout { <Missing what="page"/> }

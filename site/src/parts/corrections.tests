@@ -33,8 +33,11 @@ test "plates that no procedure covers are pointed out while they can be correcte
   expect tab.has_text(css(".alert.warning"), "No procedure is approved for these plates")
 }
 
-test "a joint that hasn't been welded can be removed" {
+test "a joint that hasn't been welded can be removed, after a yes" {
   tab = open_tab("/beams/2/joints/7")
+  tab.click("Remove joint")
+  tab.click("Cancel")
+  expect tab.texts(css("h1")) == ["J7 End plate"]
   tab.click("Remove joint")
   tab.click("Remove")
   expect tab.address() == "/beams/2" and tab.count(css(".row-link")) == 6

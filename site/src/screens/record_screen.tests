@@ -50,6 +50,19 @@ test "a beam goes from an empty record to a signed and locked one" {
   expect not tab.is_visible("Add joint") and not tab.is_visible("Sign and release")
 }
 
+test "a beam isn't released if the question is declined, or dismissed" {
+  tab = ready_beam()
+  saved = tab.stored(:unsent, "records") else panic("the records weren't saved")
+  tab.click("Sign and release")
+  tab.click("Cancel")
+  tab.click("Sign and release")
+  expect tab.is_visible("Release this beam?")
+  tab.press("escape")
+  expect tab.stored(:unsent, "records") == saved
+  tab.click("Full record")
+  expect tab.texts(css(".stamp b")) == ["Not released"]
+}
+
 test "a joint that another tab adds during the signing stops the release" {
   tab = ready_beam()
   tab.click("Sign and release")

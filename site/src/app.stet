@@ -1,6 +1,7 @@
 // A fabrication record for the welds on steel beams.
 import widgets/dialog
 import ./layout { Layout, Missing }
+import ./records
 import ./rules/plant { Change, Plant }
 import ./screens/beam_screen
 import ./screens/home
@@ -16,6 +17,9 @@ claim before Plant.remove(_, _) { dialog.confirm returned true }
 claim before Plant.change(_, _, change, _) {
   if needs_a_yes(change) { dialog.confirm returned true }
 }
+
+// Whatever date a form holds, the rules judge it against today's.
+claim before Plant.change(_, _, _, day) { records.today returned day }
 
 spec fn needs_a_yes(change: Change) -> Bool {
   match change {

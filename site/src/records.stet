@@ -14,7 +14,14 @@ live store = storage.slot("records", sample_plant(), area: :unsent)
 pub live beams = @store.value.beams
 pub live is_unreadable = @store.is_unreadable
 
-pub fn today() -> Date { locale.local_date(Clock.now()) else time.date(Clock.now()) }
+pub fn today() -> Date {
+  // It's the inspector's own date, whenever the browser knows her time zone.
+  claim any locale.local_date(now, zone) returned local {
+    Clock.now returned now and zone == "" and (local is none or local == result)
+  }
+
+  locale.local_date(Clock.now()) else time.date(Clock.now())
+}
 
 // Returns the beam's id.
 pub fn add_beam(beam: Beam) -> Int { @store.change(plant => plant.add(beam)) }

@@ -4,6 +4,7 @@ import ./terms { Position, Process, Shape }
 import ./units { Heat, Limits, Tenths, between }
 
 // Saved welds are judged by these rows. So a revised procedure is a new row, and the old one stays.
+// Enter each new row in register.tests too.
 pub table Procedure | code: Str | title: Str                  | process: Process {
   wps_101           | "WPS-101" | "Flux-cored fillets"        | :flux_cored
   wps_102           | "WPS-102" | "Flux-cored, all positions" | :flux_cored

@@ -33,6 +33,11 @@ pub fn Row.typed(self, reading: Reading) -> Str {
 }
 
 pub fn Row.set(edit self, reading: Reading, text: Str) {
+  claim every other: Reading {
+    @typed(other)
+      == if other == reading and other != :heat { text } else { (old self).typed(other) }
+  }
+
   match reading {
     :current => @current = text
     :voltage => @voltage = text
@@ -48,11 +53,22 @@ fn Row.volts(self) -> Volts? { Volts.of(try Tenths.read(@voltage.trim().replace(
 
 fn Row.travel(self) -> Speed? { Speed.of(try @speed.trim().to_int()) }
 
+// Each of the pass's readings is the number in its own column.
+spec fn reads_as(row: Row, pass: Pass) -> Bool {
+  row.current.trim().to_int() == pass.current
+    and Tenths.read(row.voltage.trim().replace(",", ".")) == pass.voltage
+    and row.speed.trim().to_int() == pass.speed
+}
+
 pub fn Row.pass(self) -> Pass? {
+  claim every pass: Pass { (result == pass) == reads_as(self, pass) }
+
   Pass { current: try @amps(), voltage: try @volts(), speed: try @travel() }
 }
 
 pub fn Row.is_blank(self) -> Bool {
+  claim result == every reading: Reading { @typed(reading).is_blank() }
+
   @current.is_blank() and @voltage.is_blank() and @speed.is_blank()
 }
 
@@ -97,7 +113,30 @@ pub fn Entry.passes(self) -> List<Pass?> {
   @rows[..last + 1].map(row => row.pass())
 }
 
+// Something has been typed, and every row down to it can be read.
+spec fn are_filled_in(rows: [Row]) -> Bool {
+  any row in rows { not row.is_blank() } and every last in 0..rows.size {
+    rows[last].is_blank() or every i in 0..=last { rows[i].pass() is not none }
+  }
+}
+
 pub fn Entry.to_weld(self) -> Weld {
+  spec has_fields = (@procedure, @position, @welder, @day) is (some(_), some(_), some(_), some(_))
+  claim succeeds == (has_fields and are_filled_in(@rows))
+
+  // The weld is the one that was entered, and has no pass that nobody typed.
+  claim if succeeds {
+    @procedure == result.procedure and @position == result.position
+  }
+
+  claim if succeeds {
+    @welder == result.welder and @day == result.day and @extent == result.extent
+  }
+
+  claim if succeeds {
+    every i in 0..result.passes.size { i < @rows.size and reads_as(@rows[i], result.passes[i]) }
+  }
+
   // A pass that's hard to read is never just left out, and so left unchecked.
   claim if succeeds {
     every i in 0..@rows.size {

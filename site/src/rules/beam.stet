@@ -1,10 +1,9 @@
 // A beam's record: its joints, and the signature that lets it leave the plant.
 import json { Json }
 import time { Date }
-import ./attempt { Inspection, Status }
-import ./joint { Joint, Setup, keeps_results }
+import ./attempt { Status }
+import ./joint { Joint, JointChange, Setup, keeps_results }
 import ./refusal { Refusal }
-import ./weld { Weld }
 
 pub type Length = Int where 1 <= it <= 999_999, "Enter a whole number of millimeters."
 
@@ -17,8 +16,6 @@ pub fn Piece.summary(self) -> Text {
 }
 
 pub data Release { inspector: Text, day: Date }
-
-pub type JointChange = set_up(Setup) | weld(Weld) | inspect(Inspection) | withdraw
 
 // Joints are kept by their numbers, and a number is never used twice.
 pub type Beam {
@@ -89,13 +86,7 @@ pub fn Beam.change_joint(edit self, number: Int, change: JointChange, today: Dat
 
   // The change is made to a copy, so that a refusal leaves the record as it was.
   var joint = copy @joints.get(number) else fail Refusal.no_such_joint
-  match change {
-    :set_up(setup) => joint.set_up(setup)
-    :weld(weld) => joint.add_weld(weld, today)
-    :inspect(inspection) => joint.inspect(inspection, today)
-    :withdraw => joint.withdraw()
-  }
-
+  joint.take_step(change, today)
   if joint.setup.distance > @piece.length { fail Refusal.off_the_beam }
   @joints[number] = joint
 }

@@ -55,9 +55,17 @@ pub spec fn keeps_results(was: Joint, now: Joint) -> Bool {
 
 pub fn Joint.new(setup: Setup) -> Joint { Joint { setup, attempts: [] } }
 
-pub fn Joint.seam(self) -> Seam { @setup.seam() }
+pub fn Joint.seam(self) -> Seam {
+  // The other claims judge a weld on this too, so they wouldn't notice a slip here.
+  claim result.plates == @setup.plates and result.shape == @setup.detail.shape
+
+  @setup.seam()
+}
 
 pub fn Joint.status(self) -> Status {
+  claim (result == :unwelded) == @attempts.is_empty()
+  claim if not @attempts.is_empty() { result == @attempts[@attempts.size - 1].status(@seam()) }
+
   latest = @attempts.last() else return :unwelded
   latest.status(@seam())
 }
@@ -81,6 +89,53 @@ pub fn Joint.required_method(self) -> Method? {
   }
 
   none
+}
+
+pub type JointChange = set_up(Setup) | weld(Weld) | inspect(Inspection) | withdraw
+
+// When each step may be taken.
+pub spec fn allows_step(joint: Joint, step: JointChange, today: Date) -> Bool {
+  latest = joint.attempts.last() else return match step {
+    :set_up(_) => true
+    :weld(weld) => weld.extent == :whole and weld.day <= today
+    :inspect(_) | :withdraw => false
+  }
+
+  match step {
+    :set_up(_) => false
+    :weld(weld) => repairs(weld, latest, joint.seam()) and weld.day <= today
+    :inspect(inspection) => joint.status() == :uninspected
+      and latest.weld.day <= inspection.day <= today
+      and every earlier in joint.attempts {
+        earlier.inspection is none or earlier.inspection?.method == inspection.method
+      }
+    :withdraw => joint.status() == :uninspected
+  }
+}
+
+// `now` is `was` with this step taken, and with nothing else changed.
+pub spec fn took_step(was: Joint, step: JointChange, now: Joint) -> Bool {
+  latest = was.attempts.size - 1
+  setup = if step is :set_up(entered) { entered } else { was.setup }
+  now.setup == setup and match step {
+    :set_up(_) => now.attempts == was.attempts
+    :weld(weld) => now.attempts == was.attempts + [Attempt { weld }]
+    :inspect(inspection) => latest >= 0
+      and now.attempts == was.attempts[..latest] + [Attempt { ..was.attempts[latest], inspection }]
+    :withdraw => latest >= 0 and now.attempts == was.attempts[..latest]
+  }
+}
+
+pub fn Joint.take_step(edit self, step: JointChange, today: Date) {
+  claim succeeds == allows_step(old self, step, today)
+  claim if succeeds { took_step(old self, step, self) } else { identical(self, old self) }
+
+  match step {
+    :set_up(setup) => @set_up(setup)
+    :weld(weld) => @add_weld(weld, today)
+    :inspect(inspection) => @inspect(inspection, today)
+    :withdraw => @withdraw()
+  }
 }
 
 pub fn Joint.set_up(edit self, setup: Setup) {
@@ -168,4 +223,20 @@ pub proof fn acceptance_is_of_the_latest_weld(joint: Joint) {
     and latest.inspection is some(own)
     and own.verdict == :accepted
     and own.day >= latest.weld.day
+}
+
+// Nor may a repair be dated before any earlier weld or inspection, or follow a weld that was good.
+pub proof fn repairs_come_after_failures(joint: Joint, earlier: Int, later: Int) {
+  require 0 <= earlier < later < joint.attempts.size
+
+  spec failed = joint.attempts[earlier]
+  spec repair = joint.attempts[later].weld
+  claim failed.weld.day <= repair.day
+  claim if failed.inspection is some(inspection) {
+    inspection.verdict is :rejected(_) and failed.weld.day <= inspection.day <= repair.day
+  } else {
+    not failed.weld.conforms(joint.seam())
+  }
+
+  if earlier + 1 < later { repairs_come_after_failures(joint, earlier + 1, later) }
 }

@@ -2,8 +2,8 @@
 import json { Json }
 import time { Date }
 import unicode
-import ./beam { Beam, JointChange, Piece, Release, keeps_history }
-import ./joint { Joint, Setup }
+import ./beam { Beam, Piece, Release, keeps_history }
+import ./joint { Joint, JointChange, Setup }
 import ./refusal { Refusal }
 
 pub type Plant { pub readonly beams: Map<Int, Beam>, next_id: Int }

@@ -1,8 +1,8 @@
 // The two made-up records that a first visit shows. They're built by the same steps as any other,
 // so they keep the same rules.
 import ./attempt { Inspection, Verdict }
-import ./beam { Beam, JointChange, Piece, Release }
-import ./joint { Setup }
+import ./beam { Beam, Piece, Release }
+import ./joint { JointChange, Setup }
 import ./pass { Pass }
 import ./plant { Plant }
 import ./procedure { Procedure }

@@ -24,8 +24,8 @@ const level: List<Position> = [:flat, :horizontal]
 const upright: List<Position> = [:flat, :horizontal, :vertical]
 const anywhere: List<Position> = [:flat, :horizontal, :vertical, :overhead]
 
-// Saved welds are judged by these rows. So a renewal is a new row, and the old one stays. Enter each
-// new row in register.tests too.
+// Saved welds are judged by these rows. So a renewal is a new row, and the old one stays. Enter
+// each new row in register.tests too.
 pub const qualifications: List<Qualification> = [
   issue("Q-1101", :okafor, :flux_cored, anywhere, (3.0, 60.0), "2025-09-01", "2028-08-31"),
   issue("Q-1102", :okafor, :stick, anywhere, (3.0, 40.0), "2026-10-01", "2031-09-30"),

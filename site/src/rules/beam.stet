@@ -2,7 +2,7 @@
 import json { Json }
 import time { Date }
 import ./attempt { Status }
-import ./joint { Joint, JointChange, Setup, keeps_results }
+import ./joint { Joint, JointChange, Setup, allows_step, keeps_results, took_step }
 import ./refusal { Refusal }
 
 pub type Length = Int where 1 <= it <= 999_999, "Enter a whole number of millimeters."
@@ -48,7 +48,16 @@ pub spec fn keeps_history(was: Beam, now: Beam) -> Bool {
   }
 }
 
+// Nothing differs but this one joint, which may have come or gone.
+pub spec fn differs_only_at(was: Beam, now: Beam, number: Int) -> Bool {
+  now.piece == was.piece and now.release == was.release and every other: Int {
+    other == number or now.joints.get(other) == was.joints.get(other)
+  }
+}
+
 pub fn Beam.new(piece: Piece) -> Beam {
+  claim result.piece == piece and result.joints.is_empty() and result.release is none
+
   Beam { piece, joints: Map(), release: none, next_number: 1 }
 }
 
@@ -60,14 +69,39 @@ pub fn Beam.is_complete(self) -> Bool {
   not @joints.is_empty() and @joints.all((_, joint) => joint.status() == :accepted)
 }
 
+pub spec fn can_describe(beam: Beam, piece: Piece) -> Bool {
+  beam.release is none and every _, joint in beam.joints { joint.setup.distance <= piece.length }
+}
+
 pub fn Beam.describe(edit self, piece: Piece) {
+  claim succeeds == can_describe(old self, piece)
+  claim if fails { identical(self, old self) }
+  claim if succeeds {
+    @piece == piece and identical(@joints, old @joints) and @release is none
+  }
+
   if @release is not none { fail Refusal.released }
   if @joints.any((_, joint) => joint.setup.distance > piece.length) { fail Refusal.off_the_beam }
   @piece = piece
 }
 
+pub spec fn added_joint(was: Beam, number: Int, setup: Setup, now: Beam) -> Bool {
+  not was.joints.has(number)
+    and differs_only_at(was, now, number)
+    and now.joints.get(number) is some(added)
+    and added.setup == setup
+    and added.attempts.is_empty()
+}
+
 // Returns the new joint's number.
 pub fn Beam.add_joint(edit self, setup: Setup) -> Int {
+  claim succeeds == (old @release is none and setup.distance <= old @piece.length)
+  claim if succeeds {
+    added_joint(old self, result, setup, self)
+  } else {
+    identical(self, old self)
+  }
+
   if @release is not none { fail Refusal.released }
   if setup.distance > @piece.length { fail Refusal.off_the_beam }
   @joints[@next_number] = Joint(setup)
@@ -75,13 +109,45 @@ pub fn Beam.add_joint(edit self, setup: Setup) -> Int {
   @next_number - 1
 }
 
+pub spec fn can_remove_joint(beam: Beam, number: Int) -> Bool {
+  beam.joints.get(number) is some(joint) and joint.attempts.is_empty()
+}
+
 pub fn Beam.remove_joint(edit self, number: Int) {
+  claim succeeds == can_remove_joint(old self, number)
+  claim if fails { identical(self, old self) }
+  claim if succeeds {
+    not @joints.has(number) and differs_only_at(old self, self, number)
+  }
+
   joint = @joints.get(number) else fail Refusal.no_such_joint
   if not joint.attempts.is_empty() { fail Refusal.has_welds }
   @joints.retain((other, _) => other != number)
 }
 
+pub spec fn can_change_joint(beam: Beam, number: Int, step: JointChange, today: Date) -> Bool {
+  is_off_the_beam = step is :set_up(setup) and setup.distance > beam.piece.length
+  beam.release is none
+    and not is_off_the_beam
+    and beam.joints.get(number) is some(joint)
+    and allows_step(joint, step, today)
+}
+
+pub spec fn changed_joint(was: Beam, number: Int, step: JointChange, now: Beam) -> Bool {
+  differs_only_at(was, now, number)
+    and was.joints.get(number) is some(joint)
+    and now.joints.get(number) is some(changed)
+    and took_step(joint, step, changed)
+}
+
 pub fn Beam.change_joint(edit self, number: Int, change: JointChange, today: Date) {
+  claim succeeds == can_change_joint(old self, number, change, today)
+  claim if succeeds {
+    changed_joint(old self, number, change, self)
+  } else {
+    identical(self, old self)
+  }
+
   if @release is not none { fail Refusal.released }
 
   // The change is made to a copy, so that a refusal leaves the record as it was.
@@ -91,11 +157,18 @@ pub fn Beam.change_joint(edit self, number: Int, change: JointChange, today: Dat
   @joints[number] = joint
 }
 
+pub spec fn can_sign(beam: Beam, day: Date, today: Date) -> Bool {
+  beam.release is none
+    and day <= today
+    and not beam.joints.is_empty()
+    and every _, joint in beam.joints { was_accepted_by(joint, day) }
+}
+
 pub fn Beam.sign(edit self, release: Release, today: Date) {
-  spec is_ready = not (old @joints).is_empty()
-    and every _, joint in old @joints { was_accepted_by(joint, release.day) }
-  claim succeeds == (is_ready and old @release is none and release.day <= today)
-  claim if succeeds { @release == release }
+  spec is_ready = can_sign(old self, release.day, today)
+  claim succeeds == is_ready
+  claim if succeeds { @release == release } else { identical(self, old self) }
+  claim @piece == old @piece and identical(@joints, old @joints)
 
   if @release is not none { fail Refusal.released }
   if not @is_complete() { fail Refusal.not_all_accepted }
@@ -109,4 +182,15 @@ pub fn Beam.sign(edit self, release: Release, today: Date) {
 
   if release.day < earliest { fail Refusal.too_early(earliest) }
   @release = release
+}
+
+// The harm that must never happen is that a beam leaves with a weld that nobody had passed by then.
+pub proof fn released_welds_were_passed(beam: Beam, number: Int) {
+  claim if beam.release is some(release) and beam.joints.get(number) is some(joint) {
+    joint.attempts.last() is some(latest)
+      and latest.weld.conforms(joint.seam())
+      and latest.inspection is some(own)
+      and own.verdict == :accepted
+      and latest.weld.day <= own.day <= release.day
+  }
 }

@@ -2,7 +2,10 @@
 import json { Json }
 import time { Date }
 import unicode
-import ./beam { Beam, Piece, Release, keeps_history }
+import ./beam {
+  Beam, Piece, Release, added_joint, can_change_joint, can_describe, can_remove_joint, can_sign,
+  changed_joint, differs_only_at, keeps_history,
+}
 import ./joint { Joint, JointChange, Setup }
 import ./refusal { Refusal }
 
@@ -13,8 +16,32 @@ pub type Plant { pub readonly beams: Map<Int, Beam>, next_id: Int }
   claim every method except [remove] {
     every id, beam in old @beams { @beams.get(id) is some(kept) and keeps_history(beam, kept) }
   }
+  // Nor does anything change a released beam's record.
+  claim every method except [remove] {
+    every id, beam in old @beams { beam.release is none or @beams.get(id) == beam }
+  }
+  claim every method {
+    if marks_differ(old @beams) { marks_differ(@beams) }
+  }
 
 pub Plant is Json
+
+spec fn has_mark(beam: Beam, mark: Str) -> Bool {
+  unicode.name_key(beam.piece.mark) == unicode.name_key(mark)
+}
+
+// No beam has this mark, unless it's the one with this id.
+spec fn is_free_for(beams: Map<Int, Beam>, mark: Str, id: Int) -> Bool {
+  every other, beam in beams { other == id or not has_mark(beam, mark) }
+}
+
+spec fn marks_differ(beams: Map<Int, Beam>) -> Bool {
+  every id, beam in beams { is_free_for(beams, beam.piece.mark, id) }
+}
+
+spec fn leaves_other_beams(was: Plant, now: Plant, id: Int) -> Bool {
+  every other: Int { other == id or now.beams.get(other) == was.beams.get(other) }
+}
 
 // `seen` is the joint as the inspector saw it, since another tab may have changed it since.
 pub type Change =
@@ -23,21 +50,45 @@ pub type Change =
   | remove_joint(Int)
   | sign(Release)
 
+// When each change may be made.
+spec fn allows_change(plant: Plant, id: Int, change: Change, today: Date) -> Bool {
+  beam = plant.beams.get(id) else return false
+  match change {
+    :describe(piece) => can_describe(beam, piece) and is_free_for(plant.beams, piece.mark, id)
+    :joint(number, seen, step) =>
+      beam.joints.get(number) == seen and can_change_joint(beam, number, step, today)
+    :remove_joint(number) => can_remove_joint(beam, number)
+    :sign(release) => can_sign(beam, release.day, today)
+  }
+}
+
+// `now` is `was` with this change made, and with no other.
+spec fn made_change(was: Beam, change: Change, now: Beam) -> Bool {
+  match change {
+    :describe(piece) => now.piece == piece and now.joints == was.joints and now.release is none
+    :joint(number, _, step) => changed_joint(was, number, step, now)
+    :remove_joint(number) => not now.joints.has(number) and differs_only_at(was, now, number)
+    :sign(release) => now.release == release and now.piece == was.piece and now.joints == was.joints
+  }
+}
+
 pub fn Plant.new() -> Plant { Plant { beams: Map(), next_id: 1 } }
 
-fn Plant.id_of(self, mark: Str) -> Int? {
-  for id, beam in @beams {
-    if unicode.name_key(beam.piece.mark) == unicode.name_key(mark) { return id }
-  }
-
-  none
+fn Plant.is_taken(self, mark: Str, own_id: Int) -> Bool {
+  key = unicode.name_key(mark)
+  @beams.any((id, beam) => id != own_id and unicode.name_key(beam.piece.mark) == key)
 }
 
 // Returns the record's id.
 pub fn Plant.add(edit self, beam: Beam) -> Int {
   claim every id, other in old @beams { @beams.get(id) == other }
+  claim fails == any _, other in old @beams { has_mark(other, beam.piece.mark) }
+  claim if fails { identical(self, old self) }
+  claim if succeeds {
+    @beams.get(result) == beam and leaves_other_beams(old self, self, result)
+  }
 
-  if @id_of(beam.piece.mark) is not none { fail Refusal.mark_taken }
+  if @is_taken(beam.piece.mark, @next_id) { fail Refusal.mark_taken }
   @beams[@next_id] = beam
   @next_id += 1
   @next_id - 1
@@ -45,20 +96,30 @@ pub fn Plant.add(edit self, beam: Beam) -> Int {
 
 pub fn Plant.remove(edit self, id: Int) {
   claim every other, beam in old @beams { other == id or @beams.get(other) == beam }
+  claim not @beams.has(id) and leaves_other_beams(old self, self, id)
 
   @beams.retain((other, _) => other != id)
 }
 
 // Returns the joint's number.
 pub fn Plant.add_joint(edit self, id: Int, setup: Setup) -> Int {
+  spec was = (old @beams).get(id)
+  claim succeeds == (was is some(it) and it.release is none and setup.distance <= it.piece.length)
+  claim if fails { identical(self, old self) }
+  claim if succeeds { added_joint((old @beams)[id], result, setup, @beams[id]) }
+  claim leaves_other_beams(old self, self, id)
+
   edit beam = @beams.get(id) else fail Refusal.no_such_beam
   beam.add_joint(setup)
 }
 
 pub fn Plant.change(edit self, id: Int, change: Change, today: Date) {
-  if change is :describe(piece) and @id_of(piece.mark) is some(owner) and owner != id {
-    fail Refusal.mark_taken
-  }
+  claim succeeds == allows_change(old self, id, change, today)
+  claim if fails { identical(self, old self) }
+  claim if succeeds { made_change((old @beams)[id], change, @beams[id]) }
+  claim leaves_other_beams(old self, self, id)
+
+  if change is :describe(piece) and @is_taken(piece.mark, id) { fail Refusal.mark_taken }
 
   edit beam = @beams.get(id) else fail Refusal.no_such_beam
   match change {

@@ -3,18 +3,33 @@ import locale
 import time { Date }
 import unicode
 import ./rules/attempt { Status }
-import ./rules/entry { Entry }
+import ./rules/entry { Entry, is_entry_of }
 import ./rules/gauge { gauge, range_text }
 import ./rules/pass { Pass }
-import ./rules/procedure { Procedure, Reading }
+import ./rules/procedure { Procedure, Reading, is_inside }
 import ./rules/terms { Position }
-import ./rules/weld { Seam, Weld }
+import ./rules/weld { Seam, Weld, is_approved, was_qualified }
 import ./rules/welder { Qualification, Welder, Work }
 import ./words { plate_range, plates_text, positions_text }
 
 pub data Check { title: Text, status: Status, reasons: List<Text> = [] }
 
+spec fn shows(check: Check, is_met: Bool) -> Bool {
+  check.status == if is_met { Status.accepted } else { Status.failed }
+}
+
+// Each of the three checks passes or fails with its own part of the rules.
+spec fn tell_the_truth(checks: [Check], weld: Weld, seam: Seam) -> Bool {
+  checks.size == 3
+    and shows(checks[0], is_approved(weld.procedure, seam, weld.position))
+    and shows(checks[1], was_qualified(weld, seam))
+    and shows(checks[2], every pass in weld.passes { is_inside(pass, weld.procedure.limits()) })
+}
+
 pub fn checks_of(weld: Weld, seam: Seam) -> List<Check> {
+  claim tell_the_truth(result, weld, seam)
+  claim weld.conforms(seam) == every it in result { it.status == :accepted }
+
   [
     check_procedure(weld.procedure, seam, weld.position),
     check_welder(weld.welder, weld.work(seam), weld.day),
@@ -80,8 +95,14 @@ fn shortfall(held: Qualification, work: Work, day: Date) -> Text {
   }
 }
 
+spec fn is_outside(entered: Pass?, procedure: Procedure) -> Bool {
+  entered is some(pass) and not is_inside(pass, procedure.limits())
+}
+
 // A pass that's none hasn't been filled in yet.
 fn check_passes(procedure: Procedure, seam: Seam, position: Position?, passes: [Pass?]) -> Check {
+  claim shows(result, every entered in passes { not is_outside(entered, procedure) })
+
   var reasons = List<Text>()
   for index, entered in passes {
     pass = entered else continue
@@ -99,6 +120,8 @@ fn check_passes(procedure: Procedure, seam: Seam, position: Position?, passes: [
 }
 
 fn breaches(procedure: Procedure, pass: Pass, number: Int) -> List<Text> {
+  claim result.is_empty() == procedure.allows(pass)
+
   var found = List<Text>()
   for reading in Reading.all {
     shown = gauge(procedure, pass, reading)
@@ -123,6 +146,11 @@ fn lender(procedure: Procedure, seam: Seam, position: Position?, pass: Pass) -> 
 
 // The checks that can be made so far. Each of the others says what it's waiting for.
 pub fn checks_so_far(entry: Entry, seam: Seam) -> List<Check> {
+  // Once the form is filled in, it shows the verdict that the weld will be recorded with.
+  claim every weld: Weld {
+    if is_entry_of(entry, weld) { tell_the_truth(result, weld, seam) }
+  }
+
   [
     procedure_so_far(entry, seam) else waiting("Procedure", "the procedure and the position"),
     welder_so_far(entry, seam) else waiting("Welder", "the procedure, position, welder and date"),
@@ -146,6 +174,14 @@ fn welder_so_far(entry: Entry, seam: Seam) -> Check? {
 
 // One bad pass fails this at once, but it takes all of them to pass it.
 fn passes_so_far(entry: Entry, seam: Seam) -> Check? {
+  spec typed = entry.passes()
+  spec has_bad_pass = entry.procedure is some(chosen) and any it in typed { is_outside(it, chosen) }
+  spec can_pass = entry.procedure is not none
+    and not typed.is_empty()
+    and every it in typed { it is not none }
+  claim (result is not none) == (has_bad_pass or can_pass)
+  claim if result is some(made) { shows(made, not has_bad_pass) }
+
   passes = entry.passes()
   verdict = check_passes(try entry.procedure, seam, entry.position, passes)
   is_unfinished = passes.is_empty() or passes.has(none)

@@ -109,6 +109,11 @@ pub fn Entry.from_weld(weld: Weld) -> Entry {
 
 // A pass for each row, which is none if it can't be read. Blank rows at the end don't count.
 pub fn Entry.passes(self) -> List<Pass?> {
+  claim result.size <= @rows.size and (result.is_empty() or not @rows[result.size - 1].is_blank())
+  claim every i in 0..@rows.size {
+    if i < result.size { result[i] == @rows[i].pass() } else { @rows[i].is_blank() }
+  }
+
   last = @rows.find_last_where(row => not row.is_blank()) else return []
   @rows[..last + 1].map(row => row.pass())
 }
@@ -120,22 +125,24 @@ spec fn are_filled_in(rows: [Row]) -> Bool {
   }
 }
 
+// The weld is the one that was entered. It has each pass that was typed, in order, and no other.
+pub spec fn is_entry_of(entry: Entry, weld: Weld) -> Bool {
+  entry.extent == weld.extent
+    and entry.procedure == weld.procedure
+    and entry.position == weld.position
+    and entry.welder == weld.welder
+    and entry.day == weld.day
+    and weld.passes.size <= entry.rows.size
+    and not entry.rows[weld.passes.size - 1].is_blank()
+    and every i in 0..entry.rows.size {
+      if i < weld.passes.size { reads_as(entry.rows[i], weld.passes[i]) } else { entry.rows[i].is_blank() }
+    }
+}
+
 pub fn Entry.to_weld(self) -> Weld {
   spec has_fields = (@procedure, @position, @welder, @day) is (some(_), some(_), some(_), some(_))
   claim succeeds == (has_fields and are_filled_in(@rows))
-
-  // The weld is the one that was entered, and has no pass that nobody typed.
-  claim if succeeds {
-    @procedure == result.procedure and @position == result.position
-  }
-
-  claim if succeeds {
-    @welder == result.welder and @day == result.day and @extent == result.extent
-  }
-
-  claim if succeeds {
-    every i in 0..result.passes.size { i < @rows.size and reads_as(@rows[i], result.passes[i]) }
-  }
+  claim if succeeds { is_entry_of(self, result) }
 
   // A pass that's hard to read is never just left out, and so left unchecked.
   claim if succeeds {

@@ -33,11 +33,15 @@ pub fn Weld.qualification(self, seam: Seam) -> Qualification? {
   @welder.qualification_for(@work(seam), @day)
 }
 
-pub spec fn follows(weld: Weld, seam: Seam, procedure: Procedure) -> Bool {
+pub spec fn is_approved(procedure: Procedure, seam: Seam, position: Position) -> Bool {
   procedure.shapes().has(seam.shape)
-    and procedure.positions().has(weld.position)
+    and procedure.positions().has(position)
     and procedure.plates().low <= seam.plates.first <= procedure.plates().high
     and procedure.plates().low <= seam.plates.second <= procedure.plates().high
+}
+
+pub spec fn follows(weld: Weld, seam: Seam, procedure: Procedure) -> Bool {
+  is_approved(procedure, seam, weld.position)
     and every pass in weld.passes { is_inside(pass, procedure.limits()) }
 }
 

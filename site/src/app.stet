@@ -3,6 +3,7 @@ import widgets/dialog
 import ./layout { Layout, Missing }
 import ./records
 import ./rules/plant { Change, Plant }
+import ./rules/samples
 import ./screens/beam_screen
 import ./screens/home
 import ./screens/joint_screen
@@ -20,6 +21,7 @@ claim before Plant.change(_, _, change, _) {
 
 // Whatever date a form holds, the rules judge it against today's.
 claim before Plant.change(_, _, _, day) { records.today returned day }
+claim before Plant.add(_, _, day) { records.today returned day or day == samples.last_day }
 
 spec fn needs_a_yes(change: Change) -> Bool {
   match change {

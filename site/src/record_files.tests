@@ -34,3 +34,9 @@ test "a released record that's been given an unqualified welder isn't opened" {
   expect tab.is_visible("That file isn't a weld record, or its history breaks the rules.")
   expect tab.count(css("article")) == 2
 }
+
+test "a record that's dated after today isn't opened" {
+  tab = opened(downloaded().replace("B-117", "B-118").replace("2026-12-11", "2027-03-02"))
+  expect tab.is_visible("B-118 wasn't opened. The date can't be in the future.")
+  expect tab.count(css("article")) == 2
+}

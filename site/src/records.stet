@@ -24,7 +24,10 @@ pub fn today() -> Date {
 }
 
 // Returns the beam's id.
-pub fn add_beam(beam: Beam) -> Int { @store.change(plant => plant.add(beam)) }
+pub fn add_beam(beam: Beam) -> Int {
+  day = today()
+  @store.change(plant => plant.add(beam, day))
+}
 
 pub fn remove_beam(id: Int) { @store.change(plant => plant.remove(id)) }
 

@@ -69,6 +69,19 @@ pub fn Beam.is_complete(self) -> Bool {
   not @joints.is_empty() and @joints.all((_, joint) => joint.status() == :accepted)
 }
 
+pub fn Beam.is_dated_by(self, today: Date) -> Bool {
+  spec steps_are_past = every _, joint in @joints {
+    every attempt in joint.attempts {
+      attempt.weld.day <= today and if attempt.inspection is some(own) { own.day <= today }
+    }
+  }
+
+  claim result == (steps_are_past and if @release is some(release) { release.day <= today })
+
+  if @release is some(release) and release.day > today { return false }
+  @joints.all((_, joint) => joint.attempts.all(attempt => attempt.last_day() <= today))
+}
+
 pub spec fn can_describe(beam: Beam, piece: Piece) -> Bool {
   beam.release is none and every _, joint in beam.joints { joint.setup.distance <= piece.length }
 }

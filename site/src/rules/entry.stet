@@ -135,7 +135,11 @@ pub spec fn is_entry_of(entry: Entry, weld: Weld) -> Bool {
     and weld.passes.size <= entry.rows.size
     and not entry.rows[weld.passes.size - 1].is_blank()
     and every i in 0..entry.rows.size {
-      if i < weld.passes.size { reads_as(entry.rows[i], weld.passes[i]) } else { entry.rows[i].is_blank() }
+      if i < weld.passes.size {
+        reads_as(entry.rows[i], weld.passes[i])
+      } else {
+        entry.rows[i].is_blank()
+      }
     }
 }
 

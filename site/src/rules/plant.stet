@@ -80,15 +80,17 @@ fn Plant.is_taken(self, mark: Str, own_id: Int) -> Bool {
 }
 
 // Returns the record's id.
-pub fn Plant.add(edit self, beam: Beam) -> Int {
+pub fn Plant.add(edit self, beam: Beam, today: Date) -> Int {
   claim every id, other in old @beams { @beams.get(id) == other }
-  claim fails == any _, other in old @beams { has_mark(other, beam.piece.mark) }
+  spec is_new = every _, other in old @beams { not has_mark(other, beam.piece.mark) }
+  claim succeeds == (is_new and beam.is_dated_by(today))
   claim if fails { identical(self, old self) }
   claim if succeeds {
     @beams.get(result) == beam and leaves_other_beams(old self, self, result)
   }
 
   if @is_taken(beam.piece.mark, @next_id) { fail Refusal.mark_taken }
+  if not beam.is_dated_by(today) { fail Refusal.in_the_future }
   @beams[@next_id] = beam
   @next_id += 1
   @next_id - 1

@@ -1,16 +1,27 @@
 import ./fixtures { friday }
 import ./samples { sample_plant }
+import ./units { known_date }
 
 fn marked(mark: Str) -> Piece { Piece { mark, project: "", section: "", length: 12_000 } }
 
 test "no two records have the same mark, however it's typed" {
   var plant = sample_plant()
-  expect plant.add(Beam(marked("g-204"))) fails :mark_taken
+  expect plant.add(Beam(marked("g-204")), friday) fails :mark_taken
   expect plant.change(2, :describe(marked("B-117")), friday) fails :mark_taken
   plant.change(2, :describe(marked("G-204")), friday)
   plant.remove(2)
   expect plant.change(2, :describe(marked("G-205")), friday) fails :no_such_beam
-  expect plant.add(Beam(marked("G-204"))) == 3
+  expect plant.add(Beam(marked("G-204")), friday) == 3
+}
+
+test "a record can be added from the day of its last step, and no sooner" {
+  samples = sample_plant()
+  (released, repaired) = (samples.beams[1], samples.beams[2])
+  var plant = Plant()
+  expect plant.add(released, known_date("2026-12-10")) fails :in_the_future
+  expect plant.add(released, known_date("2026-12-11")) == 1
+  expect plant.add(repaired, known_date("2027-01-05")) fails :in_the_future
+  expect plant.add(repaired, known_date("2027-01-06")) == 2
 }
 
 test "the records read back as they were saved" {

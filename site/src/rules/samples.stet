@@ -12,13 +12,13 @@ import ./weld { Extent, Weld }
 import ./welder { Welder }
 
 const inspector = "Ines Carvalho"
-const last_day = known_date("2027-01-07")
+pub const last_day = known_date("2027-01-07")
 
 pub fn sample_plant() -> Plant {
   var plant = Plant()
   {
-    _ = plant.add(roof_beam())
-    _ = plant.add(bridge_girder())
+    _ = plant.add(roof_beam(), last_day)
+    _ = plant.add(bridge_girder(), last_day)
   } catch _ {
     panic("a sample breaks the rules")
   }

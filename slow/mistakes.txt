@@ -1,0 +1,95 @@
+# Mistakes for plant_mistakes.py. Paths start at site/src.
+# These once got past every proof and test.
+
+The printout hides each failed weld
+  in: screens/record_screen.css
+  change: .tools { display: none }
+  to: .tools, .trace :global(.attempt[data-status=failed]) { display: none }
+  caught by: screens/printing.tests
+
+A beam is released after a no
+  in: forms/release_form.stet
+  change: if not await dialog.confirm("Release this beam?", detail: detail, accept: "Release") { return }
+  to: _ = await dialog.confirm("Release this beam?", detail: detail, accept: "Release")
+  caught by: proof
+
+The release's two answers are swapped
+  in: forms/release_form.stet
+  change: accept: "Release")
+  to: accept: "Cancel", decline: "Release")
+  caught by: screens/record_screen.tests
+
+Today is the date in UTC
+  in: records.stet
+  change: locale.local_date(Clock.now()) else time.date(Clock.now())
+  to: locale.local_date(Clock.now(), zone: "UTC") else time.date(Clock.now())
+  caught by: records.tests
+
+WPS-301 allows 200 A
+  in: rules/procedure.stet
+  change: (100, 180)
+  to: (100, 200)
+  caught by: rules/register.tests
+
+WPS-401 allows 10 mm plate
+  in: rules/procedure.stet
+  change: between(12.0, 80.0)
+  to: between(10.0, 80.0)
+  caught by: rules/register.tests
+
+Q-3202 allows 16 mm plate
+  in: rules/welder.stet
+  change: (3.0, 12.0)
+  to: (3.0, 16.0)
+  caught by: rules/register.tests
+
+# The seven that were planted in views during the build weren't written down. These are worked back
+# from the checks that were added for them, with one for each thing that those read.
+
+The dialog's drawing leaves out the new joint
+  in: forms/joint_dialog.stet
+  change: preview(copy beam, number, @detail, @distance, @today)
+  to: preview(copy beam, number, @detail, none, @today)
+  caught by: screens/beam_screen.tests
+
+Every joint is saved as a stiffener
+  in: forms/joint_dialog.stet
+  change: Setup { detail: @detail,
+  to: Setup { detail: :stiffener,
+  caught by: screens/beam_screen.tests
+
+A deleted record's drafts stay
+  in: screens/beam_screen.stet
+  change: drafts.forget_beam(id)
+  to: drafts.forget_beam(id + 1)
+  caught by: screens/beam_screen.tests
+
+A weld shows its inspection's date
+  in: parts/attempt_card.stet
+  change: <WeldFacts weld={attempt.weld}
+  to: <WeldFacts weld={Weld { ..attempt.weld, day: attempt.last_day() }}
+  caught by: screens/joint_screen.tests
+
+Every weld shows as flat
+  in: parts/attempt_card.stet
+  change: {weld.position.label}
+  to: "Flat"
+  caught by: screens/joint_screen.tests
+
+Every repair shows as a full reweld
+  in: parts/attempt_card.stet
+  change: extent_text(weld.extent)
+  to: extent_text(:whole)
+  caught by: screens/joint_screen.tests
+
+A needle is misplaced in its band
+  in: parts/pass_table.stet
+  change: :within => along
+  to: :within => 100 - along
+  caught by: screens/joint_screen.tests
+
+The day's marker runs off a qualification's bar
+  in: screens/welders_screen.stet
+  change: share.clamp(0.0, 1.0)
+  to: share
+  caught by: screens/welders_screen.tests

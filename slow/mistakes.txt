@@ -93,3 +93,59 @@ The day's marker runs off a qualification's bar
   change: share.clamp(0.0, 1.0)
   to: share
   caught by: screens/welders_screen.tests
+
+# These are in the forms and views. They got past every test too, when they were first planted.
+
+Correcting a joint's plates turns it into a stiffener
+  in: forms/joint_dialog.stet
+  change: setup?.detail else Detail.stiffener
+  to: Detail.stiffener
+  caught by: parts/corrections.tests
+
+Correcting a joint's plates moves it
+  in: forms/joint_dialog.stet
+  change: setup?.distance else (beam.piece.length / 2)
+  to: beam.piece.length / 2
+  caught by: parts/corrections.tests
+
+Choosing Overhead records a vertical weld
+  in: forms/weld_fields.stet
+  change: <option value={choice.name}>{choice.label}
+  to: <option value={if choice == :overhead { "vertical" } else { choice.name }}>{choice.label}
+  caught by: forms/weld_form.tests
+
+The full record leaves out a repair's extent
+  in: screens/record_screen.stet
+  change: is_repair={index > 0}
+  to: is_repair={index > 1}
+  caught by: screens/record_screen.tests
+
+The final acceptance names the first inspector
+  in: words.stet
+  change: by {final.inspector}
+  to: by {joint.attempts[0].inspection?.inspector else final.inspector}
+  caught by: forms/inspection_form.tests
+
+The table of joints stops at its first page
+  in: parts/joints_table.stet
+  change: is_paged: false
+  to: is_paged: true
+  caught by: screens/printing.tests
+
+A save that fails goes unreported
+  in: records.stet
+  change: area: :unsent
+  to: area: :unsent, shows_notice: false
+  caught by: records.tests
+
+An expired qualification says that it's valid
+  in: screens/welders_screen.stet
+  change: "Expired"
+  to: "Valid"
+  caught by: screens/welders_screen.tests
+
+Deleting a record drops every beam's drafts
+  in: drafts.stet
+  change: place.beam != id
+  to: place.beam < id
+  caught by: screens/beam_screen.tests

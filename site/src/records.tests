@@ -1,5 +1,5 @@
-import test_tabs { BrowserTab, css, open_blank_tab, wait }
-import ./steps { accept, add_stiffener, fill_weld, problems, start_beam }
+import test_tabs { BrowserTab, css, open_blank_tab, open_tab, wait }
+import ./steps { accept, add_stiffener, fill_weld, outcomes, problems, start_beam }
 
 with test_tabs
 
@@ -52,4 +52,33 @@ test "today moves on in a page that's left open past midnight" {
   wait(1h)
   tab.click("Record weld")
   expect tab.value("Inspection date") == "2027-03-01"
+}
+
+test "a result that can't be saved is reported" {
+  tab = open_blank_tab()
+  tab.store(:local, "inspector", `"Mei Lin"`)  // So only the records have anything new to save.
+  tab.visit("/beams/2/joints/3")
+  tab.set_storage_full(true)
+  accept(tab)
+  expect tab.screen().contains("Your changes couldn't be saved on this device.")
+}
+
+test "a tab that missed a correction can't accept the weld that it never showed" {
+  tab = open_tab("/beams/2/joints/7")
+  fill_weld(tab)
+  tab.click("Record weld")
+  saved = tab.stored(:unsent, "records") else panic("the records weren't saved")
+  tab.store(:unsent, "records", saved.replace("2027-02-01", "2027-02-02"), is_heard: false)
+  accept(tab)
+  expect problems(tab)
+    == ["This joint was changed in another tab meanwhile, so nothing was saved here."]
+  tab.reload()
+  expect outcomes(tab) == ["Needs inspection"] and tab.is_visible("Feb 2, 2027")
+}
+
+test "damaged records are set aside, and not lost, by the next save" {
+  tab = open_tab("/")
+  tab.store(:unsent, "records", `{"beams":[[1,`)
+  start_beam(tab, "C-1")
+  expect tab.stored(:unsent, "records.unread") == `{"beams":[[1,`
 }

@@ -64,3 +64,10 @@ test "an inspection needs a result, a name and a date that follows the weld" {
   tab.click("Record inspection")
   expect outcomes(tab) == ["Failed", "Failed", "Accepted"]
 }
+
+test "the final acceptance names whoever passed the repair" {
+  tab = open_tab("/beams/2/joints/3")
+  accept(tab)
+  tab.visit("/beams/2/record")
+  expect tab.texts(css(".acceptance"))[2] == "Final acceptance: repair 2, by Mei Lin on Mar 1, 2027"
+}

@@ -112,3 +112,29 @@ test "a long weld can be typed to its end, and a slip far above is found" {
   tab.click("Record weld")
   expect tab.count(css("td:last-child .figure")) == 60
 }
+
+test "each procedure, position and welder that's chosen is the one that's entered" {
+  tab = open_tab("/beams/2/joints/7")
+  choices: List<(Str, Str, Str)> = [
+    ("Procedure", "WPS-101 Flux-cored fillets", "wps_101"),
+    ("Procedure", "WPS-102 Flux-cored, all positions", "wps_102"),
+    ("Procedure", "WPS-103 Flux-cored, heavy grooves", "wps_103"),
+    ("Procedure", "WPS-201 Solid wire, light plate", "wps_201"),
+    ("Procedure", "WPS-301 Low-hydrogen stick", "wps_301"),
+    ("Procedure", "WPS-401 Submerged arc", "wps_401"),
+    ("Position", "Flat", "flat"),
+    ("Position", "Horizontal", "horizontal"),
+    ("Position", "Vertical", "vertical"),
+    ("Position", "Overhead", "overhead"),
+    ("Welder", "Ada Okafor (W11)", "okafor"),
+    ("Welder", "Nils Lindqvist (W14)", "lindqvist"),
+    ("Welder", "Marta Reyes (W23)", "reyes"),
+    ("Welder", "Jun Tanaka (W27)", "tanaka"),
+    ("Welder", "Petr Novak (W32)", "novak"),
+  ]
+
+  for (field, choice, saved_as) in choices {
+    tab.type(field, choice)
+    expect (tab.stored(:local, "drafts") else "").contains("\"{saved_as}\"")
+  }
+}

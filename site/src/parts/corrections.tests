@@ -25,6 +25,15 @@ test "a weld that's being entered is checked again when its plates are corrected
   expect not tab.is_visible(css(".alert.warning"))
 }
 
+test "correcting one plate leaves the rest of the joint as it was" {
+  tab = open_tab("/beams/2/joints/7")
+  tab.click("Edit joint")
+  tab.type("First plate's thickness, in mm", "16.5")
+  tab.click("Save joint")
+  expect tab.texts(css("hgroup > *"))
+    == ["J7 End plate", "Fillet weld · 16.5 + 25 mm · 12,000 mm from the left end"]
+}
+
 test "plates that no procedure covers are pointed out while they can be corrected" {
   tab = open_tab("/beams/2/joints/7")
   tab.click("Edit joint")

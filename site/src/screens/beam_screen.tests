@@ -91,3 +91,14 @@ test "a deleted record leaves no half-entered weld behind" {
   tab.click("Delete")
   expect not (tab.stored(:local, "drafts") else "").contains("251")
 }
+
+test "deleting a record leaves another beam's half-entered weld alone" {
+  tab = open_tab("/beams/2/joints/7")
+  tab.type("Pass 1 current", "251")
+  tab.visit("/beams/1")
+  tab.click("More")
+  tab.click("Delete this record")
+  tab.click("Delete")
+  tab.visit("/beams/2/joints/7")
+  expect tab.value("Pass 1 current") == "251"
+}

@@ -1,5 +1,8 @@
 // The printout is what leaves the plant with the beam, and it has styles of its own.
+import json
 import test_tabs { BrowserTab, css, open_tab }
+import ../rules/fixtures { stiffener }
+import ../rules/samples { sample_plant }
 import ../steps { fill_weld, lengthen_weld, outcomes }
 
 with test_tabs
@@ -63,4 +66,14 @@ test "every pass of a long weld is printed" {
   tab.set_printing(true)
   expect tab.texts(css("#j7-0 td:last-child .figure")).count(heat => heat == "1.40") == 250
   expect_nothing_cut_off(tab, "#j7-0")
+}
+
+test "every joint of a crowded beam is printed" {
+  var plant = sample_plant()
+  for _ in 8..=120 { _ = plant.add_joint(2, stiffener) }
+  tab = open_tab("/beams/2/record")
+  tab.store(:unsent, "records", json.encode(plant))
+  tab.resize(paper_width, paper_height)
+  tab.set_printing(true)
+  expect tab.texts(css(".row-link")).size == 120 and tab.texts(css(".acceptance")).size == 120
 }

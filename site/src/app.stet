@@ -19,10 +19,6 @@ claim before Plant.change(_, _, change, _) {
   if needs_a_yes(change) { dialog.confirm returned true }
 }
 
-// Whatever date a form holds, the rules judge it against today's.
-claim before Plant.change(_, _, _, day) { records.today returned day }
-claim before Plant.add(_, _, day) { records.today returned day or day == samples.last_day }
-
 spec fn needs_a_yes(change: Change) -> Bool {
   match change {
     :sign(_) | :remove_joint(_) => true
@@ -30,5 +26,9 @@ spec fn needs_a_yes(change: Change) -> Bool {
     :describe(_) => false
   }
 }
+
+// The rules judge each date against today's. Only the samples are added as of a fixed day.
+claim before Plant.change(_, _, _, day) { records.today returned day }
+claim before Plant.add(_, _, day) { records.today returned day or day == samples.last_day }
 
 view NotFound() at else in Layout { <Missing what="page"/> }

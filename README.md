@@ -32,6 +32,8 @@ The brief leaves these open, and this is how the page answers them.
   joint's plates until it's welded. A failure can't be, so the page asks before recording a weld
   that fails its checks.
 - **Can a record be deleted?** Only whole, after a question, and even once it's released.
+- **Whose today is it?** That of the device that's in use. So a file from a time zone where it's
+  already tomorrow may not open until it's tomorrow here too.
 
 ## The rules
 
@@ -48,34 +50,74 @@ The brief leaves these open, and this is how the page answers them.
 
 ## What's proved
 
-These hold for every input, by claims in site/src/rules.
+These hold for every input, by claims in site/src/rules, checks.stet, records.stet and app.stet.
+
+**The verdict**
 
 - A weld conforms exactly when its one procedure covers all of it, and one of its welder's
   qualifications covered the work on that day.
 - The heat input that's worked out is within 0.01 of the exact value, and is inside the limits
   exactly when that is.
+- The checks of the procedure, the welder and the passes each pass or fail with their own part of
+  that rule, for a recorded weld and for a filled-in form. So all three pass exactly when it conforms.
+
+These take the tables of procedures and qualifications as given. The numbers in those, and the
+checks' wording, are only tested.
+
+**The weld form**
+
+- It gives a weld exactly when its four fields are filled in, a pass has been typed, and every row
+  down to the last typed one can be read.
+- That weld has the form's procedure, welder, date, position and extent. It has each typed pass, in
+  order, with each reading from its own column, and no other pass.
+
+These start from the form's values. That the fields on the screen set those, and that spaces and a
+decimal comma are read rightly, is only tested.
+
+**The records**
+
 - In an accepted joint, every pass that hasn't been cut out keeps to the same procedure, and was
   made by a welder who was qualified that day.
 - An accepted joint's latest weld passed an inspection of its own, dated no earlier than the weld.
   Each weld before it failed, the dates are in order, and all the inspections used one method.
-- No change to the records, short of deleting a whole one, removes or alters a failed or accepted
-  result, or the plates that it was judged on.
+- A change goes through exactly when the rules allow it. It's then kept as it was given, and the
+  other joints and beams stay as they were. One that's refused changes nothing.
+- A weld, inspection or correction is refused if the joint is no longer the one that it was made for.
+- No change, short of deleting a whole record, removes or alters a failed or accepted result or the
+  plates that it was judged on, or changes a released beam.
 - A beam can be signed exactly when it has joints, all were accepted by the signature's date, that
-  date isn't after today, and it hasn't been signed. None of a beam's own methods changes it then.
-- No row that has anything typed in it is left out of the weld that's read from the form.
+  date isn't after today, and it hasn't been signed.
+- No change or opened file brings in a date after today, or gives two beams the same mark.
 
-A claim in app.stet also proves that the page calls its function for deleting a record only after a
-yes.
+These are about the records in memory. Saving them, and that a form names the right beam and joint,
+are only tested.
+
+**The page,** assuming that it runs as Stet's experimental model of a page says
+
+- It deletes a record, releases a beam, removes a joint or records a weld that fails its checks only
+  after a yes. Which question was asked is only tested.
+- It judges each new date against the clock's date in the inspector's own time zone, if the browser
+  knows that. The device's clock is trusted.
+
+## What's checked as the page runs
+
+Saved text and opened files are checked as they're read, and refused if their history breaks a rule.
+Files aren't signed, so one that's been edited into another history that keeps the rules will open.
+Saved text isn't checked for a repeated mark, or for a date after today.
 
 ## What's only tested
 
-- Everything that the page shows: its figures, sentences, tables, gauges and drawings.
-- That the forms hand the rules what was entered, with today's date, and read its numbers rightly.
-- That a fair inspection or correction goes through, and that no two beams share a mark.
-- Saving, two tabs at once, and refusing saved text or a file whose history breaks a rule.
+- That no procedure or qualification has been edited, removed or backdated since it was published.
+- What the page shows: its figures, sentences, tables, gauges and drawings.
+- That the forms hand the rules what was entered.
+- That the printout has every word of the record, with each failure, pass and joint. The tests use
+  print styles at an A4 sheet's width. They don't see colors, or where the sheets break.
+- Saving, two tabs at once, and damaged or full storage. A change that can't be saved is reported,
+  and lasts only until a reload. A browser has no lock on its storage, so if two tabs save within a
+  few milliseconds, one change may be lost.
 
-The printout was checked by eye. Files aren't signed, so one that's been edited into another
-history that keeps the rules will open.
+slow/plant_mistakes.py plants each mistake in slow/mistakes.txt in a copy of the project, and fails
+unless a proof or a test catches it. It takes about ten minutes, so the gate doesn't run it.
 
 ## The code
 
@@ -84,7 +126,9 @@ checks.stet and words.stet put verdicts into sentences. The views are in screens
 and drawings/. Check a change with `stet prove --thorough` and `stet test --thorough --scripts`.
 
 Verdicts are worked out afresh from rules/procedure.stet and rules/welder.stet. So add rows there
-for a revision or a renewal, and don't edit or backdate one. The last qualification ends in 2031.
+for a revision or a renewal, and don't edit or backdate one. Enter each new row in
+rules/register.tests too, whose tests `stet accept` doesn't clear. The last qualification ends in
+2031.
 
 The page uses Stet's look, data_table, dialog, menus, toasts, uploads and icons. It leaves these:
 

@@ -65,9 +65,15 @@ test "an inspection needs a result, a name and a date that follows the weld" {
   expect outcomes(tab) == ["Failed", "Failed", "Accepted"]
 }
 
-test "the final acceptance names whoever passed the repair" {
-  tab = open_tab("/beams/2/joints/3")
-  accept(tab)
+test "the final acceptance names whoever passed the repair, and not who rejected the weld" {
+  set_time_limit(120s)
+  tab = rejected_joint()
+  fill_work(tab, "2027-02-04")
+  tab.click("Record weld")
+  tab.type("Inspector", "Rosa Diaz")
+  tab.click("Accept")
+  tab.click("Record inspection")
   tab.visit("/beams/2/record")
-  expect tab.texts(css(".acceptance"))[2] == "Final acceptance: repair 2, by Mei Lin on Mar 1, 2027"
+  expect tab.texts(css(".acceptance"))[6]
+    == "Final acceptance: repair 1, by Rosa Diaz on Mar 1, 2027"
 }

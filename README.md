@@ -117,7 +117,7 @@ Saved text isn't checked for a repeated mark, or for a date after today.
   few milliseconds, one change may be lost.
 
 slow/plant_mistakes.py plants each mistake in slow/mistakes.txt in a copy of the project, and fails
-unless a proof or a test catches it. It takes about ten minutes, so the gate doesn't run it.
+unless a proof or a test catches it. It takes several minutes, so the gate doesn't run it.
 
 ## The code
 

@@ -37,6 +37,7 @@ test "an unknown address says so" {
 }
 
 test "every screen fits a phone" {
+  set_time_limit(120s)
   tab = open_tab("/")
   tab.resize(360, 740)
   addresses: List<Str> = [

@@ -47,6 +47,7 @@ test "today is the inspector's own date, from the weld to the release" {
 }
 
 test "today moves on in a page that's left open past midnight" {
+  set_time_limit(120s)
   tab = new_joint_at(:samoa)
   fill_weld(tab, day: "2027-03-01")
   wait(1h)

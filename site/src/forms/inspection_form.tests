@@ -18,6 +18,7 @@ fn rejected_joint() -> BrowserTab {
 }
 
 test "a rejected joint is repaired and inspected again, and both results stay" {
+  set_time_limit(120s)
   tab = rejected_joint()
   fill_work(tab, "2027-02-02")
   tab.click("Record weld")

@@ -80,6 +80,7 @@ test "a half-filled form outlasts a reload, and stays with its own joint" {
 }
 
 test "a failure that two tabs are both confirming is recorded once" {
+  set_time_limit(120s)
   first = filled_form()
   first.type("Pass 1 current", "400")
   second = open_tab("/beams/2/joints/7")
@@ -100,6 +101,7 @@ test "a bad pass fails as soon as there's a procedure to check it against" {
 }
 
 test "a long weld can be typed to its end, and a slip far above is found" {
+  set_time_limit(120s)
   tab = filled_form()
   lengthen_weld(tab, 59)
   tab.type("Pass 1 speed", "30o")

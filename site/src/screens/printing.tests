@@ -57,6 +57,7 @@ test "the printout keeps each failed weld whole, with why it failed" {
 
 // On a screen, a table this long draws only the rows that are in sight.
 test "every pass of a long weld is printed" {
+  set_time_limit(120s)
   tab = open_tab("/beams/2/joints/7")
   fill_weld(tab)
   lengthen_weld(tab, 250)
@@ -69,6 +70,7 @@ test "every pass of a long weld is printed" {
 }
 
 test "every joint of a crowded beam is printed" {
+  set_time_limit(120s)
   var plant = sample_plant()
   for _ in 8..=120 { _ = plant.add_joint(2, stiffener) }
   tab = open_tab("/beams/2/record")

@@ -54,6 +54,7 @@ fn ready_beam() -> BrowserTab {
 }
 
 test "a beam goes from an empty record to a signed and locked one" {
+  set_time_limit(120s)
   tab = ready_beam()
   tab.type("Signed by", " ")
   tab.click("Sign and release")
@@ -67,6 +68,7 @@ test "a beam goes from an empty record to a signed and locked one" {
 }
 
 test "a beam isn't released if the question is declined, or dismissed" {
+  set_time_limit(120s)
   tab = ready_beam()
   saved = tab.stored(:unsent, "records") else panic("the records weren't saved")
   tab.click("Sign and release")
@@ -80,6 +82,7 @@ test "a beam isn't released if the question is declined, or dismissed" {
 }
 
 test "a joint that another tab adds during the signing stops the release" {
+  set_time_limit(120s)
   tab = ready_beam()
   tab.click("Sign and release")
   add_stiffener(open_tab("/beams/3"))

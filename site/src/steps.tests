@@ -1,11 +1,16 @@
 // Things that an inspector does, for the page tests.
-import test_tabs { BrowserTab, css }
+import test_tabs { BrowserTab, css, open_tab }
 
 pub fn start_beam(tab: BrowserTab, mark: Str) {
   tab.click("New beam")
   tab.type("Piece mark", mark)
   tab.type("Length in mm", "8000")
   tab.click("Save beam")
+}
+
+pub fn edit_details(tab: BrowserTab) {
+  tab.click("More")
+  tab.click("Edit details")
 }
 
 pub fn add_stiffener(tab: BrowserTab, distance: Str = "2000") {
@@ -51,4 +56,18 @@ pub fn accept(tab: BrowserTab) {
   tab.type("Inspector", "Mei Lin")
   tab.click("Accept")
   tab.click("Record inspection")
+}
+
+// Makes beam 3, and leaves it waiting for a signature.
+pub fn ready_beam() -> BrowserTab {
+  tab = open_tab("/")
+  start_beam(tab, "C-1")
+  add_stiffener(tab)
+  expect not tab.is_visible("Sign and release")
+  tab.click("J1 Stiffener at 2,000 mm")
+  fill_weld(tab)
+  tab.click("Record weld")
+  accept(tab)
+  tab.click("Every joint is accepted. Back to the beam")
+  tab
 }

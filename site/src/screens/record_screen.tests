@@ -1,5 +1,5 @@
-import test_tabs { BrowserTab, css, open_tab }
-import ../steps { accept, add_stiffener, fill_weld, outcomes, problems, start_beam }
+import test_tabs { css, open_tab }
+import ../steps { add_stiffener, outcomes, problems, ready_beam }
 
 with test_tabs
 
@@ -38,19 +38,6 @@ test "the record gives each weld of a repaired joint with its own facts, reading
   expect tab.texts(css(".trace:has(#j3-0) .inspection")) == [
     "Rejected: lack of fusion. Ultrasonic inspection by Ines Carvalho on Dec 21, 2026. 40 mm long, 9 mm deep, by the north edge.",
   ]
-}
-
-fn ready_beam() -> BrowserTab {
-  tab = open_tab("/")
-  start_beam(tab, "C-1")
-  add_stiffener(tab)
-  expect not tab.is_visible("Sign and release")
-  tab.click("J1 Stiffener at 2,000 mm")
-  fill_weld(tab)
-  tab.click("Record weld")
-  accept(tab)
-  tab.click("Every joint is accepted. Back to the beam")
-  tab
 }
 
 test "a beam goes from an empty record to a signed and locked one" {

@@ -1,0 +1,56 @@
+// What happens when a record changes while a form or a question about it is open.
+import test_tabs { css, open_tab }
+import ./steps { accept, add_stiffener, edit_details, fill_weld, ready_beam }
+
+with test_tabs
+
+test "moving a joint doesn't undo another tab's correction of its plates" {
+  set_time_limit(120s)
+  (first, second) = (open_tab("/beams/2/joints/7"), open_tab("/beams/2/joints/7"))
+  for tab in [first, second] { tab.click("Edit joint") }
+  second.type("Second plate's thickness, in mm", "45")
+  second.click("Save joint")
+  first.type("From the left end, in mm", "11000")
+  first.click("Save joint")
+  expect second.texts(css("hgroup p")) == ["Fillet weld · 14 + 45 mm · 12,000 mm from the left end"]
+}
+
+test "naming a beam's project doesn't undo another tab's correction of its mark" {
+  set_time_limit(120s)
+  (first, second) = (open_tab("/beams/2"), open_tab("/beams/2"))
+  for tab in [first, second] { edit_details(tab) }
+  second.type("Piece mark", "G-240")
+  second.click("Save beam")
+  first.type("Project (optional)", "Pier 4")
+  first.click("Save beam")
+  expect second.texts(css("h1")) == ["Beam G-240"]
+}
+
+test "a signature doesn't cover a joint that was added and accepted after it was asked for" {
+  set_time_limit(120s)
+  first = ready_beam()
+  first.click("Sign and release")
+  second = open_tab("/beams/3")
+  add_stiffener(second, distance: "4000")
+  second.click("J2 Stiffener at 4,000 mm")
+  fill_weld(second)
+  second.click("Record weld")
+  accept(second)
+  first.click("Release")
+  second.visit("/beams/3/record")
+  expect second.texts(css(".stamp b")) == ["Not released"]
+}
+
+test "a tick in Accept doesn't pass to a weld that has taken this one's place" {
+  set_time_limit(120s)
+  tab = open_tab("/beams/2/joints/7")
+  fill_weld(tab)
+  tab.click("Record weld")
+  tab.click("Accept")
+  expect tab.is_checked("Accept")
+
+  // A tab that was frozen hears of the withdrawal and the new weld at once.
+  saved = tab.stored(:unsent, "records") else panic("the records weren't saved")
+  tab.store(:unsent, "records", saved.replace("2027-02-01", "2027-02-02"))
+  expect not tab.is_checked("Accept")
+}

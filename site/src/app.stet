@@ -12,7 +12,7 @@ import ./screens/record_screen
 import ./screens/welders_screen
 
 // Deleting a whole record is the one way to lose a result, so the page always asks first.
-claim before Plant.remove(_, _) { dialog.confirm returned true }
+claim before Plant.remove(_, _, _) { dialog.confirm returned true }
 
 // It also asks before it releases a beam, removes a joint, or records a weld that fails its checks.
 claim before Plant.change(_, _, change, _) {
@@ -21,9 +21,9 @@ claim before Plant.change(_, _, change, _) {
 
 spec fn needs_a_yes(change: Change) -> Bool {
   match change {
-    :sign(_) | :remove_joint(_) => true
+    :sign(_, _) | :remove_joint(_, _) => true
     :joint(_, seen, step) => step is :weld(weld) and not weld.conforms(seen.seam())
-    :describe(_) => false
+    :describe(_, _) => false
   }
 }
 

@@ -29,7 +29,7 @@ pub fn add_beam(beam: Beam) -> Int {
   @store.change(plant => plant.add(beam, day))
 }
 
-pub fn remove_beam(id: Int) { @store.change(plant => plant.remove(id)) }
+pub fn remove_beam(id: Int, seen: Beam) { @store.change(plant => plant.remove(id, seen)) }
 
 // Returns the joint's number.
 pub fn add_joint(id: Int, setup: Setup) -> Int {

@@ -1,10 +1,16 @@
 // Things that an inspector does, for the page tests.
+import json
 import test_tabs { BrowserTab, css, open_tab }
+import ./rules/samples { sample_plant }
 
-pub fn start_beam(tab: BrowserTab, mark: Str) {
+fn fill_beam(tab: BrowserTab, mark: Str) {
   tab.click("New beam")
   tab.type("Piece mark", mark)
   tab.type("Length in mm", "8000")
+}
+
+pub fn start_beam(tab: BrowserTab, mark: Str) {
+  fill_beam(tab, mark)
   tab.click("Save beam")
 }
 
@@ -13,11 +19,15 @@ pub fn edit_details(tab: BrowserTab) {
   tab.click("Edit details")
 }
 
-pub fn add_stiffener(tab: BrowserTab, distance: Str = "2000") {
+fn fill_stiffener(tab: BrowserTab, distance: Str) {
   tab.click("Add joint")
   tab.type("From the left end, in mm", distance)
   tab.type("First plate's thickness, in mm", "12.5")
   tab.type("Second plate's thickness, in mm", "20")
+}
+
+pub fn add_stiffener(tab: BrowserTab, distance: Str = "2000") {
+  fill_stiffener(tab, distance)
   tab.click("Save joint")
 }
 
@@ -69,5 +79,64 @@ pub fn ready_beam() -> BrowserTab {
   tab.click("Record weld")
   accept(tab)
   tab.click("Every joint is accepted. Back to the beam")
+  tab
+}
+
+pub fn saved_records(tab: BrowserTab) -> Text {
+  tab.stored(:unsent, "records") else panic("the records weren't saved")
+}
+
+// Each way to change the records, with the button that finishes it.
+pub table Job  | address: Str        | button: Str {
+  add_beam     | "/"                 | "Save beam"
+  edit_beam    | "/beams/2"          | "Save beam"
+  delete_beam  | "/beams/2"          | "Delete"
+  release      | "/beams/1"          | "Release"
+  add_joint    | "/beams/2"          | "Save joint"
+  edit_joint   | "/beams/2/joints/7" | "Save joint"
+  remove_joint | "/beams/2/joints/7" | "Remove"
+  weld         | "/beams/2/joints/7" | "Record weld"
+  failed_weld  | "/beams/2/joints/7" | "Record failure"
+  correct_weld | "/beams/2/joints/3" | "Correct the latest weld"
+  inspect      | "/beams/2/joints/3" | "Record inspection"
+}
+
+// Does all of a job but its last click, on the samples as they were before B-117 was signed.
+pub fn begin(job: Job) -> BrowserTab {
+  signature = `"release":{"inspector":"Ines Carvalho","day":"2026-12-11"}`
+  tab = open_tab(job.address)
+  tab.store(:unsent, "records", json.encode(sample_plant()).replace(signature, `"release":null`))
+  match job {
+    :add_beam => fill_beam(tab, "C-1")
+    :edit_beam => {
+      edit_details(tab)
+      tab.type("Piece mark", "G-240")
+    }
+    :delete_beam => {
+      tab.click("More")
+      tab.click("Delete this record")
+    }
+    :release => {
+      tab.type("Signed by", "Mei Lin")
+      tab.click("Sign and release")
+    }
+    :add_joint => fill_stiffener(tab, "2000")
+    :edit_joint => {
+      tab.click("Edit joint")
+      tab.type("First plate's thickness, in mm", "16")
+    }
+    :remove_joint => tab.click("Remove joint")
+    :weld => fill_weld(tab)
+    :failed_weld => {
+      fill_weld(tab, day: "2025-08-31")
+      tab.click("Record failed weld")
+    }
+    :correct_weld => {}
+    :inspect => {
+      tab.type("Inspector", "Mei Lin")
+      tab.click("Accept")
+    }
+  }
+
   tab
 }

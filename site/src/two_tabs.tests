@@ -1,6 +1,8 @@
 // What happens when a record changes while a form or a question about it is open.
 import test_tabs { css, open_tab }
-import ./steps { accept, add_stiffener, edit_details, fill_weld, ready_beam }
+import ./steps {
+  Job, accept, add_stiffener, begin, edit_details, fill_weld, ready_beam, saved_records,
+}
 
 with test_tabs
 
@@ -53,4 +55,25 @@ test "a tick in Accept doesn't pass to a weld that has taken this one's place" {
   saved = tab.stored(:unsent, "records") else panic("the records weren't saved")
   tab.store(:unsent, "records", saved.replace("2027-02-01", "2027-02-02"))
   expect not tab.is_checked("Accept")
+}
+
+// Changes each sample's project, J7's place, and the weld that's waiting on J3.
+fn changed_elsewhere(saved: Str) -> Text {
+  saved
+    .replace("Sample", "Trial")
+    .replace(`"distance":12000`, `"distance":11000`)
+    .replace(`"current":280`, `"current":281`)
+}
+
+test "no job is finished on a beam or a joint that has changed since it was begun" {
+  set_time_limit(240s)
+  job = each(
+    Job.edit_beam, :delete_beam, :release, :edit_joint, :remove_joint, :failed_weld, :inspect,
+  )
+  tab = begin(job)
+  changed = changed_elsewhere(saved_records(tab))
+  tab.store(:unsent, "records", changed, is_heard: each(true, false))
+  tab.click(job.button)
+  expect saved_records(tab) == changed
+  expect tab.count(css(".toast, form .alert[role=alert]")) > 0
 }

@@ -27,8 +27,8 @@ pub view BeamDialog(id: Int? = none, piece: Piece? = none, on.close) {
       return
     }
 
-    if id is some(existing) {
-      records.apply(existing, :describe(entered))
+    if id is some(existing) and piece is some(seen) {
+      records.apply(existing, :describe(seen, entered))
     } else {
       router.push("/beams/{records.add_beam(Beam(entered))}")
     }

@@ -5,13 +5,13 @@ import widgets/dialog
 import ../drafts
 import ../parts/problem { Problem }
 import ../records
-import ../rules/beam { Release }
+import ../rules/beam { Beam, Release }
 
-pub view ReleaseForm(id: Int) {
+pub view ReleaseForm(id: Int, beam: Beam) {
   var inspector = drafts.inspector
   var problem: Text? = none
 
-  action sign() {
+  action sign(seen: Beam) {
     skip if running
 
     name: Text = unicode.trim(@inspector)
@@ -21,12 +21,12 @@ pub view ReleaseForm(id: Int) {
     if not await dialog.confirm("Release this beam?", detail: detail, accept: "Release") { return }
 
     drafts.remember_inspector(name)
-    if records.apply_or_warn(id, :sign(Release { inspector: name, day: records.today() })) {
+    if records.apply_or_warn(id, :sign(seen, Release { inspector: name, day: records.today() })) {
       router.push("/beams/{id}/record")
     }
   }
 
-  <form aria-label="Release" on.submit={sign()}>
+  <form aria-label="Release" on.submit={sign(beam)}>
     <hgroup>
       <h2>"Every joint is accepted"</h2><p>"Sign the record, and the beam may leave the plant."</p>
     </hgroup>

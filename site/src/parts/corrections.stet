@@ -16,7 +16,7 @@ pub view Corrections(id: Int, beam: Beam, number: Int, joint: Joint) {
     <button class="ghost" on.click={@is_editing = true}>
       <Icon name={icons.pencil}/>"Edit joint"
     </button>
-    <button class="ghost" on.click={ask_to_remove(id, number)}>
+    <button class="ghost" on.click={ask_to_remove(id, number, joint)}>
       <Icon name={icons.trash}/>"Remove joint"
     </button>
     if @is_editing {
@@ -45,12 +45,12 @@ fn reopen(id: Int, number: Int, joint: Joint) {
   }
 }
 
-action ask_to_remove(id: Int, number: Int) {
+action ask_to_remove(id: Int, number: Int, seen: Joint) {
   skip if running
 
   if not await dialog.confirm("Remove J{number}?", accept: "Remove", is_destructive: true) {
     return
   }
 
-  if records.apply_or_warn(id, :remove_joint(number)) { router.replace("/beams/{id}") }
+  if records.apply_or_warn(id, :remove_joint(number, seen)) { router.replace("/beams/{id}") }
 }

@@ -43,32 +43,40 @@ spec fn leaves_other_beams(was: Plant, now: Plant, id: Int) -> Bool {
   every other: Int { other == id or now.beams.get(other) == was.beams.get(other) }
 }
 
-// `seen` is the joint as the inspector saw it, since another tab may have changed it since.
+// `seen` is what the inspector saw when she began, since another tab may have changed it since.
 pub type Change =
-  | describe(Piece)
+  | describe(seen: Piece, piece: Piece)
   | joint(number: Int, seen: Joint, step: JointChange)
-  | remove_joint(Int)
-  | sign(Release)
+  | remove_joint(number: Int, seen: Joint)
+  | sign(seen: Beam, release: Release)
+
+spec fn is_as_seen(beam: Beam, change: Change) -> Bool {
+  match change {
+    :describe(seen, _) => beam.piece == seen
+    :joint(number, seen, _) | :remove_joint(number, seen) => beam.joints.get(number) == seen
+    :sign(seen, _) => beam == seen
+  }
+}
 
 // When each change may be made.
 spec fn allows_change(plant: Plant, id: Int, change: Change, today: Date) -> Bool {
   beam = plant.beams.get(id) else return false
-  match change {
-    :describe(piece) => can_describe(beam, piece) and is_free_for(plant.beams, piece.mark, id)
-    :joint(number, seen, step) =>
-      beam.joints.get(number) == seen and can_change_joint(beam, number, step, today)
-    :remove_joint(number) => can_remove_joint(beam, number)
-    :sign(release) => can_sign(beam, release.day, today)
+  is_as_seen(beam, change) and match change {
+    :describe(_, piece) => can_describe(beam, piece) and is_free_for(plant.beams, piece.mark, id)
+    :joint(number, _, step) => can_change_joint(beam, number, step, today)
+    :remove_joint(number, _) => can_remove_joint(beam, number)
+    :sign(_, release) => can_sign(beam, release.day, today)
   }
 }
 
 // `now` is `was` with this change made, and with no other.
 spec fn made_change(was: Beam, change: Change, now: Beam) -> Bool {
   match change {
-    :describe(piece) => now.piece == piece and now.joints == was.joints and now.release is none
+    :describe(_, piece) => now.piece == piece and now.joints == was.joints and now.release is none
     :joint(number, _, step) => changed_joint(was, number, step, now)
-    :remove_joint(number) => not now.joints.has(number) and differs_only_at(was, now, number)
-    :sign(release) => now.release == release and now.piece == was.piece and now.joints == was.joints
+    :remove_joint(number, _) => not now.joints.has(number) and differs_only_at(was, now, number)
+    :sign(_, release) =>
+      now.release == release and now.piece == was.piece and now.joints == was.joints
   }
 }
 
@@ -96,7 +104,8 @@ pub fn Plant.add(edit self, beam: Beam, today: Date) -> Int {
   @next_id - 1
 }
 
-pub fn Plant.remove(edit self, id: Int) {
+pub fn Plant.remove(edit self, id: Int, seen: Beam) {
+  claim succeeds == ((old @beams).get(id) == seen)
   claim every other, beam in old @beams { other == id or @beams.get(other) == beam }
   claim not @beams.has(id) and leaves_other_beams(old self, self, id)
 
@@ -121,16 +130,16 @@ pub fn Plant.change(edit self, id: Int, change: Change, today: Date) {
   claim if succeeds { made_change((old @beams)[id], change, @beams[id]) }
   claim leaves_other_beams(old self, self, id)
 
-  if change is :describe(piece) and @is_taken(piece.mark, id) { fail Refusal.mark_taken }
+  if change is :describe(_, piece) and @is_taken(piece.mark, id) { fail Refusal.mark_taken }
 
   edit beam = @beams.get(id) else fail Refusal.no_such_beam
   match change {
-    :describe(piece) => beam.describe(piece)
+    :describe(_, piece) => beam.describe(piece)
     :joint(number, seen, step) => {
       if beam.joints.get(number) != seen { fail Refusal.out_of_date }
       beam.change_joint(number, step, today)
     }
-    :remove_joint(number) => beam.remove_joint(number)
-    :sign(release) => beam.sign(release, today)
+    :remove_joint(number, _) => beam.remove_joint(number)
+    :sign(_, release) => beam.sign(release, today)
   }
 }

@@ -7,10 +7,11 @@ fn marked(mark: Str) -> Piece { Piece { mark, project: "", section: "", length: 
 test "no two records have the same mark, however it's typed" {
   var plant = sample_plant()
   expect plant.add(Beam(marked("g-204")), friday) fails :mark_taken
-  expect plant.change(2, :describe(marked("B-117")), friday) fails :mark_taken
-  plant.change(2, :describe(marked("G-204")), friday)
-  plant.remove(2)
-  expect plant.change(2, :describe(marked("G-205")), friday) fails :no_such_beam
+  seen = copy plant.beams[2].piece
+  expect plant.change(2, :describe(seen, marked("B-117")), friday) fails :mark_taken
+  plant.change(2, :describe(seen, marked("G-204")), friday)
+  plant.remove(2, copy plant.beams[2])
+  expect plant.change(2, :describe(seen, marked("G-205")), friday) fails :no_such_beam
   expect plant.add(Beam(marked("G-204")), friday) == 3
 }
 

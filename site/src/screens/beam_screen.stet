@@ -38,7 +38,7 @@ view Overview(id: Int, beam: Beam) {
       }
     </div>
   </header>
-  if beam.is_complete() and beam.release is none { <ReleaseForm id={id}/> }
+  if beam.is_complete() and beam.release is none { <ReleaseForm id={id} beam={beam}/> }
   <BeamDrawing beam={beam} id={id}/>
   <section>
     <header><h2>"Joints"</h2><Progress beam={beam}/></header>
@@ -61,26 +61,24 @@ view BeamMenu(id: Int, beam: Beam) {
       <menus.MenuItem on.click={@is_editing = true}>"Edit details"</menus.MenuItem>
     }
     <menus.MenuItem on.click={record_files.download(beam)}>"Download a copy"</menus.MenuItem>
-    <menus.MenuItem on.click={ask_to_delete(id, beam.piece.mark)}>
-      "Delete this record"
-    </menus.MenuItem>
+    <menus.MenuItem on.click={ask_to_delete(id, beam)}>"Delete this record"</menus.MenuItem>
   </menus.Menu>
   if @is_editing {
     <BeamDialog id={id} piece={beam.piece} on.close={@is_editing = false}/>
   }
 }
 
-action ask_to_delete(id: Int, mark: Text) {
+action ask_to_delete(id: Int, seen: Beam) {
   skip if running
 
   detail = "All of its welds, inspections and repairs go with it. This can't be undone."
   if await dialog.confirm(
-    "Delete the whole record of {mark}?",
+    "Delete the whole record of {seen.piece.mark}?",
     detail: detail,
     accept: "Delete",
     is_destructive: true,
   ) {
-    records.remove_beam(id)
+    records.remove_beam(id, seen)
     drafts.forget_beam(id)
     router.replace("/")
   }

@@ -98,13 +98,13 @@ The day's marker runs off a qualification's bar
 
 Correcting a joint's plates turns it into a stiffener
   in: forms/joint_dialog.stet
-  change: setup?.detail else Detail.stiffener
+  change: joint?.setup.detail else Detail.stiffener
   to: Detail.stiffener
   caught by: parts/corrections.tests
 
 Correcting a joint's plates moves it
   in: forms/joint_dialog.stet
-  change: setup?.distance else (beam.piece.length / 2)
+  change: joint?.setup.distance else (beam.piece.length / 2)
   to: beam.piece.length / 2
   caught by: parts/corrections.tests
 

@@ -6,6 +6,7 @@ import widgets/toasts
 import ./rules/beam { Beam }
 import ./rules/joint { Setup }
 import ./rules/plant { Change }
+import ./rules/refusal { Refusal }
 import ./rules/samples { sample_plant }
 import ./words { refusal_text }
 
@@ -41,10 +42,13 @@ pub fn apply(id: Int, change: Change) {
   @store.change(plant => plant.change(id, change, day))
 }
 
-// For a change that has no form left to show a refusal in. Returns whether it was made.
+// For a refusal that has no form left to show it in.
+pub fn warn(refusal: Refusal) { toasts.show(refusal_text(refusal), kind: :warning) }
+
+// Returns whether the change was made.
 pub fn apply_or_warn(id: Int, change: Change) -> Bool {
   apply(id, change) catch refusal {
-    toasts.show(refusal_text(refusal), kind: :warning)
+    warn(refusal)
     return false
   }
 

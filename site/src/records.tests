@@ -72,7 +72,7 @@ test "a tab that missed a correction can't accept the weld that it never showed"
   tab.store(:unsent, "records", saved.replace("2027-02-01", "2027-02-02"), is_heard: false)
   accept(tab)
   expect problems(tab)
-    == ["This joint was changed in another tab meanwhile, so nothing was saved here."]
+    == ["Another tab changed this record, so nothing was saved here. Open it again."]
   tab.reload()
   expect outcomes(tab) == ["Needs inspection"] and tab.is_visible("Feb 2, 2027")
 }

@@ -51,7 +51,7 @@ pub fn refusal_text(refusal: Refusal) -> Text {
     :released => "This beam has been released, so its record is locked."
     :no_such_beam => "This beam's record has been deleted."
     :mark_taken => "Another beam already has that mark."
-    :out_of_date => "This joint was changed in another tab meanwhile, so nothing was saved here."
+    :out_of_date => "Another tab changed this record, so nothing was saved here. Open it again."
   }
 }
 

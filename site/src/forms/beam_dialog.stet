@@ -8,6 +8,8 @@ import ../words { refusal_text }
 
 // Edits the beam that has this id, or without one, starts a record.
 pub view BeamDialog(id: Int? = none, piece: Piece? = none, on.close) {
+  // The fields start from this, and don't follow a change that another tab makes.
+  var seen: Piece? = piece
   var mark: Text = piece?.mark else ""
   var project: Text = piece?.project else ""
   var section: Text = piece?.section else ""
@@ -27,7 +29,7 @@ pub view BeamDialog(id: Int? = none, piece: Piece? = none, on.close) {
       return
     }
 
-    if id is some(existing) and piece is some(seen) {
+    if id is some(existing) and @seen is some(seen) {
       records.apply(existing, :describe(seen, entered))
     } else {
       router.push("/beams/{records.add_beam(Beam(entered))}")

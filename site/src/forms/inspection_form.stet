@@ -6,6 +6,7 @@ import ../records
 import ../rules/attempt { Inspection, Verdict }
 import ../rules/joint { Joint }
 import ../rules/terms { Defect, Method }
+import ../rules/weld { Weld }
 import ../words { refusal_text }
 
 type Decision = accept | reject
@@ -14,10 +15,19 @@ pub view InspectionForm(id: Int, number: Int, joint: Joint) {
   var inspector = drafts.inspector
   var day: Date? = records.today()
   var method = joint.required_method() else Method.visual
-  var decision: Decision? = none
+  var decided: (Weld, Decision)? = none
   var defect: Defect? = none
   var note = ""
   var problem: Text? = none
+
+  live weld = joint.attempts[joint.attempts.size - 1].weld
+
+  // A decision counts only for the weld that it was made on, which may have been corrected since.
+  live decision: Decision? = if @decided is some((seen, made)) and seen == @weld {
+    made
+  } else {
+    none
+  }
 
   live verdict: Verdict? = match @decision {
     some(:accept) => Verdict.accepted
@@ -77,7 +87,7 @@ pub view InspectionForm(id: Int, number: Int, joint: Joint) {
             type="radio"
             name="decision"
             checked={@decision == Decision.accept}
-            on.change={@decision = Decision.accept}
+            on.change={@decided = (@weld, Decision.accept)}
           />
           "Accept"
         </label>
@@ -86,7 +96,7 @@ pub view InspectionForm(id: Int, number: Int, joint: Joint) {
             type="radio"
             name="decision"
             checked={@decision == Decision.reject}
-            on.change={@decision = Decision.reject}
+            on.change={@decided = (@weld, Decision.reject)}
           />
           "Reject"
         </label>

@@ -4,26 +4,26 @@ import ../drawings/beam_drawing { BeamDrawing }
 import ../parts/problem { Problem }
 import ../records
 import ../rules/beam { Beam }
-import ../rules/joint { Setup }
-import ../rules/refusal { Refusal }
+import ../rules/joint { Joint, Setup }
 import ../rules/terms { Detail }
 import ../rules/units { Distance, Plates, Thickness }
 import ../words { refusal_text }
 
 // Edits the joint that has this number, or without one, adds a joint.
-pub view JointDialog(id: Int, beam: Beam, number: Int? = none, setup: Setup? = none, on.close) {
-  var detail = setup?.detail else Detail.stiffener
-  var distance: Distance? = setup?.distance else (beam.piece.length / 2)
-  var first: Thickness? = setup?.plates.first
-  var second: Thickness? = setup?.plates.second
+pub view JointDialog(id: Int, beam: Beam, number: Int? = none, joint: Joint? = none, on.close) {
+  // The fields start from this, and don't follow a change that another tab makes.
+  var seen: Joint? = joint
+  var detail = joint?.setup.detail else Detail.stiffener
+  var distance: Distance? = joint?.setup.distance else (beam.piece.length / 2)
+  var first: Thickness? = joint?.setup.plates.first
+  var second: Thickness? = joint?.setup.plates.second
   var problem: Text? = none
   var today = records.today()
 
   fn save() {
     plates = Plates { first: @first else return, second: @second else return }
     entered = Setup { detail: @detail, distance: @distance else return, plates }
-    if number is some(existing) {
-      seen = beam.joints.get(existing) else fail Refusal.no_such_joint
+    if number is some(existing) and @seen is some(seen) {
       records.apply(id, :joint(existing, seen, :set_up(entered)))
     } else {
       _ = records.add_joint(id, entered)

@@ -87,7 +87,7 @@ test "a failure that two tabs are both confirming is recorded once" {
   for tab in [first, second] { tab.click("Record failed weld") }
   first.click("Record failure")
   second.click("Record failure")
-  expect second.has_text(css(".toast"), "changed in another tab")
+  expect second.has_text(css(".toast"), "Another tab changed this record")
   expect outcomes(second) == ["Failed", "Not recorded yet"]
 }
 

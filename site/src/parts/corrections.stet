@@ -24,7 +24,7 @@ pub view Corrections(id: Int, beam: Beam, number: Int, joint: Joint) {
         id={id}
         beam={beam}
         number={number}
-        setup={joint.setup}
+        joint={joint}
         on.close={@is_editing = false}
       />
     }

@@ -107,8 +107,10 @@ pub fn Plant.add(edit self, beam: Beam, today: Date) -> Int {
 pub fn Plant.remove(edit self, id: Int, seen: Beam) {
   claim succeeds == ((old @beams).get(id) == seen)
   claim every other, beam in old @beams { other == id or @beams.get(other) == beam }
-  claim not @beams.has(id) and leaves_other_beams(old self, self, id)
+  claim if succeeds { not @beams.has(id) } else { identical(self, old self) }
+  claim leaves_other_beams(old self, self, id)
 
+  if @beams.get(id) != seen { fail Refusal.out_of_date }
   @beams.retain((other, _) => other != id)
 }
 
@@ -134,12 +136,21 @@ pub fn Plant.change(edit self, id: Int, change: Change, today: Date) {
 
   edit beam = @beams.get(id) else fail Refusal.no_such_beam
   match change {
-    :describe(_, piece) => beam.describe(piece)
+    :describe(seen, piece) => {
+      if beam.piece != seen { fail Refusal.out_of_date }
+      beam.describe(piece)
+    }
     :joint(number, seen, step) => {
       if beam.joints.get(number) != seen { fail Refusal.out_of_date }
       beam.change_joint(number, step, today)
     }
-    :remove_joint(number, _) => beam.remove_joint(number)
-    :sign(_, release) => beam.sign(release, today)
+    :remove_joint(number, seen) => {
+      if beam.joints.get(number) != seen { fail Refusal.out_of_date }
+      beam.remove_joint(number)
+    }
+    :sign(seen, release) => {
+      if beam != seen { fail Refusal.out_of_date }
+      beam.sign(release, today)
+    }
   }
 }

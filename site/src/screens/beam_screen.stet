@@ -78,7 +78,7 @@ action ask_to_delete(id: Int, seen: Beam) {
     accept: "Delete",
     is_destructive: true,
   ) {
-    records.remove_beam(id, seen)
+    records.remove_beam(id, seen) catch refusal { return records.warn(refusal) }
     drafts.forget_beam(id)
     router.replace("/")
   }

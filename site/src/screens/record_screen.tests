@@ -74,7 +74,9 @@ test "a joint that another tab adds during the signing stops the release" {
   tab.click("Sign and release")
   add_stiffener(open_tab("/beams/3"))
   tab.click("Release")
-  expect tab.is_visible("Every joint has to be accepted first.")
+  expect tab.is_visible(
+    "Another tab changed this record, so nothing was saved here. Open it again."
+  )
   tab.click("Full record")
   expect tab.texts(css(".stamp b")) == ["Not released"]
 }

@@ -10,7 +10,13 @@ import ../rules/units { Distance, Plates, Thickness }
 import ../words { refusal_text }
 
 // Edits the joint that has this number, or without one, adds a joint.
-pub view JointDialog(id: Int, beam: Beam, number: Int? = none, joint: Joint? = none, on.close) {
+pub view JointDialog(
+  id: Int,
+  beam: Beam,
+  number: Int? = none,
+  joint: read Joint? = none,
+  on.close,
+) {
   // The fields start from this, and don't follow a change that another tab makes.
   var seen: Joint? = joint
   var detail = joint?.setup.detail else Detail.stiffener

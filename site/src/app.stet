@@ -1,7 +1,9 @@
 // A fabrication record for the welds on steel beams.
 import widgets/dialog
+import ./drafts { Place }
 import ./layout { Layout, Missing }
 import ./records
+import ./rules/entry { Entry }
 import ./rules/plant { Change, Plant }
 import ./rules/samples
 import ./screens/beam_screen
@@ -25,6 +27,22 @@ spec fn needs_a_yes(change: Change) -> Bool {
     :joint(_, seen, step) => step is :weld(weld) and not weld.conforms(seen.seam())
     :describe(_, _) => false
   }
+}
+
+// A weld is taken off the record, to be corrected, only once it has been saved as a draft.
+claim before Plant.change(_, id, change, _) {
+  if change is :joint(_, _, :withdraw) {
+    any drafts.keep(place, entry) returned is_saved {
+      is_saved and holds_latest_weld(place, entry, id, change)
+    }
+  }
+}
+
+spec fn holds_latest_weld(place: Place, entry: Entry, id: Int, change: Change) -> Bool {
+  change is :joint(number, seen, _)
+    and seen.attempts.last() is some(latest)
+    and entry == Entry.from_weld(latest.weld)
+    and place == Place { beam: id, joint: number, attempt: seen.attempts.size - 1 }
 }
 
 // The rules judge each date against today's. Only the samples are added as of a fixed day.

@@ -14,7 +14,11 @@ live store = storage.slot("drafts", Drafts {})
 
 pub fn find(place: Place) -> Entry? { @store.value.entries.get(place) }
 
-pub fn keep(place: Place, entry: Entry) { @store.change(it => it.entries[place] = entry) }
+// Returns whether it was saved. The page says so by itself if it wasn't.
+pub fn keep(place: Place, entry: Entry) -> ignorable Bool {
+  @store.change(it => it.entries[place] = entry)
+  not @store.has_failed
+}
 
 pub fn forget(place: Place) {
   @store.change(it => it.entries.retain((other, _) => other != place))

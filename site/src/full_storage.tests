@@ -1,6 +1,8 @@
 // What happens when the browser has no room for a change.
+import json
 import test_tabs { css, open_tab }
-import ./steps { begin, fill_weld, lengthen_weld, outcomes, saved_records }
+import ./rules/plant { Plant }
+import ./steps { Job, begin, fill_weld, lengthen_weld, outcomes, saved_records, start_beam }
 
 with test_tabs
 
@@ -25,4 +27,23 @@ test "a weld stays on record if there's no room to keep it in the form" {
   tab.click("Correct the latest weld")
   tab.reload()
   expect outcomes(tab) == ["Needs inspection"]
+}
+
+test "a change that isn't saved is never shown as made, and no later save brings it in" {
+  set_time_limit(240s)
+  job = each(Job.all)
+  tab = begin(job)
+  standing = css("hgroup > *, article h2, .row-link, .badge")
+  (shown, saved) = (tab.texts(standing), json.decode<Plant>(saved_records(tab)))
+  tab.set_storage_full(true)
+  tab.click(job.button)
+  expect tab.texts(standing) == shown
+  expect tab.has_text(css(".toast, form .alert[role=alert]"), "the record hasn't changed")
+
+  tab.set_storage_full(false)
+  tab.press("escape")
+  tab.click("Beams")
+  start_beam(tab, "Z-9")
+  later = json.decode<Plant>(saved_records(tab))
+  expect later.beams.size == 3 and later.beams.values()[..2] == saved.beams.values()
 }

@@ -5,7 +5,7 @@ import time { Date }
 import widgets/toasts
 import ./rules/beam { Beam }
 import ./rules/joint { Setup }
-import ./rules/plant { Change }
+import ./rules/plant { Change, Plant }
 import ./rules/refusal { Refusal }
 import ./rules/samples { sample_plant }
 import ./words { refusal_text }
@@ -24,22 +24,31 @@ pub fn today() -> Date {
   locale.local_date(Clock.now()) else time.date(Clock.now())
 }
 
+// A slot goes on showing a change that it couldn't save, so this takes such a change back.
+fn save<R: Owned>(make_change: pure fn(edit Plant) -> R fails Refusal) -> R {
+  (earlier, answer) = @store.change(plant => (copy plant, make_change(edit plant)))
+  if @store.has_failed {
+    @store.change(plant => plant = copy earlier)
+    fail Refusal.not_saved
+  }
+
+  answer
+}
+
 // Returns the beam's id.
 pub fn add_beam(beam: Beam) -> Int {
   day = today()
-  @store.change(plant => plant.add(beam, day))
+  save(plant => plant.add(beam, day))
 }
 
-pub fn remove_beam(id: Int, seen: Beam) { @store.change(plant => plant.remove(id, seen)) }
+pub fn remove_beam(id: Int, seen: Beam) { save(plant => plant.remove(id, seen)) }
 
 // Returns the joint's number.
-pub fn add_joint(id: Int, setup: Setup) -> Int {
-  @store.change(plant => plant.add_joint(id, setup))
-}
+pub fn add_joint(id: Int, setup: Setup) -> Int { save(plant => plant.add_joint(id, setup)) }
 
 pub fn apply(id: Int, change: Change) {
   day = today()
-  @store.change(plant => plant.change(id, change, day))
+  save(plant => plant.change(id, change, day))
 }
 
 // For a refusal that has no form left to show it in.

@@ -52,6 +52,8 @@ pub fn refusal_text(refusal: Refusal) -> Text {
     :no_such_beam => "This beam's record has been deleted."
     :mark_taken => "Another beam already has that mark."
     :out_of_date => "Another tab changed this record, so nothing was saved here. Open it again."
+    :not_saved =>
+      "This couldn't be saved, so the record hasn't changed. Reload, or make room in this browser."
   }
 }
 

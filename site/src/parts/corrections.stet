@@ -39,7 +39,8 @@ pub view Corrections(id: Int, beam: Beam, number: Int, joint: Joint) {
 fn reopen(id: Int, number: Int, joint: Joint) {
   latest = joint.attempts.last() else return
   index = joint.attempts.size - 1
-  drafts.keep(Place { beam: id, joint: number, attempt: index }, Entry.from_weld(latest.weld))
+  place = Place { beam: id, joint: number, attempt: index }
+  if not drafts.keep(place, Entry.from_weld(latest.weld)) { return records.warn(:not_saved) }
   if records.apply_or_warn(id, :joint(number, joint, :withdraw)) {
     router.replace("#j{number}-{index}")
   }

@@ -18,3 +18,4 @@ pub type Refusal =
   | no_such_beam
   | mark_taken
   | out_of_date
+  | not_saved

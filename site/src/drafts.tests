@@ -1,0 +1,35 @@
+import test_tabs { BrowserTab, open_tab }
+import ./steps { fill_weld }
+
+with test_tabs
+
+test "an inspection's note outlasts a look at the procedures" {
+  tab = open_tab("/beams/2/joints/3")
+  tab.type("Note (optional)", "12 mm long, by the south edge.")
+  tab.click("Procedures")
+  tab.back()
+  expect tab.value("Note (optional)") == "12 mm long, by the south edge."
+}
+
+test "a tab that was left on an empty form doesn't erase the passes that another has typed" {
+  set_time_limit(120s)
+  (first, second) = (open_tab("/beams/2/joints/7"), open_tab("/beams/2/joints/7"))
+  fill_weld(second)
+  second.close()
+  first.click("Today")
+  first.reload()
+  expect first.value("Pass 1 current") == "250" and first.value("Welding date") == "2027-03-01"
+}
+
+test "a weld that's being corrected outlasts a crash" {
+  tab = open_tab("/beams/2/joints/3")
+  tab.click("Correct the latest weld")
+  crash(tab)
+  expect tab.value("Pass 2 current") == "285"
+}
+
+// A browser that's killed can lose what it has just stored, unless that's in :unsent.
+fn crash(tab: BrowserTab) {
+  for name in tab.stored_keys(:local) { tab.store(:local, name, none, is_heard: false) }
+  tab.reload()
+}

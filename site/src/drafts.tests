@@ -1,5 +1,5 @@
 import test_tabs { BrowserTab, open_tab }
-import ./steps { fill_weld }
+import ./steps { fill_weld, type_pass }
 
 with test_tabs
 
@@ -32,4 +32,49 @@ test "a weld that's being corrected outlasts a crash" {
 fn crash(tab: BrowserTab) {
   for name in tab.stored_keys(:local) { tab.store(:local, name, none, is_heard: false) }
   tab.reload()
+}
+
+table Form   | address: Str {
+  first_weld | "/beams/2/joints/7"
+  repair     | "/beams/2/joints/2"
+  inspection | "/beams/2/joints/3"
+}
+
+fn fill_every_field(tab: BrowserTab, form: Form) {
+  if form == :inspection {
+    tab.type("Inspector", "Mei Lin")
+    tab.type("Inspection date", "2027-02-03")
+    tab.click("Reject")
+    tab.type("Defect", "Crack")
+    tab.type("Note (optional)", "At the crater.")
+  } else {
+    fill_weld(tab)
+    tab.click("Add pass")
+    type_pass(tab, 2, "265", "27,", "")
+  }
+}
+
+type Interruption = link | reload | crash | other_tab
+
+test "each form on a joint is just as it was left, whatever interrupts it" {
+  set_time_limit(240s)
+  form = each(Form.all)
+  var tab = open_tab(form.address)
+  other = open_tab(form.address)
+  fill_every_field(tab, form)
+  as_left = tab.screen()
+  match each(Interruption.all) {
+    :link => {
+      tab.click("Welders")
+      tab.back()
+    }
+    :reload => tab.reload()
+    :crash => {
+      other.close()
+      crash(tab)
+    }
+    :other_tab => tab = other
+  }
+
+  expect tab.screen() == as_left
 }

@@ -146,6 +146,6 @@ An expired qualification says that it's valid
 
 Deleting a record drops every beam's drafts
   in: drafts.stet
-  change: place.beam != id
-  to: place.beam < id
+  change: place.beam == id)
+  to: place.beam >= id)
   caught by: screens/beam_screen.tests

@@ -1,16 +1,20 @@
-// Welds that have been begun and not recorded. They're kept in the browser, so that an inspector
-// who's called away, or who looks up a procedure, loses nothing.
+// Welds and inspections that have been begun and not recorded. They're kept in the browser, so that
+// an inspector who's called away, or who looks up a procedure, loses nothing.
 import json { Json }
 import storage
 import ./rules/entry { Entry }
+import ./rules/inspection_entry { InspectionEntry }
 
-// `attempt` is the index that the weld will have in its joint's history.
+// `attempt` is the index that the weld has, or will have, in its joint's history.
 pub data Place { beam: Int, joint: Int, attempt: Int }
 
-data Drafts { entries: Map<Place, Entry> = Map() }
+data Drafts { entries: Map<Place, Entry> = Map(), inspections: Map<Place, InspectionEntry> = Map() }
 Drafts is Json
 
-live store = storage.slot("drafts", Drafts {})
+// Drafts have to outlast a crash, as the records do, since a weld that's being corrected is kept
+// nowhere else. They start from any that an earlier version of the page left in :local.
+live earlier = storage.slot("drafts", Drafts {})
+live store = storage.slot("drafts", @earlier.value, area: :unsent)
 
 pub fn find(place: Place) -> Entry? { @store.value.entries.get(place) }
 
@@ -24,8 +28,23 @@ pub fn forget(place: Place) {
   @store.change(it => it.entries.retain((other, _) => other != place))
 }
 
+pub fn find_inspection(place: Place) -> InspectionEntry? { @store.value.inspections.get(place) }
+
+pub fn keep_inspection(place: Place, entry: InspectionEntry) {
+  @store.change(it => it.inspections[place] = entry)
+}
+
+fn Drafts.forget_where(edit self, is_over: pure fn(Place) -> Bool) {
+  @entries.retain((place, _) => not is_over(place))
+  @inspections.retain((place, _) => not is_over(place))
+}
+
+pub fn forget_joint(id: Int, number: Int) {
+  @store.change(it => it.forget_where(place => place.beam == id and place.joint == number))
+}
+
 pub fn forget_beam(id: Int) {
-  @store.change(it => it.entries.retain((place, _) => place.beam != id))
+  @store.change(it => it.forget_where(place => place.beam == id))
 }
 
 live last_inspector = storage.slot<Text>("inspector", "")

@@ -1,4 +1,4 @@
-import test_tabs { BrowserTab, open_tab }
+import test_tabs { BrowserTab, open_blank_tab, open_tab }
 import ./steps { fill_weld, type_pass }
 
 with test_tabs
@@ -77,4 +77,26 @@ test "each form on a joint is just as it was left, whatever interrupts it" {
   }
 
   expect tab.screen() == as_left
+}
+
+test "correcting a weld keeps its inspection's note, but not the decision" {
+  set_time_limit(120s)
+  tab = open_tab("/beams/2/joints/3")
+  tab.click("Accept")
+  tab.type("Note (optional)", "No echo.")
+  tab.click("Correct the latest weld")
+  tab.type("Pass 2 speed", "290")
+  tab.click("Record weld")
+  expect tab.value("Note (optional)") == "No echo." and not tab.is_checked("Accept")
+}
+
+test "a draft that an earlier version kept is still there, even once another has been saved" {
+  set_time_limit(120s)
+  tab = open_blank_tab()
+  earlier_text = `{"entries":[[{"beam":2,"joint":7,"attempt":0},{"rows":[{"current":"251"}]}]]}`
+  tab.store(:local, "drafts", earlier_text)
+  tab.visit("/beams/2/joints/2")
+  tab.type("Pass 1 current", "262")
+  tab.visit("/beams/2/joints/7")
+  expect tab.value("Pass 1 current") == "251"
 }

@@ -55,8 +55,8 @@ pub fn fill_work(tab: BrowserTab, day: Str) {
 // Repeats the pass that `fill_weld` typed, by way of the draft, which is far quicker than typing.
 pub fn lengthen_weld(tab: BrowserTab, passes: Int) {
   row = `{"current":"250","voltage":"28","speed":"300"}`
-  draft = tab.stored(:local, "drafts") else panic("the draft wasn't kept")
-  tab.store(:local, "drafts", draft.replace(row, "{row},".repeat(passes - 1) + row))
+  draft = tab.stored(:unsent, "drafts") else panic("the draft wasn't kept")
+  tab.store(:unsent, "drafts", draft.replace(row, "{row},".repeat(passes - 1) + row))
   tab.reload()
 }
 

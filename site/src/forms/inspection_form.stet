@@ -1,52 +1,52 @@
-import time { Date }
 import unicode
-import ../drafts
+import ../drafts { Place }
 import ../parts/problem { Problem }
 import ../records
-import ../rules/attempt { Inspection, Verdict }
+import ../rules/attempt { Inspection }
+import ../rules/inspection_entry { Decision, InspectionEntry }
 import ../rules/joint { Joint }
 import ../rules/terms { Defect, Method }
-import ../rules/weld { Weld }
 import ../words { refusal_text }
 
-type Decision = accept | reject
-
-pub view InspectionForm(id: Int, number: Int, joint: Joint) {
-  var inspector = drafts.inspector
-  var day: Date? = records.today()
-  var method = joint.required_method() else Method.visual
-  var decided: (Weld, Decision)? = none
-  var defect: Defect? = none
-  var note = ""
-  var problem: Text? = none
-
-  live weld = joint.attempts[joint.attempts.size - 1].weld
-
-  // A decision counts only for the weld that it was made on, which may have been corrected since.
-  live decision: Decision? = if @decided is some((seen, made)) and seen == @weld {
-    made
-  } else {
-    none
+pub view InspectionForm(place: Place, joint: Joint) {
+  var untouched = InspectionEntry {
+    inspector: drafts.inspector,
+    day: records.today(),
+    method: joint.required_method() else Method.visual,
   }
 
-  live verdict: Verdict? = match @decision {
-    some(:accept) => Verdict.accepted
-    some(:reject) => @defect.map(found => Verdict.rejected(found))
-    none => none
+  live saved = drafts.find_inspection(place) else @untouched
+  var entry = @saved
+  var problem: Text? = none
+  live weld = joint.attempts[place.attempt].weld
+  live decision = @entry.decision_on(@weld)
+
+  task keep_draft {
+    restart on @entry
+
+    if @entry != @saved { drafts.keep_inspection(place, copy @entry) }
+  }
+
+  task follow_other_tabs {
+    restart on @saved
+
+    @entry = @saved
   }
 
   // Returns what's missing, if the inspection can't be recorded yet.
   fn record() -> Text? {
     inspection = Inspection {
-      inspector: unicode.trim(@inspector),
-      day: @day else return "Enter the inspection date.",
-      method: @method,
-      verdict: @verdict else return "Accept the weld, or reject it and choose the defect.",
-      note: unicode.trim(@note),
+      inspector: unicode.trim(@entry.inspector),
+      day: @entry.day else return "Enter the inspection date.",
+      method: @entry.method,
+      verdict: @entry.verdict_on(@weld)
+        else return "Accept the weld, or reject it and choose the defect.",
+      note: unicode.trim(@entry.note),
     }
 
     if inspection.inspector.is_empty() { return "Enter the inspector's name." }
-    records.apply(id, :joint(number, joint, :inspect(inspection)))
+    records.apply(place.beam, :joint(place.joint, joint, :inspect(inspection)))
+    drafts.forget_joint(place.beam, place.joint)
     drafts.remember_inspector(inspection.inspector)
     none
   }
@@ -64,14 +64,14 @@ pub view InspectionForm(id: Int, number: Int, joint: Joint) {
       }
     </h4>
     <div class="fields">
-      <label>"Inspector" <input autocomplete="name" value={edit @inspector}/></label>
-      <label>"Inspection date" <input type="date" value={edit @day}/></label>
+      <label>"Inspector" <input autocomplete="name" value={edit @entry.inspector}/></label>
+      <label>"Inspection date" <input type="date" value={edit @entry.day}/></label>
       <label>
         "Method"
         <select
           aria-label="Method"
           disabled={joint.required_method() is not none}
-          value={edit @method}
+          value={edit @entry.method}
         >
           for choice in Method.all { <option value={choice.name}>{choice.label}</option> }
         </select>
@@ -87,7 +87,7 @@ pub view InspectionForm(id: Int, number: Int, joint: Joint) {
             type="radio"
             name="decision"
             checked={@decision == Decision.accept}
-            on.change={@decided = (@weld, Decision.accept)}
+            on.change={@entry.decided = (@weld, Decision.accept)}
           />
           "Accept"
         </label>
@@ -96,7 +96,7 @@ pub view InspectionForm(id: Int, number: Int, joint: Joint) {
             type="radio"
             name="decision"
             checked={@decision == Decision.reject}
-            on.change={@decided = (@weld, Decision.reject)}
+            on.change={@entry.decided = (@weld, Decision.reject)}
           />
           "Reject"
         </label>
@@ -104,13 +104,13 @@ pub view InspectionForm(id: Int, number: Int, joint: Joint) {
       if @decision == Decision.reject {
         <label>
           "Defect"
-          <select value={edit @defect}>
+          <select value={edit @entry.defect}>
             <option value="">"Choose…"</option>
             for choice in Defect.all { <option value={choice.name}>{choice.label}</option> }
           </select>
         </label>
       }
-      <label>"Note (optional)" <input value={edit @note}/></label>
+      <label>"Note (optional)" <input value={edit @entry.note}/></label>
     </div>
     <Problem text={@problem}/>
     <footer>

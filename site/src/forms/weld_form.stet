@@ -1,6 +1,5 @@
 // The form for a joint's next weld, which is checked as it's typed.
 import widgets/dialog
-import widgets/toasts
 import ../checks { checks_so_far }
 import ../drafts { Place }
 import ../drawings/cross_section { CrossSection }
@@ -16,7 +15,8 @@ import ./pass_editor { PassEditor, focus_reading }
 import ./weld_fields { ExtentField, WeldFields }
 
 pub view WeldForm(place: Place, joint: Joint) {
-  var entry = saved_entry(place, joint)
+  live saved = drafts.find(place) else Entry.next_for(joint)
+  var entry = @saved
   var problem: Text? = none
   live checks = checks_so_far(@entry, joint.seam())
   live is_failing = @checks.any(it => it.status == :failed)
@@ -25,7 +25,13 @@ pub view WeldForm(place: Place, joint: Joint) {
     restart on @entry
 
     @problem = none
-    if @entry != saved_entry(place, joint) { drafts.keep(place, copy @entry) }
+    if @entry != @saved { drafts.keep(place, copy @entry) }
+  }
+
+  task follow_other_tabs {
+    restart on @saved
+
+    @entry = @saved
   }
 
   action submit() {
@@ -40,7 +46,7 @@ pub view WeldForm(place: Place, joint: Joint) {
       @problem = refusal_text(refusal)
 
       // If another tab recorded a weld first, this form has gone, and can't show why.
-      if refusal is :out_of_date { toasts.show(refusal_text(refusal), kind: :warning) }
+      if refusal is :out_of_date { records.warn(refusal) }
     }
   }
 
@@ -72,10 +78,6 @@ pub view WeldForm(place: Place, joint: Joint) {
       </button>
     </div>
   </form>
-}
-
-fn saved_entry(place: Place, joint: Joint) -> Entry {
-  drafts.find(place) else Entry.next_for(joint)
 }
 
 fn record(place: Place, seen: Joint, weld: Weld) {

@@ -137,6 +137,6 @@ test "each procedure, position and welder that's chosen is the one that's entere
 
   for (field, choice, saved_as) in choices {
     tab.type(field, choice)
-    expect (tab.stored(:local, "drafts") else "").contains("\"{saved_as}\"")
+    expect (tab.stored(:unsent, "drafts") else "").contains("\"{saved_as}\"")
   }
 }

@@ -84,12 +84,12 @@ test "a new joint is drawn where it will go, and is saved as the kind that was c
 test "a deleted record leaves no half-entered weld behind" {
   tab = open_tab("/beams/2/joints/7")
   tab.type("Pass 1 current", "251")
-  expect (tab.stored(:local, "drafts") else "").contains("251")
+  expect (tab.stored(:unsent, "drafts") else "").contains("251")
   tab.click("Beam G-204")
   tab.click("More")
   tab.click("Delete this record")
   tab.click("Delete")
-  expect not (tab.stored(:local, "drafts") else "").contains("251")
+  expect not (tab.stored(:unsent, "drafts") else "").contains("251")
 }
 
 test "deleting a record leaves another beam's half-entered weld alone" {

@@ -72,7 +72,7 @@ view History(id: Int, number: Int, joint: Joint) {
       <AttemptCard number={number} joint={joint} index={index}>
         <RecordedAttempt attempt={attempt} seam={joint.seam()} is_repair={index > 0}/>
         if attempt.status(joint.seam()) == :uninspected {
-          <InspectionForm id={id} number={number} joint={joint}/>
+          <InspectionForm place={Place { beam: id, joint: number, attempt: index }} joint={joint}/>
         }
       </AttemptCard>
     }

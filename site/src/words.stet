@@ -53,7 +53,7 @@ pub fn refusal_text(refusal: Refusal) -> Text {
     :mark_taken => "Another beam already has that mark."
     :out_of_date => "Another tab changed this record, so nothing was saved here. Open it again."
     :not_saved =>
-      "This couldn't be saved, so the record hasn't changed. Reload, or make room in this browser."
+      "This couldn't be saved, so the record hasn't changed. Reload the page. If its storage is full, download an old record, and then delete that one."
   }
 }
 

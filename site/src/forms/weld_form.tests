@@ -140,3 +140,19 @@ test "each procedure, position and welder that's chosen is the one that's entere
     expect (tab.stored(:unsent, "drafts") else "").contains("\"{saved_as}\"")
   }
 }
+
+test "a double click removes just the pass that it began on" {
+  set_time_limit(120s)
+  number = each(1..=3)
+  tab = filled_form()
+  var currents: List<Text> = ["250", "400", "260"]
+  for index in 1..3 {
+    tab.click("Add pass")
+    tab.type("Pass {index + 1} current", currents[index])
+  }
+
+  tab.double_click("Remove pass {number}")
+  _ = currents.remove(number - 1)
+  expect tab.count(css("output")) == 2
+  expect [tab.value("Pass 1 current"), tab.value("Pass 2 current")] == currents
+}

@@ -58,7 +58,9 @@ pub view PassEditor(edit rows: List<Row>, procedure: Procedure?) {
         }
         <Needle shown={shown}/>
       } else if field == "actions" {
+        // The key makes this a new button after a removal, so a double click can't take two passes.
         <button
+          key={@rows.size}
           type="button"
           class="ghost icon"
           aria-label="Remove pass {index + 1}"

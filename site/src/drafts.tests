@@ -1,5 +1,5 @@
 import test_tabs { BrowserTab, open_blank_tab, open_tab }
-import ./steps { fill_weld, type_pass }
+import ./steps { add_stiffener, fill_weld, start_beam, type_pass }
 
 with test_tabs
 
@@ -99,4 +99,19 @@ test "a draft that an earlier version kept is still there, even once another has
   tab.type("Pass 1 current", "262")
   tab.visit("/beams/2/joints/7")
   expect tab.value("Pass 1 current") == "251"
+}
+
+test "a beam that's started after the records were damaged doesn't get a lost beam's weld" {
+  set_time_limit(120s)
+  tab = open_tab("/")
+  for mark in ["C-1", "D-1"] {
+    start_beam(tab, mark)
+    add_stiffener(tab)
+    tab.click("J1 Stiffener at 2,000 mm")
+    expect tab.address() == "/beams/3/joints/1" and tab.value("Pass 1 current") == ""
+    fill_weld(tab)
+    tab.click("Beams")
+    tab.store(:unsent, "records", "[")
+    tab.reload()
+  }
 }

@@ -1,4 +1,7 @@
-import test_tabs { BrowserTab, open_blank_tab, open_tab }
+import json
+import test_tabs { BrowserTab, css, open_blank_tab, open_tab }
+import ./rules/entry { Row }
+import ./rules/samples { sample_plant }
 import ./steps { add_stiffener, fill_weld, start_beam, type_pass }
 
 with test_tabs
@@ -114,4 +117,38 @@ test "a beam that's started after the records were damaged doesn't get a lost be
     tab.store(:unsent, "records", "[")
     tab.reload()
   }
+}
+
+type Origin = new_joint | opened_file | new_repair
+
+test "a weld that has just become due starts empty, whatever drafts were left behind" {
+  set_time_limit(120s)
+  var stray = Drafts {}
+  for (beam, joint, attempt) in [(2, 8, 0), (3, 7, 0), (2, 7, 1)] {
+    stray.entries[Place { beam, joint, attempt }] = Entry { rows: [Row { current: "999" }] }
+  }
+
+  tab = open_tab("/beams/2")
+  tab.store(:unsent, "drafts", json.encode(stray))
+  match each(Origin.all) {
+    :new_joint => {
+      add_stiffener(tab)
+      tab.click("J8 Stiffener at 2,000 mm")
+    }
+    :opened_file => {
+      tab.click("Beams")
+      text = json.encode(sample_plant().beams[2]).replace("G-204", "G-205")
+      tab.add_file("record.json", "application/json", text.bytes)
+      tab.type(css("input[type=file]"), "record.json")
+      tab.click("J7 End plate at 12,000 mm")
+    }
+    :new_repair => {
+      tab.click("J7 End plate at 12,000 mm")
+      fill_weld(tab, day: "2025-08-31")
+      tab.click("Record failed weld")
+      tab.click("Record failure")
+    }
+  }
+
+  expect tab.value("Pass 1 current") == ""
 }

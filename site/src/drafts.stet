@@ -24,8 +24,8 @@ pub fn keep(place: Place, entry: Entry) -> ignorable Bool {
   not @store.has_failed
 }
 
-pub fn forget(place: Place) {
-  @store.change(it => it.entries.retain((other, _) => other != place))
+pub fn forget_welds(id: Int, number: Int) {
+  @store.change(it => it.entries.retain((place, _) => place.beam != id or place.joint != number))
 }
 
 pub fn find_inspection(place: Place) -> InspectionEntry? { @store.value.inspections.get(place) }

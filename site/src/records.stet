@@ -3,6 +3,7 @@ import locale
 import storage
 import time { Date }
 import widgets/toasts
+import ./drafts
 import ./rules/beam { Beam }
 import ./rules/joint { Setup }
 import ./rules/plant { Change, Plant }
@@ -38,13 +39,21 @@ fn save<R: Owned>(make_change: pure fn(edit Plant) -> R fails Refusal) -> R {
 // Returns the beam's id.
 pub fn add_beam(beam: Beam) -> Int {
   day = today()
-  save(plant => plant.add(beam, day))
+  id = save(plant => plant.add(beam, day))
+
+  // Ids and numbers start over if the records are damaged, so an old draft may have this one.
+  drafts.forget_beam(id)
+  id
 }
 
 pub fn remove_beam(id: Int, seen: Beam) { save(plant => plant.remove(id, seen)) }
 
 // Returns the joint's number.
-pub fn add_joint(id: Int, setup: Setup) -> Int { save(plant => plant.add_joint(id, setup)) }
+pub fn add_joint(id: Int, setup: Setup) -> Int {
+  number = save(plant => plant.add_joint(id, setup))
+  drafts.forget_joint(id, number)
+  number
+}
 
 pub fn apply(id: Int, change: Change) {
   day = today()

@@ -87,7 +87,7 @@ fn record(place: Place, seen: Joint, weld: Weld) {
   if trial.status() == :failed and not await confirm_failure(weld, trial.seam()) { return }
 
   records.apply(place.beam, :joint(place.joint, seen, :weld(weld)))
-  drafts.forget(place)
+  drafts.forget_welds(place.beam, place.joint)
 }
 
 fn confirm_failure(weld: Weld, seam: Seam) -> Bool {

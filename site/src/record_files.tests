@@ -40,3 +40,18 @@ test "a record that's dated after today isn't opened" {
   expect tab.is_visible("B-118 wasn't opened. The date can't be in the future.")
   expect tab.count(css("article")) == 2
 }
+
+test "a record that lacks its mark or a name, or whose joints are misnumbered, isn't opened" {
+  set_time_limit(120s)
+  (real, forged): (Str, Str) = each(
+    (`"mark":"B-118"`, `"mark":" "`),
+    (`"inspector":"Ines Carvalho","day":"2026-12-11"`, `"inspector":"","day":"2026-12-11"`),
+    (`"inspector":"Ines Carvalho","day":"2026-12-10"`, `"inspector":" ","day":"2026-12-10"`),
+    (`[1,{"setup"`, `[0,{"setup"`),
+    (`"next_number":5`, `"next_number":9223372036854775807`),
+  )
+
+  tab = opened(downloaded().replace("B-117", "B-118").replace(real, forged))
+  expect tab.count(css("article")) == 2
+  expect tab.has_text(css(".toast"), "It lacks a mark or a name, or its joints are misnumbered.")
+}

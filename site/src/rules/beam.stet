@@ -1,7 +1,8 @@
 // A beam's record: its joints, and the signature that lets it leave the plant.
 import json { Json }
 import time { Date }
-import ./attempt { Status }
+import unicode
+import ./attempt { Attempt, Status }
 import ./joint { Joint, JointChange, Setup, allows_step, keeps_results, took_step }
 import ./refusal { Refusal }
 
@@ -80,6 +81,22 @@ pub fn Beam.is_dated_by(self, today: Date) -> Bool {
 
   if @release is some(release) and release.day > today { return false }
   @joints.all((_, joint) => joint.attempts.all(attempt => attempt.last_day() <= today))
+}
+
+fn is_name(text: Str) -> Bool { not unicode.trim(text).is_empty() }
+
+// The forms always give a beam these, but a file may not. They aren't claims on the type, since one
+// such beam that's already been saved would then make all the records unreadable.
+pub fn Beam.is_well_formed(self) -> Bool {
+  if not is_name(@piece.mark) { return false }
+  if @release is some(release) and not is_name(release.inspector) { return false }
+  if @next_number < 1 or Size.of(@next_number) is none { return false }
+  @joints.all((number, joint) => number >= 1 and joint.attempts.all(names_its_inspector))
+}
+
+fn names_its_inspector(attempt: Attempt) -> Bool {
+  inspection = attempt.inspection else return true
+  is_name(inspection.inspector)
 }
 
 pub spec fn can_describe(beam: Beam, piece: Piece) -> Bool {

@@ -91,7 +91,7 @@ fn Plant.is_taken(self, mark: Str, own_id: Int) -> Bool {
 pub fn Plant.add(edit self, beam: Beam, today: Date) -> Int {
   claim every id, other in old @beams { @beams.get(id) == other }
   spec is_new = every _, other in old @beams { not has_mark(other, beam.piece.mark) }
-  claim succeeds == (is_new and beam.is_dated_by(today))
+  claim succeeds == (is_new and beam.is_well_formed() and beam.is_dated_by(today))
   claim if fails { identical(self, old self) }
   claim if succeeds {
     @beams.get(result) == beam and leaves_other_beams(old self, self, result)

@@ -97,6 +97,7 @@ pub fn Plant.add(edit self, beam: Beam, today: Date) -> Int {
     @beams.get(result) == beam and leaves_other_beams(old self, self, result)
   }
 
+  if not beam.is_well_formed() { fail Refusal.malformed }
   if @is_taken(beam.piece.mark, @next_id) { fail Refusal.mark_taken }
   if not beam.is_dated_by(today) { fail Refusal.in_the_future }
   @beams[@next_id] = beam

@@ -17,5 +17,6 @@ pub type Refusal =
   | released
   | no_such_beam
   | mark_taken
+  | malformed
   | out_of_date
   | not_saved

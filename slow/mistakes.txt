@@ -149,3 +149,17 @@ Deleting a record drops every beam's drafts
   change: place.beam == id)
   to: place.beam >= id)
   caught by: screens/beam_screen.tests
+
+# The claims on the page's calls have to catch these, which they once permitted.
+
+A file is judged against the samples' last day
+  in: records.stet
+  change: plant.add(beam, day)
+  to: plant.add(beam, if day > samples.last_day { samples.last_day } else { day })
+  caught by: proof
+
+A weld is withdrawn though its draft wasn't saved
+  in: parts/corrections.stet
+  change: { return records.warn(:not_saved) }
+  to: { records.warn(:not_saved) }
+  caught by: proof

@@ -47,6 +47,11 @@ spec fn holds_latest_weld(place: Place, entry: Entry, id: Int, change: Change) -
 
 // The rules judge each date against today's. Only the samples are added as of a fixed day.
 claim before Plant.change(_, _, _, day) { records.today returned day }
-claim before Plant.add(_, _, day) { records.today returned day or day == samples.last_day }
+
+claim before Plant.add(_, beam, day) {
+  records.today returned day
+    or samples.roof_beam returned beam
+    or samples.bridge_girder returned beam
+}
 
 view NotFound() at else in Layout { <Missing what="page"/> }

@@ -16,7 +16,8 @@ Run `stet run`, and open the address that it prints.
    procedure's limits, J4's welder was between qualifications, and J3 is on its second repair.
 2. **Enter a joint's weld:** the procedure, position, welder and date, and then each pass. The
    gauges, the cross section and the checks follow as you type, and a half-filled weld is kept.
-3. **Inspect it.** A weld that fails its checks or its inspection opens a repair, linked to it.
+3. **Inspect it.** A half-written inspection is kept too. A weld that fails its checks or its
+   inspection opens a repair, linked to it.
 4. **Sign and release** the beam once every joint is accepted, and print the full record. The beam's
    menu downloads a copy, which opens in another browser.
 
@@ -30,8 +31,17 @@ The brief leaves these open, and this is how the page answers them.
   full reweld.
 - **What about a typing slip?** A conforming weld can be corrected until it's inspected, and a
   joint's plates until it's welded. A failure can't be, so the page asks before recording a weld
-  that fails its checks.
-- **Can a record be deleted?** Only whole, after a question, and even once it's released.
+  that fails its checks. If it failed because of a mistyped plate that no procedure covers, the beam
+  can never be released, and its record has to be entered again.
+- **Is a joint still welded while its first weld is being corrected?** No. Its plates can be changed
+  then, and it can be removed after a question, so the beam can be released without it.
+- **Can an accepted joint be inspected again?** No. So a defect that's found later can't be
+  recorded, and doesn't stop the release.
+- **Can a record be deleted?** Only whole, after a question, and even once it's released. An older
+  copy can then be opened in its place, without the failures that came after that copy.
+- **What if the saved records can't be read?** One bad beam hides them all. The page warns, and shows
+  the samples. The next save ends the warning, and sets the old text aside in the browser's storage
+  as "records.unread", which the page has no way to open.
 - **Whose today is it?** That of the device that's in use. So a file from a time zone where it's
   already tomorrow may not open until it's tomorrow here too.
 
@@ -47,6 +57,8 @@ The brief leaves these open, and this is how the page answers them.
 - **Dates run in order,** from weld to inspection to repair to release, and a date after today is
   refused.
 - **A beam is released** only if it has joints and all are accepted. Its record is then locked.
+- **A change is refused** if another tab has changed what it's about, or if it can't be saved. So a
+  browser that allows no storage can't record anything. Chromium holds about 1,400 beams like G-204.
 
 ## What's proved
 
@@ -74,6 +86,9 @@ checks' wording, are only tested.
 These start from the form's values. That the fields on the screen set those, and that spaces and a
 decimal comma are read rightly, is only tested.
 
+**The inspection form** gives an acceptance exactly when its values hold an Accept for a weld that's
+the same in every detail. That the radio button sets that is only tested.
+
 **The records**
 
 - In an accepted joint, every pass that hasn't been cut out keeps to the same procedure, and was
@@ -82,20 +97,26 @@ decimal comma are read rightly, is only tested.
   Each weld before it failed, the dates are in order, and all the inspections used one method.
 - A change goes through exactly when the rules allow it. It's then kept as it was given, and the
   other joints and beams stay as they were. One that's refused changes nothing.
-- A weld, inspection or correction is refused if the joint is no longer the one that it was made for.
+- A change to a joint or to a beam's details is refused if that's no longer as it was seen. So is a
+  signature or a deletion, if anything on the beam has changed.
 - No change, short of deleting a whole record, removes or alters a failed or accepted result or the
   plates that it was judged on, or changes a released beam.
 - A beam can be signed exactly when it has joints, all were accepted by the signature's date, that
   date isn't after today, and it hasn't been signed.
 - No change or opened file brings in a date after today, or gives two beams the same mark.
+- A beam is started or opened only if it passes the check of its mark, names and joint numbers. What
+  that check looks for is only tested.
 
-These are about the records in memory. Saving them, and that a form names the right beam and joint,
-are only tested.
+These are about the rules' changes to the records in memory. They don't stop other code from
+replacing the records whole. Saving them, and that a form passes on the right beam and joint as it
+first showed them, are only tested.
 
 **The page,** assuming that it runs as Stet's experimental model of a page says
 
 - It deletes a record, releases a beam, removes a joint or records a weld that fails its checks only
   after a yes. Which question was asked is only tested.
+- It takes a weld off the record to be corrected only after it's told that the weld's draft was
+  saved. That the draft was, and reads back as the same weld, is only tested.
 - It judges each new date against the clock's date in the inspector's own time zone, if the browser
   knows that. The device's clock is trusted.
 
@@ -112,9 +133,10 @@ Saved text isn't checked for a repeated mark, or for a date after today.
 - That the forms hand the rules what was entered.
 - That the printout has every word of the record, with each failure, pass and joint. The tests use
   print styles at an A4 sheet's width. They don't see colors, or where the sheets break.
-- Saving, two tabs at once, and damaged or full storage. A change that can't be saved is reported,
-  and lasts only until a reload. A browser has no lock on its storage, so if two tabs save within a
-  few milliseconds, one change may be lost.
+- That a half-entered weld or inspection outlasts a link, a reload or a crash, and is the same in
+  every tab. What's typed in a dialog isn't kept.
+- Saving, two tabs at once, and damaged or full storage. A browser has no lock on its storage, so if
+  two tabs save within a few milliseconds, one change may be lost.
 
 slow/plant_mistakes.py plants each mistake in slow/mistakes.txt in a copy of the project, and fails
 unless a proof or a test catches it. It takes several minutes, so the gate doesn't run it.

@@ -43,7 +43,8 @@ The brief leaves these open, and this is how the page answers them.
   the samples. The next save ends the warning, and sets the old text aside in the browser's storage
   as "records.unread", which the page has no way to open.
 - **Whose today is it?** That of the device that's in use. So a file from a time zone where it's
-  already tomorrow may not open until it's tomorrow here too.
+  already tomorrow may not open until it's tomorrow here too. An inspection's date starts as the day
+  that its form was opened or its draft begun, and stays so overnight.
 
 ## The rules
 
@@ -86,8 +87,8 @@ checks' wording, are only tested.
 These start from the form's values. That the fields on the screen set those, and that spaces and a
 decimal comma are read rightly, is only tested.
 
-**The inspection form** gives an acceptance exactly when its values hold an Accept for a weld that's
-the same in every detail. That the radio button sets that is only tested.
+**The inspection form** gives an acceptance exactly when its values hold an Accept for a weld with
+the same fields and passes. That the radio button sets that is only tested.
 
 **The records**
 

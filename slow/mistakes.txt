@@ -150,7 +150,7 @@ Deleting a record drops every beam's drafts
   to: place.beam >= id)
   caught by: screens/beam_screen.tests
 
-# The claims on the page's calls have to catch these, which they once permitted.
+# The claims and tests permitted these until the independent review.
 
 A file is judged against the samples' last day
   in: records.stet
@@ -163,3 +163,9 @@ A weld is withdrawn though its draft wasn't saved
   change: { return records.warn(:not_saved) }
   to: { records.warn(:not_saved) }
   caught by: proof
+
+A change that wasn't saved is shown as made
+  in: records.stet
+  change: plant = copy earlier
+  to: _ = (plant.beams.size, earlier.beams.size)
+  caught by: full_storage.tests

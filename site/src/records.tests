@@ -1,5 +1,5 @@
 import test_tabs { BrowserTab, css, open_blank_tab, open_tab, wait }
-import ./steps { accept, add_stiffener, fill_weld, outcomes, problems, start_beam }
+import ./steps { accept, add_stiffener, begin, fill_weld, outcomes, problems, start_beam }
 
 with test_tabs
 
@@ -56,11 +56,9 @@ test "today moves on in a page that's left open past midnight" {
 }
 
 test "a result that can't be saved is reported" {
-  tab = open_blank_tab()
-  tab.store(:local, "inspector", `"Mei Lin"`)  // So only the records have anything new to save.
-  tab.visit("/beams/2/joints/3")
+  tab = begin(:inspect)  // Its draft is saved by now, so only the records have anything to save.
   tab.set_storage_full(true)
-  accept(tab)
+  tab.click("Record inspection")
   expect tab.screen().contains("Your changes couldn't be saved on this device.")
 }
 

@@ -68,6 +68,15 @@ pub fn accept(tab: BrowserTab) {
   tab.click("Record inspection")
 }
 
+pub fn reject(tab: BrowserTab, day: Str) {
+  tab.type("Inspector", "Mei Lin")
+  tab.type("Inspection date", day)
+  tab.type("Method", "Magnetic particle")
+  tab.click("Reject")
+  tab.type("Defect", "Crack")
+  tab.click("Record inspection")
+}
+
 // Makes beam 3, and leaves it waiting for a signature.
 pub fn ready_beam() -> BrowserTab {
   tab = open_tab("/")

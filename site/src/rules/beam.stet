@@ -170,12 +170,25 @@ pub spec fn changed_joint(was: Beam, number: Int, step: JointChange, now: Beam) 
     and took_step(joint, step, changed)
 }
 
+spec fn finds_late_defect(beam: Beam, number: Int, step: JointChange, today: Date) -> Bool {
+  step is :inspect(inspection)
+    and inspection.verdict is :rejected(_)
+    and inspection.day <= today
+    and beam.joints.get(number) is some(joint)
+    and was_accepted_by(joint, inspection.day)
+}
+
 pub fn Beam.change_joint(edit self, number: Int, change: JointChange, today: Date) {
   claim succeeds == can_change_joint(old self, number, change, today)
   claim if succeeds {
     changed_joint(old self, number, change, self)
   } else {
     identical(self, old self)
+  }
+
+  // Until the beam leaves, a defect in an accepted joint can always be recorded, and then holds it.
+  claim if old @release is none and finds_late_defect(old self, number, change, today) {
+    succeeds and not @is_complete()
   }
 
   if @release is not none { fail Refusal.released }

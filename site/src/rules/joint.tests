@@ -74,3 +74,61 @@ test "a weld can be withdrawn only while it has no result" {
     expect joint.set_up(Setup { ..stiffener, detail: :web_splice }) fails :has_welds
   }
 }
+
+type Day = Int where 4 <= it <= 6
+type Event = good(Day) | bad(Day) | passes(Day, Method) | cracks(Day, Method)
+
+// The model keeps no history. It has only what an inspector would carry in her head.
+data Model {
+  status: Status = :unwelded,
+  last_day: Day = 4,
+  failures: Int = 0,
+  rejected_by: Method? = none,
+}
+
+// Returns none if the event is to be refused.
+fn Model.after(self, event: Event) -> Model? {
+  match event {
+    :good(day) | :bad(day) => if @status is :accepted | :uninspected or day < @last_day {
+      none
+    } else if event is :good(_) {
+      Model { ..self, status: :uninspected, last_day: day }
+    } else {
+      Model { ..self, status: :failed, last_day: day, failures: @failures + 1 }
+    }
+    :passes(day, method) | :cracks(day, method) => {
+      is_wrong_method = @status == :uninspected and (@rejected_by else method) != method
+      if @status is :unwelded | :failed or day < @last_day or is_wrong_method {
+        none
+      } else if event is :passes(_, _) {
+        Model { ..self, status: :accepted, last_day: day }
+      } else {
+        Model { status: :failed, last_day: day, failures: @failures + 1, rejected_by: method }
+      }
+    }
+  }
+}
+
+fn Event.step(self) -> JointChange {
+  match self {
+    :good(day) => :weld(good_weld(day: day))
+    :bad(day) => :weld(bad_weld(day: day))
+    :passes(day, method) => :inspect(Inspection { ..inspected(:accepted, day: day), method })
+    :cracks(day, method) =>
+      :inspect(Inspection { ..inspected(:rejected(:crack), day: day), method })
+  }
+}
+
+test "any run of welds and inspections ends as a plain model says" (events: List<Event>) {
+  var joint = Joint(stiffener), model = Model {}
+  for event in events {
+    if model.after(event) is some(next) {
+      joint.take_step(event.step(), friday)
+      model = next
+    } else {
+      expect joint.take_step(event.step(), friday) fails _
+    }
+
+    expect joint.status() == model.status and joint.failure_count() == model.failures
+  }
+}

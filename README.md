@@ -17,7 +17,7 @@ Run `stet run`, and open the address that it prints.
 2. **Enter a joint's weld:** the procedure, position, welder and date, and then each pass. The
    gauges, the cross section and the checks follow as you type, and a half-filled weld is kept.
 3. **Inspect it.** A half-written inspection is kept too. A weld that fails its checks or its
-   inspection opens a repair, linked to it.
+   inspection opens a repair, linked to it. An accepted weld has a button, "Inspect again".
 4. **Sign and release** the beam once every joint is accepted, and print the full record. The beam's
    menu downloads a copy, which opens in another browser.
 
@@ -35,8 +35,6 @@ The brief leaves these open, and this is how the page answers them.
   can never be released, and its record has to be entered again.
 - **Is a joint still welded while its first weld is being corrected?** No. Its plates can be changed
   then, and it can be removed after a question, so the beam can be released without it.
-- **Can an accepted joint be inspected again?** No. So a defect that's found later can't be
-  recorded, and doesn't stop the release.
 - **Can a record be deleted?** Only whole, after a question, and even once it's released. An older
   copy can then be opened in its place, without the failures that came after that copy.
 - **What if the saved records can't be read?** One bad beam hides them all. The page warns, and shows
@@ -51,12 +49,15 @@ The brief leaves these open, and this is how the page answers them.
 - **One procedure** covers a weld's shape, its position, both plates and every pass.
 - **One qualification** covers the process, the position and both plates, and was valid on the
   welding date. Its first and last days count. A weld has one welder and one date.
-- **A repair never erases a result,** and needs its own inspection. If an inspection found the
-  defect, later ones use the same method.
+- **A repair never erases a result,** and needs its own inspection. Its first uses the method of the
+  joint's latest rejection, if there is one.
+- **An accepted weld can be inspected again** until its beam is released, any number of times and by
+  any method. A rejection fails it, counts as one failure and opens a repair. A failed weld takes no
+  further inspection. The final acceptance names the latest one.
 - **Heat input** is volts × amps × 60 ÷ speed ÷ 1000, in kJ/mm, with no factor for the process's
   efficiency. A reading may sit on a limit, but is never rounded into one.
-- **Dates run in order,** from weld to inspection to repair to release, and a date after today is
-  refused.
+- **Dates run in order,** from a weld through each inspection to a repair or the release, and a date
+  after today is refused.
 - **A beam is released** only if it has joints and all are accepted. Its record is then locked.
 - **A change is refused** if another tab has changed what it's about, or if it can't be saved. So a
   browser that allows no storage can't record anything. Chromium holds about 1,400 beams like G-204.
@@ -94,14 +95,17 @@ the same fields and passes. That the radio button sets that is only tested.
 
 - In an accepted joint, every pass that hasn't been cut out keeps to the same procedure, and was
   made by a welder who was qualified that day.
-- An accepted joint's latest weld passed an inspection of its own, dated no earlier than the weld.
-  Each weld before it failed, the dates are in order, and all the inspections used one method.
+- An accepted joint's latest weld passed an inspection of its own, and failed none. Each weld before
+  it failed, the dates are in order, and each repair was first inspected by the method of the latest
+  rejection before it. A beam is released only if every joint is so, by the release's date.
+- Until the release, a rejection of an accepted weld that's dated in order is always taken, and the
+  beam is then not ready to sign.
 - A change goes through exactly when the rules allow it. It's then kept as it was given, and the
   other joints and beams stay as they were. One that's refused changes nothing.
 - A change to a joint or to a beam's details is refused if that's no longer as it was seen. So is a
   signature or a deletion, if anything on the beam has changed.
-- No change, short of deleting a whole record, removes or alters a failed or accepted result or the
-  plates that it was judged on, or changes a released beam.
+- No change, short of deleting a whole record, removes or alters an inspection, a weld that has a
+  result or the plates that it was judged on, or changes a released beam.
 - A beam can be signed exactly when it has joints, all were accepted by the signature's date, that
   date isn't after today, and it hasn't been signed.
 - No change or opened file brings in a date after today, or gives two beams the same mark.
@@ -130,6 +134,8 @@ Saved text isn't checked for a repeated mark, or for a date after today.
 ## What's only tested
 
 - That no procedure or qualification has been edited, removed or backdated since it was published.
+- That records, files and drafts from before a weld could be inspected again open with the same
+  results. That version can't read what this one saves, and says so.
 - What the page shows: its figures, sentences, tables, gauges and drawings.
 - That the forms hand the rules what was entered.
 - That the printout has every word of the record, with each failure, pass and joint. The tests use

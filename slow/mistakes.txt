@@ -123,7 +123,7 @@ The full record leaves out a repair's extent
 The final acceptance names the first inspector
   in: words.stet
   change: by {final.inspector}
-  to: by {joint.attempts[0].inspection?.inspector else final.inspector}
+  to: by {joint.attempts[0].inspections.first()?.inspector else final.inspector}
   caught by: forms/inspection_form.tests
 
 The table of joints stops at its first page

@@ -112,7 +112,7 @@ test "the sentences name just what's wrong, on any steel, day and passes" (rolls
 
   expect checks_so_far(Entry.from_weld(weld), seam) == checks
 
-  cause = failure_text(Attempt { weld }, seam)
+  cause = failure_text(Attempt(weld), seam)
   expect cause.contains("wrong procedure") == is_misfit
   expect cause.contains("welder not qualified") == findings.has(:welder)
   expect cause.contains("out of limits") == has_bad_pass

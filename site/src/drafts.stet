@@ -5,8 +5,9 @@ import storage
 import ./rules/entry { Entry }
 import ./rules/inspection_entry { InspectionEntry }
 
-// `attempt` is the index that the weld has, or will have, in its joint's history.
-pub data Place { beam: Int, joint: Int, attempt: Int }
+// `attempt` is the index that the weld has, or will have, in its joint's history. `inspection` is
+// how many inspections that weld has had, so that one's draft is never taken for the next one's.
+pub data Place { beam: Int, joint: Int, attempt: Int, inspection: Int = 0 }
 
 data Drafts { entries: Map<Place, Entry> = Map(), inspections: Map<Place, InspectionEntry> = Map() }
 Drafts is Json
@@ -32,6 +33,10 @@ pub fn find_inspection(place: Place) -> InspectionEntry? { @store.value.inspecti
 
 pub fn keep_inspection(place: Place, entry: InspectionEntry) {
   @store.change(it => it.inspections[place] = entry)
+}
+
+pub fn forget_inspection(place: Place) {
+  @store.change(it => it.inspections.retain((other, _) => other != place))
 }
 
 fn Drafts.forget_where(edit self, is_over: pure fn(Place) -> Bool) {

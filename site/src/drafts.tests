@@ -37,14 +37,16 @@ fn crash(tab: BrowserTab) {
   tab.reload()
 }
 
-table Form   | address: Str {
-  first_weld | "/beams/2/joints/7"
-  repair     | "/beams/2/joints/2"
-  inspection | "/beams/2/joints/3"
+table Form         | address: Str {
+  first_weld       | "/beams/2/joints/7"
+  repair           | "/beams/2/joints/2"
+  inspection       | "/beams/2/joints/3"
+  later_inspection | "/beams/2/joints/6"
 }
 
 fn fill_every_field(tab: BrowserTab, form: Form) {
-  if form == :inspection {
+  if form == :later_inspection { tab.click("Inspect again") }
+  if form is :inspection | :later_inspection {
     tab.type("Inspector", "Mei Lin")
     tab.type("Inspection date", "2027-02-03")
     tab.click("Reject")
@@ -102,6 +104,19 @@ test "a draft that an earlier version kept is still there, even once another has
   tab.type("Pass 1 current", "262")
   tab.visit("/beams/2/joints/7")
   expect tab.value("Pass 1 current") == "251"
+}
+
+test "an inspection that an earlier version kept is still there, but isn't taken for a later one" {
+  set_time_limit(120s)
+  entry = `{"inspector":"Mei Lin","day":"2027-02-03","method":"ultrasonic","note":"No echo."}`
+  (waiting, accepted) = (`{"beam":2,"joint":3,"attempt":2}`, `{"beam":2,"joint":6,"attempt":0}`)
+  tab = open_tab("/")
+  tab.store(:unsent, "drafts", "\{\"inspections\":[[{waiting},{entry}],[{accepted},{entry}]]}")
+  tab.visit("/beams/2/joints/3")
+  expect tab.value("Note (optional)") == "No echo." and tab.value("Inspection date") == "2027-02-03"
+  tab.visit("/beams/2/joints/6")
+  tab.click("Inspect again")
+  expect tab.value("Note (optional)") == ""
 }
 
 test "a beam that's started after the records were damaged doesn't get a lost beam's weld" {

@@ -1,4 +1,6 @@
+import json
 import test_tabs { BrowserTab, css, open_tab }
+import ./rules/fixtures { first_version_records }
 
 with test_tabs
 
@@ -23,6 +25,14 @@ test "a downloaded record opens in another browser, with its failures" {
   tab.click("Full record")
   expect tab.texts(css("h1")) == ["Weld record B-118"]
   expect tab.texts(css(".stats dd")) == ["4 of 4", "10", "1", "1"]
+}
+
+test "a file that the first version made opens with the same results" {
+  beam = json.parse(first_version_records()).at("beams").item(1).item(1).json()
+  tab = opened(beam.replace("G-204", "G-205"))
+  tab.click("Full record")
+  expect tab.texts(css("h1")) == ["Weld record G-205"]
+  expect tab.texts(css(".stats dd")) == ["3 of 7", "28", "4", "2"]
 }
 
 test "a file can't replace a record that's already here" {

@@ -96,18 +96,19 @@ pub fn saved_records(tab: BrowserTab) -> Text {
 }
 
 // Each way to change the records, with the button that finishes it.
-pub table Job  | address: Str        | button: Str {
-  add_beam     | "/"                 | "Save beam"
-  edit_beam    | "/beams/2"          | "Save beam"
-  delete_beam  | "/beams/2"          | "Delete"
-  release      | "/beams/1"          | "Release"
-  add_joint    | "/beams/2"          | "Save joint"
-  edit_joint   | "/beams/2/joints/7" | "Save joint"
-  remove_joint | "/beams/2/joints/7" | "Remove"
-  weld         | "/beams/2/joints/7" | "Record weld"
-  failed_weld  | "/beams/2/joints/7" | "Record failure"
-  correct_weld | "/beams/2/joints/3" | "Correct the latest weld"
-  inspect      | "/beams/2/joints/3" | "Record inspection"
+pub table Job   | address: Str        | button: Str {
+  add_beam      | "/"                 | "Save beam"
+  edit_beam     | "/beams/2"          | "Save beam"
+  delete_beam   | "/beams/2"          | "Delete"
+  release       | "/beams/1"          | "Release"
+  add_joint     | "/beams/2"          | "Save joint"
+  edit_joint    | "/beams/2/joints/7" | "Save joint"
+  remove_joint  | "/beams/2/joints/7" | "Remove"
+  weld          | "/beams/2/joints/7" | "Record weld"
+  failed_weld   | "/beams/2/joints/7" | "Record failure"
+  correct_weld  | "/beams/2/joints/3" | "Correct the latest weld"
+  inspect       | "/beams/2/joints/3" | "Record inspection"
+  inspect_again | "/beams/2/joints/6" | "Record inspection"
 }
 
 // Does all of a job but its last click, on the samples as they were before B-117 was signed.
@@ -142,6 +143,11 @@ pub fn begin(job: Job) -> BrowserTab {
     }
     :correct_weld => {}
     :inspect => {
+      tab.type("Inspector", "Mei Lin")
+      tab.click("Accept")
+    }
+    :inspect_again => {
+      tab.click("Inspect again")
       tab.type("Inspector", "Mei Lin")
       tab.click("Accept")
     }

@@ -57,18 +57,20 @@ test "a tick in Accept doesn't pass to a weld that has taken this one's place" {
   expect not tab.is_checked("Accept")
 }
 
-// Changes each sample's project, J7's place, and the weld that's waiting on J3.
+// Changes each sample's project, J7's place, the weld that's waiting on J3, and J6's weld.
 fn changed_elsewhere(saved: Str) -> Text {
   saved
     .replace("Sample", "Trial")
     .replace(`"distance":12000`, `"distance":11000`)
     .replace(`"current":280`, `"current":281`)
+    .replace(`"current":252`, `"current":253`)
 }
 
 test "no job is finished on a beam or a joint that has changed since it was begun" {
   set_time_limit(240s)
   job = each(
     Job.edit_beam, :delete_beam, :release, :edit_joint, :remove_joint, :failed_weld, :inspect,
+    :inspect_again,
   )
   tab = begin(job)
   changed = changed_elsewhere(saved_records(tab))

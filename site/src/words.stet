@@ -38,7 +38,7 @@ pub table outcome(status: Status) -> Str {
 pub fn refusal_text(refusal: Refusal) -> Text {
   match refusal {
     :no_repair_needed => "This joint's latest weld hasn't failed, so it can't be repaired."
-    :nothing_to_inspect => "This joint has no weld that's waiting for inspection."
+    :nothing_to_inspect => "This joint has to be welded or repaired before it's inspected."
     :needs_whole_weld => "A local repair needs a conforming weld under it, by the same procedure."
     :needs_method(method) => "Use {unicode.lower(method.label)} testing, which found the defect."
     :has_result => "This weld has a result, so it can't be changed."
@@ -64,7 +64,7 @@ pub table extent_text(extent: Extent) -> Str {
 
 // Why an attempt failed, in a few words.
 pub fn failure_text(attempt: Attempt, seam: Seam) -> Text {
-  if attempt.inspection?.verdict is some(:rejected(defect)) { return unicode.lower(defect.label) }
+  if attempt.rejection()?.verdict is some(:rejected(defect)) { return unicode.lower(defect.label) }
 
   findings = attempt.weld.findings(seam)
   bad_passes = findings.count(finding => finding is :pass(_))
@@ -87,8 +87,7 @@ pub fn setup_text(setup: Setup) -> Text {
 }
 
 pub fn acceptance_text(joint: Joint) -> Text {
-  if joint.status() == :accepted
-      and joint.attempts.last() is some(Attempt { inspection: some(final), .. }) {
+  if joint.status() == :accepted and joint.attempts.last()?.inspections.last() is some(final) {
     weld = unicode.lower(attempt_title(joint.attempts.size - 1))
     "Final acceptance: {weld}, by {final.inspector} on {locale.date(final.day)}"
   } else {

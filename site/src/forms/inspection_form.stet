@@ -1,3 +1,4 @@
+import icons { Icon }
 import unicode
 import ../drafts { Place }
 import ../parts/problem { Problem }
@@ -8,7 +9,33 @@ import ../rules/joint { Joint }
 import ../rules/terms { Defect, Method }
 import ../words { refusal_text }
 
-pub view InspectionForm(place: Place, joint: Joint) {
+// An accepted weld is finished, so its form stays shut until it's asked for, or has been begun.
+pub view LaterInspection(place: Place, joint: Joint) {
+  var is_asked_for = false
+
+  fn open() {
+    @is_asked_for = true
+    Window.focus("inspector")
+  }
+
+  fn cancel() {
+    @is_asked_for = false
+    drafts.forget_inspection(place)
+    Window.focus("inspect-again")
+  }
+
+  if @is_asked_for or drafts.find_inspection(place) is not none {
+    <InspectionForm place={place} joint={joint} on.cancel={cancel()}/>
+  } else {
+    <div class="row offer">
+      <button id="inspect-again" on.click={open()}>
+        <Icon name={icons.search}/>"Inspect again"
+      </button>
+    </div>
+  }
+}
+
+pub view InspectionForm(place: Place, joint: Joint, on.cancel) {
   var untouched = InspectionEntry {
     inspector: drafts.inspector,
     day: records.today(),
@@ -57,14 +84,18 @@ pub view InspectionForm(place: Place, joint: Joint) {
     on.submit={@problem = record() catch refusal { refusal_text(refusal) }}
   >
     <h4>
-      if joint.attempts.size > 1 {
+      if place.inspection > 0 {
+        "Inspect this weld again"
+      } else if joint.attempts.size > 1 {
         "This repair needs its own inspection"
       } else {
         "Inspect this weld"
       }
     </h4>
     <div class="fields">
-      <label>"Inspector" <input autocomplete="name" value={edit @entry.inspector}/></label>
+      <label>
+        "Inspector" <input id="inspector" autocomplete="name" value={edit @entry.inspector}/>
+      </label>
       <label>"Inspection date" <input type="date" value={edit @entry.day}/></label>
       <label>
         "Method"
@@ -115,6 +146,9 @@ pub view InspectionForm(place: Place, joint: Joint) {
     <Problem text={@problem}/>
     <footer>
       <button class="primary">"Record inspection"</button>
+      if place.inspection > 0 {
+        <button type="button" on.click={on.cancel()}>"Cancel"</button>
+      }
       <small class="muted">"A result can't be changed afterward."</small>
     </footer>
   </form>

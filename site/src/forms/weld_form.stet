@@ -91,7 +91,7 @@ fn record(place: Place, seen: Joint, weld: Weld) {
 }
 
 fn confirm_failure(weld: Weld, seam: Seam) -> Bool {
-  cause = failure_text(Attempt { weld }, seam)
+  cause = failure_text(Attempt(weld), seam)
   await dialog.confirm(
     "Record this weld as failed?",
     detail: "It fails its checks: {cause}. A failure stays on record and opens a repair, so look for typing slips first.",

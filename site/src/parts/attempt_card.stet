@@ -48,7 +48,9 @@ pub view RecordedAttempt(attempt: Attempt, seam: Seam, is_repair: Bool) {
       <CheckList checks={checks_of(attempt.weld, seam)}/>
     </div>
   </div>
-  if attempt.inspection is some(inspection) { <InspectionResult inspection={inspection}/> }
+  for index, inspection in attempt.inspections key index {
+    <InspectionResult inspection={inspection}/>
+  }
 }
 
 view WeldFacts(weld: Weld, is_repair: Bool) {
@@ -64,7 +66,9 @@ view WeldFacts(weld: Weld, is_repair: Bool) {
 }
 
 view InspectionResult(inspection: Inspection) {
-  <p class="inspection">
+  live status = if inspection.verdict is :accepted { Status.accepted } else { Status.failed }
+
+  <p class="inspection" data-status={@status}>
     <b>
       match inspection.verdict {
         :accepted => "Accepted."

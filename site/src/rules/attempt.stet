@@ -1,4 +1,5 @@
-// One try at a joint: a weld, and the inspection of that weld and no other.
+// One try at a joint: a weld, and the inspections of that weld and no other.
+import json { Json }
 import time { Date }
 import ./terms { Defect, Method }
 import ./weld { Seam, Weld }
@@ -7,7 +8,18 @@ pub type Verdict = accepted | rejected(Defect)
 
 pub data Inspection { inspector: Text, day: Date, method: Method, verdict: Verdict, note: Text }
 
-pub data Attempt { weld: Weld, inspection: Inspection? = none }
+pub data Attempt { weld: Weld, inspections: List<Inspection> }
+
+pub Attempt is Json {
+  version = 2
+  fn upgrade(take old: AttemptV1) -> Attempt {
+    Attempt { weld: old.weld, inspections: if old.inspection is some(only) { [only] } else { [] } }
+  }
+}
+
+// Older records and files have at most one inspection for a weld.
+data AttemptV1 { weld: Weld, inspection: Inspection? = none }
+pub AttemptV1 is Json
 
 pub table Status | label: Str {
   failed         | "Needs repair"
@@ -16,14 +28,21 @@ pub table Status | label: Str {
   accepted       | "Accepted"
 }
 
-pub fn Attempt.status(self, seam: Seam) -> Status {
-  claim (result == :accepted) == (@weld.conforms(seam) and @inspection?.verdict == Verdict.accepted)
-  claim (result == :uninspected) == (@weld.conforms(seam) and @inspection is none)
-  claim result != :unwelded
+pub fn Attempt.new(weld: Weld) -> Attempt { Attempt { weld, inspections: [] } }
 
-  if not @weld.conforms(seam) { return :failed }
-  inspection = @inspection else return :uninspected
-  if inspection.verdict is :accepted { :accepted } else { :failed }
+pub fn Attempt.rejection(self) -> read Inspection? {
+  @inspections.last_where(inspection => inspection.verdict is :rejected(_))
 }
 
-pub fn Attempt.last_day(self) -> Date { @inspection?.day else @weld.day }
+pub fn Attempt.status(self, seam: Seam) -> Status {
+  spec has_passed = not @inspections.is_empty()
+    and every inspection in @inspections { inspection.verdict == :accepted }
+  claim (result == :accepted) == (@weld.conforms(seam) and has_passed)
+  claim (result == :uninspected) == (@weld.conforms(seam) and @inspections.is_empty())
+  claim result != :unwelded
+
+  if not @weld.conforms(seam) or @rejection() is not none { return :failed }
+  if @inspections.is_empty() { :uninspected } else { :accepted }
+}
+
+pub fn Attempt.last_day(self) -> Date { @inspections.last()?.day else @weld.day }

@@ -35,7 +35,8 @@ pub type Beam {
   // No change to a beam loses a result from any of its joints.
   claim every method { keeps_history(old self, self) }
 
-pub Beam is Json
+// A downloaded file is a Beam, and may be opened by a later version of the page.
+pub Beam is Json { is_saved = true }
 
 fn was_accepted_by(joint: Joint, day: Date) -> Bool {
   latest = joint.attempts.last() else return false
@@ -73,7 +74,7 @@ pub fn Beam.is_complete(self) -> Bool {
 pub fn Beam.is_dated_by(self, today: Date) -> Bool {
   spec steps_are_past = every _, joint in @joints {
     every attempt in joint.attempts {
-      attempt.weld.day <= today and if attempt.inspection is some(own) { own.day <= today }
+      attempt.weld.day <= today and every own in attempt.inspections { own.day <= today }
     }
   }
 
@@ -91,12 +92,11 @@ pub fn Beam.is_well_formed(self) -> Bool {
   if not is_name(@piece.mark) { return false }
   if @release is some(release) and not is_name(release.inspector) { return false }
   if @next_number < 1 or Size.of(@next_number) is none { return false }
-  @joints.all((number, joint) => number >= 1 and joint.attempts.all(names_its_inspector))
+  @joints.all((number, joint) => number >= 1 and joint.attempts.all(names_its_inspectors))
 }
 
-fn names_its_inspector(attempt: Attempt) -> Bool {
-  inspection = attempt.inspection else return true
-  is_name(inspection.inspector)
+fn names_its_inspectors(attempt: Attempt) -> Bool {
+  attempt.inspections.all(inspection => is_name(inspection.inspector))
 }
 
 pub spec fn can_describe(beam: Beam, piece: Piece) -> Bool {
@@ -227,13 +227,15 @@ pub fn Beam.sign(edit self, release: Release, today: Date) {
   @release = release
 }
 
-// The harm that must never happen is that a beam leaves with a weld that nobody had passed by then.
+// The harm that must never happen is that a beam leaves with a weld that nobody had passed by then,
+// or that anybody had rejected.
 pub proof fn released_welds_were_passed(beam: Beam, number: Int) {
   claim if beam.release is some(release) and beam.joints.get(number) is some(joint) {
     joint.attempts.last() is some(latest)
       and latest.weld.conforms(joint.seam())
-      and latest.inspection is some(own)
-      and own.verdict == :accepted
-      and latest.weld.day <= own.day <= release.day
+      and not latest.inspections.is_empty()
+      and every own in latest.inspections {
+        own.verdict == :accepted and latest.weld.day <= own.day <= release.day
+      }
   }
 }

@@ -28,12 +28,23 @@ test "a release is dated from the latest inspection to today" {
   beam.sign(signed(7), friday)
 }
 
+test "a release waits for a joint's latest inspection, and a later rejection stops it" {
+  var beam = Beam(girder)
+  add_accepted_joint(edit beam, 5)
+  beam.change_joint(1, :inspect(inspected(:accepted, day: 7)), friday)
+  expect beam.sign(signed(6), friday) fails :too_early(Date { day: 7, .. })
+  expect not beam.is_dated_by(january(6))
+  beam.change_joint(1, :inspect(inspected(:rejected(:crack), day: 7)), friday)
+  expect beam.sign(signed(8), friday) fails :not_all_accepted
+}
+
 test "a released record is locked" {
   var beam = Beam(girder)
   add_accepted_joint(edit beam, 5)
   beam.sign(signed(5), friday)
   expect beam.add_joint(stiffener) fails :released
   expect beam.describe(girder) fails :released
+  expect beam.change_joint(1, :inspect(inspected(:accepted, day: 6)), friday) fails :released
   expect beam.sign(signed(6), friday) fails :released
 }
 

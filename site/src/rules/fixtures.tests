@@ -13,6 +13,11 @@ pub const fillet = Seam { shape: :fillet, plates: Plates { first: 12.0, second: 
 pub const strong_pass = Pass { current: 260, voltage: 27.0, speed: 330 }
 pub const gentle_pass = Pass { current: 190, voltage: 24.0, speed: 200 }
 
+// The samples, as they were saved when a weld could have only one inspection.
+const first_version: [u8] = embed "first_version.json"
+
+pub fn first_version_records() -> Text { first_version.utf8_lossy() }
+
 pub fn january(day: Int) -> Date { Date.of(2027, 1, day) else panic("January has no such day") }
 
 pub fn good_weld(day: Int = 4) -> Weld {

@@ -19,12 +19,21 @@ pub type Joint { pub readonly setup: Setup, pub readonly attempts: List<Attempt>
   claim every i in 1..@attempts.size { repairs(@attempts[i].weld, @attempts[i - 1], @setup.seam()) }
   // Only a conforming weld is inspected, and never before it was made.
   claim every attempt in @attempts {
-    attempt.inspection is none or attempt.weld.conforms(@setup.seam())
+    attempt.inspections.is_empty() or attempt.weld.conforms(@setup.seam())
   }
-  claim every attempt in @attempts { attempt.weld.day <= attempt.last_day() }
+  claim every attempt in @attempts {
+    every own in attempt.inspections { attempt.weld.day <= own.day <= attempt.last_day() }
+  }
+  // A weld is inspected again only after it has passed.
+  claim every attempt in @attempts {
+    every i in 1..attempt.inspections.size {
+      attempt.inspections[i - 1].verdict == :accepted
+        and attempt.inspections[i - 1].day <= attempt.inspections[i].day
+    }
+  }
   // allow(slow-guard): A joint is repaired a few times at most.
-  claim every a in @attempts {
-    every b in @attempts { use_one_method(a, b) }
+  claim every i in 0..@attempts.size {
+    if @attempts[i].inspections.first() is some(first) { suits(first.method, @attempts, i) }
   }
   claim every method { keeps_results(old self, self) }
 
@@ -39,18 +48,34 @@ fn repairs(weld: Weld, earlier: Attempt, seam: Seam) -> Bool {
     and (weld.extent == :whole or can_stay)
 }
 
-// A look at the surface can't clear a defect that ultrasound found.
-fn use_one_method(a: Attempt, b: Attempt) -> Bool {
-  a.inspection is none or b.inspection is none or a.inspection?.method == b.inspection?.method
+// A look at the surface can't clear a defect that ultrasound found. So the first inspection of the
+// weld at `index` uses the method of the latest rejection before it.
+spec fn suits(method: Method, attempts: [Attempt], index: Int) -> Bool {
+  every earlier in 0..index {
+    if attempts[earlier].rejection() is some(rejection) and rejection.method != method {
+      any later in earlier + 1..index { attempts[later].rejection() is not none }
+    }
+  }
 }
 
 // Every result is still there, with the same readings, and is still judged on the same steel.
 pub spec fn keeps_results(was: Joint, now: Joint) -> Bool {
   every i in 0..was.attempts.size {
     if was.attempts[i].status(was.seam()) != :uninspected {
-      now.setup == was.setup and i < now.attempts.size and now.attempts[i] == was.attempts[i]
+      now.setup == was.setup
+        and i < now.attempts.size
+        and keeps_attempt(was.attempts[i], now.attempts[i], was.seam())
     }
   }
+}
+
+// An accepted weld may have gained inspections, after those that it had. A failed one is as it was.
+spec fn keeps_attempt(was: Attempt, now: Attempt, seam: Seam) -> Bool {
+  count = was.inspections.size
+  if was.status(seam) == :failed { return now == was }
+  now.weld == was.weld
+    and count <= now.inspections.size
+    and every i in 0..count { now.inspections[i] == was.inspections[i] }
 }
 
 pub fn Joint.new(setup: Setup) -> Joint { Joint { setup, attempts: [] } }
@@ -82,13 +107,10 @@ pub fn Joint.local_procedure(self) -> Procedure? {
   if latest.weld.conforms(@seam()) { latest.weld.procedure } else { none }
 }
 
-// The method of the joint's earlier inspections, if it has had any.
+// The method that the next inspection has to use, or none if it may use any.
 pub fn Joint.required_method(self) -> Method? {
-  for attempt in @attempts {
-    if attempt.inspection is some(inspection) { return inspection.method }
-  }
-
-  none
+  if @status() != :uninspected { return none }
+  @attempts.last_where(attempt => attempt.rejection() is not none)?.rejection()?.method
 }
 
 pub type JointChange = set_up(Setup) | weld(Weld) | inspect(Inspection) | withdraw
@@ -104,11 +126,11 @@ pub spec fn allows_step(joint: Joint, step: JointChange, today: Date) -> Bool {
   match step {
     :set_up(_) => false
     :weld(weld) => repairs(weld, latest, joint.seam()) and weld.day <= today
-    :inspect(inspection) => joint.status() == :uninspected
-      and latest.weld.day <= inspection.day <= today
-      and every earlier in joint.attempts {
-        earlier.inspection is none or earlier.inspection?.method == inspection.method
-      }
+    :inspect(inspection) => latest.last_day() <= inspection.day <= today and match joint.status() {
+      :uninspected => suits(inspection.method, joint.attempts, joint.attempts.size - 1)
+      :accepted => true
+      :failed | :unwelded => false
+    }
     :withdraw => joint.status() == :uninspected
   }
 }
@@ -119,9 +141,12 @@ pub spec fn took_step(was: Joint, step: JointChange, now: Joint) -> Bool {
   setup = if step is :set_up(entered) { entered } else { was.setup }
   now.setup == setup and match step {
     :set_up(_) => now.attempts == was.attempts
-    :weld(weld) => now.attempts == was.attempts + [Attempt { weld }]
+    :weld(weld) => now.attempts == was.attempts + [Attempt(weld)]
     :inspect(inspection) => latest >= 0
-      and now.attempts == was.attempts[..latest] + [Attempt { ..was.attempts[latest], inspection }]
+      and now.attempts.size == was.attempts.size
+      and now.attempts[..latest] == was.attempts[..latest]
+      and now.attempts[latest].weld == was.attempts[latest].weld
+      and now.attempts[latest].inspections == was.attempts[latest].inspections + [inspection]
     :withdraw => latest >= 0 and now.attempts == was.attempts[..latest]
   }
 }
@@ -146,7 +171,7 @@ pub fn Joint.set_up(edit self, setup: Setup) {
 // A weld that doesn't conform is recorded like any other, since it happened.
 pub fn Joint.add_weld(edit self, weld: Weld, today: Date) {
   claim if succeeds {
-    @attempts == old @attempts + [Attempt { weld }]
+    @attempts == old @attempts + [Attempt(weld)]
   } else {
     identical(self, old self)
   }
@@ -170,29 +195,29 @@ pub fn Joint.add_weld(edit self, weld: Weld, today: Date) {
     fail Refusal.needs_whole_weld
   }
 
-  @attempts.push(Attempt { weld })
+  @attempts.push(Attempt(weld))
 }
 
 pub fn Joint.inspect(edit self, inspection: Inspection, today: Date) {
   claim if fails { identical(self, old self) }
   claim if succeeds {
-    @attempts.last()?.inspection == inspection and inspection.day <= today
+    @attempts.last()?.inspections.last() == inspection and inspection.day <= today
   }
 
   claim if succeeds {
     (@status() == :accepted) == (inspection.verdict == :accepted)
   }
 
-  if @status() != :uninspected { fail Refusal.nothing_to_inspect }
+  if @status() is :unwelded | :failed { fail Refusal.nothing_to_inspect }
   latest = @attempts.size - 1
-  welded_on = @attempts[latest].weld.day
-  if inspection.day < welded_on { fail Refusal.too_early(welded_on) }
+  earliest = @attempts[latest].last_day()
+  if inspection.day < earliest { fail Refusal.too_early(earliest) }
   if inspection.day > today { fail Refusal.in_the_future }
   if @required_method() is some(method) and method != inspection.method {
     fail Refusal.needs_method(method)
   }
 
-  @attempts[latest].inspection = inspection
+  @attempts[latest].inspections.push(inspection)
 }
 
 // Takes back a weld that has no result yet, so that a slip in its entry can be corrected.
@@ -220,9 +245,8 @@ pub proof fn acceptance_is_of_the_latest_weld(joint: Joint) {
   require joint.status() == :accepted
 
   claim joint.attempts.last() is some(latest)
-    and latest.inspection is some(own)
-    and own.verdict == :accepted
-    and own.day >= latest.weld.day
+    and not latest.inspections.is_empty()
+    and every own in latest.inspections { own.verdict == :accepted and own.day >= latest.weld.day }
 }
 
 // Nor may a repair be dated before any earlier weld or inspection, or follow a weld that was good.
@@ -232,8 +256,9 @@ pub proof fn repairs_come_after_failures(joint: Joint, earlier: Int, later: Int)
   spec failed = joint.attempts[earlier]
   spec repair = joint.attempts[later].weld
   claim failed.weld.day <= repair.day
-  claim if failed.inspection is some(inspection) {
-    inspection.verdict is :rejected(_) and failed.weld.day <= inspection.day <= repair.day
+  claim every own in failed.inspections { failed.weld.day <= own.day <= repair.day }
+  claim if failed.inspections.last() is some(inspection) {
+    inspection.verdict is :rejected(_)
   } else {
     not failed.weld.conforms(joint.seam())
   }

@@ -40,6 +40,19 @@ test "a repair keeps the failure, and waits for its own inspection by the same m
   expect joint.status() == :accepted and joint.attempts[0] == cracked().attempts[0]
 }
 
+test "a repair is first inspected by the method of the latest rejection, and then by any" {
+  var joint = cracked()
+  joint.add_weld(good_weld(day: 5), friday)
+  joint.inspect(inspected(:accepted, day: 5), friday)
+  joint.inspect(Inspection { ..inspected(:rejected(:slag), day: 5), method: :magnetic }, friday)
+  joint.add_weld(bad_weld(day: 5), friday)
+  joint.add_weld(good_weld(day: 5), friday)
+  expect joint.inspect(inspected(:accepted, day: 5), friday) fails :needs_method(:magnetic)
+  joint.inspect(Inspection { ..inspected(:accepted, day: 5), method: :magnetic }, friday)
+  joint.inspect(inspected(:accepted, day: 5), friday)
+  expect joint.status() == :accepted and joint.failure_count() == 3
+}
+
 test "a repair can change the procedure only by replacing the whole weld" {
   var joint = cracked()
   other = Weld { ..good_weld(day: 6), procedure: :wps_102, passes: [gentle_pass] }
@@ -73,6 +86,25 @@ test "a weld can be withdrawn only while it has no result" {
     expect joint.withdraw() fails :has_result
     expect joint.set_up(Setup { ..stiffener, detail: :web_splice }) fails :has_welds
   }
+}
+
+test "a saved joint isn't read if its inspections are out of order, or by the wrong method" {
+  var joint = cracked()
+  joint.add_weld(good_weld(day: 5), friday)
+  joint.inspect(inspected(:accepted, day: 6), friday)
+  for day in [7, 8] {
+    joint.inspect(Inspection { ..inspected(:accepted, day: day), method: :visual }, friday)
+  }
+
+  saved = json.encode(joint)
+  expect json.try_decode<Joint>(saved) == joint
+  (real, forged): (Str, Str) = each(
+    (`"2027-01-06","method":"ultrasonic"`, `"2027-01-06","method":"visual"`),
+    (`"2027-01-06"`, `"2027-01-08"`),
+    (`"2027-01-06"`, `"2027-01-04"`),
+    (`"ultrasonic","verdict":"accepted"`, `"ultrasonic","verdict":{"rejected":"slag"}`),
+  )
+  expect json.try_decode<Joint>(saved.replace(real, forged)) is none
 }
 
 type Day = Int where 4 <= it <= 6

@@ -24,7 +24,7 @@ pub type Plant { pub readonly beams: Map<Int, Beam>, next_id: Int }
     if marks_differ(old @beams) { marks_differ(@beams) }
   }
 
-pub Plant is Json
+pub Plant is Json { is_saved = true }
 
 spec fn has_mark(beam: Beam, mark: Str) -> Bool {
   unicode.name_key(beam.piece.mark) == unicode.name_key(mark)

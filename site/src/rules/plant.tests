@@ -1,4 +1,4 @@
-import ./fixtures { friday }
+import ./fixtures { first_version_records, friday }
 import ./samples { sample_plant }
 import ./units { known_date }
 
@@ -27,6 +27,10 @@ test "a record can be added from the day of its last step, and no sooner" {
 
 test "the records read back as they were saved" {
   expect json.try_decode<Plant>(json.encode(sample_plant())) == sample_plant()
+}
+
+test "records that the first version saved read with the same results" {
+  expect json.try_decode<Plant>(first_version_records()) == sample_plant()
 }
 
 test "saved text whose history breaks a rule isn't read" {

@@ -1,6 +1,6 @@
 import icons { Icon }
 import ../drafts { Place }
-import ../forms/inspection_form { InspectionForm }
+import ../forms/inspection_form { InspectionForm, LaterInspection }
 import ../forms/weld_form { WeldForm }
 import ../layout { Layout, Missing }
 import ../parts/attempt_card { AttemptCard, RecordedAttempt }
@@ -26,7 +26,7 @@ view JointScreen(id: Int, number: Int) at "/beams/{id}/joints/{number}" in Layou
         <StatusBadge status={joint.status()}>{joint.status().label}</StatusBadge>
       </div>
     </header>
-    <History id={id} number={number} joint={joint}/>
+    <History id={id} number={number} joint={joint} is_released={beam.release is not none}/>
     if joint.status() == :accepted and beam.release is none { <NextStep id={id} beam={beam}/> }
   } else {
     <Missing what="joint"/>
@@ -63,7 +63,7 @@ view JointLinks(id: Int, beam: Beam, current: Int) {
   </nav>
 }
 
-view History(id: Int, number: Int, joint: Joint) {
+view History(id: Int, number: Int, joint: Joint, is_released: Bool) {
   live next = joint.attempts.size
 
   <div class="stack history">
@@ -71,8 +71,12 @@ view History(id: Int, number: Int, joint: Joint) {
     for index, attempt in joint.attempts key index {
       <AttemptCard number={number} joint={joint} index={index}>
         <RecordedAttempt attempt={attempt} seam={joint.seam()} is_repair={index > 0}/>
-        if attempt.status(joint.seam()) == :uninspected {
-          <InspectionForm place={Place { beam: id, joint: number, attempt: index }} joint={joint}/>
+        count = attempt.inspections.size
+        place = Place { beam: id, joint: number, attempt: index, inspection: count }
+        match attempt.status(joint.seam()) {
+          :uninspected => <InspectionForm place={place} joint={joint}/>
+          :accepted if not is_released => <LaterInspection key={count} place={place} joint={joint}/>
+          else => {}
         }
       </AttemptCard>
     }

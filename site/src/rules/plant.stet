@@ -82,6 +82,26 @@ spec fn made_change(was: Beam, change: Change, now: Beam) -> Bool {
 
 pub fn Plant.new() -> Plant { Plant { beams: Map(), next_id: 1 } }
 
+// Each beam keeps its id, unless that's missing, repeated or not below `first_free`.
+pub fn Plant.restore(found: [(Int?, Beam)], first_free: Int) -> Plant {
+  claim result.beams.values() == found.map(((_, beam)) => beam)
+
+  var beams = Map<Int, Beam>(), next_id = first_free
+  for at, (saved_id, beam) in found {
+    invariant first_free <= next_id and every id, _ in beams { id < next_id }
+    invariant beams.values() == found[..at].map(((_, earlier)) => earlier)
+
+    if saved_id is some(id) and id < first_free and not beams.has(id) {
+      beams[id] = beam
+    } else {
+      beams[next_id] = beam
+      next_id += 1
+    }
+  }
+
+  Plant { beams, next_id }
+}
+
 fn Plant.is_taken(self, mark: Str, own_id: Int) -> Bool {
   key = unicode.name_key(mark)
   @beams.any((id, beam) => id != own_id and unicode.name_key(beam.piece.mark) == key)

@@ -37,9 +37,6 @@ The brief leaves these open, and this is how the page answers them.
   then, and it can be removed after a question, so the beam can be released without it.
 - **Can a record be deleted?** Only whole, after a question, and even once it's released. An older
   copy can then be opened in its place, without the failures that came after that copy.
-- **What if the saved records can't be read?** One bad beam hides them all. The page warns, and shows
-  the samples. The next save ends the warning, and sets the old text aside in the browser's storage
-  as "records.unread", which the page has no way to open.
 - **Whose today is it?** That of the device that's in use. So a file from a time zone where it's
   already tomorrow may not open until it's tomorrow here too. An inspection's date starts as the day
   that its form was opened or its draft begun, and stays so overnight.
@@ -61,6 +58,12 @@ The brief leaves these open, and this is how the page answers them.
 - **A beam is released** only if it has joints and all are accepted. Its record is then locked.
 - **A change is refused** if another tab has changed what it's about, or if it can't be saved. So a
   browser that allows no storage can't record anything. Chromium holds about 1,400 beams like G-204.
+- **If the saved records are damaged,** each beam that's sound by itself still shows. The samples
+  take their place only if the text isn't JSON with a list of beams. Every screen warns, and offers
+  each damaged text as it was found, until it's discarded after a question. That includes one that
+  an earlier version set aside.
+- **Damaged text is never written over unasked.** If there's no room for a copy, as when the records
+  fill over half of the storage, changes are refused until it's discarded.
 
 ## What's proved
 
@@ -120,6 +123,9 @@ first showed them, are only tested.
 
 - It deletes a record, releases a beam, removes a joint or records a weld that fails its checks only
   after a yes. Which question was asked is only tested.
+- It discards a damaged text only after a yes, and saves salvaged records over one only after a yes,
+  or after it's told that a copy is kept. That the copy is, and that no other save touches the text,
+  is only tested.
 - It takes a weld off the record to be corrected only after it's told that the weld's draft was
   saved. That the draft was, and reads back as the same weld, is only tested.
 - It judges each new date against the clock's date in the inspector's own time zone, if the browser
@@ -127,7 +133,7 @@ first showed them, are only tested.
 
 ## What's checked as the page runs
 
-Saved text and opened files are checked as they're read, and refused if their history breaks a rule.
+Each saved beam and opened file is checked as it's read, and refused if its history breaks a rule.
 Files aren't signed, so one that's been edited into another history that keeps the rules will open.
 Saved text isn't checked for a repeated mark, or for a date after today.
 
@@ -142,7 +148,8 @@ Saved text isn't checked for a repeated mark, or for a date after today.
   print styles at an A4 sheet's width. They don't see colors, or where the sheets break.
 - That a half-entered weld or inspection outlasts a link, a reload or a crash, and is the same in
   every tab. What's typed in a dialog isn't kept.
-- Saving, two tabs at once, and damaged or full storage. A browser has no lock on its storage, so if
+- Separating damaged text into beams, and the warning with its downloads.
+- Saving, two tabs at once, and full storage. A browser has no lock on its storage, so if
   two tabs save within a few milliseconds, one change may be lost.
 
 slow/plant_mistakes.py plants each mistake in slow/mistakes.txt in a copy of the project, and fails
@@ -150,9 +157,9 @@ unless a proof or a test catches it. It takes several minutes, so the gate doesn
 
 ## The code
 
-In site/src, rules/ has no vars or views. records.stet and drafts.stet hold what's saved, and
-checks.stet and words.stet put verdicts into sentences. The views are in screens/, forms/, parts/
-and drawings/. Check a change with `stet prove --thorough` and `stet test --thorough --scripts`.
+In site/src, rules/ has no vars or views. records.stet, drafts.stet and damaged_texts.stet hold
+what's saved, and checks.stet and words.stet put verdicts into sentences. The views are in screens/,
+forms/, parts/ and drawings/. Check a change with `stet prove --thorough` and `stet test --thorough --scripts`.
 
 Verdicts are worked out afresh from rules/procedure.stet and rules/welder.stet. So add rows there
 for a revision or a renewal, and don't edit or backdate one. Enter each new row in

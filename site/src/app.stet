@@ -1,5 +1,6 @@
 // A fabrication record for the welds on steel beams.
 import widgets/dialog
+import ./damaged_texts
 import ./drafts { Place }
 import ./layout { Layout, Missing }
 import ./records
@@ -43,6 +44,13 @@ spec fn holds_latest_weld(place: Place, entry: Entry, id: Int, change: Change) -
     and seen.attempts.last() is some(latest)
     and entry == Entry.from_weld(latest.weld)
     and place == Place { beam: id, joint: number, attempt: seen.attempts.size - 1 }
+}
+
+// Damaged text is discarded only after a yes, and is otherwise written over only once it's kept.
+claim before damaged_texts.discard(_) { dialog.confirm returned true }
+
+claim before records.write_over(text) {
+  damaged_texts.keep(text) returned true or dialog.confirm returned true
 }
 
 // The rules judge each date against today's. Only the samples are added as of a fixed day.

@@ -1,7 +1,7 @@
 import json
 import test_tabs { BrowserTab, css, open_tab }
 import ./rules/samples { sample_plant }
-import ./steps { Job, begin, problems, saved_records, start_beam }
+import ./steps { Job, begin, problems, saved_records, start_beam, storage_quota }
 
 with test_tabs
 
@@ -40,7 +40,7 @@ test "one damaged beam hides no other, and its text stays until it's discarded w
   tab.reload()
   expect tab.is_visible(warning) and offered(tab) == [edited]
   tab.click("Discard damaged text 1")
-  tab.click("Discard")
+  tab.click("Discard for good")
   expect not tab.is_visible(warning)
   tab.reload()
   expect marks(tab) == ["C-2", "C-1", "G-204"] and not tab.is_visible(warning)
@@ -94,4 +94,85 @@ test "every job can be finished beside a damaged beam, and none loses its text" 
   expect problems(tab) == [] and saved_records(tab) != damaged
   tab.reload()
   expect offered(tab) == [damaged]
+}
+
+test "text is kept from when it's found, though nothing is saved before more damage comes" {
+  tab = open_tab("/")
+  for text in ["first", "", "third"] {
+    tab.store(:unsent, "records", text, is_heard: text != "first")
+    if text == "first" { tab.reload() }
+  }
+
+  expect offered(tab) == ["first", "", "third"]
+  expect tab.has_text(css(".damage"), "These are the samples instead.")
+}
+
+test "text that an earlier version set aside is offered too, and outlasts later damage" {
+  set_time_limit(120s)
+  tab = open_tab("/")
+  tab.store(:unsent, "records.unread", "earlier")
+  tab.store(:unsent, "records", "later")
+  start_beam(tab, "C-1")
+  tab.reload()
+  expect offered(tab) == ["earlier", "later"]
+  tab.click("Discard damaged text 1")
+  tab.click("Discard for good")
+  tab.reload()
+  expect offered(tab) == ["later"]
+}
+
+fn without_roof_beam() -> Text {
+  json.encode(sample_plant()).replace("2026-12-11", "2026-12-01")
+}
+
+test "a yes discards only the text that was asked about, and does so in every tab" {
+  set_time_limit(120s)
+  (first, second) = (open_tab("/"), open_tab("/"))
+  first.store(:unsent, "records", "junk")
+  first.click("Discard damaged text 1")
+  second.store(:unsent, "records", without_roof_beam())
+  first.click("Discard for good")
+  for tab in [first, second] { expect offered(tab) == [without_roof_beam()] }
+
+  second.click("Discard damaged text 1")
+  second.click("Discard for good")
+  second.reload()
+  for tab in [first, second] {
+    expect marks(tab) == ["G-204"] and not tab.is_visible(warning)
+  }
+}
+
+test "with no room for a copy, damaged text is still offered, and isn't written over unasked" {
+  set_time_limit(120s)
+  tab = open_tab("/")
+  damaged = without_roof_beam()
+  tab.store(:local, "filler", "x".repeat(storage_quota - damaged.size - 1000))
+  tab.store(:unsent, "records", damaged)
+  start_beam(tab, "C-1")
+  expect tab.has_text(css("form .alert"), "There's no room to keep the damaged text")
+  tab.reload()
+  expect marks(tab) == ["G-204"] and offered(tab) == [damaged]
+
+  tab.click("Discard damaged text 1")
+  tab.click("Discard for good")
+  start_beam(tab, "C-1")
+  expect marks(tab) == ["C-1", "G-204"] and not tab.is_visible(warning)
+}
+
+test "every screen has the warning, and no printout does" {
+  set_time_limit(120s)
+  tab = open_tab("/")
+  tab.resize(360, 740)
+  tab.store(:unsent, "records", without_roof_beam())
+  addresses: List<Str> = [
+    "/", "/beams/1", "/beams/2", "/beams/2/joints/3", "/beams/2/record", "/procedures", "/welders",
+    "/nowhere",
+  ]
+  for address in addresses {
+    tab.visit(address)
+    expect tab.is_visible(warning) and not tab.overflows_horizontally(css("html"))
+    tab.set_printing(true)
+    expect not tab.is_visible(warning) and not tab.is_visible("Download damaged text 1")
+    tab.set_printing(false)
+  }
 }

@@ -2,12 +2,11 @@
 import json
 import test_tabs { css, open_tab }
 import ./rules/plant { Plant }
-import ./steps { Job, begin, fill_weld, lengthen_weld, outcomes, saved_records, start_beam }
+import ./steps {
+  Job, begin, fill_weld, lengthen_weld, outcomes, saved_records, start_beam, storage_quota,
+}
 
 with test_tabs
-
-// How many characters Chromium lets a site store.
-const quota = 5 * 1024 * 1024
 
 test "a beam isn't stamped as released if its signature wasn't saved" {
   set_time_limit(120s)
@@ -23,7 +22,7 @@ test "a weld stays on record if there's no room to keep it in the form" {
   fill_weld(tab)
   lengthen_weld(tab, 40)
   tab.click("Record weld")
-  tab.store(:local, "filler", "x".repeat(quota - saved_records(tab).size - 1000))
+  tab.store(:local, "filler", "x".repeat(storage_quota - saved_records(tab).size - 1000))
   tab.click("Correct the latest weld")
   tab.reload()
   expect outcomes(tab) == ["Needs inspection"]

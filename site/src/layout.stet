@@ -3,7 +3,7 @@ import icons { Icon }
 import router
 import widgets/dialog
 import widgets/toasts
-import ./records
+import ./parts/damage_warning { DamageWarning }
 
 pub view Layout(children: view()) {
   live section = router.segments().first() else "beams"
@@ -26,11 +26,7 @@ pub view Layout(children: view()) {
       </nav>
     </header>
     <main class="flow">
-      if records.is_unreadable {
-        <p class="alert danger" role="alert">
-          "The records in this browser are damaged, or break the rules. These are the samples instead."
-        </p>
-      }
+      <DamageWarning/>
       children()
     </main>
     <dialog.ConfirmDialog/>

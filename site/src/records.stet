@@ -1,20 +1,66 @@
 // The records, which are saved in the browser. Other files change them only by these functions.
+import json
 import locale
 import storage
 import time { Date }
 import widgets/toasts
+import ./damaged_texts
 import ./drafts
 import ./rules/beam { Beam }
 import ./rules/joint { Setup }
 import ./rules/plant { Change, Plant }
 import ./rules/refusal { Refusal }
+import ./rules/salvage { salvage }
 import ./rules/samples { sample_plant }
 import ./words { refusal_text }
 
-live store = storage.slot("records", sample_plant(), area: :unsent)
+const key = "records"
 
-pub live beams = @store.value.beams
-pub live is_unreadable = @store.is_unreadable
+live store = storage.slot(key, sample_plant(), area: :unsent)
+
+// The saved text, while it can't be read whole. It stays in place until there's a change to save.
+var unreadable = find_unreadable()
+live salvaged = salvage(try @unreadable)
+live other_tabs = storage.watch(key, on.outside_change: look_again())
+
+pub live beams = if @salvaged is some(plant) { plant.beams } else { @store.value.beams }
+pub live are_stand_ins = @unreadable is not none and @salvaged is none
+
+// Each damaged text that hasn't been discarded, even one that there's no room to set aside.
+pub live damaged = if @unreadable is some(text) and not damaged_texts.all.has(text) {
+  damaged_texts.all + [text]
+} else {
+  damaged_texts.all
+}
+
+fn find_unreadable() -> Text? {
+  if @store.is_unreadable { Storage.get(:unsent, key) } else { none }
+}
+
+fn look_again() {
+  @store.read_again()
+  @unreadable = find_unreadable()
+}
+
+// This doesn't wait for a save, since more damage may come first. If it fails, a save tries again.
+task set_aside {
+  restart on @unreadable
+
+  if @unreadable is some(text) { _ = damaged_texts.keep(text) }
+}
+
+// Saves the records that are shown in place of the damaged text.
+fn write_over(text: Str) {
+  shown = json.encode(@salvaged else @store.value)
+  if not Storage.set_if_unchanged(:unsent, key, text, shown) { fail Refusal.not_saved }
+  look_again()
+}
+
+pub fn discard_damaged(text: Str) {
+  look_again()
+  if @unreadable == text { write_over(text) }
+  damaged_texts.discard(text)
+}
 
 pub fn today() -> Date {
   // It's the inspector's own date, whenever the browser knows her time zone.
@@ -27,6 +73,12 @@ pub fn today() -> Date {
 
 // A slot goes on showing a change that it couldn't save, so this takes such a change back.
 fn save<R: Owned>(make_change: pure fn(edit Plant) -> R fails Refusal) -> R {
+  look_again()
+  if copy @unreadable is some(text) {
+    if not damaged_texts.keep(text) { fail Refusal.damage_not_kept }
+    write_over(text)
+  }
+
   (earlier, answer) = @store.change(plant => (copy plant, make_change(edit plant)))
   if @store.has_failed {
     @store.change(plant => plant = copy earlier)

@@ -79,5 +79,5 @@ test "damaged records are set aside, and not lost, by the next save" {
   tab = open_tab("/")
   tab.store(:unsent, "records", `{"beams":[[1,`)
   start_beam(tab, "C-1")
-  expect tab.stored(:unsent, "records.unread") == `{"beams":[[1,`
+  expect tab.stored(:unsent, "damaged/1") == `{"beams":[[1,`
 }

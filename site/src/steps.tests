@@ -3,6 +3,9 @@ import json
 import test_tabs { BrowserTab, css, open_tab }
 import ./rules/samples { sample_plant }
 
+// How many characters Chromium lets a site store.
+pub const storage_quota = 5 * 1024 * 1024
+
 fn fill_beam(tab: BrowserTab, mark: Str) {
   tab.click("New beam")
   tab.type("Piece mark", mark)

@@ -54,6 +54,7 @@ pub fn refusal_text(refusal: Refusal) -> Text {
     :malformed => "It lacks a mark or a name, or its joints are misnumbered."
     :out_of_date => "Another tab changed this record, so nothing was saved here. Open it again."
     :not_saved => "This couldn't be saved, so the record hasn't changed. Reload the page. If its storage is full, download an old record, and then delete that one."
+    :damage_not_kept => "There's no room to keep the damaged text beside this, so the record hasn't changed. Download that text, and then discard it."
   }
 }
 

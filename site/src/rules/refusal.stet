@@ -20,3 +20,4 @@ pub type Refusal =
   | malformed
   | out_of_date
   | not_saved
+  | damage_not_kept

@@ -58,6 +58,8 @@ The brief leaves these open, and this is how the page answers them.
 - **A beam is released** only if it has joints and all are accepted. Its record is then locked.
 - **A change is refused** if another tab has changed what it's about, or if it can't be saved. So a
   browser that allows no storage can't record anything. Chromium holds about 1,400 beams like G-204.
+- **Every printed sheet** of a beam has its mark and "Sheet 4 of 6". Every weld names its joint, and
+  does so again on each sheet that it runs on to.
 - **If the saved records are damaged,** each beam that's sound by itself still shows. The samples
   take their place only if the text isn't JSON with a list of beams. Every screen warns, and offers
   each damaged text as it was found, until it's discarded after a question. That includes one that
@@ -144,8 +146,13 @@ Saved text isn't checked for a repeated mark, or for a date after today.
   results. That version can't read what this one saves, and says so.
 - What the page shows: its figures, sentences, tables, gauges and drawings.
 - That the forms hand the rules what was entered.
-- That the printout has every word of the record, with each failure, pass and joint. The tests use
-  print styles at an A4 sheet's width. They don't see colors, or where the sheets break.
+- That the printout has every word of the record, with each failure, pass and joint. Those tests
+  use print styles at an A4 sheet's width.
+- That each sheet has its mark and number, and that no line of a weld is on a sheet without its
+  joint's name. test/printed_sheets.py reads the text of real PDFs from Chromium, on A4, Letter and
+  other sizes. No test sees colors, drawings, text that overlaps, a real printer, another browser or
+  the print dialog's settings. The mark and number are in the top margin, so they need Chromium 131
+  or later, and may be missing in other browsers or with the margins set to None.
 - That a half-entered weld or inspection outlasts a link, a reload or a crash, and is the same in
   every tab. What's typed in a dialog isn't kept.
 - Separating damaged text into beams, and the warning with its downloads.

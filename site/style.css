@@ -65,6 +65,14 @@ h3 { font-size: 1.1rem }
 .passes.editing :is(th, td):last-child { width: 2.6rem; padding-inline: 0 }
 .passes td:has(.needle:not([data-side=within])) input { border-color: var(--bad); color: var(--bad); background: var(--destructive-soft) }
 
+/* A sheet that's found loose says whose it is. parts/sheet_mark.stet sets the mark. */
+:root:has(.sheet-mark) { page: beam }
+@page beam {
+  margin-top: 16mm;
+  @top-left { content: var(--sheet-mark); font: 700 10pt sans-serif; overflow-wrap: anywhere }
+  @top-right { content: "Sheet " counter(page) " of " counter(pages); font: 10pt sans-serif; white-space: nowrap }
+}
+
 @media print {
   :root { font-size: 11px; --font-size: 11px; --spacing: 3px }
   .weld-sheet { grid-template-columns: minmax(0, 1fr) 19rem }

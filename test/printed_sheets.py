@@ -60,7 +60,7 @@ def open_file(tab, beam):
 
 
 def follow(tab, address, selector):
-    tab.run(f"document.querySelector(\"a[href='{address}']\").click()")
+    tab.run(f"document.querySelector(\"a[href='{address}']:not(svg *)\").click()")
     tab.wait_for(selector)
 
 

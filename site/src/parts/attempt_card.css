@@ -1,6 +1,7 @@
 .attempt { position: relative; border-inline-start: 4px solid var(--tone); outline: none; scroll-margin-top: 5rem }
 .attempt:target { box-shadow: 0 0 0 3px var(--tone-soft) }
-header { justify-content: start; margin: 0 }
+header { display: block; margin: 0 }
+.joint-name { font: 700 1.3rem var(--font-heading); color: var(--muted-foreground) }
 h3 { flex: none; margin: 0; font-size: 1.3rem }
 .cause { display: inline-flex; gap: .3rem; font-size: .9rem; color: var(--bad) }
 
@@ -15,4 +16,13 @@ dd { margin: 0; font-weight: 600 }
 .inspection b { color: var(--tone) }
 
 @media screen and (width < 40rem) { .attempt { padding-inline: .7rem } }
-@media print { .attempt::before { display: none } }
+
+/* As a table's header, the title is repeated on each sheet that a long weld runs on to. */
+@media print {
+  .attempt { display: table; width: 100%; table-layout: fixed }
+  .attempt::before { display: none }
+  header { display: table-header-group; break-inside: avoid }
+  header > .row { padding-bottom: var(--spacing) }
+  .attempt > :global(:not(header)) { margin-top: calc(var(--spacing) * 4) }
+  .inspection { break-inside: avoid }
+}

@@ -18,15 +18,18 @@ pub view AttemptCard(number: Int, joint: Joint, index: Int, children: view()) {
   live status = joint.attempts.get(index)?.status(joint.seam()) else Status.unwelded
 
   <article class="attempt card stack" id="j{number}-{index}" data-status={@status} tabindex="-1">
-    <header class="row">
-      <h3>{attempt_title(index)}</h3>
-      <StatusBadge status={@status}><StatusIcon status={@status}/>{outcome(@status)}</StatusBadge>
-      if joint.attempts.get(index - 1) is some(failed) {
-        <a class="cause end" href="#j{number}-{index - 1}">
-          <Icon name={icons.corner_left_up}/>
-          "{attempt_title(index - 1)} failed: {failure_text(failed, joint.seam())}"
-        </a>
-      }
+    <header>
+      <div class="row">
+        <span class="joint-name">"J{number}"</span>
+        <h3>{attempt_title(index)}</h3>
+        <StatusBadge status={@status}><StatusIcon status={@status}/>{outcome(@status)}</StatusBadge>
+        if joint.attempts.get(index - 1) is some(failed) {
+          <a class="cause end" href="#j{number}-{index - 1}">
+            <Icon name={icons.corner_left_up}/>
+            "{attempt_title(index - 1)} failed: {failure_text(failed, joint.seam())}"
+          </a>
+        }
+      </div>
     </header>
     children()
   </article>

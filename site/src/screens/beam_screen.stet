@@ -10,6 +10,7 @@ import ../forms/release_form { ReleaseForm }
 import ../layout { Layout, Missing }
 import ../parts/badges { Progress }
 import ../parts/joints_table { JointsTable }
+import ../parts/sheet_mark { SheetMark }
 import ../record_files
 import ../records
 import ../rules/beam { Beam }
@@ -17,6 +18,7 @@ import ../rules/beam { Beam }
 view BeamScreen(id: Int) at "/beams/{id}" in Layout {
   if records.beams.get(id) is some(beam) {
     <Overview id={id} beam={beam}/>
+    <SheetMark mark={beam.piece.mark}/>
   } else {
     <Missing what="beam"/>
   }

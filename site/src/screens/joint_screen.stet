@@ -6,6 +6,7 @@ import ../layout { Layout, Missing }
 import ../parts/attempt_card { AttemptCard, RecordedAttempt }
 import ../parts/badges { StatusBadge, StatusIcon }
 import ../parts/corrections { Corrections }
+import ../parts/sheet_mark { SheetMark }
 import ../records
 import ../rules/beam { Beam }
 import ../rules/joint { Joint }
@@ -28,6 +29,7 @@ view JointScreen(id: Int, number: Int) at "/beams/{id}/joints/{number}" in Layou
     </header>
     <History id={id} number={number} joint={joint} is_released={beam.release is not none}/>
     if joint.status() == :accepted and beam.release is none { <NextStep id={id} beam={beam}/> }
+    <SheetMark mark={beam.piece.mark}/>
   } else {
     <Missing what="joint"/>
   }

@@ -5,6 +5,7 @@ import ../drawings/beam_drawing { BeamDrawing }
 import ../layout { Layout, Missing }
 import ../parts/attempt_card { AttemptCard, RecordedAttempt }
 import ../parts/joints_table { JointsTable }
+import ../parts/sheet_mark { SheetMark }
 import ../records
 import ../rules/beam { Beam }
 import ../rules/joint { Joint }
@@ -28,6 +29,7 @@ view RecordScreen(id: Int) at "/beams/{id}/record" in Layout {
     <p class="muted small-print">
       "Heat input is volts × amps × 60 ÷ speed ÷ 1000, in kJ/mm. The procedures and qualifications are made up, so this record certifies no real steel."
     </p>
+    <SheetMark mark={beam.piece.mark}/>
   } else {
     <Missing what="beam"/>
   }

@@ -51,3 +51,24 @@ test "a joint that hasn't been welded can be removed, after a yes" {
   tab.click("Remove")
   expect tab.address() == "/beams/2" and tab.count(css(".row-link")) == 6
 }
+
+const weld_goes = "The weld entered for it goes too."
+
+test "removing a joint says so if its weld goes too" {
+  set_time_limit(120s)
+  tab = open_tab("/beams/2/joints/7")
+  tab.click("Remove joint")
+  expect tab.is_visible("Remove J7?") and not tab.is_visible(weld_goes)
+  tab.click("Cancel")
+  fill_weld(tab)
+  tab.click("Record weld")
+  tab.click("Correct the latest weld")
+  tab.click("Remove joint")
+  expect tab.is_visible("Remove J7?") and tab.is_visible(weld_goes)
+  tab.click("Cancel")
+  expect tab.value("Pass 1 current") == "250"
+  tab.click("Remove joint")
+  tab.click("Remove")
+  expect tab.count(css(".row-link")) == 6
+  expect not (tab.stored(:unsent, "drafts") else "").contains("250")
+}

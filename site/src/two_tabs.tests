@@ -79,3 +79,20 @@ test "no job is finished on a beam or a joint that has changed since it was begu
   expect saved_records(tab) == changed
   expect tab.count(css(".toast, form .alert[role=alert]")) > 0
 }
+
+test "a yes doesn't drop what another tab entered after the question was asked" {
+  set_time_limit(120s)
+  job = each(Job.remove_joint, :release)
+  first = begin(job)
+  saved = saved_records(first)
+  if job == :release {
+    second = open_tab("/beams/1/joints/2")
+    second.click("Inspect again")
+    second.click("Reject")
+  } else {
+    open_tab(job.address).type("Pass 1 current", "250")
+  }
+
+  first.click(job.button)
+  expect saved_records(first) == saved and first.has_text(css(".toast"), "Another tab changed")
+}

@@ -72,3 +72,25 @@ test "removing a joint says so if its weld goes too" {
   expect tab.count(css(".row-link")) == 6
   expect not (tab.stored(:unsent, "drafts") else "").contains("250")
 }
+
+test "any one thing that's entered for a joint is spoken of, until it's cleared" {
+  set_time_limit(240s)
+  (field, entered, cleared): (Str, Str, Str) = each(
+    ("Procedure", "WPS-101 Flux-cored fillets", "Choose…"),
+    ("Position", "Flat", "Choose…"),
+    ("Welder", "Ada Okafor (W11)", "Choose…"),
+    ("Welding date", "2027-02-01", ""),
+    ("Pass 1 current", "x", " "),
+    ("Pass 2 voltage", "27,", ""),
+    ("Pass 2 speed", "3", ""),
+  )
+  tab = open_tab("/beams/2/joints/7")
+  tab.click("Add pass")
+  for text in [entered, cleared] {
+    tab.type(field, text)
+    tab.reload()
+    tab.click("Remove joint")
+    expect tab.is_visible(weld_goes) == (text == entered)
+    tab.click("Cancel")
+  }
+}

@@ -33,8 +33,6 @@ The brief leaves these open, and this is how the page answers them.
   joint's plates until it's welded. A failure can't be, so the page asks before recording a weld
   that fails its checks. If it failed because of a mistyped plate that no procedure covers, the beam
   can never be released, and its record has to be entered again.
-- **Is a joint still welded while its first weld is being corrected?** No. Its plates can be changed
-  then, and it can be removed after a question, so the beam can be released without it.
 - **Can a record be deleted?** Only whole, after a question, and even once it's released. An older
   copy can then be opened in its place, without the failures that came after that copy.
 - **Whose today is it?** That of the device that's in use. So a file from a time zone where it's
@@ -56,6 +54,9 @@ The brief leaves these open, and this is how the page answers them.
 - **Dates run in order,** from a weld through each inspection to a repair or the release, and a date
   after today is refused.
 - **A beam is released** only if it has joints and all are accepted. Its record is then locked.
+- **A joint with no result can be removed,** after a question, even while its first weld is being
+  corrected. The question says so if a weld that's been entered goes too. So does a release's, if it
+  would end a half-written inspection.
 - **A change is refused** if another tab has changed what it's about, or if it can't be saved. So a
   browser that allows no storage can't record anything. Chromium holds about 1,400 beams like G-204.
 - **Every printed sheet** of a beam has its mark and "Sheet 4 of 6". Every weld names its joint, and

@@ -4,10 +4,16 @@ import json { Json }
 import storage
 import ./rules/entry { Entry }
 import ./rules/inspection_entry { InspectionEntry }
+import ./rules/joint { Joint }
 
 // `attempt` is the index that the weld has, or will have, in its joint's history. `inspection` is
 // how many inspections that weld has had, so that one's draft is never taken for the next one's.
 pub data Place { beam: Int, joint: Int, attempt: Int, inspection: Int = 0 }
+
+pub fn Place.of_next_inspection(id: Int, number: Int, joint: Joint) -> Place {
+  count = joint.attempts.last()?.inspections.size else 0
+  Place { beam: id, joint: number, attempt: joint.attempts.size - 1, inspection: count }
+}
 
 data Drafts { entries: Map<Place, Entry> = Map(), inspections: Map<Place, InspectionEntry> = Map() }
 Drafts is Json
@@ -18,6 +24,10 @@ live earlier = storage.slot("drafts", Drafts {})
 live store = storage.slot("drafts", @earlier.value, area: :unsent)
 
 pub fn find(place: Place) -> Entry? { @store.value.entries.get(place) }
+
+pub fn has_first_weld(id: Int, number: Int) -> Bool {
+  find(Place { beam: id, joint: number, attempt: 0 }) is some(entry) and not entry.is_blank()
+}
 
 // Returns whether it was saved. The page says so by itself if it wasn't.
 pub fn keep(place: Place, entry: Entry) -> ignorable Bool {

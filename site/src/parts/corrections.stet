@@ -49,9 +49,20 @@ fn reopen(id: Int, number: Int, joint: Joint) {
 action ask_to_remove(id: Int, number: Int, seen: Joint) {
   skip if running
 
-  if not await dialog.confirm("Remove J{number}?", accept: "Remove", is_destructive: true) {
+  has_weld = drafts.has_first_weld(id, number)
+  detail = if has_weld { "The weld entered for it goes too." } else { "" }
+  if not await dialog.confirm(
+    "Remove J{number}?",
+    detail: detail,
+    accept: "Remove",
+    is_destructive: true,
+  ) {
     return
   }
 
-  if records.apply_or_warn(id, :remove_joint(number, seen)) { router.replace("/beams/{id}") }
+  if drafts.has_first_weld(id, number) and not has_weld { return records.warn(:out_of_date) }
+  if records.apply_or_warn(id, :remove_joint(number, seen)) {
+    drafts.forget_joint(id, number)
+    router.replace("/beams/{id}")
+  }
 }

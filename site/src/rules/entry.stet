@@ -107,6 +107,10 @@ pub fn Entry.from_weld(weld: Weld) -> Entry {
   }
 }
 
+pub fn Entry.is_blank(self) -> Bool {
+  Entry { ..self, rows: [] } == Entry { rows: [] } and @rows.all(row => row.is_blank())
+}
+
 // A pass for each row, which is none if it can't be read. Blank rows at the end don't count.
 pub fn Entry.passes(self) -> List<Pass?> {
   claim result.size <= @rows.size and (result.is_empty() or not @rows[result.size - 1].is_blank())

@@ -67,17 +67,20 @@ view JointLinks(id: Int, beam: Beam, current: Int) {
 
 view History(id: Int, number: Int, joint: Joint, is_released: Bool) {
   live next = joint.attempts.size
+  live place = Place.of_next_inspection(id, number, joint)
 
   <div class="stack history">
     <h2 class="sr-only">"History"</h2>
     for index, attempt in joint.attempts key index {
       <AttemptCard number={number} joint={joint} index={index}>
         <RecordedAttempt attempt={attempt} seam={joint.seam()} is_repair={index > 0}/>
-        count = attempt.inspections.size
-        place = Place { beam: id, joint: number, attempt: index, inspection: count }
         match attempt.status(joint.seam()) {
-          :uninspected => <InspectionForm place={place} joint={joint}/>
-          :accepted if not is_released => <LaterInspection key={count} place={place} joint={joint}/>
+          :uninspected => <InspectionForm place={@place} joint={joint}/>
+          :accepted if not is_released => <LaterInspection
+            key={@place.inspection}
+            place={@place}
+            joint={joint}
+          />
           else => {}
         }
       </AttemptCard>

@@ -153,3 +153,18 @@ test "releasing a beam says so if a half-written inspection goes with it" {
   tab.visit("/beams/1/joints/3")
   expect outcomes(tab) == ["Failed", "Accepted"] and not tab.is_visible(css("form"))
 }
+
+test "a later inspection stays with its own joint, and is recorded once from two tabs" {
+  set_time_limit(120s)
+  (first, second) = (open_tab("/beams/2/joints/6"), open_tab("/beams/2/joints/6"))
+  for tab in [first, second] { tab.click("Inspect again") }
+  first.click("Accept")
+  first.click("J5: Accepted")
+  expect not first.is_visible(css("form"))
+  first.click("J6: Accepted")
+  expect first.is_checked("Accept")
+  accept(first)
+  for tab in [first, second] {
+    expect tab.count(css(".inspection")) == 2 and not tab.is_visible(css("form"))
+  }
+}

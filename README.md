@@ -21,24 +21,6 @@ Run `stet run`, and open the address that it prints.
 4. **Sign and release** the beam once every joint is accepted, and print the full record. The beam's
    menu downloads a copy, which opens in another browser.
 
-## Open questions
-
-The brief leaves these open, and this is how the page answers them.
-
-- **Must a repair use the joint's procedure?** A *local repair* must, since the old passes stay in
-  the joint. A *full reweld* cuts them all out, so it may use another. Otherwise a joint that was
-  welded by the wrong procedure could never be mended. A weld that failed its checks always needs a
-  full reweld.
-- **What about a typing slip?** A conforming weld can be corrected until it's inspected, and a
-  joint's plates until it's welded. A failure can't be, so the page asks before recording a weld
-  that fails its checks. If it failed because of a mistyped plate that no procedure covers, the beam
-  can never be released, and its record has to be entered again.
-- **Can a record be deleted?** Only whole, after a question, and even once it's released. An older
-  copy can then be opened in its place, without the failures that came after that copy.
-- **Whose today is it?** That of the device that's in use. So a file from a time zone where it's
-  already tomorrow may not open until it's tomorrow here too. An inspection's date starts as the day
-  that its form was opened or its draft begun, and stays so overnight.
-
 ## The rules
 
 - **One procedure** covers a weld's shape, its position, both plates and every pass.
@@ -46,27 +28,49 @@ The brief leaves these open, and this is how the page answers them.
   welding date. Its first and last days count. A weld has one welder and one date.
 - **A repair never erases a result,** and needs its own inspection. Its first uses the method of the
   joint's latest rejection, if there is one.
+- **A local repair uses the joint's procedure,** since the old passes stay in the joint. A *full
+  reweld* cuts them all out, so it may use another. A weld that failed its checks always needs one.
+- **A recorded failure is never edited,** so the page asks before recording a weld that fails its
+  checks. A conforming weld can be corrected until it's inspected, and a joint's plates until it's
+  welded.
+- **Verdicts aren't stored,** but worked out afresh. So published procedures and qualifications are
+  never edited.
 - **An accepted weld can be inspected again** until its beam is released, any number of times and by
   any method. A rejection fails it, counts as one failure and opens a repair. A failed weld takes no
   further inspection. The final acceptance names the latest one.
 - **Heat input** is volts × amps × 60 ÷ speed ÷ 1000, in kJ/mm, with no factor for the process's
   efficiency. A reading may sit on a limit, but is never rounded into one.
 - **Dates run in order,** from a weld through each inspection to a repair or the release, and a date
-  after today is refused.
+  after today is refused. Today is the device's own. An inspection's date starts as the day that its
+  form was opened or its draft begun, and stays so overnight.
 - **A beam is released** only if it has joints and all are accepted. Its record is then locked.
 - **A joint with no result can be removed,** after a question, even while its first weld is being
   corrected. The question says so if a weld that's been entered goes too. So does a release's, if it
   would end a half-written inspection.
-- **A change is refused** if another tab has changed what it's about, or if it can't be saved. So a
-  browser that allows no storage can't record anything. Chromium holds about 1,400 beams like G-204.
+- **Any record can be deleted whole,** after a question, even once it's released.
+- **A change is refused** if another tab has changed what it's about, or if it can't be saved.
 - **Every printed sheet** of a beam has its mark and "Sheet 4 of 6". Every weld names its joint, and
   does so again on each sheet that it runs on to.
 - **If the saved records are damaged,** each beam that's sound by itself still shows. The samples
   take their place only if the text isn't JSON with a list of beams. Every screen warns, and offers
   each damaged text as it was found, until it's discarded after a question. That includes one that
   an earlier version set aside.
-- **Damaged text is never written over unasked.** If there's no room for a copy, as when the records
+- **Damaged text is never lost without a yes.** If there's no room for a copy, as when the records
   fill over half of the storage, changes are refused until it's discarded.
+
+## Limits
+
+- After a record is deleted, an older copy can be opened in its place, without the later failures.
+- A weld that failed because of a mistyped plate that no procedure covers can never be mended, so
+  its beam's record has to be entered again.
+- A file from a time zone where it's already tomorrow may not open until it's tomorrow here too.
+- A browser has no lock on its storage, so of two saves within milliseconds, one may be lost.
+- Saved text with a repeated mark or a date after today still loads.
+- A browser that allows no storage can't record anything. Chromium holds about 1,350 beams like
+  G-204. Records from before a weld could be inspected again grow by 6% at their first save. If they
+  were that near the limit, they can be read and downloaded, but not changed or deleted.
+- A sheet's mark and number are in its top margin. So they need Chromium 131 or later, and may be
+  missing in other browsers, or if the print dialog's margins are set to None.
 
 ## What's proved
 
@@ -138,7 +142,6 @@ first showed them, are only tested.
 
 Each saved beam and opened file is checked as it's read, and refused if its history breaks a rule.
 Files aren't signed, so one that's been edited into another history that keeps the rules will open.
-Saved text isn't checked for a repeated mark, or for a date after today.
 
 ## What's only tested
 
@@ -152,13 +155,11 @@ Saved text isn't checked for a repeated mark, or for a date after today.
 - That each sheet has its mark and number, and that no line of a weld is on a sheet without its
   joint's name. test/printed_sheets.py reads the text of real PDFs from Chromium, on A4, Letter and
   other sizes. No test sees colors, drawings, text that overlaps, a real printer, another browser or
-  the print dialog's settings. The mark and number are in the top margin, so they need Chromium 131
-  or later, and may be missing in other browsers or with the margins set to None.
+  the print dialog's settings.
 - That a half-entered weld or inspection outlasts a link, a reload or a crash, and is the same in
   every tab. What's typed in a dialog isn't kept.
 - Separating damaged text into beams, and the warning with its downloads.
-- Saving, two tabs at once, and full storage. A browser has no lock on its storage, so if
-  two tabs save within a few milliseconds, one change may be lost.
+- Saving, two tabs at once, and full storage.
 
 slow/plant_mistakes.py plants each mistake in slow/mistakes.txt in a copy of the project, and fails
 unless a proof or a test catches it. It takes several minutes, so the gate doesn't run it.
@@ -169,10 +170,9 @@ In site/src, rules/ has no vars or views. records.stet, drafts.stet and damaged_
 what's saved, and checks.stet and words.stet put verdicts into sentences. The views are in screens/,
 forms/, parts/ and drawings/. Check a change with `stet prove --thorough` and `stet test --thorough --scripts`.
 
-Verdicts are worked out afresh from rules/procedure.stet and rules/welder.stet. So add rows there
-for a revision or a renewal, and don't edit or backdate one. Enter each new row in
-rules/register.tests too, whose tests `stet accept` doesn't clear. The last qualification ends in
-2031.
+For a revision or a renewal, add a row to rules/procedure.stet or rules/welder.stet, and don't edit
+or backdate one. Enter each new row in rules/register.tests too, whose tests `stet accept` doesn't
+clear. The last qualification ends in 2031.
 
 The page uses Stet's look, data_table, dialog, menus, toasts, uploads and icons. It leaves these:
 

@@ -169,3 +169,35 @@ A change that wasn't saved is shown as made
   change: plant = copy earlier
   to: _ = (plant.beams.size, earlier.beams.size)
   caught by: full_storage.tests
+
+# These are in later inspections, damaged records and the questions.
+
+A later inspection is dated only against its weld
+  in: rules/joint.stet
+  change: earliest = @attempts[latest].last_day()
+  to: earliest = @attempts[latest].weld.day
+  caught by: rules/beam.tests
+
+The final acceptance names a weld's first inspection
+  in: words.stet
+  change: ?.inspections.last() is some(final)
+  to: ?.inspections.first() is some(final)
+  caught by: later_inspections.tests
+
+A save writes over damaged text that wasn't kept
+  in: records.stet
+  change: { fail Refusal.damage_not_kept }
+  to: { warn(:damage_not_kept) }
+  caught by: proof
+
+Later damage takes the place of earlier text
+  in: damaged_texts.stet
+  change: Storage.set_if_unchanged(:unsent, key, none, text)
+  to: Storage.set(:unsent, key.first_bytes(prefix.size) + "1", text)
+  caught by: damaged_records.tests
+
+A weld with only passes entered goes unmentioned
+  in: rules/entry.stet
+  change: and @rows.all(row => row.is_blank())
+  to: and @rows.any(row => row.is_blank())
+  caught by: parts/corrections.tests

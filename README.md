@@ -65,10 +65,11 @@ Run `stet run`, and open the address that it prints.
   its beam's record has to be entered again.
 - A file from a time zone where it's already tomorrow may not open until it's tomorrow here too.
 - A browser has no lock on its storage, so of two saves within milliseconds, one may be lost.
-- Saved text with a repeated mark or a date after today still loads.
+- Saved text with a repeated mark, a blank name or a date after today still loads.
 - A browser that allows no storage can't record anything. Chromium holds about 1,350 beams like
   G-204. Records from before a weld could be inspected again grow by 6% at their first save. If they
   were that near the limit, they can be read and downloaded, but not changed or deleted.
+  That earlier version can't read a weld that this one has saved.
 - A sheet's mark and number are in its top margin. So they need Chromium 131 or later, and may be
   missing in other browsers, or if the print dialog's margins are set to None.
 
@@ -147,7 +148,7 @@ Files aren't signed, so one that's been edited into another history that keeps t
 
 - That no procedure or qualification has been edited, removed or backdated since it was published.
 - That records, files and drafts from before a weld could be inspected again open with the same
-  results. That version can't read what this one saves, and says so.
+  results.
 - What the page shows: its figures, sentences, tables, gauges and drawings.
 - That the forms hand the rules what was entered.
 - That the printout has every word of the record, with each failure, pass and joint. Those tests
@@ -168,7 +169,8 @@ unless a proof or a test catches it. It takes several minutes, so the gate doesn
 
 In site/src, rules/ has no vars or views. records.stet, drafts.stet and damaged_texts.stet hold
 what's saved, and checks.stet and words.stet put verdicts into sentences. The views are in screens/,
-forms/, parts/ and drawings/. Check a change with `stet prove --thorough` and `stet test --thorough --scripts`.
+forms/, parts/ and drawings/. Check a change with `stet prove --thorough` and
+`stet test --thorough --scripts`, which needs Chromium and Python 3.10.
 
 For a revision or a renewal, add a row to rules/procedure.stet or rules/welder.stet, and don't edit
 or backdate one. Enter each new row in rules/register.tests too, whose tests `stet accept` doesn't

@@ -28,9 +28,16 @@ pub table Status | label: Str {
   accepted       | "Accepted"
 }
 
-pub fn Attempt.new(weld: Weld) -> Attempt { Attempt { weld, inspections: [] } }
+pub fn Attempt.new(weld: Weld) -> Attempt {
+  claim result.weld == weld and result.inspections.is_empty()
+
+  Attempt { weld, inspections: [] }
+}
 
 pub fn Attempt.rejection(self) -> read Inspection? {
+  claim (result is none) == every own in @inspections { own.verdict == :accepted }
+  claim if result is some(found) { @inspections.has(found) and found.verdict is :rejected(_) }
+
   @inspections.last_where(inspection => inspection.verdict is :rejected(_))
 }
 
@@ -45,4 +52,9 @@ pub fn Attempt.status(self, seam: Seam) -> Status {
   if @inspections.is_empty() { :uninspected } else { :accepted }
 }
 
-pub fn Attempt.last_day(self) -> Date { @inspections.last()?.day else @weld.day }
+pub fn Attempt.last_day(self) -> Date {
+  spec count = @inspections.size
+  claim result == if count == 0 { @weld.day } else { @inspections[count - 1].day }
+
+  @inspections.last()?.day else @weld.day
+}

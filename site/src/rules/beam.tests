@@ -38,6 +38,15 @@ test "a release waits for a joint's latest inspection, and a later rejection sto
   expect beam.sign(signed(8), friday) fails :not_all_accepted
 }
 
+test "a beam isn't well formed if a later inspection lacks its inspector" {
+  var beam = Beam(girder)
+  add_accepted_joint(edit beam, 5)
+  expect beam.is_well_formed()
+  unsigned = attempt.Inspection { ..inspected(:accepted, day: 5), inspector: " " }
+  beam.change_joint(1, :inspect(unsigned), friday)
+  expect not beam.is_well_formed()
+}
+
 test "a released record is locked" {
   var beam = Beam(girder)
   add_accepted_joint(edit beam, 5)

@@ -176,7 +176,7 @@ A later inspection is dated only against its weld
   in: rules/joint.stet
   change: earliest = @attempts[latest].last_day()
   to: earliest = @attempts[latest].weld.day
-  caught by: rules/beam.tests
+  caught by: rules/joint.tests
 
 The final acceptance names a weld's first inspection
   in: words.stet

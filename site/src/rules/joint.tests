@@ -75,6 +75,8 @@ test "nothing is dated before the step that it follows, or after today" {
   expect joint.inspect(inspected(:accepted, day: 4), friday) fails :too_early(_)
   expect joint.inspect(inspected(:accepted, day: 9), friday) fails :in_the_future
   joint.inspect(inspected(:accepted, day: 8), friday)
+  expect joint.inspect(inspected(:accepted, day: 7), friday) fails :too_early(_)
+  joint.inspect(inspected(:accepted, day: 8), friday)
 }
 
 test "a weld can be withdrawn only while it has no result" {

@@ -26,13 +26,31 @@ Run `stet run`, and open the address that it prints.
 - **One procedure** covers a weld's shape, its position, both plates and every pass.
 - **One qualification** covers the process, the position and both plates, and was valid on the
   welding date. Its first and last days count. A weld has one welder and one date.
-- **A repair never erases a result,** and needs its own inspection. Its first uses the method of the
-  joint's latest rejection, if there is one.
+- **A joint's plan** has the methods that it requires, and a wait of 0 to 7 whole days. With no
+  method there's no plan, and no wait. Older records, files and the samples have none.
+- **A new joint starts with Visual,** plus Ultrasonic for a groove weld, and no wait. The methods
+  follow the kind of joint until she changes one, whatever the wait. In "Edit joint" they follow it
+  too, if they're still the usual ones for its kind.
+- **A plan changes freely** until its joint has an inspection or a failure. From then until release,
+  it can only gain methods or a longer wait, after a question. That may undo an acceptance.
+- **An acceptance counts** if it's dated at least the wait after its own weld, by the plan as it now
+  stands. An earlier one is recorded, and marked "Too early to count". A rejection always fails the
+  weld.
+- **A weld owes each method in the plan,** until that has an acceptance of this weld that counts.
+  Plan or no plan, it also owes each method that rejected an earlier weld, until that has an
+  acceptance that counts on some weld after the one it rejected. Methods may come in any order.
+- **A weld is accepted** once it has an acceptance and owes nothing, unless it has failed. Until
+  then it needs inspection, and its form starts on the first method owed.
+- **"Inspections due"** lists every joint that needs inspection, by the first day that counts, and
+  then by mark and joint number. Marks sort without regard to case, and P-2 comes before P-10. A day
+  after today is marked "Waiting".
+- **A repair never erases a result,** and needs its own inspection. It starts the plan and the wait
+  afresh.
 - **A local repair uses the joint's procedure,** since the old passes stay in the joint. A *full
   reweld* cuts them all out, so it may use another. A weld that failed its checks always needs one.
 - **A recorded failure is never edited,** so the page asks before recording a weld that fails its
-  checks. A conforming weld can be corrected until it's inspected, and a joint's plates until it's
-  welded.
+  checks. A conforming weld can be corrected until it has any inspection, and a joint's plates until
+  it's welded.
 - **Verdicts aren't stored,** but worked out afresh. So published procedures and qualifications are
   never edited.
 - **An accepted weld can be inspected again** until its beam is released, any number of times and by
@@ -43,12 +61,16 @@ Run `stet run`, and open the address that it prints.
 - **Dates run in order,** from a weld through each inspection to a repair or the release, and a date
   after today is refused. Today is the device's own. An inspection's date starts as the day that its
   form was opened or its draft begun, and stays so overnight.
-- **A beam is released** only if it has joints and all are accepted. Its record is then locked.
+- **A beam is released** only if it has joints and all are accepted. Its record is then locked, with
+  its plans. A file whose release breaks a plan is refused.
 - **A joint with no result can be removed,** after a question, even while its first weld is being
   corrected. The question says so if a weld that's been entered goes too. So does a release's, if it
   would end a half-written inspection.
-- **Any record can be deleted whole,** after a question, even once it's released.
+- **Any record can be deleted whole,** after a question, even once it's released, and however full
+  the storage is.
 - **A change is refused** if another tab has changed what it's about, or if it can't be saved.
+- **A drawing's labels** keep their size, and take more rows when they're crowded. A cover plate or a
+  lifting lug near an end is drawn just far enough in to stay on the beam.
 - **Every printed sheet** of a beam has its mark and "Sheet 4 of 6". Every weld names its joint, and
   does so again on each sheet that it runs on to.
 - **If the saved records are damaged,** each beam that's sound by itself still shows. The samples

@@ -88,10 +88,8 @@ Run `stet run`, and open the address that it prints.
 - A file from a time zone where it's already tomorrow may not open until it's tomorrow here too.
 - A browser has no lock on its storage, so of two saves within milliseconds, one may be lost.
 - Saved text with a repeated mark, a blank name or a date after today still loads.
-- A browser that allows no storage can't record anything. Chromium holds about 1,350 beams like
-  G-204. Records from before a weld could be inspected again grow by 6% at their first save. If they
-  were that near the limit, they can be read and downloaded, but not changed or deleted.
-  That earlier version can't read a weld that this one has saved.
+- A browser that allows no storage can't record anything. Chromium holds about 1,450 beams like
+  G-204, if they have no plans.
 - A sheet's mark and number are in its top margin. So they need Chromium 131 or later, and may be
   missing in other browsers, or if the print dialog's margins are set to None.
 

@@ -1,7 +1,9 @@
 // What happens when the browser has no room for a change.
 import json
-import test_tabs { css, open_tab }
+import test_tabs { BrowserTab, css, open_tab }
+import ./rules/fixtures { first_version_records }
 import ./rules/plant { Plant }
+import ./rules/samples { sample_plant }
 import ./steps {
   Job, begin, fill_weld, lengthen_weld, outcomes, saved_records, start_beam, storage_quota,
 }
@@ -45,4 +47,40 @@ test "a change that isn't saved is never shown as made, and no later save brings
   start_beam(tab, "Z-9")
   later = json.decode<Plant>(saved_records(tab))
   expect later.beams.size == 3 and later.beams.values()[..2] == saved.beams.values()
+}
+
+// Saves this text as the records, and leaves no room for more than a few characters.
+fn filled_with(records: Str) -> BrowserTab {
+  tab = open_tab("/")
+  tab.store(:local, "filler", "x".repeat(storage_quota - records.size - 200))
+  tab.store(:unsent, "records", records)
+  tab
+}
+
+// The samples, and a beam with no joints, which frees the least room that a beam can.
+fn with_empty_beam(samples: Str) -> Text {
+  beam = `{"piece":{"mark":"E","project":"","section":"","length":1},"joints":[],"next_number":1}`
+  samples.replace(`],"next_id":3}`, ",[3,{beam}]],\"next_id\":4}")
+}
+
+test "the smallest beam can be deleted from full storage, whichever version filled it" {
+  set_time_limit(120s)
+  samples = each(json.parse(first_version_records()).json(), json.encode(sample_plant()))
+  tab = filled_with(with_empty_beam(samples))
+  tab.visit("/beams/3")
+  tab.click("More")
+  tab.click("Delete this record")
+  tab.click("Delete")
+  tab.reload()
+  expect tab.texts(css("article h2")) == ["G-204", "B-117"]
+  expect json.decode<Plant>(saved_records(tab)).beams == sample_plant().beams
+}
+
+test "damaged text can be discarded from storage that the first version filled" {
+  set_time_limit(120s)
+  samples = json.parse(first_version_records()).json()
+  tab = filled_with(samples.replace(`"beams":[`, `"beams":[null,`))
+  tab.click("Discard damaged text 1")
+  tab.click("Discard for good")
+  expect json.try_decode<Plant>(saved_records(tab)) == sample_plant()
 }

@@ -1,5 +1,4 @@
 // The records, which are saved in the browser. Other files change them only by these functions.
-import json
 import locale
 import storage
 import time { Date }
@@ -12,11 +11,12 @@ import ./rules/plant { Change, Plant }
 import ./rules/refusal { Refusal }
 import ./rules/salvage { salvage }
 import ./rules/samples { sample_plant }
+import ./rules/saved_text { saved_text }
 import ./words { refusal_text }
 
 const key = "records"
 
-live store = storage.slot(key, sample_plant(), area: :unsent)
+live store = storage.slot(key, sample_plant(), to_text: saved_text, area: :unsent)
 
 // The saved text, while it can't be read whole. It stays in place until there's a change to save.
 var unreadable = find_unreadable()
@@ -51,7 +51,7 @@ task set_aside {
 
 // Saves the records that are shown in place of the damaged text.
 fn write_over(text: Str) {
-  shown = json.encode(@salvaged else @store.value)
+  shown = saved_text(@salvaged else @store.value)
   if not Storage.set_if_unchanged(:unsent, key, text, shown) { fail Refusal.not_saved }
   look_again()
 }

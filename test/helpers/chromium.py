@@ -53,11 +53,27 @@ class Tab:
         assert "exceptionDetails" not in answer, answer
         return answer["result"].get("value")
 
-    def wait_for(self, selector):
+    def wait_until(self, script):
         deadline = time.monotonic() + 60
-        while not self.run(f"!!document.querySelector({json.dumps(selector)})"):
-            assert time.monotonic() < deadline, f"the page never showed {selector}"
+        while not (answer := self.run(script)):
+            assert time.monotonic() < deadline, f"this never came true: {script}"
             time.sleep(0.05)
+        return answer
+
+    def wait_for(self, selector):
+        self.wait_until(f"!!document.querySelector({json.dumps(selector)})")
+
+    def click(self, label):
+        """Clicks a button with the mouse, once it shows and has stopped moving."""
+        find = f"""[...document.querySelectorAll("button")]
+            .find(it => it.checkVisibility() && (it.ariaLabel ?? it.textContent) == {json.dumps(label)})
+            ?.getBoundingClientRect().toJSON()"""
+        self.wait_until(find)
+        time.sleep(0.6)
+        box = self.wait_until(find)
+        for kind in ["mousePressed", "mouseReleased"]:
+            self.call("Input.dispatchMouseEvent", type=kind, button="left", clickCount=1,
+                      x=box["x"] + box["width"] / 2, y=box["y"] + box["height"] / 2)
 
     def visit(self, address, selector):
         self.call("Page.navigate", url=self.origin + address)

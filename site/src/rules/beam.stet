@@ -18,12 +18,13 @@ pub fn Piece.summary(self) -> Text {
 
 pub data Release { inspector: Text, day: Date }
 
-// Joints are kept by their numbers, and a number is never used twice.
+// Joints are kept by their numbers, and a number is never used twice. A new field here, or in a
+// Joint, an Attempt or a Plant, has to go in saved_text.stet too.
 pub type Beam {
   pub readonly piece: Piece,
   pub readonly joints: Map<Int, Joint>,
   pub readonly release: Release?,
-  next_number: Int,
+  pub readonly next_number: Int,
 }
   claim every number, _ in @joints { number < @next_number }
   claim every _, joint in @joints { joint.setup.distance <= @piece.length }

@@ -9,7 +9,7 @@ import ./beam {
 import ./joint { Joint, JointChange, Setup }
 import ./refusal { Refusal }
 
-pub type Plant { pub readonly beams: Map<Int, Beam>, next_id: Int }
+pub type Plant { pub readonly beams: Map<Int, Beam>, pub readonly next_id: Int }
   // A new record can't take the place of an old one.
   claim every id, _ in @beams { id < @next_id }
   // Short of deleting a whole record, nothing loses a result.

@@ -1,0 +1,19 @@
+import ./fixtures { first_version_records, friday, inspected }
+import ./samples { sample_plant }
+
+test "what the first version saved is saved again just as it was" {
+  expect saved_text(sample_plant()) == json.parse(first_version_records()).json()
+}
+
+test "the records read back whole, and are never longer than the second version made them" (
+  later: List<Text>,
+) {
+  var plant = sample_plant()
+  for note in later {
+    step = joint.JointChange.inspect(Inspection { ..inspected(:accepted, day: 7), note })
+    plant.change(2, :joint(6, copy plant.beams[2].joints[6], step), friday)
+  }
+
+  expect json.try_decode<Plant>(saved_text(plant)) == plant
+  expect saved_text(plant).size <= json.encode(plant).size
+}

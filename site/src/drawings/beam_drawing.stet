@@ -2,22 +2,29 @@
 import ../rules/attempt { Status }
 import ../rules/beam { Beam }
 import ../rules/terms { Detail }
-import ./callouts { Callout, callouts, usual_gap }
+import ./callouts { Callout, callouts }
+
+const row_height = 44
 
 // With an `id`, each label is a link to its joint.
 pub view BeamDrawing(beam: Beam, id: Int? = none) {
+  live placed = callouts(beam)
+  live above = extra_height(@placed, true)
+  live below = extra_height(@placed, false)
+
   <svg
     class="blueprint"
-    viewBox="0 0 1000 300"
+    viewBox="0 {-@above} 1000 {@above + 300 + @below}"
     role="group"
     aria-label="Drawing of {beam.piece.mark}"
   >
     <rect class="web" x="70" y="95" width="860" height="90"/>
     <path class="plate" d="M70 95h860v9H70zM70 176h860v9H70z"/>
     <path class="center-line" d="M40 140h920"/>
-    <path class="dimension" d="M70 268v16M930 268v16M70 276h370M560 276h370"/>
-    <text class="length" x="500" y="282">"{beam.piece.length.with_commas()} mm"</text>
-    for callout in callouts(beam) {
+    <path class="dimension" d="M70 {268 + @below}v16m860-16v16m-860-8h370m120 0h370"/>
+    <text class="length" x="500" y={282 + @below}>"{beam.piece.length.with_commas()} mm"</text>
+    // The outer rows come first, so that their leaders pass behind the inner rows' labels.
+    for callout in @placed.sorted_by(it => -it.row) {
       <g class="joint" data-status={callout.status} data-joint={callout.number}>
         <g class="part" transform="translate({callout.x} 140)"><Part detail={callout.detail}/></g>
         if id is some(beam_id) {
@@ -33,6 +40,11 @@ pub view BeamDrawing(beam: Beam, id: Int? = none) {
       </g>
     }
   </svg>
+}
+
+// How much the rows after the first add to one side of the drawing.
+fn extra_height(placed: [Callout], is_above: Bool) -> Int {
+  row_height * (placed.filter(it => it.is_above == is_above).map(it => it.row).max() else 0)
 }
 
 // The origin is on the beam's center line.
@@ -66,15 +78,14 @@ view Part(detail: Detail) {
 }
 
 view Label(callout: Callout) {
-  live y = if callout.is_above { 36 } else { 236 }
   live side = if callout.is_above { -1 } else { 1 }
-  live scale = F64(callout.room) / F64(usual_gap)
+  live y = 136 + @side * (100 + row_height * callout.row)
 
   <path
     class="leader"
     d="M{callout.x} {140 + @side * reach(callout.detail)} L{callout.label_x} {@y}"
   />
-  <g class="label" transform="translate({callout.label_x} {@y}) scale({@scale})">
+  <g class="label" transform="translate({callout.label_x} {@y})">
     <rect x="-40" y="-18" width="80" height="36" rx="18"/>
     <g transform="translate(-21 0)"><Sign status={callout.status}/></g>
     <text x="10" y="8">"J{callout.number}"</text>

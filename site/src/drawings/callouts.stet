@@ -5,9 +5,10 @@ import ../rules/terms { Detail }
 
 pub const left_end = 70
 pub const right_end = 930
-pub const usual_gap = 92
+const label_gap = 92
+const labels_in_a_row = (right_end - left_end) / label_gap + 1
 
-// `x` is the joint's place, and `label_x` is its label's. Each label has `room` to itself.
+// `x` is the joint's place, and `label_x` is its label's. Row 0 is the nearest to the beam.
 pub data Callout {
   key number: Int,
   detail: Detail,
@@ -15,7 +16,7 @@ pub data Callout {
   x: Int,
   label_x: Int,
   is_above: Bool = true,
-  room: Int = usual_gap,
+  row: Int = 0,
 }
 
 pub fn callouts(beam: Beam) -> List<Callout> {
@@ -30,7 +31,7 @@ pub fn callouts(beam: Beam) -> List<Callout> {
     if is_above { above.push(callout) } else { below.push(Callout { ..callout, is_above }) }
   }
 
-  spread(above) + spread(below)
+  in_rows(above) + in_rows(below)
 }
 
 fn along(beam: Beam) -> List<Callout> {
@@ -42,18 +43,27 @@ fn along(beam: Beam) -> List<Callout> {
   unsorted.sorted_by(callout => callout.x)
 }
 
+// Neighbors go in different rows, so that each label stays near its joint.
+fn in_rows(side: [Callout]) -> List<Callout> {
+  var rows = List.filled(side.size.ceil_div(labels_in_a_row), List<Callout>())
+  for i, callout in side {
+    row = i % rows.size
+    rows[row].push(Callout { ..callout, row })
+  }
+
+  rows.flat_map(row => spread(row))
+}
+
 // Pushes crowded labels to the right, and then back from the drawing's edge.
 fn spread(take row: List<Callout>) -> List<Callout> {
-  room = min(usual_gap, (right_end - left_end) / max(1, row.size - 1))
   for i in 1..row.size {
-    row[i].label_x = max(row[i].label_x, row[i - 1].label_x + room)
+    row[i].label_x = max(row[i].label_x, row[i - 1].label_x + label_gap)
   }
 
   var limit = right_end
   for i in reverse 0..row.size {
-    row[i].room = room
     row[i].label_x = min(row[i].label_x, limit)
-    limit = row[i].label_x - room
+    limit = row[i].label_x - label_gap
   }
 
   row

@@ -9,7 +9,7 @@ test "every joint has a label in the drawing, and no two overlap" (joints: List<
   expect placed.map(it => it.number).sorted() == beam.joints.keys()
   for a in placed {
     expect left_end <= a.label_x <= right_end
-    expect placed.count(b => a.is_above == b.is_above and (a.label_x - b.label_x).abs() < a.room)
-      == 1
+    in_its_row = placed.filter(b => a.is_above == b.is_above and a.row == b.row)
+    expect in_its_row.count(b => (a.label_x - b.label_x).abs() < label_gap) == 1
   }
 }

@@ -56,3 +56,17 @@ test "the labels of 60 joints don't overlap, and their text is at least 11 pixel
   tab.click("Add joint")
   expect_readable(tab, "dialog", 61)
 }
+
+test "a cover plate or a lifting lug at or near an end is drawn within the beam's length" {
+  set_time_limit(120s)
+  detail = each(Detail.cover_plate, :lifting_lug)
+  tab = with_joints([(detail, 0), (detail, 8000), (detail, 100), (detail, 7900), (detail, 2000)])
+  tab.visit("/beams/1")
+  (web, parts) = (tab.bounding_box(css(".web")), tab.bounding_boxes(css(".part")))
+  expect parts.size == 5
+  for part in parts {
+    expect web.x <= part.x and part.x + part.width <= web.x + web.width
+  }
+
+  expect tab.attribute(css("[data-joint='5'] .part"), "transform") == "translate(285 140)"
+}

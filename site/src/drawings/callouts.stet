@@ -36,11 +36,20 @@ pub fn callouts(beam: Beam) -> List<Callout> {
 
 fn along(beam: Beam) -> List<Callout> {
   unsorted = beam.joints.map((number, joint) => {
-    x = left_end + (right_end - left_end) * joint.setup.distance / beam.piece.length
+    to_scale = left_end + (right_end - left_end) * joint.setup.distance / beam.piece.length
+    margin = end_margin(joint.setup.detail)
+    x = to_scale.clamp(left_end + margin, right_end - margin)
     Callout { number, detail: joint.setup.detail, status: joint.status(), x, label_x: x + 40 }
   })
 
   unsorted.sorted_by(callout => callout.x)
+}
+
+// A part that lies along a flange is drawn half its width from an end at least, to stay on it.
+table end_margin(detail: Detail) -> Int {
+  :cover_plate => 61
+  :lifting_lug => 25
+  else         => 0
 }
 
 // Neighbors go in different rows, so that each label stays near its joint.

@@ -49,7 +49,7 @@ test "a late crack is repaired and inspected twice, and a copy has all four insp
   expect problems(tab) == ["The date can't be before Jan 7, 2027, when the last step was done."]
   tab.type("Welding date", "2027-01-07")
   tab.click("Record weld")
-  expect tab.is_disabled("Method") and tab.value("Method") == "magnetic"
+  expect not tab.is_disabled("Method") and tab.value("Method") == "magnetic"
   tab.type("Inspection date", "2027-01-07")
   accept(tab)
 

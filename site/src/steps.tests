@@ -72,12 +72,34 @@ pub fn accept(tab: BrowserTab) {
 }
 
 pub fn reject(tab: BrowserTab, day: Str) {
-  tab.type("Inspector", "Mei Lin")
+  inspect(tab, "Magnetic particle", day, is_rejected: true)
+}
+
+pub fn inspect(
+  tab: BrowserTab,
+  method: Str,
+  day: Str,
+  is_rejected: Bool = false,
+  inspector: Str = "Mei Lin",
+) {
+  tab.type("Inspector", inspector)
   tab.type("Inspection date", day)
-  tab.type("Method", "Magnetic particle")
-  tab.click("Reject")
-  tab.type("Defect", "Crack")
+  tab.type("Method", method)
+  tab.click(if is_rejected { "Reject" } else { "Accept" })
+  if is_rejected { tab.type("Defect", "Crack") }
   tab.click("Record inspection")
+}
+
+pub fn owed(tab: BrowserTab) -> List<Text> { tab.texts(css(".owed")) }
+
+// Records a flange splice's first weld, or a local repair of it.
+pub fn weld_splice(tab: BrowserTab, day: Str) {
+  if not tab.is_disabled("Procedure") { tab.type("Procedure", "WPS-103 Flux-cored, heavy grooves") }
+  tab.type("Position", "Flat")
+  tab.type("Welder", "Ada Okafor (W11)")
+  tab.type("Welding date", day)
+  type_pass(tab, 1, "290", "29", "300")
+  tab.click("Record weld")
 }
 
 // Makes beam 3, and leaves it waiting for a signature.

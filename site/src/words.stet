@@ -1,7 +1,7 @@
 // How the page names things.
 import locale
 import unicode
-import ./rules/terms { Position }
+import ./rules/terms { Method, Position }
 import ./rules/units { Limits, Plates, Tenths }
 import ./rules/weld { Extent, Seam }
 import ./rules/attempt { Attempt, Status }
@@ -23,6 +23,16 @@ pub fn positions_text(positions: [Position]) -> Text {
   positions.map(position => position.name).join(", ")
 }
 
+fn methods_text(methods: [Method]) -> Text {
+  labels = methods.map(method => method.label)
+  if labels.size <= 1 { return labels.join("") }
+  "{labels[..labels.size - 1].join(", ")} and {labels[labels.size - 1]}"
+}
+
+pub fn owed_text(owed: [Method]) -> Text {
+  if owed.is_empty() { "Any method" } else { methods_text(owed) }
+}
+
 pub fn attempt_title(index: Int) -> Text {
   if index == 0 { "First weld" } else { "Repair {index}" }
 }
@@ -40,7 +50,6 @@ pub fn refusal_text(refusal: Refusal) -> Text {
     :no_repair_needed => "This joint's latest weld hasn't failed, so it can't be repaired."
     :nothing_to_inspect => "This joint has to be welded or repaired before it's inspected."
     :needs_whole_weld => "A local repair needs a conforming weld under it, by the same procedure."
-    :needs_method(method) => "Use {unicode.lower(method.label)} testing, which found the defect."
     :has_result => "This weld has a result, so it can't be changed."
     :has_welds => "This joint has been welded, so it can't be changed or removed."
     :too_early(day) => "The date can't be before {locale.date(day)}, when the last step was done."

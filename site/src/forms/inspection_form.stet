@@ -36,13 +36,14 @@ pub view LaterInspection(place: Place, joint: Joint) {
 }
 
 pub view InspectionForm(place: Place, joint: Joint, on.cancel) {
-  var untouched = InspectionEntry {
-    inspector: drafts.inspector,
-    day: records.today(),
-    method: joint.required_method() else Method.visual,
+  var inspector = drafts.inspector
+  var opened_on = records.today()
+  live saved = drafts.find_inspection(place) else InspectionEntry {
+    inspector: @inspector,
+    day: @opened_on,
+    method: joint.owed_methods().first() else Method.visual,
   }
 
-  live saved = drafts.find_inspection(place) else @untouched
   var entry = @saved
   var problem: Text? = none
   live weld = joint.attempts[place.attempt].weld
@@ -99,16 +100,9 @@ pub view InspectionForm(place: Place, joint: Joint, on.cancel) {
       <label>"Inspection date" <input type="date" value={edit @entry.day}/></label>
       <label>
         "Method"
-        <select
-          aria-label="Method"
-          disabled={joint.required_method() is not none}
-          value={edit @entry.method}
-        >
+        <select aria-label="Method" value={edit @entry.method}>
           for choice in Method.all { <option value={choice.name}>{choice.label}</option> }
         </select>
-        if joint.required_method() is not none {
-          <small>"It has to be the one that found the defect."</small>
-        }
       </label>
     </div>
     <div class="fields">
@@ -146,7 +140,7 @@ pub view InspectionForm(place: Place, joint: Joint, on.cancel) {
     <Problem text={@problem}/>
     <footer>
       <button class="primary">"Record inspection"</button>
-      if place.inspection > 0 {
+      if joint.status() == :accepted {
         <button type="button" on.click={on.cancel()}>"Cancel"</button>
       }
       <small class="muted">"A result can't be changed afterward."</small>

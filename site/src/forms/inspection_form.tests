@@ -1,5 +1,5 @@
 import test_tabs { BrowserTab, css, open_tab }
-import ../steps { accept, fill_weld, fill_work, outcomes, problems }
+import ../steps { accept, fill_weld, fill_work, inspect, outcomes, owed, problems, weld_splice }
 
 with test_tabs
 
@@ -26,7 +26,7 @@ test "a rejected joint is repaired and inspected again, and both results stay" {
   tab.click("Today")
   tab.click("Record weld")
   expect outcomes(tab) == ["Failed", "Needs inspection"]
-  expect tab.is_disabled("Method") and tab.value("Inspector") == "Mei Lin"
+  expect tab.value("Method") == "magnetic" and tab.value("Inspector") == "Mei Lin"
   expect not tab.is_checked("Accept") and not tab.is_checked("Reject")
   accept(tab)
   tab.reload()
@@ -77,4 +77,23 @@ test "the final acceptance names whoever passed the repair, and not who rejected
   tab.visit("/beams/2/record")
   expect tab.texts(css(".acceptance"))[6]
     == "Final acceptance: repair 1, by Rosa Diaz on Mar 1, 2027"
+}
+
+test "with no plan, a repair owes the method that rejected the joint, and takes any other first" {
+  set_time_limit(120s)
+  tab = open_tab("/beams/2/joints/3")
+  expect owed(tab) == ["Owes: Ultrasonic."]
+  inspect(tab, "Visual", "2027-01-07")
+  expect outcomes(tab) == ["Failed", "Failed", "Needs inspection"]
+  expect owed(tab) == ["Owes: Ultrasonic."]
+  expect tab.value("Method") == "ultrasonic" and not tab.is_checked("Accept")
+  expect not tab.is_visible("Correct the latest weld") and not tab.is_visible("Cancel")
+  inspect(tab, "Ultrasonic", "2027-01-07")
+  expect outcomes(tab) == ["Failed", "Failed", "Accepted"] and owed(tab) == []
+
+  tab.click("Inspect again")
+  inspect(tab, "Magnetic particle", "2027-01-08", is_rejected: true)
+  weld_splice(tab, "2027-01-09")
+  expect tab.texts(css("#j3-3 h3")) == ["Repair 3"]
+  expect owed(tab) == ["Owes: Magnetic particle."]
 }

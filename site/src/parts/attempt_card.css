@@ -12,8 +12,8 @@ h3 { flex: none; margin: 0; font-size: 1.3rem }
 .facts div { display: block }
 dt { font-size: .8rem; color: var(--muted-foreground) }
 dd { margin: 0; font-weight: 600 }
-.inspection { max-width: none; margin: 0; padding: .6rem .9rem; border-radius: var(--radius); background: var(--tone-soft); overflow-wrap: anywhere }
-.inspection b { color: var(--tone) }
+.inspection, .owed { max-width: none; margin: 0; padding: .6rem .9rem; border-radius: var(--radius); background: var(--tone-soft); overflow-wrap: anywhere }
+.inspection b, .owed b { color: var(--tone) }
 
 @media screen and (width < 40rem) { .attempt { padding-inline: .7rem } }
 
@@ -24,5 +24,5 @@ dd { margin: 0; font-weight: 600 }
   header { display: table-header-group; break-inside: avoid }
   header > .row { padding-bottom: var(--spacing) }
   .attempt > :global(:not(header)) { margin-top: calc(var(--spacing) * 4) }
-  .inspection { break-inside: avoid }
+  .inspection, .owed { break-inside: avoid }
 }

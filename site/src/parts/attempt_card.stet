@@ -7,7 +7,7 @@ import ../drawings/cross_section { CrossSection }
 import ../rules/attempt { Attempt, Inspection, Status }
 import ../rules/joint { Joint }
 import ../rules/weld { Seam, Weld }
-import ../words { attempt_title, extent_text, failure_text, outcome }
+import ../words { attempt_title, extent_text, failure_text, outcome, owed_text }
 import ./badges { StatusBadge, StatusIcon }
 import ./check_list { CheckList }
 import ./pass_table { PassTable }
@@ -15,7 +15,7 @@ import ./pass_table { PassTable }
 // The frame of the attempt at `index`, which may not be recorded yet. A repair's frame links to the
 // failure that it answers.
 pub view AttemptCard(number: Int, joint: Joint, index: Int, children: view()) {
-  live status = joint.attempts.get(index)?.status(joint.seam()) else Status.unwelded
+  live status = joint.status_of(index)
 
   <article class="attempt card stack" id="j{number}-{index}" data-status={@status} tabindex="-1">
     <header>
@@ -54,6 +54,11 @@ pub view RecordedAttempt(attempt: Attempt, seam: Seam, is_repair: Bool) {
   for index, inspection in attempt.inspections key index {
     <InspectionResult inspection={inspection}/>
   }
+}
+
+// What the joint's latest weld still needs.
+pub view Owed(joint: Joint) {
+  <p class="owed"><b>"Owes: {owed_text(joint.owed_methods())}."</b></p>
 }
 
 view WeldFacts(weld: Weld, is_repair: Bool) {

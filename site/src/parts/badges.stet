@@ -38,8 +38,8 @@ pub view StatusIcon(status: Status) {
 // A joint's attempts in a line, each with its own outcome.
 pub view Trail(joint: Joint) {
   <span class="trail">
-    for index, attempt in joint.attempts key index {
-      status = attempt.status(joint.seam())
+    for index in 0..joint.attempts.size {
+      status = joint.status_of(index)
       if index > 0 { <Icon name={icons.chevron_right}/> }
       <StatusBadge status={status}>
         <StatusIcon status={status}/>

@@ -28,7 +28,7 @@ pub view Corrections(id: Int, beam: Beam, number: Int, joint: Joint) {
         on.close={@is_editing = false}
       />
     }
-  } else if joint.status() == :uninspected {
+  } else if joint.can_withdraw() {
     <button class="ghost" on.click={reopen(id, number, joint)}>
       <Icon name={icons.pencil}/>"Correct the latest weld"
     </button>

@@ -21,6 +21,7 @@ pub Attempt is Json {
 data AttemptV1 { weld: Weld, inspection: Inspection? = none }
 pub AttemptV1 is Json
 
+// A weld is `uninspected` until it has had every inspection that it needs.
 pub table Status | label: Str {
   failed         | "Needs repair"
   uninspected    | "Needs inspection"
@@ -41,15 +42,29 @@ pub fn Attempt.rejection(self) -> read Inspection? {
   @inspections.last_where(inspection => inspection.verdict is :rejected(_))
 }
 
-pub fn Attempt.status(self, seam: Seam) -> Status {
-  spec has_passed = not @inspections.is_empty()
-    and every inspection in @inspections { inspection.verdict == :accepted }
-  claim (result == :accepted) == (@weld.conforms(seam) and has_passed)
-  claim (result == :uninspected) == (@weld.conforms(seam) and @inspections.is_empty())
-  claim result != :unwelded
+pub fn Attempt.has_failed(self, seam: Seam) -> Bool {
+  spec was_rejected = any own in @inspections { own.verdict is :rejected(_) }
+  claim result == (was_rejected or not @weld.conforms(seam))
 
-  if not @weld.conforms(seam) or @rejection() is not none { return :failed }
-  if @inspections.is_empty() { :uninspected } else { :accepted }
+  not @weld.conforms(seam) or @rejection() is not none
+}
+
+pub fn Attempt.has_result(self, seam: Seam) -> Bool {
+  claim result == not (@inspections.is_empty() and @weld.conforms(seam))
+
+  not @inspections.is_empty() or @has_failed(seam)
+}
+
+pub fn Attempt.was_rejected_by(self, method: Method) -> Bool {
+  claim result == any own in @inspections { own.method == method and own.verdict is :rejected(_) }
+
+  @inspections.any(own => own.method == method and own.verdict != :accepted)
+}
+
+pub fn Attempt.has_passed(self, method: Method) -> Bool {
+  claim result == any own in @inspections { own.method == method and own.verdict == :accepted }
+
+  @inspections.any(own => own.method == method and own.verdict == :accepted)
 }
 
 pub fn Attempt.last_day(self) -> Date {

@@ -41,7 +41,7 @@ pub Beam is Json { is_saved = true }
 
 fn was_accepted_by(joint: Joint, day: Date) -> Bool {
   latest = joint.attempts.last() else return false
-  latest.status(joint.seam()) == :accepted and latest.last_day() <= day
+  joint.status() == :accepted and latest.last_day() <= day
 }
 
 pub spec fn keeps_history(was: Beam, now: Beam) -> Bool {

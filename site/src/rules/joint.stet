@@ -24,16 +24,12 @@ pub type Joint { pub readonly setup: Setup, pub readonly attempts: List<Attempt>
   claim every attempt in @attempts {
     every own in attempt.inspections { attempt.weld.day <= own.day <= attempt.last_day() }
   }
-  // A weld is inspected again only after it has passed.
+  // A rejection is a weld's last inspection.
   claim every attempt in @attempts {
     every i in 1..attempt.inspections.size {
       attempt.inspections[i - 1].verdict == :accepted
         and attempt.inspections[i - 1].day <= attempt.inspections[i].day
     }
-  }
-  // allow(slow-guard): A joint is repaired a few times at most.
-  claim every i in 0..@attempts.size {
-    if @attempts[i].inspections.first() is some(first) { suits(first.method, @attempts, i) }
   }
   claim every method { keeps_results(old self, self) }
 
@@ -43,25 +39,15 @@ pub Joint is Json
 // conform too, and to the same procedure.
 fn repairs(weld: Weld, earlier: Attempt, seam: Seam) -> Bool {
   can_stay = earlier.weld.conforms(seam) and earlier.weld.procedure == weld.procedure
-  earlier.status(seam) == :failed
+  earlier.has_failed(seam)
     and earlier.last_day() <= weld.day
     and (weld.extent == :whole or can_stay)
-}
-
-// A look at the surface can't clear a defect that ultrasound found. So the first inspection of the
-// weld at `index` uses the method of the latest rejection before it.
-spec fn suits(method: Method, attempts: [Attempt], index: Int) -> Bool {
-  every earlier in 0..index {
-    if attempts[earlier].rejection() is some(rejection) and rejection.method != method {
-      any later in earlier + 1..index { attempts[later].rejection() is not none }
-    }
-  }
 }
 
 // Every result is still there, with the same readings, and is still judged on the same steel.
 pub spec fn keeps_results(was: Joint, now: Joint) -> Bool {
   every i in 0..was.attempts.size {
-    if was.attempts[i].status(was.seam()) != :uninspected {
+    if was.attempts[i].has_result(was.seam()) {
       now.setup == was.setup
         and i < now.attempts.size
         and keeps_attempt(was.attempts[i], now.attempts[i], was.seam())
@@ -69,10 +55,10 @@ pub spec fn keeps_results(was: Joint, now: Joint) -> Bool {
   }
 }
 
-// An accepted weld may have gained inspections, after those that it had. A failed one is as it was.
+// A weld may have gained inspections, after those that it had. A failed one is as it was.
 spec fn keeps_attempt(was: Attempt, now: Attempt, seam: Seam) -> Bool {
   count = was.inspections.size
-  if was.status(seam) == :failed { return now == was }
+  if was.has_failed(seam) { return now == was }
   now.weld == was.weld
     and count <= now.inspections.size
     and every i in 0..count { now.inspections[i] == was.inspections[i] }
@@ -87,17 +73,63 @@ pub fn Joint.seam(self) -> Seam {
   @setup.seam()
 }
 
+// A look at the surface can't clear a defect that ultrasound found. So a method that rejected a
+// weld is owed until it has passed a later one.
+spec fn is_owed(joint: Joint, method: Method) -> Bool {
+  any rejected in 0..joint.attempts.size {
+    joint.attempts[rejected].was_rejected_by(method)
+      and every later in rejected + 1..joint.attempts.size {
+        not joint.attempts[later].has_passed(method)
+      }
+  }
+}
+
+fn Joint.owes(self, method: Method) -> Bool {
+  claim result == is_owed(self, method)
+
+  rejected = @attempts.find_last_where(it => it.was_rejected_by(method)) else return false
+  not @attempts[rejected + 1..].any(it => it.has_passed(method))
+}
+
+pub fn Joint.owed_methods(self) -> List<Method> {
+  claim result == Method.all.filter(method => is_owed(self, method))
+
+  Method.all.filter(method => @owes(method))
+}
+
 pub fn Joint.status(self) -> Status {
   claim (result == :unwelded) == @attempts.is_empty()
-  claim if not @attempts.is_empty() { result == @attempts[@attempts.size - 1].status(@seam()) }
+  claim if @attempts.last() is some(latest) { (result == :failed) == latest.has_failed(@seam()) }
+
+  claim if @attempts.last() is some(latest) and result != :failed {
+    (result == :accepted)
+      == (not latest.inspections.is_empty() and every method: Method { not is_owed(self, method) })
+  }
 
   latest = @attempts.last() else return :unwelded
-  latest.status(@seam())
+  if latest.has_failed(@seam()) { return :failed }
+  if latest.inspections.is_empty() or Method.all.any(method => @owes(method)) {
+    :uninspected
+  } else {
+    :accepted
+  }
+}
+
+// The status of the weld at `index`, which may not be recorded yet. Only a failure is repaired.
+pub fn Joint.status_of(self, index: Int) -> Status {
+  claim if @attempts.get(index) is some(it) { (result == :failed) == it.has_failed(@seam()) }
+
+  if index >= @attempts.size { return :unwelded }
+  if index == @attempts.size - 1 { @status() } else { :failed }
+}
+
+pub fn Joint.can_withdraw(self) -> Bool {
+  @attempts.last() is some(latest) and not latest.has_result(@seam())
 }
 
 pub fn Joint.pass_count(self) -> Int { @attempts.sum(attempt => attempt.weld.passes.size) }
 
-pub fn Joint.failure_count(self) -> Int { @attempts.count(it => it.status(@seam()) == :failed) }
+pub fn Joint.failure_count(self) -> Int { @attempts.count(it => it.has_failed(@seam())) }
 
 pub fn Joint.repair_count(self) -> Int { max(0, @attempts.size - 1) }
 
@@ -105,12 +137,6 @@ pub fn Joint.repair_count(self) -> Int { max(0, @attempts.size - 1) }
 pub fn Joint.local_procedure(self) -> Procedure? {
   latest = try @attempts.last()
   if latest.weld.conforms(@seam()) { latest.weld.procedure } else { none }
-}
-
-// The method that the next inspection has to use, or none if it may use any.
-pub fn Joint.required_method(self) -> Method? {
-  if @status() != :uninspected { return none }
-  @attempts.last_where(attempt => attempt.rejection() is not none)?.rejection()?.method
 }
 
 pub type JointChange = set_up(Setup) | weld(Weld) | inspect(Inspection) | withdraw
@@ -126,12 +152,9 @@ pub spec fn allows_step(joint: Joint, step: JointChange, today: Date) -> Bool {
   match step {
     :set_up(_) => false
     :weld(weld) => repairs(weld, latest, joint.seam()) and weld.day <= today
-    :inspect(inspection) => latest.last_day() <= inspection.day <= today and match joint.status() {
-      :uninspected => suits(inspection.method, joint.attempts, joint.attempts.size - 1)
-      :accepted => true
-      :failed | :unwelded => false
-    }
-    :withdraw => joint.status() == :uninspected
+    :inspect(inspection) =>
+      latest.last_day() <= inspection.day <= today and not latest.has_failed(joint.seam())
+    :withdraw => latest.inspections.is_empty() and latest.weld.conforms(joint.seam())
   }
 }
 
@@ -205,7 +228,7 @@ pub fn Joint.inspect(edit self, inspection: Inspection, today: Date) {
   }
 
   claim if succeeds {
-    (@status() == :accepted) == (inspection.verdict == :accepted)
+    (@status() == :failed) == (inspection.verdict is :rejected(_))
   }
 
   if @status() is :unwelded | :failed { fail Refusal.nothing_to_inspect }
@@ -213,16 +236,12 @@ pub fn Joint.inspect(edit self, inspection: Inspection, today: Date) {
   earliest = @attempts[latest].last_day()
   if inspection.day < earliest { fail Refusal.too_early(earliest) }
   if inspection.day > today { fail Refusal.in_the_future }
-  if @required_method() is some(method) and method != inspection.method {
-    fail Refusal.needs_method(method)
-  }
-
   @attempts[latest].inspections.push(inspection)
 }
 
 // Takes back a weld that has no result yet, so that a slip in its entry can be corrected.
 pub fn Joint.withdraw(edit self) {
-  if @status() != :uninspected { fail Refusal.has_result }
+  if not @can_withdraw() { fail Refusal.has_result }
   @attempts.pop()
 }
 
@@ -247,6 +266,18 @@ pub proof fn acceptance_is_of_the_latest_weld(joint: Joint) {
   claim joint.attempts.last() is some(latest)
     and not latest.inspections.is_empty()
     and every own in latest.inspections { own.verdict == :accepted and own.day >= latest.weld.day }
+}
+
+// Nor while a method that rejected one of its welds has yet to pass a later one.
+pub proof fn rejections_are_answered(joint: Joint, rejected: Int, rejection: Inspection) {
+  require joint.status() == :accepted and 0 <= rejected < joint.attempts.size
+  require joint.attempts[rejected].inspections.has(rejection) and rejection.verdict != :accepted
+
+  claim any later in rejected + 1..joint.attempts.size {
+    any own in joint.attempts[later].inspections {
+      own.method == rejection.method and own.verdict == :accepted
+    }
+  }
 }
 
 // Nor may a repair be dated before any earlier weld or inspection, or follow a weld that was good.

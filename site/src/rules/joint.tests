@@ -30,27 +30,31 @@ test "no inspection can rescue a failed weld" {
   }
 }
 
-test "a repair keeps the failure, and waits for its own inspection by the same method" {
+test "a repair keeps the failure, and waits for the method that found it" {
   var joint = cracked()
   joint.add_weld(Weld { ..good_weld(day: 6), extent: :local }, friday)
   expect joint.status() == :uninspected
   by_eye = Inspection { ..inspected(:accepted, day: 7), method: :visual }
-  expect joint.inspect(by_eye, friday) fails :needs_method(:ultrasonic)
+  joint.inspect(by_eye, friday)
+  expect joint.status() == :uninspected and joint.owed_methods() == [Method.ultrasonic]
+  expect joint.withdraw() fails :has_result
   joint.inspect(inspected(:accepted, day: 7), friday)
   expect joint.status() == :accepted and joint.attempts[0] == cracked().attempts[0]
 }
 
-test "a repair is first inspected by the method of the latest rejection, and then by any" {
+test "a repair owes each method that rejected a weld, until that has passed a later one" {
   var joint = cracked()
   joint.add_weld(good_weld(day: 5), friday)
-  joint.inspect(inspected(:accepted, day: 5), friday)
   joint.inspect(Inspection { ..inspected(:rejected(:slag), day: 5), method: :magnetic }, friday)
   joint.add_weld(bad_weld(day: 5), friday)
   joint.add_weld(good_weld(day: 5), friday)
-  expect joint.inspect(inspected(:accepted, day: 5), friday) fails :needs_method(:magnetic)
-  joint.inspect(Inspection { ..inspected(:accepted, day: 5), method: :magnetic }, friday)
+  expect joint.owed_methods() == [Method.magnetic, :ultrasonic]
   joint.inspect(inspected(:accepted, day: 5), friday)
-  expect joint.status() == :accepted and joint.failure_count() == 3
+  joint.inspect(Inspection { ..inspected(:rejected(:slag), day: 5), method: :magnetic }, friday)
+  joint.add_weld(good_weld(day: 5), friday)
+  expect joint.owed_methods() == [Method.magnetic]
+  joint.inspect(Inspection { ..inspected(:accepted, day: 5), method: :magnetic }, friday)
+  expect joint.status() == :accepted and joint.failure_count() == 4
 }
 
 test "a repair can change the procedure only by replacing the whole weld" {
@@ -90,7 +94,7 @@ test "a weld can be withdrawn only while it has no result" {
   }
 }
 
-test "a saved joint isn't read if its inspections are out of order, or by the wrong method" {
+test "a saved joint isn't read if its inspections are out of order" {
   var joint = cracked()
   joint.add_weld(good_weld(day: 5), friday)
   joint.inspect(inspected(:accepted, day: 6), friday)
@@ -100,8 +104,9 @@ test "a saved joint isn't read if its inspections are out of order, or by the wr
 
   saved = json.encode(joint)
   expect json.try_decode<Joint>(saved) == joint
+  by_eye = saved.replace(`"2027-01-06","method":"ultrasonic"`, `"2027-01-06","method":"visual"`)
+  expect json.decode<Joint>(by_eye).status() == :uninspected
   (real, forged): (Str, Str) = each(
-    (`"2027-01-06","method":"ultrasonic"`, `"2027-01-06","method":"visual"`),
     (`"2027-01-06"`, `"2027-01-08"`),
     (`"2027-01-06"`, `"2027-01-04"`),
     (`"ultrasonic","verdict":"accepted"`, `"ultrasonic","verdict":{"rejected":"slag"}`),
@@ -117,7 +122,7 @@ data Model {
   status: Status = :unwelded,
   last_day: Day = 4,
   failures: Int = 0,
-  rejected_by: Method? = none,
+  owed: List<Method> = [],
 }
 
 // Returns none if the event is to be refused.
@@ -131,13 +136,14 @@ fn Model.after(self, event: Event) -> Model? {
       Model { ..self, status: :failed, last_day: day, failures: @failures + 1 }
     }
     :passes(day, method) | :cracks(day, method) => {
-      is_wrong_method = @status == :uninspected and (@rejected_by else method) != method
-      if @status is :unwelded | :failed or day < @last_day or is_wrong_method {
+      others = @owed.filter(it => it != method)
+      if @status is :unwelded | :failed or day < @last_day {
         none
       } else if event is :passes(_, _) {
-        Model { ..self, status: :accepted, last_day: day }
+        status = if others.is_empty() { Status.accepted } else { Status.uninspected }
+        Model { ..self, status, last_day: day, owed: others }
       } else {
-        Model { status: :failed, last_day: day, failures: @failures + 1, rejected_by: method }
+        Model { status: :failed, last_day: day, failures: @failures + 1, owed: others + [method] }
       }
     }
   }
@@ -164,5 +170,25 @@ test "any run of welds and inspections ends as a plain model says" (events: List
     }
 
     expect joint.status() == model.status and joint.failure_count() == model.failures
+    expect joint.owed_methods() == Method.all.filter(method => model.owed.has(method))
+  }
+}
+
+// A repair's first inspection once had to use the method of the latest rejection, and any
+// acceptance then accepted the weld.
+test "a history that an earlier version allowed keeps its result" (
+  results: List<(Method, Bool, Bool)>,
+) {
+  var joint = welded(good_weld()), rejected_by: Method? = none
+  for (chosen, is_accepted, is_botched) in results {
+    method = rejected_by else chosen
+    verdict = if is_accepted { attempt.Verdict.accepted } else { attempt.Verdict.rejected(:crack) }
+    joint.inspect(Inspection { ..inspected(verdict), method }, friday)
+    expect joint.status() == if is_accepted { Status.accepted } else { Status.failed }
+    rejected_by = if is_accepted { none } else { method }
+    if is_accepted { continue }
+    if is_botched { joint.add_weld(bad_weld(), friday) }
+    joint.add_weld(good_weld(), friday)
+    expect joint.status() == :uninspected
   }
 }

@@ -1,12 +1,10 @@
 // Why a change to a record can't be made.
 import time { Date }
-import ./terms { Method }
 
 pub type Refusal =
   | no_repair_needed
   | nothing_to_inspect
   | needs_whole_weld
-  | needs_method(Method)
   | has_result
   | has_welds
   | too_early(Date)

@@ -3,7 +3,7 @@ import ../drafts { Place }
 import ../forms/inspection_form { InspectionForm, LaterInspection }
 import ../forms/weld_form { WeldForm }
 import ../layout { Layout, Missing }
-import ../parts/attempt_card { AttemptCard, RecordedAttempt }
+import ../parts/attempt_card { AttemptCard, Owed, RecordedAttempt }
 import ../parts/badges { StatusBadge, StatusIcon }
 import ../parts/corrections { Corrections }
 import ../parts/sheet_mark { SheetMark }
@@ -74,8 +74,11 @@ view History(id: Int, number: Int, joint: Joint, is_released: Bool) {
     for index, attempt in joint.attempts key index {
       <AttemptCard number={number} joint={joint} index={index}>
         <RecordedAttempt attempt={attempt} seam={joint.seam()} is_repair={index > 0}/>
-        match attempt.status(joint.seam()) {
-          :uninspected => <InspectionForm place={@place} joint={joint}/>
+        match joint.status_of(index) {
+          :uninspected => {
+            <Owed joint={joint}/>
+            <InspectionForm key={@place.inspection} place={@place} joint={joint}/>
+          }
           :accepted if not is_released => <LaterInspection
             key={@place.inspection}
             place={@place}

@@ -3,7 +3,7 @@ import icons { Icon }
 import locale
 import ../drawings/beam_drawing { BeamDrawing }
 import ../layout { Layout, Missing }
-import ../parts/attempt_card { AttemptCard, RecordedAttempt }
+import ../parts/attempt_card { AttemptCard, Owed, RecordedAttempt }
 import ../parts/joints_table { JointsTable }
 import ../parts/sheet_mark { SheetMark }
 import ../records
@@ -74,6 +74,7 @@ view Trace(number: Int, joint: Joint) {
       for index, attempt in joint.attempts key index {
         <AttemptCard number={number} joint={joint} index={index}>
           <RecordedAttempt attempt={attempt} seam={joint.seam()} is_repair={index > 0}/>
+          if joint.status_of(index) == :uninspected { <Owed joint={joint}/> }
         </AttemptCard>
       }
     </div>

@@ -52,6 +52,8 @@ pub fn refusal_text(refusal: Refusal) -> Text {
     :needs_whole_weld => "A local repair needs a conforming weld under it, by the same procedure."
     :has_result => "This weld has a result, so it can't be changed."
     :has_welds => "This joint has been welded, so it can't be changed or removed."
+    :wait_needs_method => "A wait needs at least one method."
+    :weaker_plan => "This joint has a result, so its plan can only gain methods or a longer wait."
     :too_early(day) => "The date can't be before {locale.date(day)}, when the last step was done."
     :in_the_future => "The date can't be in the future."
     :off_the_beam => "That would put a joint beyond the end of the beam."

@@ -1,6 +1,7 @@
 // One try at a joint: a weld, and the inspections of that weld and no other.
 import json { Json }
 import time { Date }
+import ./plan { Wait }
 import ./terms { Defect, Method }
 import ./weld { Seam, Weld }
 
@@ -61,10 +62,23 @@ pub fn Attempt.was_rejected_by(self, method: Method) -> Bool {
   @inspections.any(own => own.method == method and own.verdict != :accepted)
 }
 
-pub fn Attempt.has_passed(self, method: Method) -> Bool {
-  claim result == any own in @inspections { own.method == method and own.verdict == :accepted }
+pub spec fn counts(inspection: Inspection, weld: Weld, wait: Int) -> Bool {
+  inspection.verdict == :accepted and inspection.day.day_number() >= weld.day.day_number() + wait
+}
 
-  @inspections.any(own => own.method == method and own.verdict == :accepted)
+// Only an acceptance can be too early. A rejection fails the weld whenever it comes.
+pub fn Inspection.is_too_early(self, weld: Weld, wait: Wait) -> Bool {
+  claim result == (@verdict == :accepted and not counts(self, weld, wait))
+
+  @verdict == :accepted and time.days_between(weld.day, @day) < wait
+}
+
+pub fn Attempt.has_passed(self, method: Method, wait: Wait) -> Bool {
+  claim result == any own in @inspections { own.method == method and counts(own, @weld, wait) }
+
+  @inspections.any(own => {
+    own.method == method and own.verdict == :accepted and not own.is_too_early(@weld, wait)
+  })
 }
 
 pub fn Attempt.last_day(self) -> Date {

@@ -5,6 +5,7 @@ import unicode
 import ./attempt { Attempt, Status }
 import ./joint { Joint, JointChange, Setup, allows_step, keeps_results, took_step }
 import ./refusal { Refusal }
+import ./terms { Method }
 
 pub type Length = Int where 1 <= it <= 999_999, "Enter a whole number of millimeters."
 
@@ -238,5 +239,20 @@ pub proof fn released_welds_were_passed(beam: Beam, number: Int) {
       and every own in latest.inspections {
         own.verdict == :accepted and latest.weld.day <= own.day <= release.day
       }
+  }
+}
+
+// Nor may it leave before each joint's latest weld has itself passed every method in the plan, with
+// the whole wait gone by.
+pub proof fn released_welds_met_their_plans(beam: Beam, number: Int, method: Method) {
+  require beam.release is not none and beam.joints.has(number)
+
+  spec joint = beam.joints[number]
+  claim if joint.setup.plan is some(plan) and plan.methods.has(method) {
+    joint.attempts.last() is some(latest) and any own in latest.inspections {
+      own.method == method
+        and own.verdict == :accepted
+        and time.days_between(latest.weld.day, own.day) >= plan.wait
+    }
   }
 }

@@ -1,7 +1,8 @@
 // A joint and its history: the first weld, and then a repair after each failure.
 import json { Json }
 import time { Date }
-import ./attempt { Attempt, Inspection, Status }
+import ./attempt { Attempt, Inspection, Status, counts }
+import ./plan { Plan, Wait, asks_as_much, required_methods, wait_of }
 import ./procedure { Procedure }
 import ./refusal { Refusal }
 import ./terms { Detail, Method }
@@ -9,7 +10,7 @@ import ./units { Distance, Plates }
 import ./weld { Seam, Weld, follows, was_qualified }
 
 // `distance` is from the beam's left end.
-pub data Setup { detail: Detail, distance: Distance, plates: Plates }
+pub data Setup { detail: Detail, distance: Distance, plates: Plates, plan: Plan? = none }
 
 pub fn Setup.seam(self) -> Seam { Seam { shape: @detail.shape, plates: @plates } }
 
@@ -44,11 +45,13 @@ fn repairs(weld: Weld, earlier: Attempt, seam: Seam) -> Bool {
     and (weld.extent == :whole or can_stay)
 }
 
-// Every result is still there, with the same readings, and is still judged on the same steel.
+// Every result is still there, with the same readings, and is still judged on the same steel, by a
+// plan that's no weaker.
 pub spec fn keeps_results(was: Joint, now: Joint) -> Bool {
   every i in 0..was.attempts.size {
     if was.attempts[i].has_result(was.seam()) {
-      now.setup == was.setup
+      now.setup == Setup { ..was.setup, plan: now.setup.plan }
+        and asks_as_much(now.setup.plan, was.setup.plan)
         and i < now.attempts.size
         and keeps_attempt(was.attempts[i], now.attempts[i], was.seam())
     }
@@ -73,22 +76,36 @@ pub fn Joint.seam(self) -> Seam {
   @setup.seam()
 }
 
-// A look at the surface can't clear a defect that ultrasound found. So a method that rejected a
-// weld is owed until it has passed a later one.
+pub fn Joint.wait(self) -> Wait {
+  claim result == wait_of(@setup.plan)
+
+  wait_of(@setup.plan)
+}
+
+// The latest weld has to pass each method in the plan itself. And a look at the surface can't clear
+// a defect that ultrasound found, so a method that rejected a weld has to pass a later one.
 spec fn is_owed(joint: Joint, method: Method) -> Bool {
-  any rejected in 0..joint.attempts.size {
-    joint.attempts[rejected].was_rejected_by(method)
-      and every later in rejected + 1..joint.attempts.size {
-        not joint.attempts[later].has_passed(method)
-      }
-  }
+  latest = joint.attempts.last() else return false
+  is_planned = required_methods(joint.setup.plan).has(method)
+  (is_planned and not latest.has_passed(method, joint.wait()))
+    or any rejected in 0..joint.attempts.size {
+      joint.attempts[rejected].was_rejected_by(method)
+        and every later in rejected + 1..joint.attempts.size {
+          not joint.attempts[later].has_passed(method, joint.wait())
+        }
+    }
 }
 
 fn Joint.owes(self, method: Method) -> Bool {
   claim result == is_owed(self, method)
 
+  latest = @attempts.last() else return false
+  if required_methods(@setup.plan).has(method) and not latest.has_passed(method, @wait()) {
+    return true
+  }
+
   rejected = @attempts.find_last_where(it => it.was_rejected_by(method)) else return false
-  not @attempts[rejected + 1..].any(it => it.has_passed(method))
+  not @attempts[rejected + 1..].any(it => it.has_passed(method, @wait()))
 }
 
 pub fn Joint.owed_methods(self) -> List<Method> {
@@ -123,6 +140,12 @@ pub fn Joint.status_of(self, index: Int) -> Status {
   if index == @attempts.size - 1 { @status() } else { :failed }
 }
 
+pub fn Joint.has_result(self) -> Bool {
+  claim result == any attempt in @attempts { attempt.has_result(@seam()) }
+
+  @attempts.any(attempt => attempt.has_result(@seam()))
+}
+
 pub fn Joint.can_withdraw(self) -> Bool {
   @attempts.last() is some(latest) and not latest.has_result(@seam())
 }
@@ -139,18 +162,19 @@ pub fn Joint.local_procedure(self) -> Procedure? {
   if latest.weld.conforms(@seam()) { latest.weld.procedure } else { none }
 }
 
-pub type JointChange = set_up(Setup) | weld(Weld) | inspect(Inspection) | withdraw
+pub type JointChange = set_up(Setup) | plan(Plan?) | weld(Weld) | inspect(Inspection) | withdraw
 
 // When each step may be taken.
 pub spec fn allows_step(joint: Joint, step: JointChange, today: Date) -> Bool {
   latest = joint.attempts.last() else return match step {
-    :set_up(_) => true
+    :set_up(_) | :plan(_) => true
     :weld(weld) => weld.extent == :whole and weld.day <= today
     :inspect(_) | :withdraw => false
   }
 
   match step {
     :set_up(_) => false
+    :plan(plan) => not joint.has_result() or asks_as_much(plan, joint.setup.plan)
     :weld(weld) => repairs(weld, latest, joint.seam()) and weld.day <= today
     :inspect(inspection) =>
       latest.last_day() <= inspection.day <= today and not latest.has_failed(joint.seam())
@@ -161,9 +185,14 @@ pub spec fn allows_step(joint: Joint, step: JointChange, today: Date) -> Bool {
 // `now` is `was` with this step taken, and with nothing else changed.
 pub spec fn took_step(was: Joint, step: JointChange, now: Joint) -> Bool {
   latest = was.attempts.size - 1
-  setup = if step is :set_up(entered) { entered } else { was.setup }
+  setup = match step {
+    :set_up(entered) => entered
+    :plan(plan) => Setup { ..was.setup, plan }
+    else => was.setup
+  }
+
   now.setup == setup and match step {
-    :set_up(_) => now.attempts == was.attempts
+    :set_up(_) | :plan(_) => now.attempts == was.attempts
     :weld(weld) => now.attempts == was.attempts + [Attempt(weld)]
     :inspect(inspection) => latest >= 0
       and now.attempts.size == was.attempts.size
@@ -180,6 +209,7 @@ pub fn Joint.take_step(edit self, step: JointChange, today: Date) {
 
   match step {
     :set_up(setup) => @set_up(setup)
+    :plan(plan) => @set_plan(plan)
     :weld(weld) => @add_weld(weld, today)
     :inspect(inspection) => @inspect(inspection, today)
     :withdraw => @withdraw()
@@ -189,6 +219,11 @@ pub fn Joint.take_step(edit self, step: JointChange, today: Date) {
 pub fn Joint.set_up(edit self, setup: Setup) {
   if not @attempts.is_empty() { fail Refusal.has_welds }
   @setup = setup
+}
+
+pub fn Joint.set_plan(edit self, plan: Plan?) {
+  if @has_result() and not asks_as_much(plan, @setup.plan) { fail Refusal.weaker_plan }
+  @setup.plan = plan
 }
 
 // A weld that doesn't conform is recorded like any other, since it happened.
@@ -275,7 +310,7 @@ pub proof fn rejections_are_answered(joint: Joint, rejected: Int, rejection: Ins
 
   claim any later in rejected + 1..joint.attempts.size {
     any own in joint.attempts[later].inspections {
-      own.method == rejection.method and own.verdict == :accepted
+      own.method == rejection.method and counts(own, joint.attempts[later].weld, joint.wait())
     }
   }
 }

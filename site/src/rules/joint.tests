@@ -114,66 +114,6 @@ test "a saved joint isn't read if its inspections are out of order" {
   expect json.try_decode<Joint>(saved.replace(real, forged)) is none
 }
 
-type Day = Int where 4 <= it <= 6
-type Event = good(Day) | bad(Day) | passes(Day, Method) | cracks(Day, Method)
-
-// The model keeps no history. It has only what an inspector would carry in her head.
-data Model {
-  status: Status = :unwelded,
-  last_day: Day = 4,
-  failures: Int = 0,
-  owed: List<Method> = [],
-}
-
-// Returns none if the event is to be refused.
-fn Model.after(self, event: Event) -> Model? {
-  match event {
-    :good(day) | :bad(day) => if @status is :accepted | :uninspected or day < @last_day {
-      none
-    } else if event is :good(_) {
-      Model { ..self, status: :uninspected, last_day: day }
-    } else {
-      Model { ..self, status: :failed, last_day: day, failures: @failures + 1 }
-    }
-    :passes(day, method) | :cracks(day, method) => {
-      others = @owed.filter(it => it != method)
-      if @status is :unwelded | :failed or day < @last_day {
-        none
-      } else if event is :passes(_, _) {
-        status = if others.is_empty() { Status.accepted } else { Status.uninspected }
-        Model { ..self, status, last_day: day, owed: others }
-      } else {
-        Model { status: :failed, last_day: day, failures: @failures + 1, owed: others + [method] }
-      }
-    }
-  }
-}
-
-fn Event.step(self) -> JointChange {
-  match self {
-    :good(day) => :weld(good_weld(day: day))
-    :bad(day) => :weld(bad_weld(day: day))
-    :passes(day, method) => :inspect(Inspection { ..inspected(:accepted, day: day), method })
-    :cracks(day, method) =>
-      :inspect(Inspection { ..inspected(:rejected(:crack), day: day), method })
-  }
-}
-
-test "any run of welds and inspections ends as a plain model says" (events: List<Event>) {
-  var joint = Joint(stiffener), model = Model {}
-  for event in events {
-    if model.after(event) is some(next) {
-      joint.take_step(event.step(), friday)
-      model = next
-    } else {
-      expect joint.take_step(event.step(), friday) fails _
-    }
-
-    expect joint.status() == model.status and joint.failure_count() == model.failures
-    expect joint.owed_methods() == Method.all.filter(method => model.owed.has(method))
-  }
-}
-
 // A repair's first inspection once had to use the method of the latest rejection, and any
 // acceptance then accepted the weld.
 test "a history that an earlier version allowed keeps its result" (

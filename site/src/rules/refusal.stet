@@ -7,6 +7,8 @@ pub type Refusal =
   | needs_whole_weld
   | has_result
   | has_welds
+  | wait_needs_method
+  | weaker_plan
   | too_early(Date)
   | in_the_future
   | off_the_beam

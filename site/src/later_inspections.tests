@@ -1,6 +1,8 @@
 // What happens when a weld that has been accepted is inspected again.
-import test_tabs { BrowserTab, css, open_tab }
-import ./steps { accept, begin, fill_work, outcomes, problems, ready_beam, reject }
+import test_tabs { css, open_tab }
+import ./steps {
+  accept, begin, download, fill_work, open_file, outcomes, problems, ready_beam, reject,
+}
 
 with test_tabs
 
@@ -24,17 +26,6 @@ test "a crack that's found after acceptance fails the weld, and opens a repair" 
   tab.visit("/beams/2/record")
   expect tab.texts(css("#j6-0 .inspection")) == results
   expect tab.texts(css(".stats dd")) == ["2 of 7", "28", "5", "2"]
-}
-
-fn download(tab: BrowserTab) -> Text {
-  tab.click("More")
-  tab.click("Download a copy")
-  tab.downloads()[0].text()
-}
-
-fn open_file(tab: BrowserTab, text: Str) {
-  tab.add_file("record.json", "application/json", text.bytes)
-  tab.type(css("input[type=file]"), "record.json")
 }
 
 test "a late crack is repaired and inspected twice, and a copy has all four inspections" {

@@ -34,6 +34,29 @@ pub fn add_stiffener(tab: BrowserTab, distance: Str = "2000") {
   tab.click("Save joint")
 }
 
+pub const wait_field = "Wait after welding, in days"
+
+// Fills in a flange splice of 25 + 30 mm, with the usual methods and a wait of 2 days.
+pub fn fill_splice(tab: BrowserTab) {
+  tab.click("Add joint")
+  tab.type("Kind of joint", "Flange splice")
+  tab.type("First plate's thickness, in mm", "25")
+  tab.type("Second plate's thickness, in mm", "30")
+  tab.type(wait_field, "2")
+}
+
+// Makes beam 3, which is P-1, and leaves its splice waiting for its first weld.
+pub fn new_splice() -> BrowserTab {
+  tab = open_tab("/")
+  start_beam(tab, "P-1")
+  fill_splice(tab)
+  tab.click("Save joint")
+  tab.click("J1 Flange splice at 4,000 mm")
+  tab
+}
+
+pub fn plans(tab: BrowserTab) -> List<Text> { tab.texts(css(".plan")) }
+
 pub fn problems(tab: BrowserTab) -> List<Text> { tab.texts(css("form .alert[role=alert]")) }
 
 pub fn type_pass(tab: BrowserTab, number: Int, current: Str, voltage: Str, speed: Str) {
@@ -114,6 +137,17 @@ pub fn ready_beam() -> BrowserTab {
   accept(tab)
   tab.click("Every joint is accepted. Back to the beam")
   tab
+}
+
+pub fn download(tab: BrowserTab) -> Text {
+  tab.click("More")
+  tab.click("Download a copy")
+  tab.downloads()[0].text()
+}
+
+pub fn open_file(tab: BrowserTab, text: Str) {
+  tab.add_file("record.json", "application/json", text.bytes)
+  tab.type(css("input[type=file]"), "record.json")
 }
 
 pub fn saved_records(tab: BrowserTab) -> Text {

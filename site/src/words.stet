@@ -6,6 +6,7 @@ import ./rules/units { Limits, Plates, Tenths }
 import ./rules/weld { Extent, Seam }
 import ./rules/attempt { Attempt, Status }
 import ./rules/joint { Joint, Setup }
+import ./rules/plan { Plan }
 import ./rules/refusal { Refusal }
 
 pub fn thickness_text(thickness: Tenths) -> Text { thickness.text().without_trailing_zeros() }
@@ -27,6 +28,12 @@ fn methods_text(methods: [Method]) -> Text {
   labels = methods.map(method => method.label)
   if labels.size <= 1 { return labels.join("") }
   "{labels[..labels.size - 1].join(", ")} and {labels[labels.size - 1]}"
+}
+
+pub fn plan_text(plan: Plan?) -> Text {
+  Plan { methods, wait } = plan else return "none"
+  waiting = if wait == 0 { "no wait" } else { "a wait of {wait.with_noun("day", "days")}" }
+  "{methods_text(Method.all.filter(method => methods.has(method)))}, with {waiting}"
 }
 
 pub fn owed_text(owed: [Method]) -> Text {

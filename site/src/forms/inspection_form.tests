@@ -82,10 +82,10 @@ test "the final acceptance names whoever passed the repair, and not who rejected
 test "with no plan, a repair owes the method that rejected the joint, and takes any other first" {
   set_time_limit(120s)
   tab = open_tab("/beams/2/joints/3")
-  expect owed(tab) == ["Owes: Ultrasonic."]
+  expect owed(tab) == ["Owes: Ultrasonic. First day that counts: Jan 6, 2027."]
   inspect(tab, "Visual", "2027-01-07")
   expect outcomes(tab) == ["Failed", "Failed", "Needs inspection"]
-  expect owed(tab) == ["Owes: Ultrasonic."]
+  expect owed(tab) == ["Owes: Ultrasonic. First day that counts: Jan 6, 2027."]
   expect tab.value("Method") == "ultrasonic" and not tab.is_checked("Accept")
   expect not tab.is_visible("Correct the latest weld") and not tab.is_visible("Cancel")
   inspect(tab, "Ultrasonic", "2027-01-07")
@@ -95,5 +95,5 @@ test "with no plan, a repair owes the method that rejected the joint, and takes 
   inspect(tab, "Magnetic particle", "2027-01-08", is_rejected: true)
   weld_splice(tab, "2027-01-09")
   expect tab.texts(css("#j3-3 h3")) == ["Repair 3"]
-  expect owed(tab) == ["Owes: Magnetic particle."]
+  expect owed(tab) == ["Owes: Magnetic particle. First day that counts: Jan 9, 2027."]
 }

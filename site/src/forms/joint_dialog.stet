@@ -5,9 +5,11 @@ import ../parts/problem { Problem }
 import ../records
 import ../rules/beam { Beam }
 import ../rules/joint { Joint, Setup }
-import ../rules/terms { Detail }
+import ../rules/plan { Wait, plan_of, required_methods, usual_methods, wait_of }
+import ../rules/terms { Detail, Method }
 import ../rules/units { Distance, Plates, Thickness }
 import ../words { refusal_text }
+import ./plan_fields { PlanFields }
 
 // Edits the joint that has this number, or without one, adds a joint.
 pub view JointDialog(
@@ -23,12 +25,16 @@ pub view JointDialog(
   var distance: Distance? = joint?.setup.distance else (beam.piece.length / 2)
   var first: Thickness? = joint?.setup.plates.first
   var second: Thickness? = joint?.setup.plates.second
+  var chosen: List<Method>? = chosen_methods(joint)
+  live methods = @chosen else usual_methods(@detail.shape)
+  var wait: Wait? = wait_of(joint?.setup.plan)
   var problem: Text? = none
   var today = records.today()
 
   fn save() {
     plates = Plates { first: @first else return, second: @second else return }
-    entered = Setup { detail: @detail, distance: @distance else return, plates }
+    plan = plan_of(@methods, @wait else return)
+    entered = Setup { detail: @detail, distance: @distance else return, plates, plan }
     if number is some(existing) and @seen is some(seen) {
       records.apply(id, :joint(existing, seen, :set_up(entered)))
     } else {
@@ -62,6 +68,7 @@ pub view JointDialog(
           <input required inputmode="decimal" value={edit @second}/>
         </label>
       </div>
+      <PlanFields methods={@methods} wait={edit @wait} on.choose={@chosen = value}/>
       <Problem text={@problem}/>
       <footer>
         <button type="button" on.click={on.close()}>"Cancel"</button>
@@ -69,6 +76,13 @@ pub view JointDialog(
       </footer>
     </form>
   </dialog.AlertDialog>
+}
+
+// Returns none while a joint's methods are the usual ones, which follow its kind.
+fn chosen_methods(joint: read Joint?) -> List<Method>? {
+  setup = try joint?.setup
+  methods = required_methods(setup.plan)
+  if methods == usual_methods(setup.detail.shape) { none } else { methods }
 }
 
 // The beam as it would be with this joint, or as it is if the joint doesn't fit. The drawing shows

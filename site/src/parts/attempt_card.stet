@@ -6,6 +6,7 @@ import ../checks { checks_of }
 import ../drawings/cross_section { CrossSection }
 import ../rules/attempt { Attempt, Inspection, Status }
 import ../rules/joint { Joint }
+import ../rules/plan { Wait }
 import ../rules/weld { Seam, Weld }
 import ../words { attempt_title, extent_text, failure_text, outcome, owed_text }
 import ./badges { StatusBadge, StatusIcon }
@@ -35,7 +36,7 @@ pub view AttemptCard(number: Int, joint: Joint, index: Int, children: view()) {
   </article>
 }
 
-pub view RecordedAttempt(attempt: Attempt, seam: Seam, is_repair: Bool) {
+pub view RecordedAttempt(attempt: Attempt, seam: Seam, wait: Wait, is_repair: Bool) {
   <div class="weld-sheet">
     <div class="stack">
       <WeldFacts weld={attempt.weld} is_repair={is_repair}/>
@@ -52,13 +53,16 @@ pub view RecordedAttempt(attempt: Attempt, seam: Seam, is_repair: Bool) {
     </div>
   </div>
   for index, inspection in attempt.inspections key index {
-    <InspectionResult inspection={inspection}/>
+    <InspectionResult inspection={inspection} is_too_early={inspection.is_too_early(attempt.weld, wait)}/>
   }
 }
 
-// What the joint's latest weld still needs.
-pub view Owed(joint: Joint) {
-  <p class="owed"><b>"Owes: {owed_text(joint.owed_methods())}."</b></p>
+// What `latest`, the joint's latest weld, still needs.
+pub view Owed(joint: Joint, latest: Attempt) {
+  <p class="owed">
+    <b>"Owes: {owed_text(joint.owed_methods())}."</b>
+    " First day that counts: {locale.date(latest.first_day_that_counts(joint.wait()))}."
+  </p>
 }
 
 view WeldFacts(weld: Weld, is_repair: Bool) {
@@ -73,8 +77,11 @@ view WeldFacts(weld: Weld, is_repair: Bool) {
   </dl>
 }
 
-view InspectionResult(inspection: Inspection) {
-  live status = if inspection.verdict is :accepted { Status.accepted } else { Status.failed }
+view InspectionResult(inspection: Inspection, is_too_early: Bool) {
+  live status: Status = match inspection.verdict {
+    :accepted => if is_too_early { :uninspected } else { :accepted }
+    :rejected(_) => :failed
+  }
 
   <p class="inspection" data-status={@status}>
     <b>
@@ -83,6 +90,7 @@ view InspectionResult(inspection: Inspection) {
         :rejected(defect) => "Rejected: {unicode.lower(defect.label)}."
       }
     </b>
+    if is_too_early { " " <b>"Too early to count"</b>"." }
     " {inspection.method.label} inspection by {inspection.inspector} on {locale.date(inspection.day)}. {inspection.note}"
   </p>
 }

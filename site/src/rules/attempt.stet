@@ -81,6 +81,13 @@ pub fn Attempt.has_passed(self, method: Method, wait: Wait) -> Bool {
   })
 }
 
+// Only for a weld that conforms. Its welder was qualified on its day, so that isn't in year 9999.
+pub fn Attempt.first_day_that_counts(self, wait: Wait) -> Date {
+  claim result.day_number() == @weld.day.day_number() + wait
+
+  @weld.day.plus_days(wait) else panic("no welder is qualified that far ahead")
+}
+
 pub fn Attempt.last_day(self) -> Date {
   spec count = @inspections.size
   claim result == if count == 0 { @weld.day } else { @inspections[count - 1].day }

@@ -1,6 +1,6 @@
 // The inspections that a drawing calls for on a joint.
 import ./refusal { Refusal }
-import ./terms { Method }
+import ./terms { Method, Shape }
 
 // The days from a weld to the first on which its acceptance counts, since cracks take time to show.
 pub type Wait = Int where 0 <= it <= 7, "Enter a whole number of days, from 0 to 7."
@@ -17,6 +17,11 @@ pub fn plan_of(methods: List<Method>, wait: Wait) -> Plan? {
   if not methods.is_empty() { return Plan { methods, wait } }
   if wait > 0 { fail Refusal.wait_needs_method }
   none
+}
+
+// What a new joint starts with.
+pub fn usual_methods(shape: Shape) -> List<Method> {
+  if shape == :groove { [:visual, :ultrasonic] } else { [:visual] }
 }
 
 pub fn required_methods(plan: Plan?) -> List<Method> {

@@ -6,6 +6,7 @@ import ../layout { Layout, Missing }
 import ../parts/attempt_card { AttemptCard, Owed, RecordedAttempt }
 import ../parts/badges { StatusBadge, StatusIcon }
 import ../parts/corrections { Corrections }
+import ../parts/plan_line { PlanLine }
 import ../parts/sheet_mark { SheetMark }
 import ../records
 import ../rules/beam { Beam }
@@ -27,6 +28,7 @@ view JointScreen(id: Int, number: Int) at "/beams/{id}/joints/{number}" in Layou
         <StatusBadge status={joint.status()}>{joint.status().label}</StatusBadge>
       </div>
     </header>
+    <PlanLine plan={joint.setup.plan}/>
     <History id={id} number={number} joint={joint} is_released={beam.release is not none}/>
     if joint.status() == :accepted and beam.release is none { <NextStep id={id} beam={beam}/> }
     <SheetMark mark={beam.piece.mark}/>
@@ -73,10 +75,15 @@ view History(id: Int, number: Int, joint: Joint, is_released: Bool) {
     <h2 class="sr-only">"History"</h2>
     for index, attempt in joint.attempts key index {
       <AttemptCard number={number} joint={joint} index={index}>
-        <RecordedAttempt attempt={attempt} seam={joint.seam()} is_repair={index > 0}/>
+        <RecordedAttempt
+          attempt={attempt}
+          seam={joint.seam()}
+          wait={joint.wait()}
+          is_repair={index > 0}
+        />
         match joint.status_of(index) {
           :uninspected => {
-            <Owed joint={joint}/>
+            <Owed joint={joint} latest={attempt}/>
             <InspectionForm key={@place.inspection} place={@place} joint={joint}/>
           }
           :accepted if not is_released => <LaterInspection

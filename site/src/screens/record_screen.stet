@@ -5,6 +5,7 @@ import ../drawings/beam_drawing { BeamDrawing }
 import ../layout { Layout, Missing }
 import ../parts/attempt_card { AttemptCard, Owed, RecordedAttempt }
 import ../parts/joints_table { JointsTable }
+import ../parts/plan_line { PlanLine }
 import ../parts/sheet_mark { SheetMark }
 import ../records
 import ../rules/beam { Beam }
@@ -70,11 +71,17 @@ view Trace(number: Int, joint: Joint) {
       </hgroup>
       <p class="acceptance" data-status={joint.status()}>{acceptance_text(joint)}</p>
     </header>
+    <PlanLine plan={joint.setup.plan}/>
     <div class="stack history">
       for index, attempt in joint.attempts key index {
         <AttemptCard number={number} joint={joint} index={index}>
-          <RecordedAttempt attempt={attempt} seam={joint.seam()} is_repair={index > 0}/>
-          if joint.status_of(index) == :uninspected { <Owed joint={joint}/> }
+          <RecordedAttempt
+            attempt={attempt}
+            seam={joint.seam()}
+            wait={joint.wait()}
+            is_repair={index > 0}
+          />
+          if joint.status_of(index) == :uninspected { <Owed joint={joint} latest={attempt}/> }
         </AttemptCard>
       }
     </div>

@@ -1,0 +1,72 @@
+import test_tabs { BrowserTab, css, open_tab }
+import ../steps { add_stiffener, fill_splice, plans, problems, start_beam, wait_field }
+
+with test_tabs
+
+fn ticked(tab: BrowserTab) -> Text {
+  Method.all.map(method => method.label).filter(label => tab.is_checked(label)).join(", ")
+}
+
+test "a new joint's methods follow its kind, until one of them is changed" {
+  tab = open_tab("/beams/2")
+  tab.click("Add joint")
+  expect ticked(tab) == "Visual" and tab.value(wait_field) == "0"
+  tab.type("Kind of joint", "Flange splice")
+  expect ticked(tab) == "Visual, Ultrasonic"
+  tab.type(wait_field, "2")
+  tab.type("Kind of joint", "Lifting lug")
+  expect ticked(tab) == "Visual" and tab.value(wait_field) == "2"
+  tab.click("Magnetic particle")
+  tab.type("Kind of joint", "Web splice")
+  expect ticked(tab) == "Visual, Magnetic particle"
+}
+
+test "a wait is from 0 to 7 whole days, and needs a method" {
+  set_time_limit(120s)
+  tab = open_tab("/")
+  start_beam(tab, "P-1")
+  fill_splice(tab)
+  for wait in ["8", "-1", "1.5", ""] {
+    tab.type(wait_field, wait)
+    tab.click("Save joint")
+    expect tab.is_visible(css("dialog input:invalid")) and tab.count(css(".row-link")) == 0
+  }
+
+  tab.type(wait_field, "2")
+  for method in ["Visual", "Ultrasonic"] { tab.click(method) }
+  tab.click("Save joint")
+  expect problems(tab) == ["A wait needs at least one method."]
+  tab.type(wait_field, "0")
+  tab.click("Save joint")
+  fill_splice(tab)
+  tab.type(wait_field, "7")
+  tab.click("Save joint")
+  tab.click("Full record")
+  expect plans(tab)
+    == ["Inspection plan: none.", "Inspection plan: Visual and Ultrasonic, with a wait of 7 days."]
+}
+
+fn change_kind(tab: BrowserTab, kind: Str) {
+  tab.click("Edit joint")
+  tab.type("Kind of joint", kind)
+  tab.click("Save joint")
+}
+
+test "correcting a joint's kind brings the usual methods with it, but leaves chosen ones alone" {
+  set_time_limit(120s)
+  tab = open_tab("/beams/2")
+  add_stiffener(tab)
+  tab.click("J8 Stiffener at 2,000 mm")
+  change_kind(tab, "Web splice")
+  expect plans(tab) == ["Inspection plan: Visual and Ultrasonic, with no wait."]
+  tab.click("Edit joint")
+  tab.click("Visual")
+  tab.type(wait_field, "1")
+  tab.click("Save joint")
+  change_kind(tab, "Stiffener")
+  expect plans(tab) == ["Inspection plan: Ultrasonic, with a wait of 1 day."]
+
+  tab.visit("/beams/2/joints/7")
+  change_kind(tab, "Web splice")
+  expect plans(tab) == ["Inspection plan: none."]
+}

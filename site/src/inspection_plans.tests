@@ -1,0 +1,114 @@
+// How a joint's plan decides when it's accepted.
+import json
+import test_tabs { BrowserTab, css, open_tab }
+import ./rules/fixtures { first_version_records }
+import ./steps { download, inspect, new_splice, open_file, outcomes, owed, plans, weld_splice }
+
+with test_tabs
+
+const splice_plan = "Inspection plan: Visual and Ultrasonic, with a wait of 2 days."
+
+fn owes(tab: BrowserTab, methods: Str, day: Str) -> Bool {
+  owed(tab) == ["Owes: {methods}. First day that counts: {day}, 2027."]
+}
+
+// Leaves the release's question open.
+fn splice_to_release() -> BrowserTab {
+  tab = new_splice()
+  expect plans(tab) == [splice_plan] and owed(tab) == []
+  weld_splice(tab, "2027-02-01")
+  expect tab.is_visible("Correct the latest weld")
+  inspect(tab, "Visual", "2027-02-02")
+  expect tab.is_visible("Too early to count") and owes(tab, "Visual and Ultrasonic", "Feb 3")
+  expect not tab.is_visible("Correct the latest weld")
+  inspect(tab, "Ultrasonic", "2027-02-03")
+  expect owes(tab, "Visual", "Feb 3") and outcomes(tab) == ["Needs inspection"]
+  tab.click("Beam P-1")
+  expect not tab.is_visible("Sign and release")
+  tab.back()
+  inspect(tab, "Visual", "2027-02-04", inspector: "Rosa Diaz")
+  tab.click("Every joint is accepted. Back to the beam")
+  tab.click("Sign and release")
+  tab
+}
+
+test "a splice is released once each method has passed after the wait, and its file keeps to that" {
+  set_time_limit(240s)
+  tab = splice_to_release()
+  tab.click("Release")
+  expect tab.texts(css(".acceptance"))
+    == ["Final acceptance: first weld, by Rosa Diaz on Feb 4, 2027"]
+  tab.click("Beam P-1")
+  file = download(tab)
+
+  forgeries: List<(Str, Str)> = [
+    (`["visual","ultrasonic"]`, `["visual","ultrasonic","radiographic"]`),
+    (`"wait":2`, `"wait":3`),
+    (`"wait":2`, `"wait":-1`),
+    (`["visual","ultrasonic"]`, "[]"),
+    ("2027-03-01", "2027-02-03"),  // This is the release's date.
+  ]
+  office = open_tab("/", browser: "office")
+  for (real, forged) in forgeries {
+    open_file(office, file.replace(real, forged))
+    expect office.is_visible("That file isn't a weld record, or its history breaks the rules.")
+    office.reload()
+  }
+
+  open_file(office, file.replace("P-1", "P-2").replace("2027-03-01", "2027-02-04"))
+  expect office.is_visible("Released Feb 4, 2027")
+  office.click("Beams")
+  open_file(office, file)
+  office.click("Full record")
+  office.set_printing(true)
+  expect office.texts(css(".stamp")) == ["Released Rosa Diaz, Mar 1, 2027"]
+  expect plans(office) == [splice_plan]
+    and office.texts(css(".inspection")) == [
+      "Accepted. Too early to count. Visual inspection by Mei Lin on Feb 2, 2027.",
+      "Accepted. Ultrasonic inspection by Mei Lin on Feb 3, 2027.",
+      "Accepted. Visual inspection by Rosa Diaz on Feb 4, 2027.",
+    ]
+}
+
+test "a released file from before there were plans opens, released and with none" {
+  first_version = json.parse(first_version_records()).at("beams").item(0).item(1).json()
+  second_version = first_version
+    .replace(`{"weld"`, `{"stet_version":2,"weld"`)
+    .replace(`"inspection":`, `"inspections":[`)
+    .replace(`"}}`, `"}]}`)
+  tab = open_tab("/")
+  open_file(tab, each(first_version, second_version).replace("B-117", "B-118"))
+  tab.click("Full record")
+  expect tab.texts(css("h1, .stamp b")) == ["Weld record B-118", "Released"]
+  expect plans(tab) == List.filled(4, "Inspection plan: none.")
+}
+
+test "each repair starts the plan and the wait afresh, and owes what rejected the joint" {
+  set_time_limit(240s)
+  all_three = "Visual, Magnetic particle and Ultrasonic"
+  tab = new_splice()
+  weld_splice(tab, "2027-02-01")
+  inspect(tab, "Visual", "2027-02-03")
+  expect tab.value("Method") == "ultrasonic"
+  inspect(tab, "Magnetic particle", "2027-02-03", is_rejected: true)
+  weld_splice(tab, "2027-02-05")
+  expect owes(tab, all_three, "Feb 7") and tab.value("Method") == "visual"
+  inspect(tab, "Visual", "2027-02-05", is_rejected: true)
+  expect outcomes(tab) == ["Failed", "Failed", "Not recorded yet"]
+  weld_splice(tab, "2027-02-08")
+  expect owes(tab, all_three, "Feb 10") and not tab.is_visible("Too early to count")
+  inspect(tab, "Magnetic particle", "2027-02-09")
+  expect owes(tab, all_three, "Feb 10") and tab.is_visible("Too early to count")
+  for method in ["Visual", "Ultrasonic"] { inspect(tab, method, "2027-02-10") }
+  expect owes(tab, "Magnetic particle", "Feb 10") and tab.value("Method") == "magnetic"
+
+  tab.visit("/beams/3/record")
+  tab.set_printing(true)
+  expect owes(tab, "Magnetic particle", "Feb 10") and tab.is_visible(css("#j1-2 .owed"))
+  tab.set_printing(false)
+  tab.back()
+  inspect(tab, "Magnetic particle", "2027-02-11")
+  expect outcomes(tab) == ["Failed", "Failed", "Accepted"]
+  tab.visit("/beams/3/record")
+  expect tab.texts(css(".stats dd")) == ["1 of 1", "3", "2", "2"]
+}

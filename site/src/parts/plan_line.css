@@ -1,0 +1,1 @@
+.plan { max-width: none; break-after: avoid }

@@ -17,7 +17,8 @@ import ./screens/welders_screen
 // Deleting a whole record is the one way to lose a result, so the page always asks first.
 claim before Plant.remove(_, _, _) { dialog.confirm returned true }
 
-// It also asks before it releases a beam, removes a joint, or records a weld that fails its checks.
+// It also asks before it releases a beam, removes a joint, records a weld that fails its checks, or
+// changes the plan of a joint that has a result.
 claim before Plant.change(_, _, change, _) {
   if needs_a_yes(change) { dialog.confirm returned true }
 }
@@ -25,7 +26,11 @@ claim before Plant.change(_, _, change, _) {
 spec fn needs_a_yes(change: Change) -> Bool {
   match change {
     :sign(_, _) | :remove_joint(_, _) => true
-    :joint(_, seen, step) => step is :weld(weld) and not weld.conforms(seen.seam())
+    :joint(_, seen, step) => match step {
+      :weld(weld) => not weld.conforms(seen.seam())
+      :plan(_) => seen.has_result()
+      else => false
+    }
     :describe(_, _) => false
   }
 }

@@ -34,7 +34,7 @@ test "a change that isn't saved is never shown as made, and no later save brings
   set_time_limit(240s)
   job = each(Job.all)
   tab = begin(job)
-  standing = css("hgroup > *, article h2, .row-link, .badge")
+  standing = css("hgroup > *, article h2, .row-link, .badge, .plan")
   (shown, saved) = (tab.texts(standing), json.decode<Plant>(saved_records(tab)))
   tab.set_storage_full(true)
   tab.click(job.button)

@@ -38,6 +38,8 @@ test "a splice is released once each method has passed after the wait, and its f
   tab.click("Release")
   expect tab.texts(css(".acceptance"))
     == ["Final acceptance: first weld, by Rosa Diaz on Feb 4, 2027"]
+  tab.click("J1 Flange splice at 4,000 mm")
+  expect plans(tab) == [splice_plan] and not tab.is_visible("Edit plan")
   tab.click("Beam P-1")
   file = download(tab)
 
@@ -111,4 +113,15 @@ test "each repair starts the plan and the wait afresh, and owes what rejected th
   expect outcomes(tab) == ["Failed", "Failed", "Accepted"]
   tab.visit("/beams/3/record")
   expect tab.texts(css(".stats dd")) == ["1 of 1", "3", "2", "2"]
+}
+
+test "a yes doesn't release a beam whose plan has grown in another tab" {
+  set_time_limit(240s)
+  first = splice_to_release()
+  second = open_tab("/beams/3/joints/1")
+  for label in ["Edit plan", "Radiographic", "Save plan", "Strengthen plan"] { second.click(label) }
+  first.click("Release")
+  expect first.has_text(css(".toast"), "Another tab changed this record")
+  first.click("Full record")
+  expect first.texts(css(".stamp b")) == ["Not released"] and owes(first, "Radiographic", "Feb 3")
 }

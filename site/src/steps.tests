@@ -168,6 +168,8 @@ pub table Job   | address: Str        | button: Str {
   correct_weld  | "/beams/2/joints/3" | "Correct the latest weld"
   inspect       | "/beams/2/joints/3" | "Record inspection"
   inspect_again | "/beams/2/joints/6" | "Record inspection"
+  set_plan | "/beams/2/joints/7" | "Save plan"
+  strengthen_plan | "/beams/2/joints/6" | "Strengthen plan"
 }
 
 // Does all of a job but its last click, on the samples as they were before B-117 was signed.
@@ -209,6 +211,11 @@ pub fn begin(job: Job) -> BrowserTab {
       tab.click("Inspect again")
       tab.type("Inspector", "Mei Lin")
       tab.click("Accept")
+    }
+    :set_plan | :strengthen_plan => {
+      tab.click("Edit plan")
+      tab.click("Radiographic")
+      if job == :strengthen_plan { tab.click("Save plan") }
     }
   }
 

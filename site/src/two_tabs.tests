@@ -70,7 +70,7 @@ test "no job is finished on a beam or a joint that has changed since it was begu
   set_time_limit(240s)
   job = each(
     Job.edit_beam, :delete_beam, :release, :edit_joint, :remove_joint, :failed_weld, :inspect,
-    :inspect_again,
+    :inspect_again, :set_plan, :strengthen_plan,
   )
   tab = begin(job)
   changed = changed_elsewhere(saved_records(tab))

@@ -1,6 +1,7 @@
 import icons { Icon }
 import ../drafts { Place }
 import ../forms/inspection_form { InspectionForm, LaterInspection }
+import ../forms/plan_dialog { EditPlan }
 import ../forms/weld_form { WeldForm }
 import ../layout { Layout, Missing }
 import ../parts/attempt_card { AttemptCard, Owed, RecordedAttempt }
@@ -28,7 +29,10 @@ view JointScreen(id: Int, number: Int) at "/beams/{id}/joints/{number}" in Layou
         <StatusBadge status={joint.status()}>{joint.status().label}</StatusBadge>
       </div>
     </header>
-    <PlanLine plan={joint.setup.plan}/>
+    <div class="row">
+      <PlanLine plan={joint.setup.plan}/>
+      if beam.release is none { <EditPlan id={id} number={number} joint={joint}/> }
+    </div>
     <History id={id} number={number} joint={joint} is_released={beam.release is not none}/>
     if joint.status() == :accepted and beam.release is none { <NextStep id={id} beam={beam}/> }
     <SheetMark mark={beam.piece.mark}/>

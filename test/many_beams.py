@@ -35,3 +35,7 @@ with open_tab(os.environ["SITE"]) as tab:
         .map(card => [...card.querySelectorAll("h2, .badge")].map(it => it.textContent))""")
     assert shown == [[f"G-{id}", *RESULTS] for id in reversed(left)], shown[:3]
     assert json.loads(tab.run(f"localStorage.getItem('{KEY}')")) == records(left)
+
+    tab.visit("/due", ".row-link")
+    due = tab.run("[...document.querySelectorAll('.row-link')].map(it => it.textContent)")
+    assert due[:12] == [f"G-{id} J3" for id in range(1, 13)], due

@@ -8,6 +8,7 @@ import ./rules/entry { Entry }
 import ./rules/plant { Change, Plant }
 import ./rules/samples
 import ./screens/beam_screen
+import ./screens/due_screen
 import ./screens/home
 import ./screens/joint_screen
 import ./screens/procedures_screen

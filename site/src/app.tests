@@ -42,7 +42,7 @@ test "every screen fits a phone" {
   tab.resize(360, 740)
   addresses: List<Str> = [
     "/", "/beams/2", "/beams/2/joints/2", "/beams/2/joints/3", "/beams/2/record", "/procedures",
-    "/welders",
+    "/welders", "/due",
   ]
   for address in addresses {
     tab.visit(address)

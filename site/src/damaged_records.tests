@@ -166,7 +166,7 @@ test "every screen has the warning, and no printout does" {
   tab.store(:unsent, "records", without_roof_beam())
   addresses: List<Str> = [
     "/", "/beams/1", "/beams/2", "/beams/2/joints/3", "/beams/2/record", "/procedures", "/welders",
-    "/nowhere",
+    "/due", "/nowhere",
   ]
   for address in addresses {
     tab.visit(address)

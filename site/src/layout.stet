@@ -17,6 +17,9 @@ pub view Layout(children: view()) {
         <a href="/" aria-current={if @section == "beams" { "page" }}>
           <Icon name={icons.clipboard_list}/>"Beams"
         </a>
+        <a href="/due" aria-current={if @section == "due" { "page" }}>
+          <Icon name={icons.calendar_clock}/>"Inspections due"
+        </a>
         <a href="/procedures" aria-current={if @section == "procedures" { "page" }}>
           <Icon name={icons.book_open}/>"Procedures"
         </a>

@@ -155,20 +155,20 @@ pub fn saved_records(tab: BrowserTab) -> Text {
 }
 
 // Each way to change the records, with the button that finishes it.
-pub table Job   | address: Str        | button: Str {
-  add_beam      | "/"                 | "Save beam"
-  edit_beam     | "/beams/2"          | "Save beam"
-  delete_beam   | "/beams/2"          | "Delete"
-  release       | "/beams/1"          | "Release"
-  add_joint     | "/beams/2"          | "Save joint"
-  edit_joint    | "/beams/2/joints/7" | "Save joint"
-  remove_joint  | "/beams/2/joints/7" | "Remove"
-  weld          | "/beams/2/joints/7" | "Record weld"
-  failed_weld   | "/beams/2/joints/7" | "Record failure"
-  correct_weld  | "/beams/2/joints/3" | "Correct the latest weld"
-  inspect       | "/beams/2/joints/3" | "Record inspection"
-  inspect_again | "/beams/2/joints/6" | "Record inspection"
-  set_plan | "/beams/2/joints/7" | "Save plan"
+pub table Job     | address: Str        | button: Str {
+  add_beam        | "/"                 | "Save beam"
+  edit_beam       | "/beams/2"          | "Save beam"
+  delete_beam     | "/beams/2"          | "Delete"
+  release         | "/beams/1"          | "Release"
+  add_joint       | "/beams/2"          | "Save joint"
+  edit_joint      | "/beams/2/joints/7" | "Save joint"
+  remove_joint    | "/beams/2/joints/7" | "Remove"
+  weld            | "/beams/2/joints/7" | "Record weld"
+  failed_weld     | "/beams/2/joints/7" | "Record failure"
+  correct_weld    | "/beams/2/joints/3" | "Correct the latest weld"
+  inspect         | "/beams/2/joints/3" | "Record inspection"
+  inspect_again   | "/beams/2/joints/6" | "Record inspection"
+  set_plan        | "/beams/2/joints/7" | "Save plan"
   strengthen_plan | "/beams/2/joints/6" | "Strengthen plan"
 }
 

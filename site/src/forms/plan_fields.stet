@@ -17,7 +17,11 @@ pub view PlanFields(
             type="checkbox"
             checked={methods.has(method)}
             disabled={kept.has(method)}
-            on.change={on.choose(Method.all.filter(it => if it == method { checked } else { methods.has(it) }))}
+            on.change={on.choose(Method.all.filter(it => if it == method {
+              checked
+            } else {
+              methods.has(it)
+            }))}
           />
           {method.label}
         </label>
@@ -25,7 +29,12 @@ pub view PlanFields(
     </fieldset>
     <label>
       "Wait after welding, in days"
-      <input aria-label="Wait after welding, in days" required inputmode="numeric" value={edit @wait}/>
+      <input
+        aria-label="Wait after welding, in days"
+        required
+        inputmode="numeric"
+        value={edit @wait}
+      />
       <small>"From 0 to 7. An earlier acceptance doesn't count."</small>
     </label>
   </div>

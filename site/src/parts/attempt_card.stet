@@ -53,7 +53,10 @@ pub view RecordedAttempt(attempt: Attempt, seam: Seam, wait: Wait, is_repair: Bo
     </div>
   </div>
   for index, inspection in attempt.inspections key index {
-    <InspectionResult inspection={inspection} is_too_early={inspection.is_too_early(attempt.weld, wait)}/>
+    <InspectionResult
+      inspection={inspection}
+      is_too_early={inspection.is_too_early(attempt.weld, wait)}
+    />
   }
 }
 

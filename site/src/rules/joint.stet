@@ -77,7 +77,7 @@ pub fn Joint.seam(self) -> Seam {
 }
 
 pub fn Joint.wait(self) -> Wait {
-  claim result == wait_of(@setup.plan)
+  claim result == if @setup.plan is some(plan) { plan.wait } else { 0 }
 
   wait_of(@setup.plan)
 }

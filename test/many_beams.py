@@ -37,5 +37,6 @@ with open_tab(os.environ["SITE"]) as tab:
     assert json.loads(tab.run(f"localStorage.getItem('{KEY}')")) == records(left)
 
     tab.visit("/due", ".row-link")
+    tab.wait_until("document.querySelectorAll('.row-link').length >= 10")
     due = tab.run("[...document.querySelectorAll('.row-link')].map(it => it.textContent)")
-    assert due[:12] == [f"G-{id} J3" for id in range(1, 13)], due
+    assert due == [f"G-{id} J3" for id in left[:len(due)]], due  # Only the rows in sight are drawn.

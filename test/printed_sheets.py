@@ -11,7 +11,7 @@ from helpers.pdf_text import sheets
 
 A4, LETTER = (8.27, 11.69), (8.5, 11)
 WELD_TITLE = re.compile(r"(J\d+ )?(First weld|Repair \d+)(?= Accepted| Failed| Needs inspection)")
-WELD_LINE = re.compile(r"Welded on|^\d+ \d+ \d+\.\d \d+|covers this joint|inspection by")
+WELD_LINE = re.compile(r"Welded on|^\d+ \d+ \d+\.\d \d+|covers this joint|inspection by|Owes:")
 GIRDER_WELDS = [
     "J1 First weld", "J2 First weld", "J3 First weld", "J3 Repair 1", "J3 Repair 2",
     "J4 First weld", "J5 First weld", "J6 First weld",
@@ -34,6 +34,14 @@ def check(printed, mark, welds):
     assert titles == welds, titles
 
 
+def check_plans(printed, count):
+    """Each plan is on the same sheet as its joint's heading."""
+    for lines in printed:
+        parts = re.findall(r"from the left end|Inspection plan:", " ".join(lines))
+        assert parts == ["from the left end", "Inspection plan:"] * (len(parts) // 2), lines
+    assert str(printed).count("Inspection plan:") == count
+
+
 def long_beam(mark):
     """Its first weld's passes run over several sheets, and so do its second's inspections."""
     def joint(passes, inspections):
@@ -41,7 +49,8 @@ def long_beam(mark):
                 "position": "flat", "passes": [{"current": 250, "voltage": 28, "speed": 300}] * passes}
         inspection = {"inspector": "Mei Lin", "day": "2026-01-05", "method": "visual",
                       "verdict": "accepted", "note": ""}
-        return {"setup": {"detail": "stiffener", "distance": 0, "plates": {"first": 12, "second": 20}},
+        return {"setup": {"detail": "stiffener", "distance": 0, "plates": {"first": 12, "second": 20},
+                          "plan": {"methods": ["visual"], "wait": 1}},
                 "attempts": [{"stet_version": 2, "weld": weld, "inspections": [inspection] * inspections}]}
 
     return {"piece": {"mark": mark, "project": "", "section": "", "length": 6000},
@@ -67,7 +76,10 @@ def follow(tab, address, selector):
 with open_tab(os.environ["SITE"]) as tab:
     tab.visit("/beams/2/record", "#j6-0 .figure")
     for paper in [A4, LETTER, LETTER[::-1]] + [(8.27, height) for height in range(4, 15)]:
-        check(sheets(tab.pdf(*paper)), "G-204", GIRDER_WELDS)
+        printed = sheets(tab.pdf(*paper))
+        check(printed, "G-204", GIRDER_WELDS)
+        check_plans(printed, 7)
+        assert "Owes: Ultrasonic. First day that counts: Jan 6, 2027." in str(printed)
 
     # A beam's other screens can be printed too, and a screen that's about no beam names none.
     follow(tab, "/beams/2", "a[href='/beams/2/record']")
@@ -84,3 +96,5 @@ with open_tab(os.environ["SITE"]) as tab:
         printed = sheets(tab.pdf(*paper))
         check(printed, mark, ["J1 First weld", "J2 First weld", "J3 First weld"])
         assert (str(printed).count("250 28.0 300"), str(printed).count("inspection by")) == (152, 82)
+        assert str(printed).count("Too early to count") == 82
+        assert str(printed).count("Inspection plan: Visual, with a wait of 1 day.") == 3

@@ -84,3 +84,10 @@ test "damaged text can be discarded from storage that the first version filled" 
   tab.click("Discard for good")
   expect json.try_decode<Plant>(saved_records(tab)) == sample_plant()
 }
+
+test "saving what the second version saved leaves no copy of it to take up the room" {
+  tab = open_tab("/beams/2/joints/3")
+  tab.store(:unsent, "records", json.encode(sample_plant()))
+  tab.click("Correct the latest weld")
+  expect tab.stored_keys(:unsent) == ["drafts", "records"]
+}

@@ -1,4 +1,5 @@
 // The records, which are saved in the browser. Other files change them only by these functions.
+import json
 import locale
 import storage
 import time { Date }
@@ -85,7 +86,17 @@ fn save<R: Owned>(make_change: pure fn(edit Plant) -> R fails Refusal) -> R {
     fail Refusal.not_saved
   }
 
+  drop_needless_copy(earlier)
   answer
+}
+
+// A slot keeps a copy of any text whose fields a save leaves out. The second version's text loses
+// nothing by being shortened, and its copy could take up half of the storage for good.
+fn drop_needless_copy(earlier: Plant) {
+  copy_key = "{key}.replaced"
+  if Storage.get(:unsent, copy_key) is some(text) and text == json.encode(earlier) {
+    _ = Storage.set(:unsent, copy_key, none)
+  }
 }
 
 // Returns the beam's id.

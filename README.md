@@ -12,12 +12,14 @@ tried only in Chromium.
 
 Run `stet run`, and open the address that it prints.
 
-1. **Open a beam,** or start one and add its joints. In the sample G-204, J2 borrowed another
-   procedure's limits, J4's welder was between qualifications, and J3 is on its second repair.
+1. **Open a beam,** or start one and add its joints, each with its inspection plan. In the sample
+   G-204, J2 borrowed another procedure's limits, J4's welder was between qualifications, and J3 is
+   on its second repair.
 2. **Enter a joint's weld:** the procedure, position, welder and date, and then each pass. The
    gauges, the cross section and the checks follow as you type, and a half-filled weld is kept.
-3. **Inspect it.** A half-written inspection is kept too. A weld that fails its checks or its
-   inspection opens a repair, linked to it. An accepted weld has a button, "Inspect again".
+3. **Inspect it** by each method that it owes. "Inspections due" lists what's owed on all beams. A
+   half-written inspection is kept too. A weld that fails its checks or an inspection opens a
+   repair, linked to it. An accepted weld has a button, "Inspect again".
 4. **Sign and release** the beam once every joint is accepted, and print the full record. The beam's
    menu downloads a copy, which opens in another browser.
 
@@ -67,10 +69,10 @@ Run `stet run`, and open the address that it prints.
   corrected. The question says so if a weld that's been entered goes too. So does a release's, if it
   would end a half-written inspection.
 - **Any record can be deleted whole,** after a question, even once it's released, and however full
-  the storage is.
+  the storage is, unless it holds damaged text that there's no room to keep.
 - **A change is refused** if another tab has changed what it's about, or if it can't be saved.
-- **A drawing's labels** keep their size, and take more rows when they're crowded. A cover plate or a
-  lifting lug near an end is drawn just far enough in to stay on the beam.
+- **A drawing's labels** keep their size, and take more rows when they're crowded. A cover plate or
+  a lifting lug near an end is drawn just far enough in to stay on the beam.
 - **Every printed sheet** of a beam has its mark and "Sheet 4 of 6". Every weld names its joint, and
   does so again on each sheet that it runs on to.
 - **If the saved records are damaged,** each beam that's sound by itself still shows. The samples
@@ -85,6 +87,10 @@ Run `stet run`, and open the address that it prints.
 - After a record is deleted, an older copy can be opened in its place, without the later failures.
 - A weld that failed because of a mistyped plate that no procedure covers can never be mended, so
   its beam's record has to be entered again.
+- A method that's added by mistake to a joint with a result can't be taken off, and has to be done.
+  A plan's changes aren't dated or signed, and the record gives only the plan as it stands.
+- An earlier version of the page doesn't know of plans, and drops them all at its first save. So
+  reload any tab that was left open from before, and don't go back to that version.
 - A file from a time zone where it's already tomorrow may not open until it's tomorrow here too.
 - A browser has no lock on its storage, so of two saves within milliseconds, one may be lost.
 - Saved text with a repeated mark, a blank name or a date after today still loads.
@@ -104,7 +110,8 @@ These hold for every input, by claims in site/src/rules, checks.stet, records.st
 - The heat input that's worked out is within 0.01 of the exact value, and is inside the limits
   exactly when that is.
 - The checks of the procedure, the welder and the passes each pass or fail with their own part of
-  that rule, for a recorded weld and for a filled-in form. So all three pass exactly when it conforms.
+  that rule, for a recorded weld and for a filled-in form. So all three pass exactly when it
+  conforms.
 
 These take the tables of procedures and qualifications as given. The numbers in those, and the
 checks' wording, are only tested.
@@ -126,9 +133,13 @@ the same fields and passes. That the radio button sets that is only tested.
 
 - In an accepted joint, every pass that hasn't been cut out keeps to the same procedure, and was
   made by a welder who was qualified that day.
+- A weld that hasn't failed is accepted exactly when it has an acceptance and owes nothing. What it
+  owes, and which acceptances are too early, are just as the rules above say.
 - An accepted joint's latest weld passed an inspection of its own, and failed none. Each weld before
-  it failed, the dates are in order, and each repair was first inspected by the method of the latest
-  rejection before it. A beam is released only if every joint is so, by the release's date.
+  it failed, the dates are in order, and each method that rejected one has passed a later one, after
+  the wait. A beam is released only if every joint is so, by the release's date.
+- In a released beam, each joint's latest weld has itself passed every method in the plan, after the
+  wait.
 - Until the release, a rejection of an accepted weld that's dated in order is always taken, and the
   beam is then not ready to sign.
 - A change goes through exactly when the rules allow it. It's then kept as it was given, and the
@@ -136,7 +147,8 @@ the same fields and passes. That the radio button sets that is only tested.
 - A change to a joint or to a beam's details is refused if that's no longer as it was seen. So is a
   signature or a deletion, if anything on the beam has changed.
 - No change, short of deleting a whole record, removes or alters an inspection, a weld that has a
-  result or the plates that it was judged on, or changes a released beam.
+  result or the plates that it was judged on, or changes a released beam. Nor does one take a method
+  from the plan of a joint that has a result, or shorten its wait.
 - A beam can be signed exactly when it has joints, all were accepted by the signature's date, that
   date isn't after today, and it hasn't been signed.
 - No change or opened file brings in a date after today, or gives two beams the same mark.
@@ -147,10 +159,15 @@ These are about the rules' changes to the records in memory. They don't stop oth
 replacing the records whole. Saving them, and that a form passes on the right beam and joint as it
 first showed them, are only tested.
 
+**The inspections due** are the joints that need inspection and no others, each with the methods
+that it owes and its first day, and the earliest day is first. That none is listed twice, the order
+within a day, and "Waiting" are only tested.
+
 **The page,** assuming that it runs as Stet's experimental model of a page says
 
-- It deletes a record, releases a beam, removes a joint or records a weld that fails its checks only
-  after a yes. Which question was asked is only tested.
+- It deletes a record, releases a beam, removes a joint, records a weld that fails its checks or
+  changes the plan of a joint that has a result only after a yes. Which question was asked is only
+  tested.
 - It discards a damaged text only after a yes, and saves salvaged records over one only after a yes,
   or after it's told that a copy is kept. That the copy is, and that no other save touches the text,
   is only tested.
@@ -167,10 +184,11 @@ Files aren't signed, so one that's been edited into another history that keeps t
 ## What's only tested
 
 - That no procedure or qualification has been edited, removed or backdated since it was published.
-- That records, files and drafts from before a weld could be inspected again open with the same
-  results.
+- That records, files and drafts from earlier versions open with the same results, and no plans.
+- That the saved text reads back whole, and is no longer than an earlier version made it.
+  test/many_beams.py deletes one of 1,440 old beams in a real browser.
 - What the page shows: its figures, sentences, tables, gauges and drawings.
-- That the forms hand the rules what was entered.
+- That the forms hand the rules what was entered, and which plan and method they start on.
 - That the printout has every word of the record, with each failure, pass and joint. Those tests
   use print styles at an A4 sheet's width.
 - That each sheet has its mark and number, and that no line of a weld is on a sheet without its
@@ -200,7 +218,9 @@ The page uses Stet's look, data_table, dialog, menus, toasts, uploads and icons.
 
 - **data_table's grid,** since a pass is checked at each key, and a half-typed one has to be kept.
   The passes are a data table with fields in its cells.
-- **combobox,** since no list has more than seven choices.
+- **combobox** and its MultiSelect, since no list has more than seven choices. A plan's four methods
+  are checkboxes.
 - **tabs and tree_view,** since each joint has an address, and its repairs are a plain chain.
-- **zoomable,** since the drawing is a sketch, and each of its labels is also a row in the table.
+- **zoomable,** since the drawing is a sketch whose labels keep their size, and each is also a row
+  in the table.
 - **tooltips,** since every reason has to show on a touch screen and on paper.

@@ -201,3 +201,53 @@ A weld with only passes entered goes unmentioned
   change: and @rows.all(row => row.is_blank())
   to: and @rows.any(row => row.is_blank())
   caught by: parts/corrections.tests
+
+# These are in inspection plans, the saved text and the drawing.
+
+An acceptance on the wait's last day is too early
+  in: rules/attempt.stet
+  change: time.days_between(weld.day, @day) < wait
+  to: time.days_between(weld.day, @day) <= wait
+  caught by: proof
+
+A plan is fixed only by an inspection, and not by a failure
+  in: rules/joint.stet
+  change: @attempts.any(attempt => attempt.has_result(@seam()))
+  to: @attempts.any(attempt => not attempt.inspections.is_empty())
+  caught by: rules/joint_model.tests
+
+A plan is strengthened with no question
+  in: forms/plan_dialog.stet
+  change: if seen.has_result() {
+  to: if seen.status() == :accepted {
+  caught by: proof
+
+A new joint's wait isn't saved
+  in: forms/joint_dialog.stet
+  change: plan_of(@methods, @wait else return)
+  to: plan_of(@methods, min(0, @wait else return))
+  caught by: forms/joint_dialog.tests
+
+The printed record doesn't mark an early acceptance
+  in: screens/record_screen.stet
+  change: wait={joint.wait()}
+  to: wait={0}
+  caught by: inspection_plans.tests
+
+A weld is still waiting on its first day
+  in: screens/due_screen.stet
+  change: due.first_day > today
+  to: due.first_day >= today
+  caught by: screens/due_screen.tests
+
+The first version's records grow as they're saved
+  in: rules/saved_text.stet
+  change: attempt.inspections.size <= 1
+  to: attempt.inspections.size < 0
+  caught by: full_storage.tests
+
+The rows of labels overlap
+  in: drawings/beam_drawing.stet
+  change: const row_height = 44
+  to: const row_height = 30
+  caught by: drawings/beam_drawing.tests

@@ -208,7 +208,7 @@ An acceptance on the wait's last day is too early
   in: rules/attempt.stet
   change: time.days_between(weld.day, @day) < wait
   to: time.days_between(weld.day, @day) <= wait
-  caught by: proof
+  caught by: rules/joint_model.tests
 
 A plan is fixed only by an inspection, and not by a failure
   in: rules/joint.stet

@@ -8,6 +8,13 @@ It has no server, and keeps its records in the browser. The procedures and the w
 so it certifies no real steel. It's written in Stet, whose pages are experimental, and has been
 tried only in Chromium.
 
+## An open question
+
+Should a file ever be able to replace a result? The owner asked that an update give a record all
+that its file has, but a result is never erased, and a released record is locked. Where those clash,
+the file is refused. So if the office and the tablet both record results on one beam, neither's file
+updates the other, and one side's results have to be entered again on the other.
+
 ## Using it
 
 Run `stet run`, and open the address that it prints.
@@ -21,7 +28,7 @@ Run `stet run`, and open the address that it prints.
    half-written inspection is kept too. A weld that fails its checks or an inspection opens a
    repair, linked to it. An accepted weld has a button, "Inspect again".
 4. **Sign and release** the beam once every joint is accepted, and print the full record. The beam's
-   menu downloads a copy, which opens in another browser.
+   menu downloads a copy, which opens in another browser, or updates the beam there.
 
 ## The rules
 
@@ -70,9 +77,21 @@ Run `stet run`, and open the address that it prints.
   would end a half-written inspection.
 - **Any record can be deleted whole,** after a question, even once it's released, and however full
   the storage is, unless it holds damaged text that there's no room to keep.
+- **A file whose mark is already here updates that beam,** after a question, whole or not at all.
+  The record then has the file's details, joints and release, at its old address and place in the
+  list. Nothing is merged, so an edit or a weld with no result that's only here is lost. If the two
+  are the same, there's no question. A joint that's added later gets a number that neither has used.
+- **An update never loses a result.** A file is refused, with no question, if it lacks or alters an
+  inspection, a weld that has a result or that weld's joint, or has a weaker plan for such a joint.
+  So is one that differs from a released record, one that couldn't be opened as a new beam, and one
+  whose mark several beams here have.
+- **A half-entered weld or inspection outlasts an update** that leaves its joint as it was.
+  Otherwise it goes, and the question names its joint. The question also names a joint whose
+  half-written inspection the file's release would end. A yes is refused if another tab has since
+  changed the record, or begun an entry that would be lost unnamed.
 - **A change is refused** if another tab has changed what it's about, or if it can't be saved.
-- **A drawing's labels** keep their size, and take more rows when they're crowded. A cover plate or
-  a lifting lug near an end is drawn just far enough in to stay on the beam.
+- **A drawing's labels** keep their size, and take more rows when they're crowded. A cover plate, a
+  lifting lug or a shear tab near an end is drawn just far enough in to stay on the beam.
 - **Every printed sheet** of a beam has its mark and "Sheet 4 of 6". Every weld names its joint, and
   does so again on each sheet that it runs on to.
 - **If the saved records are damaged,** each beam that's sound by itself still shows. The samples

@@ -57,9 +57,9 @@ test "the labels of 60 joints don't overlap, and their text is at least 11 pixel
   expect_readable(tab, "dialog", 61)
 }
 
-test "a cover plate or a lifting lug at or near an end is drawn within the beam's length" {
+test "a cover plate, a lug or a shear tab at or near an end is drawn within the beam's length" {
   set_time_limit(120s)
-  detail = each(Detail.cover_plate, :lifting_lug)
+  detail = each(Detail.cover_plate, :lifting_lug, :shear_tab)
   tab = with_joints([(detail, 0), (detail, 8000), (detail, 100), (detail, 7900), (detail, 2000)])
   tab.visit("/beams/1")
   (web, parts) = (tab.bounding_box(css(".web")), tab.bounding_boxes(css(".part")))

@@ -37,19 +37,21 @@ pub fn callouts(beam: Beam) -> List<Callout> {
 fn along(beam: Beam) -> List<Callout> {
   unsorted = beam.joints.map((number, joint) => {
     to_scale = left_end + (right_end - left_end) * joint.setup.distance / beam.piece.length
-    margin = end_margin(joint.setup.detail)
-    x = to_scale.clamp(left_end + margin, right_end - margin)
+    (left, right) = end_margins(joint.setup.detail)
+    x = to_scale.clamp(left_end + left, right_end - right)
     Callout { number, detail: joint.setup.detail, status: joint.status(), x, label_x: x + 40 }
   })
 
   unsorted.sorted_by(callout => callout.x)
 }
 
-// A part that lies along a flange is drawn half its width from an end at least, to stay on it.
-table end_margin(detail: Detail) -> Int {
-  :cover_plate => 61
-  :lifting_lug => 25
-  else         => 0
+// A part that lies along the beam is drawn at least this far from its left and right ends, to stay
+// on it. A shear tab's plate is all to the right of its weld.
+table end_margins(detail: Detail) -> (Int, Int) {
+  :cover_plate => (61, 61)
+  :lifting_lug => (25, 25)
+  :shear_tab   => (3, 31)
+  else         => (0, 0)
 }
 
 // Neighbors go in different rows, so that each label stays near its joint.

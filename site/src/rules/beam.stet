@@ -4,6 +4,7 @@ import time { Date }
 import unicode
 import ./attempt { Attempt, Status }
 import ./joint { Joint, JointChange, Setup, allows_step, keeps_results, took_step }
+import ./plan { asks_as_much }
 import ./refusal { Refusal }
 import ./terms { Method }
 
@@ -36,6 +37,8 @@ pub type Beam {
   claim every method { old @release is none or identical(self, old self) }
   // No change to a beam loses a result from any of its joints.
   claim every method { keeps_history(old self, self) }
+  // A file may come from a browser where a weld was withdrawn, and its joint then removed.
+  claim every method except [update] { keeps_welded_joints(old self, self) }
 
 // A downloaded file is a Beam, and may be opened by a later version of the page.
 pub Beam is Json { is_saved = true }
@@ -47,9 +50,12 @@ fn was_accepted_by(joint: Joint, day: Date) -> Bool {
 
 pub spec fn keeps_history(was: Beam, now: Beam) -> Bool {
   every number, joint in was.joints {
-    joint.attempts.is_empty()
-      or (now.joints.get(number) is some(kept) and keeps_results(joint, kept))
+    not joint.has_result() or (now.joints.get(number) is some(kept) and keeps_results(joint, kept))
   }
+}
+
+pub spec fn keeps_welded_joints(was: Beam, now: Beam) -> Bool {
+  every number, joint in was.joints { joint.attempts.is_empty() or now.joints.has(number) }
 }
 
 // Nothing differs but this one joint, which may have come or gone.
@@ -227,6 +233,44 @@ pub fn Beam.sign(edit self, release: Release, today: Date) {
 
   if release.day < earliest { fail Refusal.too_early(earliest) }
   @release = release
+}
+
+// Two copies may differ in the number that their next joint would get, which nobody sees.
+pub fn Beam.reads_the_same(self, other: Beam) -> Bool {
+  @piece == other.piece and @joints == other.joints and @release == other.release
+}
+
+pub spec fn can_update(beam: Beam, file: Beam) -> Bool {
+  beam.release is none and keeps_history(beam, file)
+}
+
+// Fails as `update` would, and changes nothing.
+pub fn Beam.check_update(self, file: Beam) {
+  claim succeeds == can_update(self, file)
+
+  if @release is not none { fail Refusal.released }
+  for number, joint in @joints {
+    if not joint.has_result() { continue }
+    theirs = file.joints.get(number) else fail Refusal.loses_result(number)
+    if not joint.results_are_in(theirs) { fail Refusal.loses_result(number) }
+    if not asks_as_much(theirs.setup.plan, joint.setup.plan) { fail Refusal.weakens_plan(number) }
+  }
+}
+
+pub spec fn took_file(was: Beam, file: Beam, now: Beam) -> Bool {
+  now.piece == file.piece
+    and identical(now.joints, file.joints)
+    and now.release == file.release
+    and now.next_number >= was.next_number
+    and now.next_number >= file.next_number
+}
+
+pub fn Beam.update(edit self, file: Beam) {
+  claim succeeds == can_update(old self, file)
+  claim if succeeds { took_file(old self, file, self) } else { identical(self, old self) }
+
+  @check_update(file)
+  self = Beam { ..file, next_number: max(@next_number, file.next_number) }
 }
 
 // The harm that must never happen is that a beam leaves with a weld that nobody had passed by then,

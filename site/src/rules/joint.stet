@@ -146,6 +146,23 @@ pub fn Joint.has_result(self) -> Bool {
   @attempts.any(attempt => attempt.has_result(@seam()))
 }
 
+// Whether another copy of this joint has all of its results, on the same steel. Plans aside.
+pub fn Joint.results_are_in(self, other: Joint) -> Bool {
+  spec keeps_plan = not @has_result() or asks_as_much(other.setup.plan, @setup.plan)
+  claim (result and keeps_plan) == keeps_results(self, other)
+
+  for i, own in @attempts {
+    if not own.has_result(@seam()) { continue }
+    if Setup { ..other.setup, plan: @setup.plan } != @setup { return false }
+    theirs = other.attempts.get(i) else return false
+    count = own.inspections.size
+    if theirs.weld != own.weld or theirs.inspections.size < count { return false }
+    if theirs.inspections[..count] != own.inspections { return false }
+  }
+
+  true
+}
+
 pub fn Joint.can_withdraw(self) -> Bool {
   @attempts.last() is some(latest) and not latest.has_result(@seam())
 }

@@ -4,7 +4,7 @@ import time { Date }
 import unicode
 import ./beam {
   Beam, Piece, Release, added_joint, can_change_joint, can_describe, can_remove_joint, can_sign,
-  changed_joint, differs_only_at, keeps_history,
+  can_update, changed_joint, differs_only_at, keeps_history, keeps_welded_joints, took_file,
 }
 import ./joint { Joint, JointChange, Setup }
 import ./refusal { Refusal }
@@ -15,6 +15,9 @@ pub type Plant { pub readonly beams: Map<Int, Beam>, pub readonly next_id: Int }
   // Short of deleting a whole record, nothing loses a result.
   claim every method except [remove] {
     every id, beam in old @beams { @beams.get(id) is some(kept) and keeps_history(beam, kept) }
+  }
+  claim every method except [remove, update] {
+    every id, beam in old @beams { @beams.get(id) is some(kept) and keeps_welded_joints(beam, kept) }
   }
   // Nor does anything change a released beam's record.
   claim every method except [remove] {
@@ -123,6 +126,87 @@ pub fn Plant.add(edit self, beam: Beam, today: Date) -> Int {
   @beams[@next_id] = beam
   @next_id += 1
   @next_id - 1
+}
+
+// What there is to do with a file. The numbers are the ids of the beams that have its mark.
+pub type Opening = new_beam | up_to_date(id: Int) | update(id: Int)
+
+spec fn is_only_beam_of(plant: Plant, id: Int, mark: Str) -> Bool {
+  plant.beams.get(id) is some(beam) and has_mark(beam, mark) and is_free_for(plant.beams, mark, id)
+}
+
+spec fn is_up_to_date(plant: Plant, id: Int, file: Beam) -> Bool {
+  is_only_beam_of(plant, id, file.piece.mark)
+    and plant.beams[id].piece == file.piece
+    and plant.beams[id].joints == file.joints
+    and plant.beams[id].release == file.release
+}
+
+spec fn allows_update(plant: Plant, id: Int, file: Beam, today: Date) -> Bool {
+  is_only_beam_of(plant, id, file.piece.mark)
+    and file.is_well_formed()
+    and file.is_dated_by(today)
+    and can_update(plant.beams[id], file)
+}
+
+// Fails if the file's mark is here, but the file can't be used. So nobody is asked about that one.
+pub fn Plant.opening_of(self, file: Beam, today: Date) -> Opening {
+  spec is_new = every _, beam in @beams { not has_mark(beam, file.piece.mark) }
+  claim if succeeds {
+    match result {
+      :new_beam => is_new
+      :up_to_date(id) => is_up_to_date(self, id, file)
+      :update(id) => allows_update(self, id, file, today) and not is_up_to_date(self, id, file)
+    }
+  } else {
+    not is_new and every id, _ in @beams {
+      not is_up_to_date(self, id, file) and not allows_update(self, id, file, today)
+    }
+  }
+
+  key = unicode.name_key(file.piece.mark)
+  for id, beam in @beams {
+    if unicode.name_key(beam.piece.mark) != key { continue }
+    @check_mark(id, file.piece.mark)
+    if beam.reads_the_same(file) { return :up_to_date(id) }
+    check_file(file, today)
+    beam.check_update(file)
+    return :update(id)
+  }
+
+  :new_beam
+}
+
+// Only saved text that was edited by hand repeats a mark. There's no telling which beam is meant.
+fn Plant.check_mark(self, id: Int, mark: Str) {
+  if @is_taken(mark, id) { fail Refusal.mark_repeated }
+}
+
+fn check_file(file: Beam, today: Date) {
+  if not file.is_well_formed() { fail Refusal.malformed }
+  if not file.is_dated_by(today) { fail Refusal.in_the_future }
+}
+
+pub fn Plant.update(edit self, id: Int, seen: Beam, file: Beam, today: Date) {
+  claim succeeds == ((old @beams).get(id) == seen and allows_update(old self, id, file, today))
+  claim if succeeds { took_file(seen, file, @beams[id]) } else { identical(self, old self) }
+  claim leaves_other_beams(old self, self, id)
+
+  // The list of beams is in this order.
+  claim @beams.keys() == old @beams.keys()
+
+  // Even among records that already repeat some other mark.
+  claim if succeeds { is_free_for(@beams, @beams[id].piece.mark, id) }
+
+  if not @beams.has(id) { fail Refusal.no_such_beam }
+  if @beams[id] != seen { fail Refusal.out_of_date }
+  if unicode.name_key(seen.piece.mark) != unicode.name_key(file.piece.mark) {
+    fail Refusal.out_of_date
+  }
+
+  @check_mark(id, file.piece.mark)
+  check_file(file, today)
+  @beams[id].update(file)
 }
 
 pub fn Plant.remove(edit self, id: Int, seen: Beam) {

@@ -17,6 +17,9 @@ pub type Refusal =
   | released
   | no_such_beam
   | mark_taken
+  | mark_repeated
+  | loses_result(joint: Int)
+  | weakens_plan(joint: Int)
   | malformed
   | out_of_date
   | not_saved

@@ -18,6 +18,9 @@ import ./screens/welders_screen
 // Deleting a whole record is the one way to lose a result, so the page always asks first.
 claim before Plant.remove(_, _, _) { dialog.confirm returned true }
 
+// It asks before it updates a beam from a file, too.
+claim before Plant.update(_, _, _, _, _) { dialog.confirm returned true }
+
 // It also asks before it releases a beam, removes a joint, records a weld that fails its checks, or
 // changes the plan of a joint that has a result.
 claim before Plant.change(_, _, change, _) {
@@ -61,6 +64,8 @@ claim before records.write_over(text) {
 
 // The rules judge each date against today's. Only the samples are added as of a fixed day.
 claim before Plant.change(_, _, _, day) { records.today returned day }
+
+claim before Plant.update(_, _, _, _, day) { records.today returned day }
 
 claim before Plant.add(_, beam, day) {
   records.today returned day

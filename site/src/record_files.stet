@@ -1,6 +1,7 @@
 // A record as a file, to keep or to carry to another browser.
 import json
 import router
+import widgets/dialog
 import widgets/toasts
 import ./records
 import ./rules/beam { Beam }
@@ -11,8 +12,20 @@ pub fn download(beam: Beam) {
   Files.download(Files.from_bytes(name, "application/json", json.encode(beam)))
 }
 
+var chosen = List<File>()
+
+pub fn open(file: File) { @chosen.push(file) }
+
+// A file goes by way of a task, since Stet declines a handler's question on a page that hasn't had
+// a click or a key yet, and a tool can choose a file without either.
+task read_chosen {
+  run while not @chosen.is_empty()
+
+  for file in replace(edit @chosen, []) { read_in(file) }
+}
+
 // Reading a Beam tests the claims on its type, so a history that breaks a rule isn't opened.
-pub action open(file: File) {
+action read_in(file: File) {
   queue if running
 
   text = await Files.read_text(file)
@@ -21,9 +34,35 @@ pub action open(file: File) {
     kind: :error,
   )
 
-  id = records.add_beam(beam) catch refusal {
-    return toasts.show("{beam.piece.mark} wasn't opened. {refusal_text(refusal)}", kind: :error)
+  await bring_in(beam) catch refusal {
+    toasts.show("{beam.piece.mark} wasn't opened. {refusal_text(refusal)}", kind: :error)
+  }
+}
+
+fn bring_in(file: Beam) {
+  match records.opening_of(file) {
+    :new_beam => router.push("/beams/{records.add_beam(file)}")
+    :up_to_date(id) => {
+      router.push("/beams/{id}")
+      toasts.show("{file.piece.mark} is already up to date.")
+    }
+    :update(id) => await ask_to_update(id, copy records.beams[id], file)
+  }
+}
+
+fn ask_to_update(id: Int, seen: Beam, file: Beam) {
+  if not await dialog.confirm(
+    "Update {seen.piece.mark} from this file?",
+    detail: "The file's details, joints and welds replace the ones here. It has every result that's recorded here.",
+    accept: "Update",
+  ) {
+    return
+  }
+
+  records.update_beam(id, seen, file) catch refusal {
+    return toasts.show("{seen.piece.mark} wasn't updated. {refusal_text(refusal)}", kind: :error)
   }
 
   router.push("/beams/{id}")
+  toasts.show("{file.piece.mark} was updated from the file.", kind: :success)
 }

@@ -35,8 +35,11 @@ test "a file that the first version made opens with the same results" {
   expect tab.texts(css(".stats dd")) == ["3 of 7", "28", "4", "2"]
 }
 
-test "a file can't replace a record that's already here" {
-  expect opened(downloaded()).is_visible("B-117 wasn't opened. Another beam already has that mark.")
+test "a file can't replace a released record" {
+  tab = opened(downloaded().replace("market hall", "town hall"))
+  expect tab.is_visible(
+    "B-117 wasn't opened. This beam has been released, so its record is locked."
+  )
 }
 
 test "a released record that's been given an unqualified welder isn't opened" {

@@ -8,7 +8,7 @@ import ./damaged_texts
 import ./drafts
 import ./rules/beam { Beam }
 import ./rules/joint { Setup }
-import ./rules/plant { Change, Plant }
+import ./rules/plant { Change, Opening, Plant }
 import ./rules/refusal { Refusal }
 import ./rules/salvage { salvage }
 import ./rules/samples { sample_plant }
@@ -107,6 +107,18 @@ pub fn add_beam(beam: Beam) -> Int {
   // Ids and numbers start over if the records are damaged, so an old draft may have this one.
   drafts.forget_beam(id)
   id
+}
+
+// This reads the storage afresh, since a tab that was frozen may not have heard of a change yet.
+pub fn opening_of(file: Beam) -> Opening {
+  look_again()
+  day = today()
+  (@salvaged else @store.value).opening_of(file, day)
+}
+
+pub fn update_beam(id: Int, seen: Beam, file: Beam) {
+  day = today()
+  save(plant => plant.update(id, seen, file, day))
 }
 
 pub fn remove_beam(id: Int, seen: Beam) { save(plant => plant.remove(id, seen)) }

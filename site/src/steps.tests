@@ -142,7 +142,8 @@ pub fn ready_beam() -> BrowserTab {
 pub fn download(tab: BrowserTab) -> Text {
   tab.click("More")
   tab.click("Download a copy")
-  tab.downloads()[0].text()
+  files = tab.downloads()
+  files[files.size - 1].text()
 }
 
 pub fn open_file(tab: BrowserTab, text: Str) {

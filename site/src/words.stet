@@ -70,7 +70,8 @@ pub fn refusal_text(refusal: Refusal) -> Text {
     :no_such_beam => "This beam's record has been deleted."
     :mark_taken => "Another beam already has that mark."
     :mark_repeated => "Several beams here have that mark. Give each its own mark first."
-    :loses_result(number) => "The file lacks or alters a result that J{number} has here, and a result is never erased."
+    :loses_result(number) =>
+      "The file lacks or alters a result that J{number} has here, and a result is never erased."
     :weakens_plan(number) => "J{number} has a result here, so its plan can only gain methods or a longer wait. The file's plan asks for less."
     :malformed => "It lacks a mark or a name, or its joints are misnumbered."
     :out_of_date => "Another tab changed this record, so nothing was saved here. Open it again."

@@ -151,9 +151,9 @@ pub fn Joint.results_are_in(self, other: Joint) -> Bool {
   spec keeps_plan = not @has_result() or asks_as_much(other.setup.plan, @setup.plan)
   claim (result and keeps_plan) == keeps_results(self, other)
 
+  if @has_result() and Setup { ..other.setup, plan: @setup.plan } != @setup { return false }
   for i, own in @attempts {
     if not own.has_result(@seam()) { continue }
-    if Setup { ..other.setup, plan: @setup.plan } != @setup { return false }
     theirs = other.attempts.get(i) else return false
     count = own.inspections.size
     if theirs.weld != own.weld or theirs.inspections.size < count { return false }

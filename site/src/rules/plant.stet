@@ -17,7 +17,9 @@ pub type Plant { pub readonly beams: Map<Int, Beam>, pub readonly next_id: Int }
     every id, beam in old @beams { @beams.get(id) is some(kept) and keeps_history(beam, kept) }
   }
   claim every method except [remove, update] {
-    every id, beam in old @beams { @beams.get(id) is some(kept) and keeps_welded_joints(beam, kept) }
+    every id, beam in old @beams {
+      @beams.get(id) is some(kept) and keeps_welded_joints(beam, kept)
+    }
   }
   // Nor does anything change a released beam's record.
   claim every method except [remove] {

@@ -21,6 +21,9 @@ claim before Plant.remove(_, _, _) { dialog.confirm returned true }
 // It asks before it updates a beam from a file, too.
 claim before Plant.update(_, _, _, _, _) { dialog.confirm returned true }
 
+// The drafts that an update ends are dropped only once it has been saved.
+claim before drafts.forget_changed_joints(_, _, _) { records.save returned _ }
+
 // It also asks before it releases a beam, removes a joint, records a weld that fails its checks, or
 // changes the plan of a joint that has a result.
 claim before Plant.change(_, _, change, _) {

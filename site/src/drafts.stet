@@ -2,6 +2,7 @@
 // an inspector who's called away, or who looks up a procedure, loses nothing.
 import json { Json }
 import storage
+import ./rules/beam { Beam }
 import ./rules/entry { Entry }
 import ./rules/inspection_entry { InspectionEntry }
 import ./rules/joint { Joint }
@@ -60,6 +61,34 @@ pub fn forget_joint(id: Int, number: Int) {
 
 pub fn forget_beam(id: Int) {
   @store.change(it => it.forget_where(place => place.beam == id))
+}
+
+// A draft at any other place is left over from a step that's been recorded, and no form shows it.
+fn is_half_entered(id: Int, number: Int, joint: Joint) -> Bool {
+  if joint.status() is :uninspected | :accepted {
+    return find_inspection(Place.of_next_inspection(id, number, joint)) is not none
+  }
+
+  // A weld that's being corrected keeps the inspection that was begun for it.
+  next = Place { beam: id, joint: number, attempt: joint.attempts.size }
+  (find(next) is some(entry) and entry.is_begun_for(joint)) or find_inspection(next) is not none
+}
+
+// The joints whose half-entered weld or inspection an update from this file would end. A release
+// ends them all, since it locks the record.
+pub fn ended_by_update(id: Int, seen: Beam, file: Beam) -> List<Int> {
+  @store.read_again()
+  seen.joints.keys().filter(number => {
+    joint = seen.joints[number]
+    (file.joints.get(number) != joint or file.release is not none)
+      and is_half_entered(id, number, joint)
+  })
+}
+
+pub fn forget_changed_joints(id: Int, was: Beam, now: Beam) {
+  @store.change(it => it.forget_where(place => {
+    place.beam == id and was.joints.get(place.joint) != now.joints.get(place.joint)
+  }))
 }
 
 live last_inspector = storage.slot<Text>("inspector", "")

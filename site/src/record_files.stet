@@ -3,9 +3,11 @@ import json
 import router
 import widgets/dialog
 import widgets/toasts
+import ./drafts
 import ./records
 import ./rules/beam { Beam }
-import ./words { refusal_text }
+import ./rules/refusal { Refusal }
+import ./words { joints_text, refusal_text }
 
 pub fn download(beam: Beam) {
   name = "weld-record-{beam.piece.mark}.json"
@@ -51,15 +53,28 @@ fn bring_in(file: Beam) {
 }
 
 fn ask_to_update(id: Int, seen: Beam, file: Beam) {
+  named = drafts.ended_by_update(id, seen, file)
+  var detail = "The file's details, joints and welds replace the ones here. Every result is kept."
+  if not named.is_empty() {
+    detail.add(" What's half entered for {joints_text(named)} will be lost.")
+  }
+
   if not await dialog.confirm(
     "Update {seen.piece.mark} from this file?",
-    detail: "The file's details, joints and welds replace the ones here. It has every result that's recorded here.",
+    detail: detail,
     accept: "Update",
+    is_destructive: not named.is_empty(),
   ) {
     return
   }
 
-  records.update_beam(id, seen, file) catch refusal {
+  {
+    if not drafts.ended_by_update(id, seen, file).all(it => named.has(it)) {
+      fail Refusal.out_of_date
+    }
+
+    records.update_beam(id, seen, file)
+  } catch refusal {
     return toasts.show("{seen.piece.mark} wasn't updated. {refusal_text(refusal)}", kind: :error)
   }
 

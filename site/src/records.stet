@@ -119,6 +119,7 @@ pub fn opening_of(file: Beam) -> Opening {
 pub fn update_beam(id: Int, seen: Beam, file: Beam) {
   day = today()
   save(plant => plant.update(id, seen, file, day))
+  drafts.forget_changed_joints(id, seen, file)
 }
 
 pub fn remove_beam(id: Int, seen: Beam) { save(plant => plant.remove(id, seen)) }

@@ -24,11 +24,14 @@ pub fn positions_text(positions: [Position]) -> Text {
   positions.map(position => position.name).join(", ")
 }
 
-fn methods_text(methods: [Method]) -> Text {
-  labels = methods.map(method => method.label)
+fn list_text(labels: [Text]) -> Text {
   if labels.size <= 1 { return labels.join("") }
   "{labels[..labels.size - 1].join(", ")} and {labels[labels.size - 1]}"
 }
+
+fn methods_text(methods: [Method]) -> Text { list_text(methods.map(method => Text(method.label))) }
+
+pub fn joints_text(numbers: [Int]) -> Text { list_text(numbers.map(number => "J{number}")) }
 
 pub fn plan_text(plan: Plan?) -> Text {
   Plan { methods, wait } = plan else return "none"

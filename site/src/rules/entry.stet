@@ -111,6 +111,12 @@ pub fn Entry.is_blank(self) -> Bool {
   Entry { ..self, rows: [] } == Entry { rows: [] } and @rows.all(row => row.is_blank())
 }
 
+// Whether it holds anything that the joint's form doesn't start with.
+pub fn Entry.is_begun_for(self, joint: Joint) -> Bool {
+  Entry { ..self, rows: [] } != Entry { ..Entry.next_for(joint), rows: [] }
+    or @rows.any(row => not row.is_blank())
+}
+
 // A pass for each row, which is none if it can't be read. Blank rows at the end don't count.
 pub fn Entry.passes(self) -> List<Pass?> {
   claim result.size <= @rows.size and (result.is_empty() or not @rows[result.size - 1].is_blank())

@@ -50,7 +50,11 @@ fn was_accepted_by(joint: Joint, day: Date) -> Bool {
 
 pub spec fn keeps_history(was: Beam, now: Beam) -> Bool {
   every number, joint in was.joints {
-    not joint.has_result() or (now.joints.get(number) is some(kept) and keeps_results(joint, kept))
+    if now.joints.get(number) is some(kept) {
+      keeps_results(joint, kept)
+    } else {
+      not joint.has_result()
+    }
   }
 }
 
@@ -299,4 +303,18 @@ pub proof fn released_welds_met_their_plans(beam: Beam, number: Int, method: Met
         and time.days_between(latest.weld.day, own.day) >= plan.wait
     }
   }
+}
+
+// Nor may a file make a failed joint good. The failed weld stays, so only a new one can do that.
+pub proof fn updates_clear_no_failure(beam: Beam, file: Beam, number: Int) {
+  require can_update(beam, file) and beam.joints.has(number) and file.joints.has(number)
+  require beam.joints[number].status() == :failed and file.joints[number].status() != :failed
+
+  spec was = beam.joints[number]
+  spec now = file.joints[number]
+  claim now.attempts.size > was.attempts.size
+
+  spec latest = was.attempts.size - 1
+  prove was.attempts[latest].has_result(was.seam())
+  prove now.attempts[latest] == was.attempts[latest] and now.seam() == was.seam()
 }

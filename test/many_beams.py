@@ -1,5 +1,5 @@
 #!/usr/bin/env python3
-"""Fills a real browser's storage with the first version's records, and deletes one of them."""
+"""Fills a real browser's storage with the first version's records, deletes one and updates one."""
 import json
 import os
 import pathlib
@@ -40,3 +40,14 @@ with open_tab(os.environ["SITE"]) as tab:
     tab.wait_until("document.querySelectorAll('.row-link').length >= 10")
     due = tab.run("[...document.querySelectorAll('.row-link')].map(it => it.textContent)")
     assert due == [f"G-{id} J3" for id in left[:len(due)]], due  # Only the rows in sight are drawn.
+
+    expected = records(left)
+    beam = expected["beams"][1000][1]
+    beam["piece"]["project"] = "North bridge"
+    tab.visit("/", "article h2")
+    for answer in ["Cancel", "Update"]:  # The same file can be chosen twice.
+        tab.choose_file(json.dumps(beam))
+        tab.click(answer)
+        tab.wait_until("!document.querySelector('dialog[open]')")
+    tab.wait_until("location.pathname == '/beams/1002'")
+    assert json.loads(tab.run(f"localStorage.getItem('{KEY}')")) == expected

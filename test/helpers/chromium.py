@@ -75,6 +75,15 @@ class Tab:
             self.call("Input.dispatchMouseEvent", type=kind, button="left", clickCount=1,
                       x=box["x"] + box["width"] / 2, y=box["y"] + box["height"] / 2)
 
+    def choose_file(self, text):
+        """Gives the page's file field a file with this text, and waits for a question about it."""
+        field = self.call("Runtime.evaluate", expression="document.querySelector('[type=file]')")
+        with tempfile.NamedTemporaryFile("w", suffix=".json", encoding="utf-8") as file:
+            file.write(text)
+            file.flush()
+            self.call("DOM.setFileInputFiles", files=[file.name], objectId=field["result"]["objectId"])
+            self.wait_for("dialog[open]")
+
     def visit(self, address, selector):
         self.call("Page.navigate", url=self.origin + address)
         self.wait_for(selector)

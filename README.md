@@ -104,6 +104,9 @@ Run `stet run`, and open the address that it prints.
 ## Limits
 
 - After a record is deleted, an older copy can be opened in its place, without the later failures.
+- A file doesn't say when it was made. So an older one with the same results is offered as an update
+  too, and a yes takes back later edits, joints and uninspected welds.
+- A beam whose mark was changed in only one browser opens in the other as a new beam.
 - A weld that failed because of a mistyped plate that no procedure covers can never be mended, so
   its beam's record has to be entered again.
 - A method that's added by mistake to a joint with a result can't be taken off, and has to be done.
@@ -171,8 +174,15 @@ the same fields and passes. That the radio button sets that is only tested.
 - A beam can be signed exactly when it has joints, all were accepted by the signature's date, that
   date isn't after today, and it hasn't been signed.
 - No change or opened file brings in a date after today, or gives two beams the same mark.
-- A beam is started or opened only if it passes the check of its mark, names and joint numbers. What
-  that check looks for is only tested.
+- A beam is started, opened or updated only if it passes the check of its mark, names and joint
+  numbers. What that check looks for is only tested.
+- An update goes through exactly when the record is as it was seen, isn't released and is the only
+  one with the file's mark, and the file passes that check, has no date after today and keeps every
+  result, with a plan that's no weaker. The record then has the file's details, joints and release,
+  in the same place, and no other beam changes. One that's refused changes nothing. No update makes a
+  failed joint good without a new weld.
+- A file is offered as an update exactly when that would go through and the two differ. It's called
+  up to date exactly when the only beam with its mark has the same details, joints and release.
 
 These are about the rules' changes to the records in memory. They don't stop other code from
 replacing the records whole. Saving them, and that a form passes on the right beam and joint as it
@@ -186,6 +196,9 @@ within a day, and "Waiting" are only tested.
 
 - It deletes a record, releases a beam, removes a joint, records a weld that fails its checks or
   changes the plan of a joint that has a result only after a yes. Which question was asked is only
+  tested.
+- It updates a beam from a file only after a yes, and drops the changed joints' drafts only after
+  it's told that the records were saved. Which drafts go, and which the question names, is only
   tested.
 - It discards a damaged text only after a yes, and saves salvaged records over one only after a yes,
   or after it's told that a copy is kept. That the copy is, and that no other save touches the text,
@@ -205,8 +218,10 @@ Files aren't signed, so one that's been edited into another history that keeps t
 - That no procedure or qualification has been edited, removed or backdated since it was published.
 - That records, files and drafts from earlier versions open with the same results, and no plans.
 - That the saved text reads back whole, and is no longer than an earlier version made it.
-  test/many_beams.py deletes one of 1,440 old beams in a real browser.
+  test/many_beams.py deletes one of 1,440 old beams in a real browser, and updates another.
 - What the page shows: its figures, sentences, tables, gauges and drawings.
+- That whatever is done to a beam in one browser alone comes back whole as an update, and which
+  reason is given for a file that's refused.
 - That the forms hand the rules what was entered, and which plan and method they start on.
 - That the printout has every word of the record, with each failure, pass and joint. Those tests
   use print styles at an A4 sheet's width.

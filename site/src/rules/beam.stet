@@ -314,6 +314,7 @@ pub proof fn updates_clear_no_failure(beam: Beam, file: Beam, number: Int) {
   spec now = file.joints[number]
   claim now.attempts.size > was.attempts.size
 
+  // The failed weld is a result, so the file has it unchanged, and on the same steel.
   spec latest = was.attempts.size - 1
   prove was.attempts[latest].has_result(was.seam())
   prove now.attempts[latest] == was.attempts[latest] and now.seam() == was.seam()

@@ -251,3 +251,35 @@ The rows of labels overlap
   change: const row_height = 44
   to: const row_height = 30
   caught by: drawings/beam_drawing.tests
+
+# These are in updating a beam from its file.
+
+A beam is updated after a no
+  in: record_files.stet
+  change: if not await dialog.confirm(
+  to: if await dialog.confirm(
+  caught by: proof
+
+An update may rewrite an inspection
+  in: rules/joint.stet
+  change: theirs.inspections[..count] != own.inspections
+  to: theirs.inspections[..count].size != own.inspections.size
+  caught by: rules/updates.tests
+
+An update's question gives the file's mark
+  in: record_files.stet
+  change: "Update {seen.piece.mark} from
+  to: "Update {file.piece.mark} from
+  caught by: updating_beams.tests
+
+An update drops another beam's drafts
+  in: drafts.stet
+  change: place.beam == id and was.joints
+  to: place.beam >= id and was.joints
+  caught by: updating_beams.tests
+
+A shear tab sticks out at the far end
+  in: drawings/callouts.stet
+  change: (3, 31)
+  to: (3, 15)
+  caught by: drawings/beam_drawing.tests

@@ -124,6 +124,8 @@ Run `stet run`, and open the address that it prints.
 ## What's proved
 
 These hold for every input, by claims in site/src/rules, checks.stet, records.stet and app.stet.
+A *result* is an inspection, or a weld's failure of its checks. A conforming weld that nobody has
+inspected has none yet.
 
 **The verdict**
 
@@ -131,12 +133,11 @@ These hold for every input, by claims in site/src/rules, checks.stet, records.st
   qualifications covered the work on that day.
 - The heat input that's worked out is within 0.01 of the exact value, and is inside the limits
   exactly when that is.
-- The checks of the procedure, the welder and the passes each pass or fail with their own part of
-  that rule, for a recorded weld and for a filled-in form. So all three pass exactly when it
-  conforms.
+- The three checks, of the procedure, the welder and the passes, each give the right answer, for a
+  recorded weld and for a filled-in form. So all three pass exactly when the weld conforms.
 
-These take the tables of procedures and qualifications as given. The numbers in those, and the
-checks' wording, are only tested.
+These take as given the tables of procedures and qualifications, and which kinds of joint are
+fillets or grooves. Those, and the checks' wording, are only tested.
 
 **The weld form**
 
@@ -148,8 +149,9 @@ checks' wording, are only tested.
 These start from the form's values. That the fields on the screen set those, and that spaces and a
 decimal comma are read rightly, is only tested.
 
-**The inspection form** gives an acceptance exactly when its values hold an Accept for a weld with
-the same fields and passes. That the radio button sets that is only tested.
+**The inspection form** gives an acceptance exactly when Accept was chosen for the weld as it now
+reads, and not as it was before a correction. That the buttons set that choice, and that Reject
+gives a rejection with the chosen defect, is only tested.
 
 **The records**
 
@@ -162,8 +164,8 @@ the same fields and passes. That the radio button sets that is only tested.
   the wait. A beam is released only if every joint is so, by the release's date.
 - In a released beam, each joint's latest weld has itself passed every method in the plan, after the
   wait.
-- Until the release, a rejection of an accepted weld that's dated in order is always taken, and the
-  beam is then not ready to sign.
+- Until the release, an accepted weld can always be rejected, on any date from its latest inspection
+  to today. The beam is then not ready to sign.
 - A change goes through exactly when the rules allow it. It's then kept as it was given, and the
   other joints and beams stay as they were. One that's refused changes nothing.
 - A change to a joint or to a beam's details is refused if that's no longer as it was seen. So is a
@@ -176,17 +178,26 @@ the same fields and passes. That the radio button sets that is only tested.
 - No change or opened file brings in a date after today, or gives two beams the same mark.
 - A beam is started, opened or updated only if it passes the check of its mark, names and joint
   numbers. What that check looks for is only tested.
-- An update goes through exactly when the record is as it was seen, isn't released and is the only
-  one with the file's mark, and the file passes that check, has no date after today and keeps every
-  result, with a plan that's no weaker. The record then has the file's details, joints and release,
-  in the same place, and no other beam changes. One that's refused changes nothing. No update makes a
-  failed joint good without a new weld.
+
+**Updates from a file**
+
+- An update goes through exactly when all of these hold:
+  - The record hasn't changed since it was seen, isn't released, and is the only one with that mark.
+  - The file passes the check of its mark, names and joint numbers, and has no date after today.
+  - For each joint that has a result here, the file has those results, the same kind, place and
+    plates, and a plan that's no weaker.
+- The record then has the file's details, joints and release, at the same address and place in the
+  list. No other beam changes, and a refused update changes nothing.
+- No update makes a failed joint good without a new weld.
 - A file is offered as an update exactly when that would go through and the two differ. It's called
   up to date exactly when the only beam with its mark has the same details, joints and release.
 
-These are about the rules' changes to the records in memory. They don't stop other code from
-replacing the records whole. Saving them, and that a form passes on the right beam and joint as it
-first showed them, are only tested.
+An update may drop a weld that has no result. It may also drop a joint that has none, or weaken that
+joint's plan, even as it releases the beam.
+
+The proofs about records and updates cover changes in memory, and don't stop other code from
+replacing the records whole. Saving is only tested. So is that a form or a question passes on the
+right beam and joint, as they were when it opened.
 
 **The inspections due** are the joints that need inspection and no others, each with the methods
 that it owes and its first day, and the earliest day is first. That none is listed twice, the order
@@ -195,18 +206,19 @@ within a day, and "Waiting" are only tested.
 **The page,** assuming that it runs as Stet's experimental model of a page says
 
 - It deletes a record, releases a beam, removes a joint, records a weld that fails its checks or
-  changes the plan of a joint that has a result only after a yes. Which question was asked is only
-  tested.
-- It updates a beam from a file only after a yes, and drops the changed joints' drafts only after
-  it's told that the records were saved. Which drafts go, and which the question names, is only
-  tested.
-- It discards a damaged text only after a yes, and saves salvaged records over one only after a yes,
-  or after it's told that a copy is kept. That the copy is, and that no other save touches the text,
-  is only tested.
-- It takes a weld off the record to be corrected only after it's told that the weld's draft was
-  saved. That the draft was, and reads back as the same weld, is only tested.
+  changes the plan of a joint that has a result only after a yes. What a file brings isn't asked
+  about separately.
+- It updates a beam from a file only after a yes. It drops what's half entered for the changed
+  joints only once the update is saved. Which of those entries go is only tested.
+- It discards a damaged text only after a yes. It saves the sound beams over that text only after a
+  yes, or once a copy is kept. That no other save touches the text is only tested.
+- It takes a weld off the record to be corrected only once a copy is saved for the form. That the
+  copy reads back as the same weld is only tested.
 - It judges each new date against the clock's date in the inspector's own time zone, if the browser
   knows that. The device's clock is trusted.
+
+Here "saved" and "kept" mean that the page's saving code said so. That it's right is only tested, as
+is which question was asked, and what that names.
 
 ## What's checked as the page runs
 

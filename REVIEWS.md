@@ -52,3 +52,52 @@ README.md or a claim names each of these gaps, and each was seen. The worst is f
    in the office with no question. The old G-204 stays beside it.
 8. **Of two saves in the same millisecond, one is lost with no warning.** A script started a beam in
    each of two tabs at once, and one was lost in all 8 tries. A person is unlikely to manage that.
+
+## 2027-01-08, at f3ca83b
+
+**No bug found.** The built page was driven in Chromium, where the review above didn't look.
+
+Tried:
+
+- **Crashes:** the browser was killed after an inspection, a correction, a deletion, an update and a
+  save over damaged text, with drafts in two tabs, and with 1,400 beams. Only a kill within 0.1 s
+  of a save lost it, and that inspection was back in its form.
+- **Earlier versions:** records, drafts and files made in builds of 1869c22, 9d64321, eb23c8e and
+  4e9b8b4. An old tab left open, whose save was refused, and going back to an old build.
+- **The proved rules, as the browser runs them:** 1,000 random joints near the limits, against a
+  separate model. Every verdict, status, method owed and first day agreed, as did the order of 640
+  inspections due.
+- **Typing:** 120 passes by real keys, fast keys on a slowed processor or with the same form in a
+  second tab, half-typed dates, and odd characters in marks.
+- **Tabs:** Back and Forward between drafts and during a question, a frozen tab, and one that came
+  back from the browser's cache.
+- **Devices:** touch on a tablet and a phone, scrolling and sorting 120 joints, and five languages
+  and time zones.
+
+Not tried: any browser but Chromium, a real tablet's keyboard, and a power cut.
+
+### For the owner to decide
+
+Each of these was seen, and they add to the eight above. The worst is first.
+
+9. **A full reweld can be accepted without the method that once rejected its joint.** G-204's J3 has
+   no plan, and ultrasound rejected it on Dec 21. Accept its repair by ultrasound, then inspect it
+   again and reject it visually for a crack. Record a full reweld. It owes only Visual, and is
+   accepted on that, though all the metal that ultrasound passed has been cut out. README.md's rule
+   allows this. Should a full reweld owe such a method again?
+10. **"Correct the latest weld" takes the weld off the record at one click, and has no Cancel.**
+    Click it on G-204's J3, and leave. The repair is then only in its form, and J3 drops out of
+    "Inspections due". A download lacks it, with no warning. In the office, that file takes G-204
+    from 28 passes and 2 repairs to 26 and 1, after the question in gap 2.
+11. **With full storage, the page's first advice loses the weld that was just typed.** Type J7's
+    weld with no room left, and record it. The page says that it couldn't be saved, and "Reload the
+    page." After a reload the form is empty. Deleting an old record first, with no reload, keeps the
+    weld and lets it be recorded.
+12. **Going back to an early version can cost more than the plans that README.md names.** Start P-1,
+    and reject G-204's accepted J6. Serve 9d64321, start a beam there, and return to this version.
+    P-1 is gone, and G-204 is the sample again, with J6 accepted. The page warns, and offers the
+    sound records as damaged text, but can't open that. Going back to eb23c8e lost only a plan, which
+    made a joint that owed ultrasound accepted, with no warning.
+13. **Marks that look the same can be two beams.** "G-204" with a non-breaking hyphen or a zero-width
+    space, as pasted from a drawing, is started beside G-204.
+14. **A plate of "12.50" is refused,** though it's exactly 12.5.

@@ -34,6 +34,15 @@ pub fn add_stiffener(tab: BrowserTab, distance: Str = "2000") {
   tab.click("Save joint")
 }
 
+// Makes beam 3, which is P-1, with one stiffener of 14 + 12 mm whose plan is Visual.
+pub fn start_p1(tab: BrowserTab) {
+  start_beam(tab, "P-1")
+  tab.click("Add joint")
+  tab.type("First plate's thickness, in mm", "14")
+  tab.type("Second plate's thickness, in mm", "12")
+  tab.click("Save joint")
+}
+
 pub const wait_field = "Wait after welding, in days"
 
 // Fills in a flange splice of 25 + 30 mm, with the usual methods and a wait of 2 days.

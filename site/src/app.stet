@@ -5,6 +5,7 @@ import ./drafts { Place }
 import ./layout { Layout, Missing }
 import ./records
 import ./rules/entry { Entry }
+import ./rules/losses
 import ./rules/plant { Change, Plant }
 import ./rules/samples
 import ./screens/beam_screen
@@ -14,12 +15,17 @@ import ./screens/joint_screen
 import ./screens/procedures_screen
 import ./screens/record_screen
 import ./screens/welders_screen
+import ./words
 
 // Deleting a whole record is the one way to lose a result, so the page always asks first.
 claim before Plant.remove(_, _, _) { dialog.confirm returned true }
 
-// It asks before it updates a beam from a file, too.
-claim before Plant.update(_, _, _, _, _) { dialog.confirm returned true }
+// It asks before it updates a beam from a file, too, and that question names each loss.
+claim before Plant.update(_, _, seen, file, _) {
+  any words.update_text(named, _) returned text {
+    losses.losses_of(seen, file) returned named and dialog.confirm(detail: text) returned true
+  }
+}
 
 // The drafts that an update ends are dropped only once it has been saved.
 claim before drafts.forget_changed_joints(_, _, _) { records.save returned _ }

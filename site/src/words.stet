@@ -6,6 +6,7 @@ import ./rules/units { Limits, Plates, Tenths }
 import ./rules/weld { Extent, Seam }
 import ./rules/attempt { Attempt, Status }
 import ./rules/joint { Joint, Setup }
+import ./rules/losses { JointLoss, Loss }
 import ./rules/plan { Plan }
 import ./rules/refusal { Refusal }
 
@@ -119,4 +120,46 @@ pub fn acceptance_text(joint: Joint) -> Text {
   } else {
     "Not accepted: {unicode.lower(joint.status().label)}"
   }
+}
+
+// What the question before an update says, with a line for each loss. `half_entered` has the
+// numbers of the joints whose drafts would go.
+pub fn update_text(losses: [Loss], half_entered: [Int]) -> Text {
+  var text = "The file's details, joints and welds replace the ones here. Every result is kept."
+  if not half_entered.is_empty() {
+    text.add(" What's half entered for {joints_text(half_entered)} will be lost.")
+  }
+
+  for loss in losses { text.add("\n{loss_text(loss)}") }
+  text
+}
+
+fn loss_text(loss: Loss) -> Text {
+  match loss {
+    :release => "The beam would be released and locked."
+    :mark(from, to) => "The mark would change from {quoted(from)} to {quoted(to)}."
+    :project(from, to) => "The project would change from {quoted(from)} to {quoted(to)}."
+    :section(from, to) => "The section would change from {quoted(from)} to {quoted(to)}."
+    :length(from, to) =>
+      "The length would change from {from.with_commas()} mm to {to.with_commas()} mm."
+    :joint(number, lost) => joint_loss_text("J{number}", lost)
+  }
+}
+
+fn joint_loss_text(name: Str, loss: JointLoss) -> Text {
+  match loss {
+    :removed => "{name} would go."
+    :kind(from, to) => "{name}'s kind would change from {from.label} to {to.label}."
+    :place(from, to) => "{name}'s place would change from {from.with_commas()} mm to {to.with_commas()} mm from the left end."
+    :plates(from, to) =>
+      "{name}'s plates would change from {plates_text(from)} to {plates_text(to)}."
+    :weaker_plan(from, to) =>
+      "{name}'s plan would ask for less. Here: {plan_text(from)}. In the file: {plan_text(to)}."
+    :removed_weld(weld) => "{name}'s weld of {locale.date(weld.day)} would go."
+    :changed_weld(weld) => "{name}'s weld of {locale.date(weld.day)} would change."
+  }
+}
+
+fn quoted(text: Str) -> Text {
+  if text.is_empty() { "none" } else { "“{text}”" }
 }

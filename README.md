@@ -8,13 +8,6 @@ It has no server, and keeps its records in the browser. The procedures and the w
 so it certifies no real steel. It's written in Stet, whose pages are experimental, and has been
 tried only in Chromium.
 
-## An open question
-
-Should a file ever be able to replace a result? The owner asked that an update give a record all
-that its file has, but a result is never erased, and a released record is locked. Where those clash,
-the file is refused. So if the office and the tablet both record results on one beam, neither's file
-updates the other, and one side's results have to be entered again on the other.
-
 ## Using it
 
 Run `stet run`, and open the address that it prints.
@@ -81,6 +74,10 @@ Run `stet run`, and open the address that it prints.
   The record then has the file's details, joints and release, at its old address and place in the
   list. Nothing is merged, so an edit or a weld with no result that's only here is lost. If the two
   are the same, there's no question. A joint that's added later gets a number that neither has used.
+- **An update's question names each loss:** a release, each of the beam's details that would change,
+  and then, joint by joint, a joint that would go, a kind, place or plates that would change, a plan
+  that would ask for less, with both plans, and a recorded weld that would go or change. Work that
+  the file only adds isn't named. A long list scrolls, under a count of its changes.
 - **An update never loses a result.** A file is refused, with no question, if it lacks or alters an
   inspection, a weld that has a result or that weld's joint, or has a weaker plan for such a joint.
   So is one that differs from a released record, one that couldn't be opened as a new beam, and one
@@ -103,9 +100,11 @@ Run `stet run`, and open the address that it prints.
 
 ## Limits
 
+- If the office and the tablet both record results on one beam, neither's file updates the other, so
+  one side's results have to be entered again on the other.
 - After a record is deleted, an older copy can be opened in its place, without the later failures.
 - A file doesn't say when it was made. So an older one with the same results is offered as an update
-  too, and a yes takes back later edits, joints and uninspected welds.
+  too, and a yes takes back the later edits, joints and uninspected welds that its question names.
 - A beam whose mark was changed in only one browser opens in the other as a new beam.
 - A weld that failed because of a mistyped plate that no procedure covers can never be mended, so
   its beam's record has to be entered again.
@@ -191,9 +190,8 @@ gives a rejection with the chosen defect, is only tested.
 - No update makes a failed joint good without a new weld.
 - A file is offered as an update exactly when that would go through and the two differ. It's called
   up to date exactly when the only beam with its mark has the same details, joints and release.
-
-An update may drop a weld that has no result. It may also drop a joint that has none, or weaken that
-joint's plan, even as it releases the beam.
+- The list of an update's losses has each one that the rules above name, and nothing else. A joint
+  that isn't on it keeps its kind, place, plates and recorded welds, and a plan that's no weaker.
 
 The proofs about records and updates cover changes in memory, and don't stop other code from
 replacing the records whole. Saving is only tested. So is that a form or a question passes on the
@@ -208,8 +206,10 @@ within a day, and "Waiting" are only tested.
 - It deletes a record, releases a beam, removes a joint, records a weld that fails its checks or
   changes the plan of a joint that has a result only after a yes. What a file brings isn't asked
   about separately.
-- It updates a beam from a file only after a yes. It drops what's half entered for the changed
-  joints only once the update is saved. Which of those entries go is only tested.
+- It updates a beam from a file only after a yes to a question that was made from that update's
+  list of losses. Putting the list into sentences is only tested.
+- It drops what's half entered for an update's changed joints only once the update is saved. Which
+  of those entries go is only tested.
 - It discards a damaged text only after a yes. It saves the sound beams over that text only after a
   yes, or once a copy is kept. That no other save touches the text is only tested.
 - It takes a weld off the record to be corrected only once a copy is saved for the form. That the
@@ -217,8 +217,8 @@ within a day, and "Waiting" are only tested.
 - It judges each new date against the clock's date in the inspector's own time zone, if the browser
   knows that. The device's clock is trusted.
 
-Here "saved" and "kept" mean that the page's saving code said so. That it's right is only tested, as
-is which question was asked, and what that names.
+Here "saved" and "kept" mean that the page's saving code said so. That it's right is only tested.
+Apart from an update's, so is which question was asked, and what that names.
 
 ## What's checked as the page runs
 
@@ -269,4 +269,5 @@ The page uses Stet's look, data_table, dialog, menus, toasts, uploads and icons.
 - **tabs and tree_view,** since each joint has an address, and its repairs are a plain chain.
 - **zoomable,** since the drawing is a sketch whose labels keep their size, and each is also a row
   in the table.
+- **diff_view,** since an update's question is a sentence for each loss, and leaves out what's added.
 - **tooltips,** since every reason has to show on a touch screen and on paper.

@@ -44,6 +44,13 @@ h3 { font-size: 1.1rem }
   }
 }
 
+/* A question may have a line for each of many joints. Those scroll, so its buttons stay in sight. */
+dialog.confirm > p { overflow-wrap: anywhere; white-space: pre-line }
+@media screen {
+  dialog.confirm[open] { display: flex; flex-direction: column }
+  dialog.confirm > p { overflow-y: auto }
+}
+
 /* A form's fields, side by side where there's room. */
 .fields { display: grid; gap: 1rem; align-items: start; grid-template-columns: repeat(auto-fit, minmax(min(15rem, 100%), 1fr)) }
 

@@ -6,8 +6,9 @@ import widgets/toasts
 import ./drafts
 import ./records
 import ./rules/beam { Beam }
+import ./rules/losses { losses_of }
 import ./rules/refusal { Refusal }
-import ./words { joints_text, refusal_text }
+import ./words { refusal_text, update_text }
 
 pub fn download(beam: Beam) {
   name = "weld-record-{beam.piece.mark}.json"
@@ -54,16 +55,12 @@ fn bring_in(file: Beam) {
 
 fn ask_to_update(id: Int, seen: Beam, file: Beam) {
   named = drafts.ended_by_update(id, seen, file)
-  var detail = "The file's details, joints and welds replace the ones here. Every result is kept."
-  if not named.is_empty() {
-    detail.add(" What's half entered for {joints_text(named)} will be lost.")
-  }
-
+  losses = losses_of(seen, file)
   if not await dialog.confirm(
     "Update {seen.piece.mark} from this file?",
-    detail: detail,
+    detail: update_text(losses, named),
     accept: "Update",
-    is_destructive: not named.is_empty(),
+    is_destructive: not losses.is_empty() or not named.is_empty(),
   ) {
     return
   }

@@ -1,5 +1,10 @@
 // What the question before an update names.
+import json
 import test_tabs { BrowserTab, css, open_tab }
+import ./rules/beam { Beam, Piece }
+import ./rules/fixtures { stiffener }
+import ./rules/joint { Setup }
+import ./rules/plan { Plan }
 import ./steps {
   add_stiffener, download, edit_details, fill_weld, inspect, open_file, saved_records, start_p1,
   wait_field,
@@ -13,7 +18,8 @@ const opening = "The file's details, joints and welds replace the ones here. Eve
 fn expect_named(office: BrowserTab, tablet: BrowserTab, losses: [Text]) {
   office.click("Beams")
   open_file(office, download(tablet))
-  expect office.texts(css("dialog p")) == [([Text(opening)] + losses).join(" ")]
+  count = if losses.size > 1 { " Check all {losses.size} changes below." } else { "" }
+  expect office.texts(css("dialog p")) == [(["{opening}{count}"] + losses).join(" ")]
 }
 
 fn weld_j7(tab: BrowserTab) {
@@ -94,4 +100,31 @@ test "a file that only adds work names no loss" {
   tablet.click("Beam G-204")
   add_stiffener(tablet)
   expect_named(open_tab("/"), tablet, [])
+}
+
+fn sixty_joints(plan: Plan?) -> Text {
+  var beam = Beam(Piece { mark: "P-1", project: "", section: "", length: 6000 })
+  for i in 0..60 {
+    _ = beam.add_joint(Setup { ..stiffener, distance: 100 * i, plan })
+  }
+
+  json.encode(beam)
+}
+
+test "a question that names 60 joints keeps its title and buttons in sight, even on a phone" {
+  set_time_limit(240s)
+  (width, height) = each((1280, 720), (360, 640))
+  office = open_tab("/")
+  office.resize(width, height)
+  open_file(office, sixty_joints(Plan { methods: [:ultrasonic], wait: 0 }))
+  office.click("Beams")
+  open_file(office, sixty_joints(none))
+  for number in 1..=60 { expect office.has_text(css("dialog p"), "J{number}'s plan") }
+  expect not office.overflows_horizontally(css("dialog"))
+  for box in office.bounding_boxes(css("dialog :is(h2, p, button)")) {
+    expect box.y >= 0.0 and box.y + box.height <= F64(height)
+  }
+
+  office.click("Update")
+  expect office.is_visible("P-1 was updated from the file.")
 }

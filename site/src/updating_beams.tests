@@ -204,8 +204,9 @@ test "an update that can't be saved changes nothing, and keeps a half-entered we
 const usual_detail =
   "The file's details, joints and welds replace the ones here. Every result is kept."
 
-fn warns_of(tab: BrowserTab, joints: Str) -> Bool {
-  tab.is_visible("{usual_detail} What's half entered for {joints} will be lost.")
+fn warns_of(tab: BrowserTab, joints: Str, losses: Str = "") -> Bool {
+  detail = "{usual_detail} What's half entered for {joints} will be lost. {losses}"
+  tab.texts(css("dialog p")) == [Text(detail.trim())]
 }
 
 fn field(tab: BrowserTab, joint: Int, label: Str) -> Text {
@@ -294,7 +295,7 @@ test "a removed joint's weld is named, and a joint that the file brings starts e
   file.remove_joint(7)
   _ = file.add_joint(stiffener)
   open_file(office, json.encode(file))
-  expect warns_of(office, "J7")
+  expect warns_of(office, "J7", losses: "J7 would go.")
   office.click("Update")
   expect field(office, 8, "Pass 1 current") == ""
 }
@@ -307,7 +308,7 @@ test "the question names a half-written inspection that the file's release would
   office.click("Inspect again")
   office.click("Reject")
   bring_back(office, json.encode(sample_plant().beams[1]))
-  expect warns_of(office, "J3")
+  expect warns_of(office, "J3", losses: "The beam would be released and locked.")
 }
 
 test "a yes doesn't drop a weld that another tab began after the question" {

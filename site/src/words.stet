@@ -122,7 +122,7 @@ pub fn acceptance_text(joint: Joint) -> Text {
   }
 }
 
-// What the question before an update says, with a line for each loss. `half_entered` has the
+// What the question before an update says, with a paragraph for each loss. `half_entered` has the
 // numbers of the joints whose drafts would go.
 pub fn update_text(losses: [Loss], half_entered: [Int]) -> Text {
   var text = "The file's details, joints and welds replace the ones here. Every result is kept."
@@ -130,7 +130,12 @@ pub fn update_text(losses: [Loss], half_entered: [Int]) -> Text {
     text.add(" What's half entered for {joints_text(half_entered)} will be lost.")
   }
 
-  for loss in losses { text.add("\n{loss_text(loss)}") }
+  // A touch screen may give no other sign that the list runs on out of sight.
+  if losses.size > 1 {
+    text.add(" Check all {losses.size.with_commas()} changes below.")
+  }
+
+  for loss in losses { text.add("\n\n{loss_text(loss)}") }
   text
 }
 

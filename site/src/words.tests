@@ -15,8 +15,8 @@ test "each loss has a sentence that gives what's here, and then what's in the fi
   var file = Beam(Piece { mark: "p-1", project: "Pier", section: "", length: 6500 })
   plates = Plates { first: 12.0, second: 20.5 }
   _ = file.add_joint(Setup { detail: :lifting_lug, distance: 2500, plates })
-  expect update_text(losses_of(here, file), [2]).lines() == [
-    "The file's details, joints and welds replace the ones here. Every result is kept. What's half entered for J2 will be lost.",
+  expect update_text(losses_of(here, file), [2]).split_text("\n\n").list() == [
+    "The file's details, joints and welds replace the ones here. Every result is kept. What's half entered for J2 will be lost. Check all 11 changes below.",
     "The mark would change from “P-1” to “p-1”.",
     "The project would change from none to “Pier”.",
     "The section would change from “IPE 600” to none.",

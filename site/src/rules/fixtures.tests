@@ -18,6 +18,12 @@ const first_version: [u8] = embed "first_version.json"
 
 pub fn first_version_records() -> Text { first_version.utf8_lossy() }
 
+// P-1's file, as it was downloaded when an acceptance still counted once its weld was cut out. It
+// was released with a full reweld that had no magnetic particle inspection.
+const earlier_file: [u8] = embed "earlier_release.json"
+
+pub fn earlier_release() -> Text { earlier_file.utf8_lossy() }
+
 pub fn january(day: Int) -> Date { Date.of(2027, 1, day) else panic("January has no such day") }
 
 pub fn good_weld(day: Int = 4) -> Weld {

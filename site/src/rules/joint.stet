@@ -320,7 +320,8 @@ pub proof fn acceptance_is_of_the_latest_weld(joint: Joint) {
     and every own in latest.inspections { own.verdict == :accepted and own.day >= latest.weld.day }
 }
 
-// Nor while a method that rejected one of its welds has yet to pass a later one.
+// Nor while a method that rejected one of its welds has yet to pass a later one, whose metal is
+// still in the joint.
 pub proof fn rejections_are_answered(joint: Joint, rejected: Int, rejection: Inspection) {
   require joint.status() == :accepted and 0 <= rejected < joint.attempts.size
   require joint.attempts[rejected].inspections.has(rejection) and rejection.verdict != :accepted
@@ -328,6 +329,8 @@ pub proof fn rejections_are_answered(joint: Joint, rejected: Int, rejection: Ins
   claim any later in rejected + 1..joint.attempts.size {
     any own in joint.attempts[later].inspections {
       own.method == rejection.method and counts(own, joint.attempts[later].weld, joint.wait())
+    } and every since in later + 1..joint.attempts.size {
+      joint.attempts[since].weld.extent == :local
     }
   }
 }

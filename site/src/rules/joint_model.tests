@@ -13,6 +13,7 @@ type ShortWait = Int where 0 <= it <= 3
 
 type Event =
   | good(Gap)
+  | patch(Gap)
   | bad(Gap)
   | passes(Gap, Method)
   | cracks(Gap, Method)
@@ -21,11 +22,12 @@ type Event =
   | waits(ShortWait)
 
 // The model keeps no history. It has only what an inspector would carry in her head. That includes
-// each method's best acceptance, as the days from its weld, on this weld and since it last
-// rejected.
+// each method's best acceptance, as the days from its weld, on this weld, and on the metal that's
+// been added since it last rejected and is still there.
 data Model {
   is_welded: Bool = false,
   has_failed: Bool = false,
+  can_patch: Bool = false,
   has_result: Bool = false,
   failures: Int = 0,
   weld_day: Int = 4,
@@ -55,10 +57,15 @@ fn Model.status(self) -> Status {
 fn Model.after(self, event: Event) -> Model? {
   var next = copy self
   match event {
-    :good(gap) | :bad(gap) => {
+    :good(gap) | :patch(gap) | :bad(gap) => {
       if @is_welded and (not @has_failed or gap < 0) { return none }
+      if event is :patch(_) and not @can_patch { return none }
       day = @last_day + gap
       next = Model { ..self, is_welded: true, weld_day: day, last_day: day, on_this_weld: Map() }
+      next.can_patch = event is not :bad(_)
+      if event is not :patch(_) {
+        for method, _ in @since_rejection { next.since_rejection[method] = not_passed }
+      }
     }
     :passes(gap, method) | :cracks(gap, method) => {
       if not @is_welded or @has_failed or gap < 0 { return none }
@@ -84,7 +91,7 @@ fn Model.after(self, event: Event) -> Model? {
   }
 
   if next.planned.is_empty() and next.wait > 0 { return none }
-  if event is :good(_) { next.has_failed = false }
+  if event is :good(_) | :patch(_) { next.has_failed = false }
   if event is :bad(_) | :cracks(_, _) {
     next = Model { ..next, has_failed: true, has_result: true, failures: @failures + 1 }
   }
@@ -94,13 +101,14 @@ fn Model.after(self, event: Event) -> Model? {
 
 fn Event.step(self, model: Model) -> JointChange {
   day = match self {
-    :good(gap) | :bad(gap) | :passes(gap, _) | :cracks(gap, _) => model.last_day + gap
+    :good(gap) | :patch(gap) | :bad(gap) | :passes(gap, _) | :cracks(gap, _) => model.last_day + gap
     else => model.last_day
   }
 
   date = january(1).plus_days(day - 1) else panic("no history is that long")
   match self {
     :good(_) => :weld(Weld { ..good_weld(), day: date })
+    :patch(_) => :weld(Weld { ..good_weld(), day: date, extent: :local })
     :bad(_) => :weld(Weld { ..bad_weld(), day: date })
     :passes(_, method) => :inspect(Inspection { ..inspected(:accepted), day: date, method })
     :cracks(_, method) => :inspect(Inspection { ..inspected(:rejected(:crack)), day: date, method })
@@ -114,7 +122,7 @@ fn record(edit joint: Joint, event: Event, model: Model) {
   joint.take_step(event.step(model), known_date("2028-08-31"))
 }
 
-test "any run of plans, welds and inspections ends as a plain model says" (events: List<Event>) {
+fn expect_model_agrees(events: [Event]) {
   var joint = Joint(stiffener), model = Model {}
   for event in events {
     if model.after(event) is some(next) {
@@ -127,4 +135,20 @@ test "any run of plans, welds and inspections ends as a plain model says" (event
     expect joint.status() == model.status() and joint.failure_count() == model.failures
     if model.status() == :uninspected { expect joint.owed_methods() == model.owed() }
   }
+}
+
+test "any run of plans, welds and inspections ends as a plain model says" (events: List<Event>) {
+  expect_model_agrees(events)
+}
+
+// Events that are drawn one by one seldom add up to several repairs.
+test "so does any run of repairs" (repairs: List<(Method, Bool, List<Method>)>) {
+  var events: List<Event> = [:good(0)]
+  for (rejected_by, is_local, passed) in repairs {
+    events.push(:cracks(0, rejected_by))
+    events.push(if is_local { :patch(0) } else { :good(0) })
+    for method in passed { events.push(:passes(0, method)) }
+  }
+
+  expect_model_agrees(events)
 }

@@ -40,7 +40,12 @@ Run `stet run`, and open the address that it prints.
   weld.
 - **A weld owes each method in the plan,** until that has an acceptance of this weld that counts.
   Plan or no plan, it also owes each method that rejected an earlier weld, until that has an
-  acceptance that counts on some weld after the one it rejected. Methods may come in any order.
+  acceptance that counts on a later weld which hasn't been cut out. So a full reweld owes every
+  method that has ever rejected its joint, and a local repair cuts out no acceptance. Methods may
+  come in any order.
+- **An earlier release stands.** That's one signed by a version of the page in which a cut-out weld's
+  acceptance still answered a rejection. Its beam is held to that rule, and opens with every joint
+  accepted. Any other saved record or file follows the rule above.
 - **A weld is accepted** once it has an acceptance and owes nothing, unless it has failed. Until
   then it needs inspection, and its form starts on the first method owed.
 - **"Inspections due"** lists every joint that needs inspection, by the first day that counts, and
@@ -112,6 +117,8 @@ Run `stet run`, and open the address that it prints.
   A plan's changes aren't dated or signed, and the record gives only the plan as it stands.
 - An earlier version of the page doesn't know of plans, and drops them all at its first save. So
   reload any tab that was left open from before, and don't go back to that version.
+- A release is taken for an earlier one if it lacks `rules_version`. So is one that's signed in a tab
+  left open from before, or written into a file by hand.
 - A file from a time zone where it's already tomorrow may not open until it's tomorrow here too.
 - A browser has no lock on its storage, so of two saves within milliseconds, one may be lost.
 - Saved text with a repeated mark, a blank name or a date after today still loads.
@@ -159,10 +166,12 @@ gives a rejection with the chosen defect, is only tested.
 - A weld that hasn't failed is accepted exactly when it has an acceptance and owes nothing. What it
   owes, and which acceptances are too early, are just as the rules above say.
 - An accepted joint's latest weld passed an inspection of its own, and failed none. Each weld before
-  it failed, the dates are in order, and each method that rejected one has passed a later one, after
-  the wait. A beam is released only if every joint is so, by the release's date.
-- In a released beam, each joint's latest weld has itself passed every method in the plan, after the
-  wait.
+  it failed, the dates are in order, and each method that rejected one has passed a later one that
+  hasn't been cut out, after the wait. Earlier releases aside, a beam is released only if every
+  joint is so, by the release's date.
+- In any released beam, every joint counts as accepted. Its latest weld conforms, was rejected by
+  nobody, and has itself passed every method in the plan, after the wait. That an earlier release
+  answered each rejection by its own rule is only tested.
 - Until the release, an accepted weld can always be rejected, on any date from its latest inspection
   to today. The beam is then not ready to sign.
 - A change goes through exactly when the rules allow it. It's then kept as it was given, and the
@@ -210,6 +219,7 @@ within a day, and "Waiting" are only tested.
   list of losses. Putting the list into sentences is only tested.
 - It drops what's half entered for an update's changed joints only once the update is saved. Which
   of those entries go is only tested.
+- It never signs a release that would be taken for an earlier one.
 - It discards a damaged text only after a yes. It saves the sound beams over that text only after a
   yes, or once a copy is kept. That no other save touches the text is only tested.
 - It takes a weld off the record to be corrected only once a copy is saved for the form. That the
@@ -228,7 +238,8 @@ Files aren't signed, so one that's been edited into another history that keeps t
 ## What's only tested
 
 - That no procedure or qualification has been edited, removed or backdated since it was published.
-- That records, files and drafts from earlier versions open with the same results, and no plans.
+- That records, files and drafts from earlier versions open with the same results, and that every
+  screen shows an earlier release's joints as accepted.
 - That the saved text reads back whole, and is no longer than an earlier version made it.
   test/many_beams.py deletes one of 1,440 old beams in a real browser, and updates another.
 - What the page shows: its figures, sentences, tables, gauges and drawings.

@@ -48,6 +48,11 @@ spec fn needs_a_yes(change: Change) -> Bool {
   }
 }
 
+// No new signature passes for an earlier release, which is held to less.
+claim before Plant.change(_, _, change, _) {
+  if change is :sign(_, release) { not release.is_earlier() }
+}
+
 // A weld is taken off the record, to be corrected, only once it has been saved as a draft.
 claim before Plant.change(_, id, change, _) {
   if change is :joint(_, _, :withdraw) {

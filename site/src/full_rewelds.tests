@@ -92,12 +92,33 @@ test "a beam that was released before rewelds owed this stays released, wherever
   }
 }
 
+fn unsigned() -> Text {
+  earlier_release().replace(`"release":{"inspector":"Mei Lin","day":"2027-03-01"},`, "")
+}
+
 test "a saved reweld that wasn't released now owes the method, and can't be signed" {
   set_time_limit(120s)
-  signature = `"release":{"inspector":"Mei Lin","day":"2027-03-01"},`
-  tab = saved_earlier(earlier_release().replace(signature, ""))
+  tab = saved_earlier(unsigned())
   tab.visit("/beams/3/joints/1")
   expect owed(tab) == ["Owes: Magnetic particle. First day that counts: Feb 6, 2027."]
   tab.click("Beam P-1")
   expect not tab.is_visible("Sign and release") and not tab.is_visible(css(".alert"))
+}
+
+test "a file that's released today isn't opened with a reweld's acceptance edited out" {
+  set_time_limit(240s)
+  office = saved_earlier(unsigned())
+  office.visit("/beams/3/joints/1")
+  inspect(office, "Magnetic particle", "2027-02-08")
+  office.click("Beam P-1")
+  office.click("Sign and release")
+  office.click("Release")
+  office.visit("/beams/3")
+  file = download(office)
+
+  tablet = open_tab("/", browser: "tablet")
+  open_file(tablet, file.replace(`-08","method":"magnetic"`, `-08","method":"visual"`))
+  expect tablet.is_visible("That file isn't a weld record, or its history breaks the rules.")
+  open_file(tablet, file)
+  expect tablet.is_visible("Released Mar 1, 2027")
 }

@@ -113,12 +113,12 @@ pub fn setup_text(setup: Setup) -> Text {
   "{setup.detail.shape.label} weld · {plates_text(setup.plates)} · {distance} mm from the left end"
 }
 
-pub fn acceptance_text(joint: Joint) -> Text {
-  if joint.status() == :accepted and joint.attempts.last()?.inspections.last() is some(final) {
+pub fn acceptance_text(joint: Joint, status: Status) -> Text {
+  if status == :accepted and joint.attempts.last()?.inspections.last() is some(final) {
     weld = unicode.lower(attempt_title(joint.attempts.size - 1))
     "Final acceptance: {weld}, by {final.inspector} on {locale.date(final.day)}"
   } else {
-    "Not accepted: {unicode.lower(joint.status().label)}"
+    "Not accepted: {unicode.lower(status.label)}"
   }
 }
 

@@ -39,7 +39,13 @@ fn along(beam: Beam) -> List<Callout> {
     to_scale = left_end + (right_end - left_end) * joint.setup.distance / beam.piece.length
     (left, right) = end_margins(joint.setup.detail)
     x = to_scale.clamp(left_end + left, right_end - right)
-    Callout { number, detail: joint.setup.detail, status: joint.status(), x, label_x: x + 40 }
+    Callout {
+      number,
+      detail: joint.setup.detail,
+      status: beam.status_of(joint),
+      x,
+      label_x: x + 40,
+    }
   })
 
   unsorted.sorted_by(callout => callout.x)

@@ -26,7 +26,7 @@ pub view ReleaseForm(id: Int, beam: Beam) {
     if begun_inspections(id, seen) != begun { return records.warn(:out_of_date) }
 
     drafts.remember_inspector(name)
-    if records.apply_or_warn(id, :sign(seen, Release { inspector: name, day: records.today() })) {
+    if records.apply_or_warn(id, :sign(seen, Release(name, records.today()))) {
       router.push("/beams/{id}/record")
     }
   }

@@ -15,15 +15,13 @@ import ./pass_table { PassTable }
 
 // The frame of the attempt at `index`, which may not be recorded yet. A repair's frame links to the
 // failure that it answers.
-pub view AttemptCard(number: Int, joint: Joint, index: Int, children: view()) {
-  live status = joint.status_of(index)
-
-  <article class="attempt card stack" id="j{number}-{index}" data-status={@status} tabindex="-1">
+pub view AttemptCard(number: Int, joint: Joint, index: Int, status: Status, children: view()) {
+  <article class="attempt card stack" id="j{number}-{index}" data-status={status} tabindex="-1">
     <header>
       <div class="row">
         <span class="joint-name">"J{number}"</span>
         <h3>{attempt_title(index)}</h3>
-        <StatusBadge status={@status}><StatusIcon status={@status}/>{outcome(@status)}</StatusBadge>
+        <StatusBadge status={status}><StatusIcon status={status}/>{outcome(status)}</StatusBadge>
         if joint.attempts.get(index - 1) is some(failed) {
           <a class="cause end" href="#j{number}-{index - 1}">
             <Icon name={icons.corner_left_up}/>

@@ -36,10 +36,10 @@ pub view StatusIcon(status: Status) {
 }
 
 // A joint's attempts in a line, each with its own outcome.
-pub view Trail(joint: Joint) {
+pub view Trail(beam: Beam, joint: Joint) {
   <span class="trail">
     for index in 0..joint.attempts.size {
-      status = joint.status_of(index)
+      status = beam.status_of_weld(joint, index)
       if index > 0 { <Icon name={icons.chevron_right}/> }
       <StatusBadge status={status}>
         <StatusIcon status={status}/>

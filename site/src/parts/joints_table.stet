@@ -19,7 +19,7 @@ data JointRow {
 
 JointRow is fields.Fields
 
-fn joint_row(number: Int, joint: Joint) -> JointRow {
+fn joint_row(number: Int, joint: Joint, status: Status) -> JointRow {
   latest: read Attempt? = joint.attempts.last()
   JointRow {
     number,
@@ -28,7 +28,7 @@ fn joint_row(number: Int, joint: Joint) -> JointRow {
     plates: plates_text(joint.setup.plates),
     procedure: latest?.weld.procedure.code else "",
     welder: latest?.weld.welder.full_name else "",
-    status: joint.status(),
+    status,
   }
 }
 
@@ -41,7 +41,7 @@ pub view JointsTable(id: Int, beam: Beam) {
     column("history", "History", has_data: false),
     column("status", "Status", cell_class: "card-top"),
   ]
-  live rows = beam.joints.map(joint_row)
+  live rows = beam.joints.map((number, joint) => joint_row(number, joint, beam.status_of(joint)))
   live table = data_table.table(@rows, row => "{row.number}", @columns, is_paged: false)
 
   <data_table.Table
@@ -55,7 +55,9 @@ pub view JointsTable(id: Int, beam: Beam) {
         "name" => <a class="row-link" href="/beams/{id}/joints/{row.number}">
           <b>"J{row.number}"</b>" {row.detail}"
         </a>
-        "history" => if beam.joints.get(row.number) is some(joint) { <Trail joint={joint}/> }
+        "history" => if beam.joints.get(row.number) is some(joint) {
+          <Trail beam={beam} joint={joint}/>
+        }
         "status" => <StatusBadge status={row.status}>{row.status.label}</StatusBadge>
         else => "{@table.cell_text(row, field)}"
       }

@@ -4,7 +4,7 @@ import time { Date }
 import unicode
 import ./attempt { Attempt, Status }
 import ./joint { Joint, JointChange, Setup, allows_step, keeps_results, took_step }
-import ./plan { asks_as_much }
+import ./plan { asks_as_much, required_methods }
 import ./refusal { Refusal }
 import ./terms { Method }
 
@@ -18,7 +18,15 @@ pub fn Piece.summary(self) -> Text {
   parts.filter(part => not part.is_empty()).join(" · ")
 }
 
-pub data Release { inspector: Text, day: Date }
+// `rules_version` is none in an earlier release: one that was signed before a full reweld owed
+// every method that had rejected its joint.
+pub data Release { inspector: Text, day: Date, rules_version: Int? = none }
+
+pub fn Release.new(inspector: Text, day: Date) -> Release {
+  Release { inspector, day, rules_version: 2 }
+}
+
+pub fn Release.is_earlier(self) -> Bool { @rules_version is none }
 
 // Joints are kept by their numbers, and a number is never used twice. A new field here, or in a
 // Joint, an Attempt or a Plant, has to go in saved_text.stet too.
@@ -32,7 +40,9 @@ pub type Beam {
   claim every _, joint in @joints { joint.setup.distance <= @piece.length }
   // A beam leaves the plant only with every joint accepted, and its record is then locked.
   claim if @release is some(release) {
-    not @joints.is_empty() and every _, joint in @joints { was_accepted_by(joint, release.day) }
+    not @joints.is_empty() and every _, joint in @joints {
+      was_accepted_by(joint, release.day) or release.excuses(joint)
+    }
   }
   claim every method { old @release is none or identical(self, old self) }
   // No change to a beam loses a result from any of its joints.
@@ -42,6 +52,12 @@ pub type Beam {
 
 // A downloaded file is a Beam, and may be opened by a later version of the page.
 pub Beam is Json { is_saved = true }
+
+// A beam that has left the plant is judged by the rules that it was signed under.
+fn Release.excuses(self, joint: Joint) -> Bool {
+  latest = joint.attempts.last() else return false
+  @is_earlier() and joint.meets_earlier_rule() and latest.last_day() <= @day
+}
 
 fn was_accepted_by(joint: Joint, day: Date) -> Bool {
   latest = joint.attempts.last() else return false
@@ -75,12 +91,30 @@ pub fn Beam.new(piece: Piece) -> Beam {
   Beam { piece, joints: Map(), release: none, next_number: 1 }
 }
 
+// The status of one of this beam's joints. Nothing is owed any more after an earlier release.
+pub fn Beam.status_of(self, joint: Joint) -> Status {
+  claim result == joint.status() or (@release is some(release) and release.is_earlier())
+  claim if @release is not none and @joints.values().has(joint) { result == :accepted }
+
+  if @release is some(release) and release.excuses(joint) { :accepted } else { joint.status() }
+}
+
+// The status of the weld at `index`, which may not be recorded yet. Only a failure is repaired.
+pub fn Beam.status_of_weld(self, joint: Joint, index: Int) -> Status {
+  claim if joint.attempts.get(index) is some(it) {
+    (result == :failed) == it.has_failed(joint.seam())
+  }
+
+  if index >= joint.attempts.size { return :unwelded }
+  if index == joint.attempts.size - 1 { @status_of(joint) } else { :failed }
+}
+
 pub fn Beam.count(self, status: Status) -> Int {
-  @joints.count((_, joint) => joint.status() == status)
+  @joints.count((_, joint) => @status_of(joint) == status)
 }
 
 pub fn Beam.is_complete(self) -> Bool {
-  not @joints.is_empty() and @joints.all((_, joint) => joint.status() == :accepted)
+  not @joints.is_empty() and @joints.all((_, joint) => @status_of(joint) == :accepted)
 }
 
 pub fn Beam.is_dated_by(self, today: Date) -> Bool {
@@ -231,6 +265,7 @@ pub fn Beam.sign(edit self, release: Release, today: Date) {
   var earliest = release.day
   for _, joint in @joints {
     invariant if is_ready { earliest <= release.day }
+    invariant every number, done in @joints { _rest.has(number) or was_accepted_by(done, earliest) }
 
     if joint.attempts.last() is some(latest) { earliest = max(earliest, latest.last_day()) }
   }
@@ -302,6 +337,11 @@ pub proof fn released_welds_met_their_plans(beam: Beam, number: Int, method: Met
         and own.verdict == :accepted
         and time.days_between(latest.weld.day, own.day) >= plan.wait
     }
+  }
+
+  // This is so under the earlier rule too.
+  if required_methods(joint.setup.plan).has(method) {
+    prove joint.attempts[joint.attempts.size - 1].has_passed(method, joint.wait())
   }
 }
 

@@ -82,8 +82,14 @@ pub fn Joint.wait(self) -> Wait {
   wait_of(@setup.plan)
 }
 
+// A full reweld cuts out every weld before it, and a local repair cuts out none.
+spec fn is_cut_out(joint: Joint, index: Int) -> Bool {
+  any later in index + 1..joint.attempts.size { joint.attempts[later].weld.extent == :whole }
+}
+
 // The latest weld has to pass each method in the plan itself. And a look at the surface can't clear
-// a defect that ultrasound found, so a method that rejected a weld has to pass a later one.
+// a defect that ultrasound found, so a method that rejected a weld has to pass a later one, which
+// is still in the joint.
 spec fn is_owed(joint: Joint, method: Method) -> Bool {
   latest = joint.attempts.last() else return false
   is_planned = required_methods(joint.setup.plan).has(method)
@@ -91,7 +97,7 @@ spec fn is_owed(joint: Joint, method: Method) -> Bool {
     or any rejected in 0..joint.attempts.size {
       joint.attempts[rejected].was_rejected_by(method)
         and every later in rejected + 1..joint.attempts.size {
-          not joint.attempts[later].has_passed(method, joint.wait())
+          is_cut_out(joint, later) or not joint.attempts[later].has_passed(method, joint.wait())
         }
     }
 }
@@ -99,13 +105,21 @@ spec fn is_owed(joint: Joint, method: Method) -> Bool {
 fn Joint.owes(self, method: Method) -> Bool {
   claim result == is_owed(self, method)
 
-  latest = @attempts.last() else return false
+  oldest_in_place = @attempts.find_last_where(it => it.weld.extent == :whole) else return false
+  @owes_from(oldest_in_place, method)
+}
+
+// Whether the method is owed, if no weld before the one at `first` can answer a rejection.
+fn Joint.owes_from(self, first: Int, method: Method) -> Bool {
+  require 0 <= first < @attempts.size
+
+  latest = @attempts[@attempts.size - 1]
   if required_methods(@setup.plan).has(method) and not latest.has_passed(method, @wait()) {
     return true
   }
 
   rejected = @attempts.find_last_where(it => it.was_rejected_by(method)) else return false
-  not @attempts[rejected + 1..].any(it => it.has_passed(method, @wait()))
+  not @attempts[max(first, rejected + 1)..].any(it => it.has_passed(method, @wait()))
 }
 
 pub fn Joint.owed_methods(self) -> List<Method> {
@@ -114,6 +128,7 @@ pub fn Joint.owed_methods(self) -> List<Method> {
   Method.all.filter(method => @owes(method))
 }
 
+// A screen shows `Beam.status_of` instead, which knows of the beam's release.
 pub fn Joint.status(self) -> Status {
   claim (result == :unwelded) == @attempts.is_empty()
   claim if @attempts.last() is some(latest) { (result == :failed) == latest.has_failed(@seam()) }
@@ -132,12 +147,17 @@ pub fn Joint.status(self) -> Status {
   }
 }
 
-// The status of the weld at `index`, which may not be recorded yet. Only a failure is repaired.
-pub fn Joint.status_of(self, index: Int) -> Status {
-  claim if @attempts.get(index) is some(it) { (result == :failed) == it.has_failed(@seam()) }
+// Earlier versions of the page let an acceptance answer a rejection even once it was cut out.
+pub fn Joint.meets_earlier_rule(self) -> Bool {
+  claim if result {
+    @attempts.last() is some(latest)
+      and every method in required_methods(@setup.plan) { latest.has_passed(method, @wait()) }
+  }
 
-  if index >= @attempts.size { return :unwelded }
-  if index == @attempts.size - 1 { @status() } else { :failed }
+  latest = @attempts.last() else return false
+  not latest.has_failed(@seam())
+    and not latest.inspections.is_empty()
+    and not Method.all.any(method => @owes_from(0, method))
 }
 
 pub fn Joint.has_result(self) -> Bool {
@@ -329,9 +349,10 @@ pub proof fn rejections_are_answered(joint: Joint, rejected: Int, rejection: Ins
   claim any later in rejected + 1..joint.attempts.size {
     any own in joint.attempts[later].inspections {
       own.method == rejection.method and counts(own, joint.attempts[later].weld, joint.wait())
-    } and every since in later + 1..joint.attempts.size {
-      joint.attempts[since].weld.extent == :local
     }
+      and every since in later + 1..joint.attempts.size {
+        joint.attempts[since].weld.extent == :local
+      }
   }
 }
 

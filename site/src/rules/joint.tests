@@ -51,7 +51,10 @@ test "a repair owes each method that rejected a weld, until that has passed a la
   expect joint.owed_methods() == [Method.magnetic, :ultrasonic]
   joint.inspect(inspected(:accepted, day: 5), friday)
   joint.inspect(Inspection { ..inspected(:rejected(:slag), day: 5), method: :magnetic }, friday)
-  joint.add_weld(good_weld(day: 5), friday)
+  var rewelded = copy joint
+  rewelded.add_weld(good_weld(day: 5), friday)
+  expect rewelded.owed_methods() == [Method.magnetic, :ultrasonic]
+  joint.add_weld(Weld { ..good_weld(day: 5), extent: :local }, friday)
   expect joint.owed_methods() == [Method.magnetic]
   joint.inspect(Inspection { ..inspected(:accepted, day: 5), method: :magnetic }, friday)
   expect joint.status() == :accepted and joint.failure_count() == 4
@@ -116,7 +119,7 @@ test "a saved joint isn't read if its inspections are out of order" {
 
 // A repair's first inspection once had to use the method of the latest rejection, and any
 // acceptance then accepted the weld.
-test "a history that an earlier version allowed keeps its result" (
+test "a history that an earlier version allowed keeps its result for an earlier release" (
   results: List<(Method, Bool, Bool)>,
 ) {
   var joint = welded(good_weld()), rejected_by: Method? = none
@@ -124,7 +127,7 @@ test "a history that an earlier version allowed keeps its result" (
     method = rejected_by else chosen
     verdict = if is_accepted { attempt.Verdict.accepted } else { attempt.Verdict.rejected(:crack) }
     joint.inspect(Inspection { ..inspected(verdict), method }, friday)
-    expect joint.status() == if is_accepted { Status.accepted } else { Status.failed }
+    expect joint.meets_earlier_rule() == is_accepted and (joint.status() != :failed) == is_accepted
     rejected_by = if is_accepted { none } else { method }
     if is_accepted { continue }
     if is_botched { joint.add_weld(bad_weld(), friday) }

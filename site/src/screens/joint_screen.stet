@@ -10,12 +10,14 @@ import ../parts/corrections { Corrections }
 import ../parts/plan_line { PlanLine }
 import ../parts/sheet_mark { SheetMark }
 import ../records
+import ../rules/attempt { Status }
 import ../rules/beam { Beam }
 import ../rules/joint { Joint }
 import ../words { setup_text }
 
 view JointScreen(id: Int, number: Int) at "/beams/{id}/joints/{number}" in Layout {
   if records.beams.get(id) is some(beam) and beam.joints.get(number) is some(joint) {
+    status = beam.status_of(joint)
     <title>"{beam.piece.mark} J{number} · Steel Weld Record"</title>
     <JointLinks id={id} beam={beam} current={number}/>
     <header>
@@ -25,16 +27,16 @@ view JointScreen(id: Int, number: Int) at "/beams/{id}/joints/{number}" in Layou
       </hgroup>
       <div class="row standing">
         <Corrections id={id} beam={beam} number={number} joint={joint}/>
-        <OpenStepLink number={number} joint={joint}/>
-        <StatusBadge status={joint.status()}>{joint.status().label}</StatusBadge>
+        <OpenStepLink number={number} joint={joint} status={status}/>
+        <StatusBadge status={status}>{status.label}</StatusBadge>
       </div>
     </header>
     <div class="row">
       <PlanLine plan={joint.setup.plan}/>
       if beam.release is none { <EditPlan id={id} number={number} joint={joint}/> }
     </div>
-    <History id={id} number={number} joint={joint} is_released={beam.release is not none}/>
-    if joint.status() == :accepted and beam.release is none { <NextStep id={id} beam={beam}/> }
+    <History id={id} beam={beam} number={number} joint={joint}/>
+    if status == :accepted and beam.release is none { <NextStep id={id} beam={beam}/> }
     <SheetMark mark={beam.piece.mark}/>
   } else {
     <Missing what="joint"/>
@@ -42,14 +44,14 @@ view JointScreen(id: Int, number: Int) at "/beams/{id}/joints/{number}" in Layou
 }
 
 // The step that's waiting is at the foot of the history, which may be long.
-view OpenStepLink(number: Int, joint: Joint) {
+view OpenStepLink(number: Int, joint: Joint, status: Status) {
   live count = joint.attempts.size
 
-  if joint.status() == :failed {
+  if status == :failed {
     <a class="button" href="#j{number}-{@count}">
       <Icon name={icons.arrow_down}/>"Enter the repair"
     </a>
-  } else if joint.status() == :uninspected {
+  } else if status == :uninspected {
     <a class="button" href="#j{number}-{@count - 1}"><Icon name={icons.arrow_down}/>"Inspect"</a>
   }
 }
@@ -58,39 +60,41 @@ view JointLinks(id: Int, beam: Beam, current: Int) {
   <nav class="row" aria-label="Joints">
     <a class="back" href="/beams/{id}"><Icon name={icons.arrow_left}/>"Beam {beam.piece.mark}"</a>
     for number, joint in beam.joints key number {
+      status = beam.status_of(joint)
       <a
         class="pill"
         href="/beams/{id}/joints/{number}"
-        data-status={joint.status()}
-        aria-label="J{number}: {joint.status().label}"
+        data-status={status}
+        aria-label="J{number}: {status.label}"
         aria-current={if number == current { "page" }}
       >
-        <StatusIcon status={joint.status()}/>"J{number}"
+        <StatusIcon status={status}/>"J{number}"
       </a>
     }
   </nav>
 }
 
-view History(id: Int, number: Int, joint: Joint, is_released: Bool) {
+view History(id: Int, beam: Beam, number: Int, joint: Joint) {
   live next = joint.attempts.size
   live place = Place.of_next_inspection(id, number, joint)
 
   <div class="stack history">
     <h2 class="sr-only">"History"</h2>
     for index, attempt in joint.attempts key index {
-      <AttemptCard number={number} joint={joint} index={index}>
+      status = beam.status_of_weld(joint, index)
+      <AttemptCard number={number} joint={joint} index={index} status={status}>
         <RecordedAttempt
           attempt={attempt}
           seam={joint.seam()}
           wait={joint.wait()}
           is_repair={index > 0}
         />
-        match joint.status_of(index) {
+        match status {
           :uninspected => {
             <Owed joint={joint} latest={attempt}/>
             <InspectionForm key={@place.inspection} place={@place} joint={joint}/>
           }
-          :accepted if not is_released => <LaterInspection
+          :accepted if beam.release is none => <LaterInspection
             key={@place.inspection}
             place={@place}
             joint={joint}
@@ -99,8 +103,8 @@ view History(id: Int, number: Int, joint: Joint, is_released: Bool) {
         }
       </AttemptCard>
     }
-    if joint.status() is :unwelded | :failed {
-      <AttemptCard key={@next} number={number} joint={joint} index={@next}>
+    if beam.status_of(joint) is :unwelded | :failed {
+      <AttemptCard key={@next} number={number} joint={joint} index={@next} status={:unwelded}>
         <WeldForm place={Place { beam: id, joint: number, attempt: @next }} joint={joint}/>
       </AttemptCard>
     }

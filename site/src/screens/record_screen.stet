@@ -26,7 +26,9 @@ view RecordScreen(id: Int) at "/beams/{id}/record" in Layout {
     <BeamDrawing beam={beam}/>
     <Totals beam={beam}/>
     <JointsTable id={id} beam={beam}/>
-    for number, joint in beam.joints key number { <Trace number={number} joint={joint}/> }
+    for number, joint in beam.joints key number {
+      <Trace beam={beam} number={number} joint={joint}/>
+    }
     <p class="muted small-print">
       "Heat input is volts × amps × 60 ÷ speed ÷ 1000, in kJ/mm. The procedures and qualifications are made up, so this record certifies no real steel."
     </p>
@@ -63,25 +65,28 @@ view Totals(beam: Beam) {
   </dl>
 }
 
-view Trace(number: Int, joint: Joint) {
+view Trace(beam: Beam, number: Int, joint: Joint) {
+  live standing = beam.status_of(joint)
+
   <section class="trace">
     <header>
       <hgroup>
         <h2>"J{number} {joint.setup.detail.label}"</h2><p>{setup_text(joint.setup)}</p>
       </hgroup>
-      <p class="acceptance" data-status={joint.status()}>{acceptance_text(joint)}</p>
+      <p class="acceptance" data-status={@standing}>{acceptance_text(joint, @standing)}</p>
     </header>
     <PlanLine plan={joint.setup.plan}/>
     <div class="stack history">
       for index, attempt in joint.attempts key index {
-        <AttemptCard number={number} joint={joint} index={index}>
+        status = beam.status_of_weld(joint, index)
+        <AttemptCard number={number} joint={joint} index={index} status={status}>
           <RecordedAttempt
             attempt={attempt}
             seam={joint.seam()}
             wait={joint.wait()}
             is_repair={index > 0}
           />
-          if joint.status_of(index) == :uninspected { <Owed joint={joint} latest={attempt}/> }
+          if status == :uninspected { <Owed joint={joint} latest={attempt}/> }
         </AttemptCard>
       }
     </div>

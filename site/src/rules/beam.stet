@@ -216,12 +216,13 @@ pub spec fn changed_joint(was: Beam, number: Int, step: JointChange, now: Beam) 
     and took_step(joint, step, changed)
 }
 
-spec fn finds_late_defect(beam: Beam, number: Int, step: JointChange, today: Date) -> Bool {
+spec fn finds_defect(beam: Beam, number: Int, step: JointChange, today: Date) -> Bool {
   step is :inspect(inspection)
     and inspection.verdict is :rejected(_)
-    and inspection.day <= today
     and beam.joints.get(number) is some(joint)
-    and was_accepted_by(joint, inspection.day)
+    and joint.attempts.last() is some(latest)
+    and not latest.has_failed(joint.seam())
+    and latest.weld.day <= inspection.day <= today
 }
 
 pub fn Beam.change_joint(edit self, number: Int, change: JointChange, today: Date) {
@@ -232,8 +233,8 @@ pub fn Beam.change_joint(edit self, number: Int, change: JointChange, today: Dat
     identical(self, old self)
   }
 
-  // Until the beam leaves, a defect in an accepted joint can always be recorded, and then holds it.
-  claim if old @release is none and finds_late_defect(old self, number, change, today) {
+  // Until the beam leaves, a defect can always be recorded on its true date, and then holds it.
+  claim if old @release is none and finds_defect(old self, number, change, today) {
     succeeds and not @is_complete()
   }
 

@@ -7,8 +7,8 @@ import ./terms { Method }
 import ./units { known_date }
 import ./weld { Weld }
 
-// Each event comes this many days after the last one that was recorded. At -1, it's out of order.
-type Gap = Int where -1 <= it <= 2
+// Each event comes this many days after the latest date on record. Below 0, it's out of order.
+type Gap = Int where -2 <= it <= 2
 type ShortWait = Int where 0 <= it <= 3
 
 type Event =
@@ -68,11 +68,11 @@ fn Model.after(self, event: Event) -> Model? {
       }
     }
     :passes(gap, method) | :cracks(gap, method) => {
-      if not @is_welded or @has_failed or gap < 0 { return none }
-      next.last_day += gap
+      age = @last_day + gap - @weld_day
+      if not @is_welded or @has_failed or age < 0 { return none }
+      next.last_day += max(0, gap)
       next.has_result = true
-      age = next.last_day - @weld_day
-      next.on_this_weld[method] = age
+      next.on_this_weld[method] = max(age, @on_this_weld.get(method) else not_passed)
       if event is :cracks(_, _) {
         next.since_rejection[method] = not_passed
       } else if @since_rejection.get(method) is some(best) {

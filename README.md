@@ -62,12 +62,15 @@ Run `stet run`, and open the address that it prints.
   never edited.
 - **An accepted weld can be inspected again** until its beam is released, any number of times and by
   any method. A rejection fails it, counts as one failure and opens a repair. A failed weld takes no
-  further inspection. The final acceptance names the latest one.
+  further inspection. The final acceptance names the one with the latest date, or of several, the
+  last entered.
 - **Heat input** is volts × amps × 60 ÷ speed ÷ 1000, in kJ/mm, with no factor for the process's
   efficiency. A reading may sit on a limit, but is never rounded into one.
-- **Dates run in order,** from a weld through each inspection to a repair or the release, and a date
-  after today is refused. Today is the device's own. An inspection's date starts as the day that its
-  form was opened or its draft begun, and stays so overnight.
+- **An inspection may have any date from its weld's to today,** even if a later one was entered
+  first. Inspections show in the order entered, and each counts by its own date.
+- **A repair or a release** can't be dated before any weld or inspection that it follows.
+- **A date after today is refused.** Today is the device's own. An inspection's date starts as the
+  day that its form was opened or its draft begun, and stays so overnight.
 - **A beam is released** only if it has joints and all are accepted. Its record is then locked, with
   its plans. A file whose release breaks a plan is refused.
 - **A joint with no result can be removed,** after a question, even while its first weld is being
@@ -115,8 +118,9 @@ Run `stet run`, and open the address that it prints.
   its beam's record has to be entered again.
 - A method that's added by mistake to a joint with a result can't be taken off, and has to be done.
   A plan's changes aren't dated or signed, and the record gives only the plan as it stands.
-- An earlier version of the page doesn't know of plans, and drops them all at its first save. So
-  reload any tab that was left open from before, and don't go back to that version.
+- An earlier version of the page takes a beam with a late report for damaged, and one that doesn't
+  know of plans drops them all at its first save. So reload any tab that was left open from before,
+  and don't go back to such a version.
 - A release is taken for an earlier one if it lacks `rules_version`. So is one that's signed in a tab
   left open from before, or written into a file by hand.
 - A file from a time zone where it's already tomorrow may not open until it's tomorrow here too.
@@ -166,13 +170,14 @@ gives a rejection with the chosen defect, is only tested.
 - A weld that hasn't failed is accepted exactly when it has an acceptance and owes nothing. What it
   owes, and which acceptances are too early, are just as the rules above say.
 - An accepted joint's latest weld passed an inspection of its own, and failed none. Each weld before
-  it failed, the dates are in order, and each method that rejected one has passed a later one that
-  hasn't been cut out, after the wait. Earlier releases aside, a beam is released only if every
-  joint is so, by the release's date.
+  it failed, and each method that rejected one has passed a later one that hasn't been cut out,
+  after the wait. Earlier releases aside, a beam is released only if every joint is so.
+- No inspection is dated before its weld, and no repair or release before an inspection that it
+  follows. A weld's final inspection has its latest date, and of several, was entered last.
 - In any released beam, every joint counts as accepted. Its latest weld conforms, was rejected by
   nobody, and has itself passed every method in the plan, after the wait. That an earlier release
   answered each rejection by its own rule is only tested.
-- Until the release, an accepted weld can always be rejected, on any date from its latest inspection
+- Until the release, a weld that hasn't failed can always be rejected, on any date from its welding
   to today. The beam is then not ready to sign.
 - A change goes through exactly when the rules allow it. It's then kept as it was given, and the
   other joints and beams stay as they were. One that's refused changes nothing.

@@ -172,15 +172,15 @@ A change that wasn't saved is shown as made
 
 # These are in later inspections, damaged records and the questions.
 
-A later inspection is dated only against its weld
+A later inspection can't be dated before an earlier one
   in: rules/joint.stet
-  change: earliest = @attempts[latest].last_day()
-  to: earliest = @attempts[latest].weld.day
+  change: earliest = @attempts[latest].weld.day
+  to: earliest = @attempts[latest].last_day()
   caught by: rules/joint.tests
 
 The final acceptance names a weld's first inspection
   in: words.stet
-  change: ?.inspections.last() is some(final)
+  change: ?.final_inspection() is some(final)
   to: ?.inspections.first() is some(final)
   caught by: later_inspections.tests
 

@@ -11,8 +11,8 @@ test "a crack that's found after acceptance fails the weld, and opens a repair" 
   tab = open_tab("/beams/2/joints/6")
   expect not tab.is_visible(css("form"))
   tab.click("Inspect again")
-  reject(tab, "2027-01-05")
-  expect problems(tab) == ["The date can't be before Jan 6, 2027, when the last step was done."]
+  reject(tab, "2027-01-04")
+  expect problems(tab) == ["The date can't be before Jan 5, 2027, when this weld was made."]
   reject(tab, "2027-01-07")
   results: List<Text> = [
     "Accepted. Visual inspection by Ines Carvalho on Jan 6, 2027.",

@@ -66,6 +66,7 @@ pub fn refusal_text(refusal: Refusal) -> Text {
     :wait_needs_method => "A wait needs at least one method."
     :weaker_plan => "This joint has a result, so its plan can only gain methods or a longer wait."
     :too_early(day) => "The date can't be before {locale.date(day)}, when the last step was done."
+    :before_the_weld(day) => "The date can't be before {locale.date(day)}, when this weld was made."
     :in_the_future => "The date can't be in the future."
     :off_the_beam => "That would put a joint beyond the end of the beam."
     :no_such_joint => "This joint has been removed."
@@ -114,7 +115,7 @@ pub fn setup_text(setup: Setup) -> Text {
 }
 
 pub fn acceptance_text(joint: Joint, status: Status) -> Text {
-  if status == :accepted and joint.attempts.last()?.inspections.last() is some(final) {
+  if status == :accepted and joint.attempts.last()?.final_inspection() is some(final) {
     weld = unicode.lower(attempt_title(joint.attempts.size - 1))
     "Final acceptance: {weld}, by {final.inspector} on {locale.date(final.day)}"
   } else {

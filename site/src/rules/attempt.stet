@@ -9,6 +9,7 @@ pub type Verdict = accepted | rejected(Defect)
 
 pub data Inspection { inspector: Text, day: Date, method: Method, verdict: Verdict, note: Text }
 
+// The inspections are in the order entered, which a late report puts out of the dates' order.
 pub data Attempt { weld: Weld, inspections: List<Inspection> }
 
 pub Attempt is Json {
@@ -89,8 +90,26 @@ pub fn Attempt.first_day_that_counts(self, wait: Wait) -> Date {
 }
 
 pub fn Attempt.last_day(self) -> Date {
-  spec count = @inspections.size
-  claim result == if count == 0 { @weld.day } else { @inspections[count - 1].day }
+  claim every own in @inspections { own.day <= result }
+  claim if @inspections.is_empty() {
+    result == @weld.day
+  } else {
+    any own in @inspections { own.day == result }
+  }
 
-  @inspections.last()?.day else @weld.day
+  @inspections.max_by(own => own.day)?.day else @weld.day
+}
+
+// The inspection with the latest date, or of several, the last that was entered.
+pub fn Attempt.final_inspection(self) -> read Inspection? {
+  claim (result is none) == @inspections.is_empty()
+  claim if result is some(final) {
+    (every own in @inspections { own.day <= final.day }) and any i in 0..@inspections.size {
+      @inspections[i] == final
+        and every later in i + 1..@inspections.size { @inspections[later].day < final.day }
+    }
+  }
+
+  day = @last_day()
+  @inspections.last_where(own => own.day == day)
 }

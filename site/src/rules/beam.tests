@@ -32,6 +32,7 @@ test "a release waits for a joint's latest inspection, and a later rejection sto
   var beam = Beam(girder)
   add_accepted_joint(edit beam, 5)
   beam.change_joint(1, :inspect(inspected(:accepted, day: 7)), friday)
+  beam.change_joint(1, :inspect(inspected(:accepted, day: 6)), friday)
   expect beam.sign(signed(6), friday) fails :too_early(Date { day: 7, .. })
   expect not beam.is_dated_by(january(6))
   beam.change_joint(1, :inspect(inspected(:rejected(:crack), day: 7)), friday)

@@ -23,14 +23,11 @@ pub type Joint { pub readonly setup: Setup, pub readonly attempts: List<Attempt>
     attempt.inspections.is_empty() or attempt.weld.conforms(@setup.seam())
   }
   claim every attempt in @attempts {
-    every own in attempt.inspections { attempt.weld.day <= own.day <= attempt.last_day() }
+    every own in attempt.inspections { attempt.weld.day <= own.day }
   }
-  // A rejection is a weld's last inspection.
+  // No inspection is entered after a rejection.
   claim every attempt in @attempts {
-    every i in 1..attempt.inspections.size {
-      attempt.inspections[i - 1].verdict == :accepted
-        and attempt.inspections[i - 1].day <= attempt.inspections[i].day
-    }
+    every i in 1..attempt.inspections.size { attempt.inspections[i - 1].verdict == :accepted }
   }
   claim every method { keeps_results(old self, self) }
 
@@ -214,7 +211,7 @@ pub spec fn allows_step(joint: Joint, step: JointChange, today: Date) -> Bool {
     :plan(plan) => not joint.has_result() or asks_as_much(plan, joint.setup.plan)
     :weld(weld) => repairs(weld, latest, joint.seam()) and weld.day <= today
     :inspect(inspection) =>
-      latest.last_day() <= inspection.day <= today and not latest.has_failed(joint.seam())
+      latest.weld.day <= inspection.day <= today and not latest.has_failed(joint.seam())
     :withdraw => latest.inspections.is_empty() and latest.weld.conforms(joint.seam())
   }
 }
@@ -305,8 +302,12 @@ pub fn Joint.inspect(edit self, inspection: Inspection, today: Date) {
 
   if @status() is :unwelded | :failed { fail Refusal.nothing_to_inspect }
   latest = @attempts.size - 1
-  earliest = @attempts[latest].last_day()
-  if inspection.day < earliest { fail Refusal.too_early(earliest) }
+  earliest = @attempts[latest].weld.day
+  if inspection.day < earliest {
+    if @attempts[latest].inspections.is_empty() { fail Refusal.too_early(earliest) }
+    fail Refusal.before_the_weld(earliest)
+  }
+
   if inspection.day > today { fail Refusal.in_the_future }
   @attempts[latest].inspections.push(inspection)
 }

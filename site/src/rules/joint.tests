@@ -74,7 +74,7 @@ test "a weld that broke its limits can't be patched, and nor can bare steel" {
   }
 }
 
-test "nothing is dated before the step that it follows, or after today" {
+test "nothing is dated before the weld or the failure that it follows, or after today" {
   var joint = cracked()
   expect joint.add_weld(good_weld(day: 4), friday) fails :too_early(_)
   expect joint.add_weld(good_weld(day: 9), friday) fails :in_the_future
@@ -82,8 +82,10 @@ test "nothing is dated before the step that it follows, or after today" {
   expect joint.inspect(inspected(:accepted, day: 4), friday) fails :too_early(_)
   expect joint.inspect(inspected(:accepted, day: 9), friday) fails :in_the_future
   joint.inspect(inspected(:accepted, day: 8), friday)
-  expect joint.inspect(inspected(:accepted, day: 7), friday) fails :too_early(_)
-  joint.inspect(inspected(:accepted, day: 8), friday)
+  expect joint.inspect(inspected(:accepted, day: 4), friday) fails :before_the_weld(_)
+  joint.inspect(inspected(:rejected(:crack), day: 5), friday)
+  expect joint.add_weld(good_weld(day: 7), friday) fails :too_early(_)
+  joint.add_weld(good_weld(day: 8), friday)
 }
 
 test "a weld can be withdrawn only while it has no result" {
@@ -97,7 +99,7 @@ test "a weld can be withdrawn only while it has no result" {
   }
 }
 
-test "a saved joint isn't read if its inspections are out of order" {
+test "a saved joint isn't read with an inspection before its weld, or after a rejection" {
   var joint = cracked()
   joint.add_weld(good_weld(day: 5), friday)
   joint.inspect(inspected(:accepted, day: 6), friday)
@@ -109,8 +111,8 @@ test "a saved joint isn't read if its inspections are out of order" {
   expect json.try_decode<Joint>(saved) == joint
   by_eye = saved.replace(`"2027-01-06","method":"ultrasonic"`, `"2027-01-06","method":"visual"`)
   expect json.decode<Joint>(by_eye).status() == :uninspected
+  expect json.try_decode<Joint>(saved.replace("2027-01-06", "2027-01-08")) is not none
   (real, forged): (Str, Str) = each(
-    (`"2027-01-06"`, `"2027-01-08"`),
     (`"2027-01-06"`, `"2027-01-04"`),
     (`"ultrasonic","verdict":"accepted"`, `"ultrasonic","verdict":{"rejected":"slag"}`),
   )

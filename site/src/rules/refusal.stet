@@ -10,6 +10,7 @@ pub type Refusal =
   | wait_needs_method
   | weaker_plan
   | too_early(Date)
+  | before_the_weld(Date)
   | in_the_future
   | off_the_beam
   | no_such_joint

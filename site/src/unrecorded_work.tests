@@ -1,0 +1,56 @@
+// Work that's in a form and not on the record, so that a download lacks it.
+import test_tabs { BrowserTab, css, open_tab }
+import ./steps { download, type_pass }
+
+with test_tabs
+
+fn passes_checked(tab: BrowserTab) -> Text {
+  tab.visit("/beams/2/record")
+  tab.texts(css(".stats dd"))[1]
+}
+
+// Downloads the beam, and checks that the warning names just these joints, or that there's none.
+fn expect_download_lacks(tab: BrowserTab, joints: Str?, id: Int = 2) {
+  tab.visit("/beams/{id}")
+  expect download(tab).starts_with(`{"piece":`)
+  warnings: List<Text> = if joints is some(named) {
+    [
+      "The file lacks what's half entered or being corrected for {named}. Record that work, and download it again.",
+    ]
+  } else {
+    []
+  }
+
+  expect tab.texts(css(".toast")) == warnings
+}
+
+test "a weld is taken off the record only after a yes" {
+  set_time_limit(120s)
+  tab = open_tab("/beams/2/joints/3")
+  tab.click("Correct the latest weld")
+  expect tab.texts(css("dialog :is(h2, p)"))
+    == ["Correct J3's latest weld?", "The weld will be off the record until it's recorded again."]
+  tab.click("Cancel")
+  expect tab.stored_keys(:unsent).is_empty() and passes_checked(tab) == "28"
+  tab.click("Inspections due")
+  expect tab.texts(css(".row-link")) == ["G-204 J3"]
+}
+
+test "a download warns of a weld that's being corrected or half entered, until that's over" {
+  set_time_limit(240s)
+  tab = open_tab("/beams/2/joints/3")
+  tab.click("Correct the latest weld")
+  tab.click("Correct the weld")
+  expect tab.value("Pass 1 current") == "280" and tab.value("Pass 2 current") == "285"
+  expect passes_checked(tab) == "26"
+  tab.visit("/beams/2/joints/7")
+  type_pass(tab, 1, "250", "28", "300")
+  expect_download_lacks(tab, "J3 and J7")
+
+  tab.visit("/beams/2/joints/3")
+  tab.click("Record weld")
+  tab.click("J7: Not welded")
+  type_pass(tab, 1, "", "", "")
+  expect passes_checked(tab) == "28"
+  expect_download_lacks(tab, none)
+}

@@ -30,8 +30,8 @@ claim before Plant.update(_, _, seen, file, _) {
 // The drafts that an update ends are dropped only once it has been saved.
 claim before drafts.forget_changed_joints(_, _, _) { records.save returned _ }
 
-// It also asks before it releases a beam, removes a joint, records a weld that fails its checks, or
-// changes the plan of a joint that has a result.
+// It also asks before it releases a beam, removes a joint, records a weld that fails its checks,
+// takes a weld off the record, or changes the plan of a joint that has a result.
 claim before Plant.change(_, _, change, _) {
   if needs_a_yes(change) { dialog.confirm returned true }
 }
@@ -42,7 +42,8 @@ spec fn needs_a_yes(change: Change) -> Bool {
     :joint(_, seen, step) => match step {
       :weld(weld) => not weld.conforms(seen.seam())
       :plan(_) => seen.has_result()
-      else => false
+      :withdraw => true
+      :set_up(_) | :inspect(_) => false
     }
     :describe(_, _) => false
   }

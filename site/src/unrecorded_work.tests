@@ -1,6 +1,6 @@
 // Work that's in a form and not on the record, so that a download lacks it.
 import test_tabs { BrowserTab, css, open_tab }
-import ./steps { download, type_pass }
+import ./steps { begin, download, type_pass }
 
 with test_tabs
 
@@ -53,4 +53,36 @@ test "a download warns of a weld that's being corrected or half entered, until t
   type_pass(tab, 1, "", "", "")
   expect passes_checked(tab) == "28"
   expect_download_lacks(tab, none)
+}
+
+table Work         | joint: Int | button: Str?    | field: Str {
+  first_weld       | 7          | none            | "Pass 1 current"
+  repair           | 2          | none            | "Pass 1 speed"
+  inspection       | 3          | none            | "Note (optional)"
+  later_inspection | 6          | "Inspect again" | "Note (optional)"
+}
+
+test "a download names the joint of each kind of form, even another tab's, and no other beam's" {
+  set_time_limit(240s)
+  work = each(Work.all)
+  (tab, other) = (open_tab("/"), open_tab("/beams/2/joints/{work.joint}"))
+  if work.button is some(label) { other.click(label) }
+  expect_download_lacks(tab, none)
+  other.type(work.field, "2")
+  expect_download_lacks(tab, "J{work.joint}")
+  expect_download_lacks(tab, none, id: 1)
+}
+
+test "a download doesn't name an inspection that the beam's release has ended" {
+  set_time_limit(120s)
+  tab = begin(:release)
+  tab.click("Cancel")
+  tab.visit("/beams/1/joints/3")
+  tab.click("Inspect again")
+  tab.click("Reject")
+  expect_download_lacks(tab, "J3", id: 1)
+  tab.type("Signed by", "Mei Lin")
+  tab.click("Sign and release")
+  tab.click("Release")
+  expect_download_lacks(tab, none, id: 1)
 }

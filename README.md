@@ -58,6 +58,11 @@ Run `stet run`, and open the address that it prints.
 - **A recorded failure is never edited,** so the page asks before recording a weld that fails its
   checks. A conforming weld can be corrected until it has any inspection, and a joint's plates until
   it's welded.
+- **A weld that's being corrected is off the record** until it's recorded again, so the page asks
+  first.
+- **A download has only what's on record.** It goes ahead, with a warning that names each joint that
+  has a half-entered weld or inspection, or a weld that's being corrected. A weld's form that's been
+  emptied doesn't count, even during a correction. An inspection's counts from its first change.
 - **Verdicts aren't stored,** but worked out afresh. So published procedures and qualifications are
   never edited.
 - **An accepted weld can be inspected again** until its beam is released, any number of times and by
@@ -217,9 +222,9 @@ within a day, and "Waiting" are only tested.
 
 **The page,** assuming that it runs as Stet's experimental model of a page says
 
-- It deletes a record, releases a beam, removes a joint, records a weld that fails its checks or
-  changes the plan of a joint that has a result only after a yes. What a file brings isn't asked
-  about separately.
+- It deletes a record, releases a beam, removes a joint, records a weld that fails its checks, takes
+  a weld off the record to be corrected or changes the plan of a joint that has a result only after
+  a yes. What a file brings isn't asked about separately.
 - It updates a beam from a file only after a yes to a question that was made from that update's
   list of losses. Putting the list into sentences is only tested.
 - It drops what's half entered for an update's changed joints only once the update is saved. Which
@@ -259,6 +264,7 @@ Files aren't signed, so one that's been edited into another history that keeps t
   the print dialog's settings.
 - That a half-entered weld or inspection outlasts a link, a reload or a crash, and is the same in
   every tab. What's typed in a dialog isn't kept.
+- Which joints a download's warning names.
 - Separating damaged text into beams, and the warning with its downloads.
 - Saving, two tabs at once, and full storage.
 

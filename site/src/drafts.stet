@@ -74,14 +74,18 @@ fn is_half_entered(id: Int, number: Int, joint: Joint) -> Bool {
   (find(next) is some(entry) and entry.is_begun_for(joint)) or find_inspection(next) is not none
 }
 
+// The joints that have work in a form, which includes a weld that's being corrected.
+pub fn half_entered(id: Int, beam: Beam) -> List<Int> {
+  if beam.release is not none { return [] }
+  @store.read_again()
+  beam.joints.keys().filter(number => is_half_entered(id, number, beam.joints[number]))
+}
+
 // The joints whose half-entered weld or inspection an update from this file would end. A release
 // ends them all, since it locks the record.
 pub fn ended_by_update(id: Int, seen: Beam, file: Beam) -> List<Int> {
-  @store.read_again()
-  seen.joints.keys().filter(number => {
-    joint = seen.joints[number]
-    (file.joints.get(number) != joint or file.release is not none)
-      and is_half_entered(id, number, joint)
+  half_entered(id, seen).filter(number => {
+    file.joints.get(number) != seen.joints[number] or file.release is not none
   })
 }
 

@@ -2,7 +2,7 @@ import json
 import test_tabs { BrowserTab, css, open_blank_tab, open_tab }
 import ./rules/entry { Row }
 import ./rules/samples { sample_plant }
-import ./steps { add_stiffener, fill_weld, start_beam, type_pass }
+import ./steps { add_stiffener, correct_weld, fill_weld, start_beam, type_pass }
 
 with test_tabs
 
@@ -26,7 +26,7 @@ test "a tab that was left on an empty form doesn't erase the passes that another
 
 test "a weld that's being corrected outlasts a crash" {
   tab = open_tab("/beams/2/joints/3")
-  tab.click("Correct the latest weld")
+  correct_weld(tab)
   crash(tab)
   expect tab.value("Pass 2 current") == "285"
 }
@@ -89,7 +89,7 @@ test "correcting a weld keeps its inspection's note, but not the decision" {
   tab = open_tab("/beams/2/joints/3")
   tab.click("Accept")
   tab.type("Note (optional)", "No echo.")
-  tab.click("Correct the latest weld")
+  correct_weld(tab)
   tab.type("Pass 2 speed", "290")
   tab.click("Record weld")
   expect tab.value("Note (optional)") == "No echo." and not tab.is_checked("Accept")

@@ -5,7 +5,8 @@ import ./rules/fixtures { first_version_records }
 import ./rules/plant { Plant }
 import ./rules/samples { sample_plant }
 import ./steps {
-  Job, begin, fill_weld, lengthen_weld, outcomes, saved_records, start_beam, storage_quota,
+  Job, begin, correct_weld, download, fill_weld, lengthen_weld, outcomes, saved_records, start_beam,
+  storage_quota,
 }
 
 with test_tabs
@@ -25,7 +26,7 @@ test "a weld stays on record if there's no room to keep it in the form" {
   lengthen_weld(tab, 40)
   tab.click("Record weld")
   tab.store(:local, "filler", "x".repeat(storage_quota - saved_records(tab).size - 1000))
-  tab.click("Correct the latest weld")
+  correct_weld(tab)
   tab.reload()
   expect outcomes(tab) == ["Needs inspection"]
 }
@@ -88,6 +89,18 @@ test "damaged text can be discarded from storage that the first version filled" 
 test "saving what the second version saved leaves no copy of it to take up the room" {
   tab = open_tab("/beams/2/joints/3")
   tab.store(:unsent, "records", json.encode(sample_plant()))
-  tab.click("Correct the latest weld")
+  correct_weld(tab)
   expect tab.stored_keys(:unsent) == ["drafts", "records"]
+}
+
+test "a download keeps a weld that there was no room to save, and warns of it" {
+  set_time_limit(120s)
+  tab = open_tab("/beams/2/joints/7")
+  tab.set_storage_full(true)
+  tab.type("Pass 1 current", "251")
+  tab.click("Beam G-204")
+  _ = download(tab)
+  expect tab.has_text(css(".toast"), "being corrected for J7.")
+  tab.click("J7 End plate at 12,000 mm")
+  expect tab.value("Pass 1 current") == "251"
 }

@@ -8,11 +8,19 @@ import ./records
 import ./rules/beam { Beam }
 import ./rules/losses { losses_of }
 import ./rules/refusal { Refusal }
-import ./words { refusal_text, update_text }
+import ./words { joints_text, refusal_text, update_text }
 
-pub fn download(beam: Beam) {
+pub fn download(id: Int, beam: Beam) {
   name = "weld-record-{beam.piece.mark}.json"
   Files.download(Files.from_bytes(name, "application/json", json.encode(beam)))
+  unrecorded = drafts.half_entered(id, beam)
+  if not unrecorded.is_empty() {
+    toasts.show(
+      "The file lacks what's half entered or being corrected for {joints_text(unrecorded)}. Record that work, and download it again.",
+      kind: :warning,
+      duration: 15s,  // The browser's own prompt to save may cover it at first.
+    )
+  }
 }
 
 var chosen = List<File>()

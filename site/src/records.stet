@@ -7,7 +7,7 @@ import widgets/toasts
 import ./damaged_texts
 import ./drafts
 import ./rules/beam { Beam }
-import ./rules/joint { Setup }
+import ./rules/joint { Joint, Setup }
 import ./rules/plant { Change, Opening, Plant }
 import ./rules/refusal { Refusal }
 import ./rules/salvage { salvage }
@@ -114,6 +114,12 @@ pub fn opening_of(file: Beam) -> Opening {
   look_again()
   day = today()
   (@salvaged else @store.value).opening_of(file, day)
+}
+
+// So does this.
+pub fn current_joint(id: Int, number: Int) -> Joint? {
+  look_again()
+  (@salvaged else @store.value).beams.get(id)?.joints.get(number)
 }
 
 pub fn update_beam(id: Int, seen: Beam, file: Beam) {

@@ -95,6 +95,11 @@ pub fn lengthen_weld(tab: BrowserTab, passes: Int) {
   tab.reload()
 }
 
+pub fn correct_weld(tab: BrowserTab) {
+  tab.click("Correct the latest weld")
+  tab.click("Correct the weld")
+}
+
 pub fn outcomes(tab: BrowserTab) -> List<Text> { tab.texts(css(".attempt .badge")) }
 
 pub fn accept(tab: BrowserTab) {
@@ -175,7 +180,7 @@ pub table Job     | address: Str        | button: Str {
   remove_joint    | "/beams/2/joints/7" | "Remove"
   weld            | "/beams/2/joints/7" | "Record weld"
   failed_weld     | "/beams/2/joints/7" | "Record failure"
-  correct_weld    | "/beams/2/joints/3" | "Correct the latest weld"
+  correct_weld    | "/beams/2/joints/3" | "Correct the weld"
   inspect         | "/beams/2/joints/3" | "Record inspection"
   inspect_again   | "/beams/2/joints/6" | "Record inspection"
   set_plan        | "/beams/2/joints/7" | "Save plan"
@@ -212,7 +217,7 @@ pub fn begin(job: Job) -> BrowserTab {
       fill_weld(tab, day: "2025-08-31")
       tab.click("Record failed weld")
     }
-    :correct_weld => {}
+    :correct_weld => tab.click("Correct the latest weld")
     :inspect => {
       tab.type("Inspector", "Mei Lin")
       tab.click("Accept")

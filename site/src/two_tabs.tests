@@ -1,7 +1,8 @@
 // What happens when a record changes while a form or a question about it is open.
 import test_tabs { css, open_tab }
 import ./steps {
-  Job, accept, add_stiffener, begin, edit_details, fill_weld, ready_beam, saved_records,
+  Job, accept, add_stiffener, begin, correct_weld, edit_details, fill_weld, ready_beam,
+  saved_records,
 }
 
 with test_tabs
@@ -69,8 +70,8 @@ fn changed_elsewhere(saved: Str) -> Text {
 test "no job is finished on a beam or a joint that has changed since it was begun" {
   set_time_limit(240s)
   job = each(
-    Job.edit_beam, :delete_beam, :release, :edit_joint, :remove_joint, :failed_weld, :inspect,
-    :inspect_again, :set_plan, :strengthen_plan,
+    Job.edit_beam, :delete_beam, :release, :edit_joint, :remove_joint, :failed_weld, :correct_weld,
+    :inspect, :inspect_again, :set_plan, :strengthen_plan,
   )
   tab = begin(job)
   changed = changed_elsewhere(saved_records(tab))
@@ -95,4 +96,16 @@ test "a yes doesn't drop what another tab entered after the question was asked" 
 
   first.click(job.button)
   expect saved_records(first) == saved and first.has_text(css(".toast"), "Another tab changed")
+}
+
+test "a yes to correcting a weld doesn't undo another tab's correction of it" {
+  set_time_limit(120s)
+  first = begin(:correct_weld)
+  second = open_tab("/beams/2/joints/3")
+  correct_weld(second)
+  second.type("Pass 2 speed", "290")
+  first.click("Correct the weld")
+  expect first.has_text(css(".toast"), "Another tab changed")
+  second.reload()
+  expect second.value("Pass 2 speed") == "290"
 }

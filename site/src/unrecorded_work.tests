@@ -1,6 +1,6 @@
 // Work that's in a form and not on the record, so that a download lacks it.
 import test_tabs { BrowserTab, css, open_tab }
-import ./steps { begin, download, type_pass }
+import ./steps { begin, correct_weld, download, type_pass }
 
 with test_tabs
 
@@ -21,7 +21,7 @@ fn expect_download_lacks(tab: BrowserTab, joints: Str?, id: Int = 2) {
     []
   }
 
-  expect tab.texts(css(".toast")) == warnings
+  expect tab.texts(css(".toast")) == warnings.map(text => "{text} ×")
 }
 
 test "a weld is taken off the record only after a yes" {
@@ -39,8 +39,7 @@ test "a weld is taken off the record only after a yes" {
 test "a download warns of a weld that's being corrected or half entered, until that's over" {
   set_time_limit(240s)
   tab = open_tab("/beams/2/joints/3")
-  tab.click("Correct the latest weld")
-  tab.click("Correct the weld")
+  correct_weld(tab)
   expect tab.value("Pass 1 current") == "280" and tab.value("Pass 2 current") == "285"
   expect passes_checked(tab) == "26"
   tab.visit("/beams/2/joints/7")

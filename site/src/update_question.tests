@@ -6,8 +6,8 @@ import ./rules/fixtures { stiffener }
 import ./rules/joint { Setup }
 import ./rules/plan { Plan }
 import ./steps {
-  add_stiffener, download, edit_details, fill_weld, inspect, open_file, saved_records, start_p1,
-  wait_field,
+  add_stiffener, correct_weld, download, edit_details, fill_weld, inspect, open_file, saved_records,
+  start_p1, wait_field,
 }
 
 with test_tabs
@@ -69,7 +69,7 @@ test "the question names the welds, plates and details that would go or change" 
   set_time_limit(240s)
   (office, tablet) = (open_tab("/"), open_tab("/beams/2/joints/3", browser: "tablet"))
   weld_j7(office)
-  tablet.click("Correct the latest weld")
+  correct_weld(tablet)
   tablet.type("Pass 2 speed", "290")
   tablet.click("Record weld")
   tablet.click("J7: Not welded")

@@ -5,10 +5,7 @@ import ./rules/fixtures { friday, stiffener }
 import ./rules/plan { Plan }
 import ./rules/plant { Plant }
 import ./rules/samples { sample_plant }
-import ./steps {
-  begin, download, edit_details, fill_weld, fill_work, inspect, open_file, owed, saved_records,
-  start_beam, type_pass, wait_field,
-}
+import ./steps { begin, correct_weld, download, edit_details, fill_weld, fill_work, inspect, open_file, owed, saved_records, start_beam, type_pass, wait_field }
 
 with test_tabs
 
@@ -229,7 +226,7 @@ test "a half-entered weld goes only after a yes, and only if its joint changes" 
   office.click("Update")
   expect field(office, 2, "Pass 1 current") == "252"
   office.click("J7: Needs inspection")
-  office.click("Correct the latest weld")
+  correct_weld(office)
   expect office.value("Pass 1 current") == "250"
 }
 

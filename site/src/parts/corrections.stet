@@ -29,10 +29,27 @@ pub view Corrections(id: Int, beam: Beam, number: Int, joint: Joint) {
       />
     }
   } else if joint.can_withdraw() {
-    <button class="ghost" on.click={reopen(id, number, joint)}>
+    <button class="ghost" on.click={ask_to_reopen(id, number, joint)}>
       <Icon name={icons.pencil}/>"Correct the latest weld"
     </button>
   }
+}
+
+action ask_to_reopen(id: Int, number: Int, seen: Joint) {
+  skip if running
+
+  if not await dialog.confirm(
+    "Correct J{number}'s latest weld?",
+    detail: "The weld will be off the record until it's recorded again.",
+    accept: "Correct the weld",
+    is_destructive: true,
+  ) {
+    return
+  }
+
+  // Another tab may have begun to correct it meanwhile, and that draft mustn't be written over.
+  if records.current_joint(id, number) != seen { return records.warn(:out_of_date) }
+  reopen(id, number, seen)
 }
 
 // Moves the latest weld from the record back into the form.

@@ -1,11 +1,11 @@
 import test_tabs { css, open_tab }
-import ../steps { accept, fill_weld, outcomes }
+import ../steps { accept, correct_weld, fill_weld, outcomes }
 
 with test_tabs
 
 test "a weld can be corrected until it has a result" {
   tab = open_tab("/beams/2/joints/3")
-  tab.click("Correct the latest weld")
+  correct_weld(tab)
   expect outcomes(tab) == ["Failed", "Failed", "Not recorded yet"]
   expect not tab.is_visible("Correct the latest weld")
   tab.type("Pass 2 speed", "290")
@@ -62,7 +62,7 @@ test "removing a joint says so if its weld goes too" {
   tab.click("Cancel")
   fill_weld(tab)
   tab.click("Record weld")
-  tab.click("Correct the latest weld")
+  correct_weld(tab)
   tab.click("Remove joint")
   expect tab.is_visible("Remove J7?") and tab.is_visible(weld_goes)
   tab.click("Cancel")

@@ -62,7 +62,7 @@ view BeamMenu(id: Int, beam: Beam) {
     if beam.release is none {
       <menus.MenuItem on.click={@is_editing = true}>"Edit details"</menus.MenuItem>
     }
-    <menus.MenuItem on.click={record_files.download(beam)}>"Download a copy"</menus.MenuItem>
+    <menus.MenuItem on.click={record_files.download(id, beam)}>"Download a copy"</menus.MenuItem>
     <menus.MenuItem on.click={ask_to_delete(id, beam)}>"Delete this record"</menus.MenuItem>
   </menus.Menu>
   if @is_editing {

@@ -70,3 +70,39 @@ test "correcting a joint's kind brings the usual methods with it, but leaves cho
   change_kind(tab, "Web splice")
   expect plans(tab) == ["Inspection plan: none."]
 }
+
+const plate_fields: List<Str> = [
+  "First plate's thickness, in mm",
+  "Second plate's thickness, in mm",
+]
+
+// Types this for one of the plates in the open dialog, and 20 for the other.
+fn save_plates(tab: BrowserTab, field: Str, typed: Str) {
+  for label in plate_fields {
+    tab.type(label, if label == field { typed } else { "20" })
+  }
+
+  tab.click("Save joint")
+}
+
+test "a plate may have spare zeros or a decimal comma, and is never rounded" {
+  set_time_limit(240s)
+  (button, address) = each(("Add joint", "/beams/2"), ("Edit joint", "/beams/2/joints/7"))
+  field = each(plate_fields)
+  tab = open_tab(address)
+  tab.click(button)
+  for typed in ["12.55", "12,55", "0,0", "1000"] {
+    save_plates(tab, field, typed)
+    expect tab.is_visible(css("dialog input:invalid")) and tab.stored(:unsent, "records") is none
+  }
+
+  for (typed, read) in [("12.50", "12.5"), ("12.00", "12"), ("12,5", "12.5")] {
+    tab.visit(address)
+    tab.click(button)
+    save_plates(tab, field, typed)
+    expect not tab.is_visible(css("dialog"))
+    tab.visit("/beams/2")
+    plates = if field == plate_fields[0] { "{read} + 20 mm" } else { "20 + {read} mm" }
+    expect tab.texts(css("tbody tr")).last()?.contains(plates) == true
+  }
+}

@@ -1,4 +1,5 @@
 import test_tabs { BrowserTab, css, open_tab }
+import ../rules/entry { Row }
 import ../steps { add_stiffener, fill_splice, plans, problems, start_beam, wait_field }
 
 with test_tabs
@@ -104,5 +105,20 @@ test "a plate may have spare zeros or a decimal comma, and is never rounded" {
     tab.visit("/beams/2")
     plates = if field == plate_fields[0] { "{read} + 20 mm" } else { "20 + {read} mm" }
     expect tab.texts(css("tbody tr")).last()?.contains(plates) == true
+  }
+}
+
+test "a plate takes just the spellings that a voltage takes" {
+  set_time_limit(240s)
+  field = each(plate_fields)
+  tab = open_tab("/beams/2/joints/7")
+  tab.click("Edit joint")
+  for whole in ["", "0", " 012", "999", "1000", "-1"] {
+    for fraction in [".", ",5", ".90", ",00 ", ".05", ",500", ",5,0"] {
+      typed = "{whole}{fraction}"
+      is_voltage = Row { current: "250", voltage: typed, speed: "300" }.pass() is not none
+      tab.type(field, typed)
+      expect (typed, tab.is_visible(css("dialog input:invalid"))) == (typed, not is_voltage)
+    }
   }
 }

@@ -69,6 +69,8 @@ Run `stet run`, and open the address that it prints.
   any method. A rejection fails it, counts as one failure and opens a repair. A failed weld takes no
   further inspection. The final acceptance names the one with the latest date, or of several, the
   last entered.
+- **A voltage or a plate's thickness** may have a decimal comma or spare zeros, as in "12,50". It's
+  never rounded, so "12.55" is refused.
 - **Heat input** is volts × amps × 60 ÷ speed ÷ 1000, in kJ/mm, with no factor for the process's
   efficiency. A reading may sit on a limit, but is never rounded into one.
 - **An inspection may have any date from its weld's to today,** even if a later one was entered

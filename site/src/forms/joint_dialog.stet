@@ -7,9 +7,22 @@ import ../rules/beam { Beam }
 import ../rules/joint { Joint, Setup }
 import ../rules/plan { Wait, plan_of, required_methods, usual_methods, wait_of }
 import ../rules/terms { Detail, Method }
-import ../rules/units { Distance, Plates, Thickness }
+import ../rules/units { Distance, Plates, Thickness, read_tenths }
 import ../words { refusal_text }
 import ./plan_fields { PlanFields }
+
+// A field that's tied to a plain Thickness would refuse "12.50" and "12,5".
+data TypedThickness { mm: Thickness }
+
+TypedThickness is Shown {
+  fn text(self) -> Text { "{@mm}" }
+}
+
+TypedThickness is FromText {
+  fn read(text: Str) -> TypedThickness? {
+    TypedThickness { mm: try Thickness.of(try read_tenths(text)) }
+  }
+}
 
 // Edits the joint that has this number, or without one, adds a joint.
 pub view JointDialog(
@@ -23,8 +36,8 @@ pub view JointDialog(
   var seen: Joint? = joint
   var detail = joint?.setup.detail else Detail.stiffener
   var distance: Distance? = joint?.setup.distance else (beam.piece.length / 2)
-  var first: Thickness? = joint?.setup.plates.first
-  var second: Thickness? = joint?.setup.plates.second
+  var first = (joint?.setup.plates.first).map(mm => TypedThickness { mm })
+  var second = (joint?.setup.plates.second).map(mm => TypedThickness { mm })
   var chosen: List<Method>? = chosen_methods(joint)
   live methods = @chosen else usual_methods(@detail.shape)
   var wait: Wait? = wait_of(joint?.setup.plan)
@@ -32,7 +45,7 @@ pub view JointDialog(
   var today = records.today()
 
   fn save() {
-    plates = Plates { first: @first else return, second: @second else return }
+    plates = Plates { first: @first?.mm else return, second: @second?.mm else return }
     plan = plan_of(@methods, @wait else return)
     entered = Setup { detail: @detail, distance: @distance else return, plates, plan }
     if number is some(existing) and @seen is some(seen) {

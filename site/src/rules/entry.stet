@@ -4,7 +4,7 @@ import ./joint { Joint }
 import ./pass { Pass }
 import ./procedure { Procedure, Reading }
 import ./terms { Position }
-import ./units { Amps, Speed, Tenths, Volts }
+import ./units { Amps, Speed, Tenths, Volts, read_tenths }
 import ./weld { Extent, Weld }
 import ./welder { Welder }
 
@@ -48,8 +48,7 @@ pub fn Row.set(edit self, reading: Reading, text: Str) {
 
 fn Row.amps(self) -> Amps? { Amps.of(try @current.trim().to_int()) }
 
-// Some keyboards for numbers have a comma, and no point.
-fn Row.volts(self) -> Volts? { Volts.of(try Tenths.read(@voltage.trim().replace(",", "."))) }
+fn Row.volts(self) -> Volts? { Volts.of(try read_tenths(@voltage)) }
 
 fn Row.travel(self) -> Speed? { Speed.of(try @speed.trim().to_int()) }
 

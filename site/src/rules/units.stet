@@ -7,6 +7,10 @@ pub type Amps = Int where 1 <= it <= 9999
 pub type Tenths = Decimal(1)
 pub type Volts = Tenths where 0.1 <= it <= 999.9
 
+// Reads a voltage or a thickness as it was typed, and never rounds it. Some keyboards for numbers
+// have a comma, and no point.
+pub fn read_tenths(typed: Str) -> Tenths? { Tenths.read(typed.trim().replace(",", ".")) }
+
 // How fast the torch travels, in mm/min.
 pub type Speed = Int where 1 <= it <= 99_999
 

@@ -43,9 +43,9 @@ Run `stet run`, and open the address that it prints.
   acceptance that counts on a later weld which hasn't been cut out. So a full reweld owes every
   method that has ever rejected its joint, and a local repair cuts out no acceptance. Methods may
   come in any order.
-- **An earlier release stands.** That's one signed by a version of the page in which a cut-out weld's
-  acceptance still answered a rejection. Its beam is held to that rule, and opens with every joint
-  accepted. Any other saved record or file follows the rule above.
+- **An earlier release stands.** That's one signed by a version of the page in which a cut-out
+  weld's acceptance still answered a rejection. Its beam is held to that rule, and opens with every
+  joint accepted. Any other saved record or file follows the rule above.
 - **A weld is accepted** once it has an acceptance and owes nothing, unless it has failed. Until
   then it needs inspection, and its form starts on the first method owed.
 - **"Inspections due"** lists every joint that needs inspection, by the first day that counts, and
@@ -62,7 +62,8 @@ Run `stet run`, and open the address that it prints.
   first.
 - **A download has only what's on record.** It goes ahead, with a warning that names each joint that
   has a half-entered weld or inspection, or a weld that's being corrected. A weld's form that's been
-  emptied doesn't count, even during a correction. An inspection's counts from its first change.
+  emptied doesn't count, even during a correction. An inspection's form counts from its first
+  change until it's recorded or canceled.
 - **Verdicts aren't stored,** but worked out afresh. So published procedures and qualifications are
   never edited.
 - **An accepted weld can be inspected again** until its beam is released, any number of times and by
@@ -128,8 +129,8 @@ Run `stet run`, and open the address that it prints.
 - An earlier version of the page takes a beam with a late report for damaged, and one that doesn't
   know of plans drops them all at its first save. So reload any tab that was left open from before,
   and don't go back to such a version.
-- A release is taken for an earlier one if it lacks `rules_version`. So is one that's signed in a tab
-  left open from before, or written into a file by hand.
+- A release is taken for an earlier one if it lacks `rules_version`. That includes one that's
+  signed in a tab left open from before, or written into a file by hand.
 - A file from a time zone where it's already tomorrow may not open until it's tomorrow here too.
 - A browser has no lock on its storage, so of two saves within milliseconds, one may be lost.
 - Saved text with a repeated mark, a blank name or a date after today still loads.
@@ -226,7 +227,7 @@ within a day, and "Waiting" are only tested.
 
 - It deletes a record, releases a beam, removes a joint, records a weld that fails its checks, takes
   a weld off the record to be corrected or changes the plan of a joint that has a result only after
-  a yes. What a file brings isn't asked about separately.
+  a yes. What a file brings has just the update's one question.
 - It updates a beam from a file only after a yes to a question that was made from that update's
   list of losses. Putting the list into sentences is only tested.
 - It drops what's half entered for an update's changed joints only once the update is saved. Which
@@ -293,5 +294,5 @@ The page uses Stet's look, data_table, dialog, menus, toasts, uploads and icons.
 - **tabs and tree_view,** since each joint has an address, and its repairs are a plain chain.
 - **zoomable,** since the drawing is a sketch whose labels keep their size, and each is also a row
   in the table.
-- **diff_view,** since an update's question is a sentence for each loss, and leaves out what's added.
+- **diff_view,** since an update's question gives only the losses, each as a sentence.
 - **tooltips,** since every reason has to show on a touch screen and on paper.

@@ -116,7 +116,7 @@ pub fn opening_of(file: Beam) -> Opening {
   (@salvaged else @store.value).opening_of(file, day)
 }
 
-// So does this.
+// The joint as it's saved now, even if this tab hasn't heard of a change to it.
 pub fn current_joint(id: Int, number: Int) -> Joint? {
   look_again()
   (@salvaged else @store.value).beams.get(id)?.joints.get(number)

@@ -5,7 +5,10 @@ import ./rules/fixtures { friday, stiffener }
 import ./rules/plan { Plan }
 import ./rules/plant { Plant }
 import ./rules/samples { sample_plant }
-import ./steps { begin, correct_weld, download, edit_details, fill_weld, fill_work, inspect, open_file, owed, saved_records, start_beam, type_pass, wait_field }
+import ./steps {
+  begin, correct_weld, download, edit_details, fill_weld, fill_work, inspect, open_file, owed,
+  saved_records, start_beam, type_pass, wait_field,
+}
 
 with test_tabs
 

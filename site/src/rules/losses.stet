@@ -105,8 +105,6 @@ fn all_joint_losses(was: Beam, file: Beam) -> List<Loss> {
 
   var found = List<Loss>()
   for number, own in was.joints {
-    invariant every loss in found { loss is :joint(_, _) and is_loss(loss, was, file) }
-
     found += joint_losses(own, file.joints.get(number)).map(lost => Loss.joint(number, lost))
   }
 

@@ -56,6 +56,8 @@ fn roof_beam() -> Beam {
     ]),
     inspected("2026-12-10", :magnetic, :accepted),
   ])
+
+  // It's an earlier release, so that the copies which earlier versions saved are the same record.
   beam.sign(Release { inspector, day: known_date("2026-12-11") }, last_day)
   beam
 }

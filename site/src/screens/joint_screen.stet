@@ -103,7 +103,7 @@ view History(id: Int, beam: Beam, number: Int, joint: Joint) {
         }
       </AttemptCard>
     }
-    if beam.status_of(joint) is :unwelded | :failed {
+    if joint.status() is :unwelded | :failed {
       <AttemptCard key={@next} number={number} joint={joint} index={@next} status={:unwelded}>
         <WeldForm place={Place { beam: id, joint: number, attempt: @next }} joint={joint}/>
       </AttemptCard>

@@ -2,6 +2,7 @@ import ./attempt { Inspection, Verdict }
 import ./beam { Beam, Piece, Release }
 import ./fixtures { bad_weld, friday, good_weld, inspected, january, stiffener }
 import ./joint { Joint, Setup }
+import ./weld
 
 const strict = Plan { methods: [:visual, :ultrasonic], wait: 2 }
 
@@ -40,7 +41,7 @@ test "a longer wait brings back a rejection that an earlier repair had answered"
   joint.add_weld(good_weld(day: 1), friday)
   joint.inspect(by(:magnetic, :accepted, 2), friday)
   joint.inspect(by(:visual, :rejected(:undercut), 2), friday)
-  joint.add_weld(good_weld(day: 2), friday)
+  joint.add_weld(weld.Weld { ..good_weld(day: 2), extent: :local }, friday)
   joint.inspect(by(:visual, :accepted, 8), friday)
   joint.set_plan(Plan { methods: [:visual], wait: 1 })
   expect joint.status() == :accepted

@@ -283,3 +283,41 @@ A shear tab sticks out at the far end
   change: (3, 31)
   to: (3, 15)
   caught by: drawings/beam_drawing.tests
+
+# These are in an update's losses, full rewelds, late reports, corrections and plates.
+
+An update's question leaves out its last loss
+  in: words.stet
+  change: for loss in losses {
+  to: for loss in losses[..max(0, losses.size - 1)] {
+  caught by: words.tests
+
+An update's question compares the file with itself
+  in: record_files.stet
+  change: losses_of(seen, file)
+  to: losses_of(file, file)
+  caught by: proof
+
+An earlier release is drawn as needing inspection
+  in: drawings/callouts.stet
+  change: beam.status_of(joint)
+  to: joint.status()
+  caught by: full_rewelds.tests
+
+A new release passes for an earlier one
+  in: forms/release_form.stet
+  change: Release(name, records.today())
+  to: Release { inspector: name, day: records.today() }
+  caught by: proof
+
+The final acceptance names the last one entered
+  in: words.stet
+  change: ?.final_inspection() is some(final)
+  to: ?.inspections.last() is some(final)
+  caught by: late_reports.tests
+
+A yes writes over another tab's correction
+  in: parts/corrections.stet
+  change: != seen { return records.warn(:out_of_date) }
+  to: != seen { records.warn(:out_of_date) }
+  caught by: two_tabs.tests

@@ -1,16 +1,11 @@
 import json
 import test_tabs { BrowserTab, css, open_tab }
 import ./rules/samples { sample_plant }
-import ./steps { Job, begin, problems, saved_records, start_beam, storage_quota }
+import ./steps { Job, begin, marks, problems, saved_records, start_beam, storage_quota }
 
 with test_tabs
 
 const warning = "Some records couldn't be read"
-
-fn marks(tab: BrowserTab) -> List<Text> {
-  tab.click("Beams")
-  tab.texts(css("article h2"))
-}
 
 // Downloads each damaged text that's offered.
 fn offered(tab: BrowserTab) -> List<Text> {

@@ -2,7 +2,7 @@ import json
 import test_tabs { BrowserTab, css, open_blank_tab, open_tab }
 import ./rules/entry { Row }
 import ./rules/samples { sample_plant }
-import ./steps { add_stiffener, correct_weld, fill_weld, start_beam, type_pass }
+import ./steps { Form, add_stiffener, correct_weld, fill_weld, open_file, open_form, start_beam, type_pass }
 
 with test_tabs
 
@@ -37,15 +37,7 @@ fn crash(tab: BrowserTab) {
   tab.reload()
 }
 
-table Form         | address: Str {
-  first_weld       | "/beams/2/joints/7"
-  repair           | "/beams/2/joints/2"
-  inspection       | "/beams/2/joints/3"
-  later_inspection | "/beams/2/joints/6"
-}
-
 fn fill_every_field(tab: BrowserTab, form: Form) {
-  if form == :later_inspection { tab.click("Inspect again") }
   if form is :inspection | :later_inspection {
     tab.type("Inspector", "Mei Lin")
     tab.type("Inspection date", "2027-02-03")
@@ -64,8 +56,8 @@ type Interruption = link | reload | crash | other_tab
 test "each form on a joint is just as it was left, whatever interrupts it" {
   set_time_limit(240s)
   form = each(Form.all)
-  var tab = open_tab(form.address)
-  other = open_tab(form.address)
+  other = open_tab(form.address())
+  var tab = open_form(form)
   fill_every_field(tab, form)
   as_left = tab.screen()
   match each(Interruption.all) {
@@ -152,9 +144,7 @@ test "a weld that has just become due starts empty, whatever drafts were left be
     }
     :opened_file => {
       tab.click("Beams")
-      text = json.encode(sample_plant().beams[2]).replace("G-204", "G-205")
-      tab.add_file("record.json", "application/json", text.bytes)
-      tab.type(css("input[type=file]"), "record.json")
+      open_file(tab, json.encode(sample_plant().beams[2]).replace("G-204", "G-205"))
       tab.click("J7 End plate at 12,000 mm")
     }
     :new_repair => {

@@ -1,7 +1,7 @@
 // What a joint owes once the metal that a method passed has been cut out.
 import test_tabs { BrowserTab, css, open_tab }
 import ./rules/fixtures { earlier_release }
-import ./steps { download, inspect, open_file, outcomes, owed, start_beam, weld_splice }
+import ./steps { download, figures, inspect, open_file, outcomes, owed, start_beam, weld_splice }
 
 with test_tabs
 
@@ -32,8 +32,7 @@ test "a full reweld owes every method that has rejected its joint" {
   expect owed(tab) == ["Owes: Ultrasonic. First day that counts: Jan 11, 2027."]
   inspect(tab, "Ultrasonic", "2027-01-12")
   expect outcomes(tab) == ["Failed", "Failed", "Failed", "Accepted"]
-  tab.visit("/beams/2/record")
-  expect tab.texts(css(".stats dd")) == ["4 of 7", "29", "5", "3"]
+  expect figures(tab) == ["4 of 7", "29", "5", "3"]
 }
 
 test "a local repair cuts out no acceptance" {

@@ -4,10 +4,7 @@ import test_tabs { BrowserTab, css, open_tab }
 import ./rules/fixtures { first_version_records }
 import ./rules/plant { Plant }
 import ./rules/samples { sample_plant }
-import ./steps {
-  Job, begin, correct_weld, download, fill_weld, lengthen_weld, outcomes, saved_records, start_beam,
-  storage_quota,
-}
+import ./steps { Job, begin, correct_weld, delete_beam, download, fill_weld, lengthen_weld, outcomes, saved_records, start_beam, storage_quota }
 
 with test_tabs
 
@@ -69,9 +66,7 @@ test "the smallest beam can be deleted from full storage, whichever version fill
   samples = each(json.parse(first_version_records()).json(), json.encode(sample_plant()))
   tab = filled_with(with_empty_beam(samples))
   tab.visit("/beams/3")
-  tab.click("More")
-  tab.click("Delete this record")
-  tab.click("Delete")
+  delete_beam(tab)
   tab.reload()
   expect tab.texts(css("article h2")) == ["G-204", "B-117"]
   expect json.decode<Plant>(saved_records(tab)).beams == sample_plant().beams

@@ -2,7 +2,7 @@
 import json
 import test_tabs { BrowserTab, css, open_tab }
 import ./rules/fixtures { first_version_records }
-import ./steps { download, inspect, new_splice, open_file, outcomes, owed, plans, weld_splice }
+import ./steps { download, figures, inspect, new_splice, open_file, outcomes, owed, plans, weld_splice }
 
 with test_tabs
 
@@ -111,8 +111,7 @@ test "each repair starts the plan and the wait afresh, and owes what rejected th
   tab.back()
   inspect(tab, "Magnetic particle", "2027-02-11")
   expect outcomes(tab) == ["Failed", "Failed", "Accepted"]
-  tab.visit("/beams/3/record")
-  expect tab.texts(css(".stats dd")) == ["1 of 1", "3", "2", "2"]
+  expect figures(tab, id: 3) == ["1 of 1", "3", "2", "2"]
 }
 
 test "a yes doesn't release a beam whose plan has grown in another tab" {

@@ -1,9 +1,6 @@
 // An inspection that's entered after one with a later date.
 import test_tabs { BrowserTab, css, open_tab }
-import ./steps {
-  download, fill_weld, inspect, open_file, outcomes, owed, problems, start_p1, wait_field,
-  weld_splice,
-}
+import ./steps { download, figures, fill_weld, inspect, open_file, outcomes, owed, problems, start_p1, wait_field, weld_splice }
 
 with test_tabs
 
@@ -25,8 +22,7 @@ test "a late rejection has its true date, and its repair comes after every inspe
   expect problems(office) == ["The date can't be before Jan 6, 2027, when this weld was made."]
   inspect(office, "Radiographic", "2027-01-07", is_rejected: true)
   expect office.texts(css(".standing .badge")) == ["Needs repair"]
-  office.visit("/beams/2/record")
-  expect office.texts(css(".stats dd")) == ["3 of 7", "28", "5", "2"]
+  expect figures(office) == ["3 of 7", "28", "5", "2"]
 
   office.visit("/beams/2/joints/3")
   weld_splice(office, "2027-01-07")

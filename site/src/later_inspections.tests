@@ -1,8 +1,6 @@
 // What happens when a weld that has been accepted is inspected again.
 import test_tabs { css, open_tab }
-import ./steps {
-  accept, begin, download, fill_work, open_file, outcomes, problems, ready_beam, reject,
-}
+import ./steps { accept, begin, delete_beam, download, fill_work, inspect, open_file, outcomes, problems, ready_beam }
 
 with test_tabs
 
@@ -11,9 +9,9 @@ test "a crack that's found after acceptance fails the weld, and opens a repair" 
   tab = open_tab("/beams/2/joints/6")
   expect not tab.is_visible(css("form"))
   tab.click("Inspect again")
-  reject(tab, "2027-01-04")
+  inspect(tab, "Magnetic particle", "2027-01-04", is_rejected: true)
   expect problems(tab) == ["The date can't be before Jan 5, 2027, when this weld was made."]
-  reject(tab, "2027-01-07")
+  inspect(tab, "Magnetic particle", "2027-01-07", is_rejected: true)
   results: List<Text> = [
     "Accepted. Visual inspection by Ines Carvalho on Jan 6, 2027.",
     "Rejected: crack. Magnetic particle inspection by Mei Lin on Jan 7, 2027.",
@@ -32,7 +30,7 @@ test "a late crack is repaired and inspected twice, and a copy has all four insp
   set_time_limit(120s)
   tab = open_tab("/beams/2/joints/6")
   tab.click("Inspect again")
-  reject(tab, "2027-01-07")
+  inspect(tab, "Magnetic particle", "2027-01-07", is_rejected: true)
   expect tab.is_checked("Local repair")
   tab.type("Position", "Flat")
   fill_work(tab, "2027-01-06")
@@ -55,9 +53,7 @@ test "a late crack is repaired and inspected twice, and a copy has all four insp
 
   tab.click("Beam G-204")
   file = download(tab)
-  tab.click("More")
-  tab.click("Delete this record")
-  tab.click("Delete")
+  delete_beam(tab)
   open_file(tab, file)
   tab.click("Full record")
   expect tab.texts(css(".stats dd")) == ["3 of 7", "29", "5", "3"]
@@ -78,7 +74,7 @@ test "a later rejection stops the release, even in a file that's been edited to 
   expect tab.is_visible("Sign and release")
   tab.click("J1 Stiffener at 2,000 mm")
   tab.click("Inspect again")
-  reject(tab, "2027-03-01")
+  inspect(tab, "Magnetic particle", "2027-03-01", is_rejected: true)
   tab.click("Beam C-1")
   expect not tab.is_visible("Sign and release")
 

@@ -1,22 +1,20 @@
 import json
 import test_tabs { BrowserTab, css, open_tab }
 import ./rules/fixtures { first_version_records }
+import ./steps { open_file }
 
 with test_tabs
 
 fn downloaded() -> Text {
   tab = open_tab("/beams/1")
-  tab.click("More")
-  tab.click("Download a copy")
-  file = tab.downloads()[0]
-  expect file.name == "weld-record-B-117.json"
-  file.text()
+  text = steps.download(tab)
+  expect tab.downloads()[0].name == "weld-record-B-117.json"
+  text
 }
 
 fn opened(text: Str) -> BrowserTab {
   tab = open_tab("/", browser: "office")
-  tab.add_file("record.json", "application/json", text.bytes)
-  tab.type(css("input[type=file]"), "record.json")
+  open_file(tab, text)
   tab
 }
 

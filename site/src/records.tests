@@ -1,5 +1,5 @@
 import test_tabs { BrowserTab, css, open_blank_tab, open_tab, wait }
-import ./steps { accept, add_stiffener, begin, fill_weld, outcomes, problems, start_beam }
+import ./steps { accept, add_stiffener, begin, fill_weld, outcomes, problems, saved_records, start_beam }
 
 with test_tabs
 
@@ -66,7 +66,7 @@ test "a tab that missed a correction can't accept the weld that it never showed"
   tab = open_tab("/beams/2/joints/7")
   fill_weld(tab)
   tab.click("Record weld")
-  saved = tab.stored(:unsent, "records") else panic("the records weren't saved")
+  saved = saved_records(tab)
   tab.store(:unsent, "records", saved.replace("2027-02-01", "2027-02-02"), is_heard: false)
   accept(tab)
   expect problems(tab)

@@ -22,25 +22,28 @@ pub fn edit_details(tab: BrowserTab) {
   tab.click("Edit details")
 }
 
-fn fill_stiffener(tab: BrowserTab, distance: Str) {
-  tab.click("Add joint")
-  tab.type("From the left end, in mm", distance)
-  tab.type("First plate's thickness, in mm", "12.5")
-  tab.type("Second plate's thickness, in mm", "20")
+pub fn delete_beam(tab: BrowserTab) {
+  tab.click("More")
+  tab.click("Delete this record")
+  tab.click("Delete")
 }
 
-pub fn add_stiffener(tab: BrowserTab, distance: Str = "2000") {
-  fill_stiffener(tab, distance)
+fn fill_stiffener(tab: BrowserTab, distance: Str, plates: (Str, Str)) {
+  tab.click("Add joint")
+  tab.type("From the left end, in mm", distance)
+  tab.type("First plate's thickness, in mm", plates.0)
+  tab.type("Second plate's thickness, in mm", plates.1)
+}
+
+pub fn add_stiffener(tab: BrowserTab, distance: Str = "2000", plates: (Str, Str) = ("12.5", "20")) {
+  fill_stiffener(tab, distance, plates)
   tab.click("Save joint")
 }
 
 // Makes beam 3, which is P-1, with one stiffener of 14 + 12 mm whose plan is Visual.
 pub fn start_p1(tab: BrowserTab) {
   start_beam(tab, "P-1")
-  tab.click("Add joint")
-  tab.type("First plate's thickness, in mm", "14")
-  tab.type("Second plate's thickness, in mm", "12")
-  tab.click("Save joint")
+  add_stiffener(tab, distance: "4000", plates: ("14", "12"))
 }
 
 pub const wait_field = "Wait after welding, in days"
@@ -62,6 +65,18 @@ pub fn new_splice() -> BrowserTab {
   tab.click("Save joint")
   tab.click("J1 Flange splice at 4,000 mm")
   tab
+}
+
+// The marks on the list of beams.
+pub fn marks(tab: BrowserTab) -> List<Text> {
+  tab.click("Beams")
+  tab.texts(css("article h2"))
+}
+
+// The joints accepted, and the passes, failures and repairs.
+pub fn figures(tab: BrowserTab, id: Int = 2) -> List<Text> {
+  tab.visit("/beams/{id}/record")
+  tab.texts(css(".stats dd"))
 }
 
 pub fn plans(tab: BrowserTab) -> List<Text> { tab.texts(css(".plan")) }
@@ -106,10 +121,6 @@ pub fn accept(tab: BrowserTab) {
   tab.type("Inspector", "Mei Lin")
   tab.click("Accept")
   tab.click("Record inspection")
-}
-
-pub fn reject(tab: BrowserTab, day: Str) {
-  inspect(tab, "Magnetic particle", day, is_rejected: true)
 }
 
 pub fn inspect(
@@ -165,8 +176,28 @@ pub fn open_file(tab: BrowserTab, text: Str) {
   tab.type(css("input[type=file]"), "record.json")
 }
 
+// How the question before an update always begins.
+pub const update_opening =
+  "The file's details, joints and welds replace the ones here. Every result is kept."
+
 pub fn saved_records(tab: BrowserTab) -> Text {
   tab.stored(:unsent, "records") else panic("the records weren't saved")
+}
+
+// Each kind of form, with a joint of G-204 that has it, and one of its fields.
+pub table Form     | joint: Int | field: Str {
+  first_weld       | 7          | "Pass 1 current"
+  repair           | 2          | "Pass 1 speed"
+  inspection       | 3          | "Note (optional)"
+  later_inspection | 6          | "Note (optional)"
+}
+
+pub fn Form.address(self) -> Text { "/beams/2/joints/{@joint}" }
+
+pub fn open_form(form: Form) -> BrowserTab {
+  tab = open_tab(form.address())
+  if form == :later_inspection { tab.click("Inspect again") }
+  tab
 }
 
 // Each way to change the records, with the button that finishes it.
@@ -206,7 +237,7 @@ pub fn begin(job: Job) -> BrowserTab {
       tab.type("Signed by", "Mei Lin")
       tab.click("Sign and release")
     }
-    :add_joint => fill_stiffener(tab, "2000")
+    :add_joint => fill_stiffener(tab, "2000", ("12.5", "20"))
     :edit_joint => {
       tab.click("Edit joint")
       tab.type("First plate's thickness, in mm", "16")

@@ -1,9 +1,6 @@
 // What happens when a record changes while a form or a question about it is open.
 import test_tabs { css, open_tab }
-import ./steps {
-  Job, accept, add_stiffener, begin, correct_weld, edit_details, fill_weld, ready_beam,
-  saved_records,
-}
+import ./steps { Job, accept, add_stiffener, begin, correct_weld, edit_details, fill_weld, ready_beam, saved_records }
 
 with test_tabs
 
@@ -53,7 +50,7 @@ test "a tick in Accept doesn't pass to a weld that has taken this one's place" {
   expect tab.is_checked("Accept")
 
   // A tab that was frozen hears of the withdrawal and the new weld at once.
-  saved = tab.stored(:unsent, "records") else panic("the records weren't saved")
+  saved = saved_records(tab)
   tab.store(:unsent, "records", saved.replace("2027-02-01", "2027-02-02"))
   expect not tab.is_checked("Accept")
 }

@@ -1,13 +1,8 @@
 // Work that's in a form and not on the record, so that a download lacks it.
 import test_tabs { BrowserTab, css, open_tab }
-import ./steps { begin, correct_weld, download, type_pass }
+import ./steps { Form, begin, correct_weld, download, figures, open_form, type_pass }
 
 with test_tabs
-
-fn passes_checked(tab: BrowserTab) -> Text {
-  tab.visit("/beams/2/record")
-  tab.texts(css(".stats dd"))[1]
-}
 
 // Downloads the beam, and checks that the warning names just these joints, or that there's none.
 fn expect_download_lacks(tab: BrowserTab, joints: Str?, id: Int = 2) {
@@ -31,7 +26,7 @@ test "a weld is taken off the record only after a yes" {
   expect tab.texts(css("dialog :is(h2, p)"))
     == ["Correct J3's latest weld?", "The weld will be off the record until it's recorded again."]
   tab.click("Cancel")
-  expect tab.stored_keys(:unsent).is_empty() and passes_checked(tab) == "28"
+  expect tab.stored_keys(:unsent).is_empty() and figures(tab)[1] == "28"
   tab.click("Inspections due")
   expect tab.texts(css(".row-link")) == ["G-204 J3"]
 }
@@ -41,7 +36,7 @@ test "a download warns of a weld that's being corrected or half entered, until t
   tab = open_tab("/beams/2/joints/3")
   correct_weld(tab)
   expect tab.value("Pass 1 current") == "280" and tab.value("Pass 2 current") == "285"
-  expect passes_checked(tab) == "26"
+  expect figures(tab)[1] == "26"
   tab.visit("/beams/2/joints/7")
   type_pass(tab, 1, "250", "28", "300")
   expect_download_lacks(tab, "J3 and J7")
@@ -50,25 +45,17 @@ test "a download warns of a weld that's being corrected or half entered, until t
   tab.click("Record weld")
   tab.click("J7: Not welded")
   type_pass(tab, 1, "", "", "")
-  expect passes_checked(tab) == "28"
+  expect figures(tab)[1] == "28"
   expect_download_lacks(tab, none)
-}
-
-table Work         | joint: Int | button: Str?    | field: Str {
-  first_weld       | 7          | none            | "Pass 1 current"
-  repair           | 2          | none            | "Pass 1 speed"
-  inspection       | 3          | none            | "Note (optional)"
-  later_inspection | 6          | "Inspect again" | "Note (optional)"
 }
 
 test "a download names the joint of each kind of form, even another tab's, and no other beam's" {
   set_time_limit(240s)
-  work = each(Work.all)
-  (tab, other) = (open_tab("/"), open_tab("/beams/2/joints/{work.joint}"))
-  if work.button is some(label) { other.click(label) }
+  form = each(Form.all)
+  (tab, other) = (open_tab("/"), open_form(form))
   expect_download_lacks(tab, none)
-  other.type(work.field, "2")
-  expect_download_lacks(tab, "J{work.joint}")
+  other.type(form.field, "2")
+  expect_download_lacks(tab, "J{form.joint}")
   expect_download_lacks(tab, none, id: 1)
 }
 

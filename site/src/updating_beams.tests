@@ -5,25 +5,11 @@ import ./rules/fixtures { friday, stiffener }
 import ./rules/plan { Plan }
 import ./rules/plant { Plant }
 import ./rules/samples { sample_plant }
-import ./steps {
-  begin, correct_weld, download, edit_details, fill_weld, fill_work, inspect, open_file, owed,
-  saved_records, start_beam, type_pass, wait_field,
-}
+import ./steps { add_stiffener, begin, correct_weld, download, edit_details, figures, fill_weld, fill_work, inspect, marks, open_file, owed, saved_records, start_beam, start_p1, type_pass, update_opening, wait_field }
 
 with test_tabs
 
 const question = "Update G-204 from this file?"
-
-fn marks(tab: BrowserTab) -> List<Text> {
-  tab.click("Beams")
-  tab.texts(css("article h2"))
-}
-
-// The joints accepted, and the passes, failures and repairs.
-fn figures(tab: BrowserTab, id: Int = 2) -> List<Text> {
-  tab.visit("/beams/{id}/record")
-  tab.texts(css(".stats dd"))
-}
 
 fn bring_back(office: BrowserTab, file: Str) {
   office.click("Beams")
@@ -32,14 +18,6 @@ fn bring_back(office: BrowserTab, file: Str) {
 
 fn says(tab: BrowserTab, notice: Str) -> Bool {
   tab.is_visible(notice) and not tab.is_visible(css("dialog"))
-}
-
-fn add_stiffener(tab: BrowserTab, distance: Str) {
-  tab.click("Add joint")
-  tab.type("From the left end, in mm", distance)
-  tab.type("First plate's thickness, in mm", "14")
-  tab.type("Second plate's thickness, in mm", "12")
-  tab.click("Save joint")
 }
 
 // G-204, with J3 accepted and J7 welded.
@@ -93,7 +71,7 @@ test "an update brings the file's mark, details, joints and plans" {
   tablet.click("J7: Not welded")
   tablet.click("Remove joint")
   tablet.click("Remove")
-  add_stiffener(tablet, "11000")
+  add_stiffener(tablet, distance: "11000")
   edit_details(tablet)
   tablet.type("Piece mark", "g-204")
   tablet.type("Project (optional)", "North bridge")
@@ -115,13 +93,12 @@ test "an update brings the file's mark, details, joints and plans" {
 test "a beam that was released on the tablet is released here, in its old place in the list" {
   set_time_limit(240s)
   (office, tablet) = (open_tab("/"), open_tab("/", browser: "tablet"))
-  start_beam(office, "P-1")
-  add_stiffener(office, "2000")
+  start_p1(office)
   open_file(tablet, download(office))
   office.click("Beams")
   start_beam(office, "P-2")
 
-  tablet.click("J1 Stiffener at 2,000 mm")
+  tablet.click("J1 Stiffener at 4,000 mm")
   fill_weld(tablet)
   tablet.click("Record weld")
   inspect(tablet, "Visual", "2027-02-02", is_rejected: true)
@@ -201,11 +178,8 @@ test "an update that can't be saved changes nothing, and keeps a half-entered we
   expect office.value("Pass 1 current") == "251"
 }
 
-const usual_detail =
-  "The file's details, joints and welds replace the ones here. Every result is kept."
-
 fn warns_of(tab: BrowserTab, joints: Str, losses: Str = "") -> Bool {
-  detail = "{usual_detail} What's half entered for {joints} will be lost. {losses}"
+  detail = "{update_opening} What's half entered for {joints} will be lost. {losses}"
   tab.texts(css("dialog p")) == [Text(detail.trim())]
 }
 
@@ -279,7 +253,7 @@ test "a form that was emptied again isn't named, and another beam's is left alon
   }
 
   bring_back(office, with_plans([2, 7]))
-  expect office.is_visible(usual_detail)
+  expect office.is_visible(update_opening)
   office.click("Update")
   office.visit("/beams/3/joints/7")
   expect office.value("Pass 1 current") == "257"

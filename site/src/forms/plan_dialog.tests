@@ -1,7 +1,5 @@
 import test_tabs { BrowserTab, css, open_tab }
-import ../steps {
-  accept, begin, fill_weld, outcomes, owed, plans, problems, saved_records, wait_field,
-}
+import ../steps { accept, begin, figures, fill_weld, outcomes, owed, plans, problems, saved_records, wait_field }
 
 with test_tabs
 
@@ -42,8 +40,7 @@ test "an accepted joint's plan only grows, after a yes, and may then undo its ac
   tab.type(wait_field, "2")
   tab.click("Save plan")
   expect not tab.is_visible(css("dialog"))
-  tab.visit("/beams/2/record")
-  expect tab.texts(css(".stats dd")) == ["2 of 7", "28", "4", "2"]
+  expect figures(tab) == ["2 of 7", "28", "4", "2"]
   expect plans(tab)[5] == "Inspection plan: Visual, with a wait of 2 days."
 }
 

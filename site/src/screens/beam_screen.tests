@@ -1,5 +1,5 @@
 import test_tabs { css, open_tab }
-import ../steps { add_stiffener, problems, start_beam }
+import ../steps { add_stiffener, delete_beam, edit_details, problems, start_beam }
 
 with test_tabs
 
@@ -48,8 +48,7 @@ test "a blank mark, a mark that's taken and a joint off the end are refused" {
 
 test "a beam's details can be edited" {
   tab = open_tab("/beams/2")
-  tab.click("More")
-  tab.click("Edit details")
+  edit_details(tab)
   tab.type("Project (optional)", "Pier 4")
   tab.click("Save beam")
   expect tab.texts(css("hgroup p")) == ["Pier 4 · Plate girder 900 × 300 · 12,000 mm"]
@@ -86,9 +85,7 @@ test "a deleted record leaves no half-entered weld behind" {
   tab.type("Pass 1 current", "251")
   expect (tab.stored(:unsent, "drafts") else "").contains("251")
   tab.click("Beam G-204")
-  tab.click("More")
-  tab.click("Delete this record")
-  tab.click("Delete")
+  delete_beam(tab)
   expect not (tab.stored(:unsent, "drafts") else "").contains("251")
 }
 
@@ -96,9 +93,7 @@ test "deleting a record leaves another beam's half-entered weld alone" {
   tab = open_tab("/beams/2/joints/7")
   tab.type("Pass 1 current", "251")
   tab.visit("/beams/1")
-  tab.click("More")
-  tab.click("Delete this record")
-  tab.click("Delete")
+  delete_beam(tab)
   tab.visit("/beams/2/joints/7")
   expect tab.value("Pass 1 current") == "251"
 }

@@ -1,5 +1,5 @@
 import test_tabs { BrowserTab, css, open_tab, wait }
-import ../steps { accept, fill_splice, fill_weld, new_splice, reject, weld_splice }
+import ../steps { accept, fill_splice, fill_weld, inspect, new_splice, weld_splice }
 
 with test_tabs
 
@@ -23,7 +23,7 @@ test "the joints that need inspection are listed by their first day, until they 
   expect rows(tab) == listed
   tab.click("P-1 J1")
   expect tab.address() == "/beams/3/joints/1"
-  reject(tab, "2027-03-01")
+  inspect(tab, "Magnetic particle", "2027-03-01", is_rejected: true)
   tab.click("Inspections due")
   expect rows(tab) == listed[..2]
 }

@@ -1,5 +1,5 @@
 import test_tabs { css, open_tab }
-import ../steps { add_stiffener, outcomes, problems, ready_beam }
+import ../steps { add_stiffener, outcomes, problems, ready_beam, saved_records }
 
 with test_tabs
 
@@ -57,13 +57,13 @@ test "a beam goes from an empty record to a signed and locked one" {
 test "a beam isn't released if the question is declined, or dismissed" {
   set_time_limit(120s)
   tab = ready_beam()
-  saved = tab.stored(:unsent, "records") else panic("the records weren't saved")
+  saved = saved_records(tab)
   tab.click("Sign and release")
   tab.click("Cancel")
   tab.click("Sign and release")
   expect tab.is_visible("Release this beam?")
   tab.press("escape")
-  expect tab.stored(:unsent, "records") == saved
+  expect saved_records(tab) == saved
   tab.click("Full record")
   expect tab.texts(css(".stamp b")) == ["Not released"]
 }

@@ -17,13 +17,13 @@ The release's two answers are swapped
   in: forms/release_form.stet
   change: accept: "Release")
   to: accept: "Cancel", decline: "Release")
-  caught by: screens/record_screen.tests
+  caught by: forms/release_form.tests
 
 Today is the date in UTC
   in: records.stet
   change: locale.local_date(Clock.now()) else time.date(Clock.now())
   to: locale.local_date(Clock.now(), zone: "UTC") else time.date(Clock.now())
-  caught by: records.tests
+  caught by: today.tests
 
 WPS-301 allows 200 A
   in: rules/procedure.stet
@@ -62,7 +62,7 @@ A deleted record's drafts stay
   in: screens/beam_screen.stet
   change: drafts.forget_beam(id)
   to: drafts.forget_beam(id + 1)
-  caught by: screens/beam_screen.tests
+  caught by: drafts.tests
 
 A weld shows its inspection's date
   in: parts/attempt_card.stet
@@ -136,7 +136,7 @@ A save that fails goes unreported
   in: records.stet
   change: area: :unsent
   to: area: :unsent, shows_notice: false
-  caught by: records.tests
+  caught by: full_storage.tests
 
 An expired qualification says that it's valid
   in: screens/welders_screen.stet
@@ -148,7 +148,7 @@ Deleting a record drops every beam's drafts
   in: drafts.stet
   change: place.beam == id)
   to: place.beam >= id)
-  caught by: screens/beam_screen.tests
+  caught by: drafts.tests
 
 # The claims and tests permitted these until the independent review.
 
@@ -182,7 +182,7 @@ The final acceptance names a weld's first inspection
   in: words.stet
   change: ?.final_inspection() is some(final)
   to: ?.inspections.first() is some(final)
-  caught by: later_inspections.tests
+  caught by: inspecting_again.tests
 
 A save writes over damaged text that wasn't kept
   in: records.stet
@@ -200,7 +200,7 @@ A weld with only passes entered goes unmentioned
   in: rules/entry.stet
   change: and @rows.all(row => row.is_blank())
   to: and @rows.any(row => row.is_blank())
-  caught by: parts/corrections.tests
+  caught by: half_entered_work.tests
 
 # These are in inspection plans, the saved text and the drawing.
 
@@ -276,7 +276,7 @@ An update drops another beam's drafts
   in: drafts.stet
   change: place.beam == id and was.joints
   to: place.beam >= id and was.joints
-  caught by: updating_beams.tests
+  caught by: half_entered_work.tests
 
 A shear tab sticks out at the far end
   in: drawings/callouts.stet
@@ -302,7 +302,7 @@ An earlier release is drawn as needing inspection
   in: drawings/callouts.stet
   change: beam.status_of(joint)
   to: joint.status()
-  caught by: full_rewelds.tests
+  caught by: earlier_releases.tests
 
 A new release passes for an earlier one
   in: forms/release_form.stet
@@ -314,7 +314,7 @@ The final acceptance names the last one entered
   in: words.stet
   change: ?.final_inspection() is some(final)
   to: ?.inspections.last() is some(final)
-  caught by: late_reports.tests
+  caught by: inspection_dates.tests
 
 A yes writes over another tab's correction
   in: parts/corrections.stet

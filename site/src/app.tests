@@ -25,13 +25,6 @@ test "a drawing has each joint at its distance, with its status" {
     == "translate(500 140)"
 }
 
-test "damaged records are reported" {
-  tab = open_tab("/")
-  expect not tab.is_visible(css(".alert"))
-  tab.store(:unsent, "records", "[")
-  expect tab.has_text(css(".alert"), "damaged")
-}
-
 test "an unknown address says so" {
   expect open_tab("/nowhere").is_visible("There's no such page")
 }

@@ -1,3 +1,4 @@
+// What the page shows and keeps when the saved records can't be read whole.
 import json
 import test_tabs { BrowserTab, css, open_tab }
 import ./rules/samples { sample_plant }
@@ -170,4 +171,18 @@ test "every screen has the warning, and no printout does" {
     expect not tab.is_visible(warning) and not tab.is_visible("Download damaged text 1")
     tab.set_printing(false)
   }
+}
+
+test "damaged records are set aside, and not lost, by the next save" {
+  tab = open_tab("/")
+  tab.store(:unsent, "records", `{"beams":[[1,`)
+  start_beam(tab, "C-1")
+  expect tab.stored(:unsent, "damaged/1") == `{"beams":[[1,`
+}
+
+test "damaged records are reported" {
+  tab = open_tab("/")
+  expect not tab.is_visible(css(".alert"))
+  tab.store(:unsent, "records", "[")
+  expect tab.has_text(css(".alert"), "damaged")
 }

@@ -1,8 +1,12 @@
+// That what's typed in a form is kept, and stays with its own weld or inspection.
 import json
-import test_tabs { BrowserTab, css, open_blank_tab, open_tab }
+import test_tabs { BrowserTab, css, open_tab }
 import ./rules/entry { Row }
 import ./rules/samples { sample_plant }
-import ./steps { Form, add_stiffener, correct_weld, fill_weld, open_file, open_form, start_beam, type_pass }
+import ./steps {
+  Form, add_stiffener, correct_weld, delete_beam, fill_weld, open_file, open_form, start_beam,
+  type_pass,
+}
 
 with test_tabs
 
@@ -87,30 +91,6 @@ test "correcting a weld keeps its inspection's note, but not the decision" {
   expect tab.value("Note (optional)") == "No echo." and not tab.is_checked("Accept")
 }
 
-test "a draft that an earlier version kept is still there, even once another has been saved" {
-  set_time_limit(120s)
-  tab = open_blank_tab()
-  earlier_text = `{"entries":[[{"beam":2,"joint":7,"attempt":0},{"rows":[{"current":"251"}]}]]}`
-  tab.store(:local, "drafts", earlier_text)
-  tab.visit("/beams/2/joints/2")
-  tab.type("Pass 1 current", "262")
-  tab.visit("/beams/2/joints/7")
-  expect tab.value("Pass 1 current") == "251"
-}
-
-test "an inspection that an earlier version kept is still there, but isn't taken for a later one" {
-  set_time_limit(120s)
-  entry = `{"inspector":"Mei Lin","day":"2027-02-03","method":"ultrasonic","note":"No echo."}`
-  (waiting, accepted) = (`{"beam":2,"joint":3,"attempt":2}`, `{"beam":2,"joint":6,"attempt":0}`)
-  tab = open_tab("/")
-  tab.store(:unsent, "drafts", "\{\"inspections\":[[{waiting},{entry}],[{accepted},{entry}]]}")
-  tab.visit("/beams/2/joints/3")
-  expect tab.value("Note (optional)") == "No echo." and tab.value("Inspection date") == "2027-02-03"
-  tab.visit("/beams/2/joints/6")
-  tab.click("Inspect again")
-  expect tab.value("Note (optional)") == ""
-}
-
 test "a beam that's started after the records were damaged doesn't get a lost beam's weld" {
   set_time_limit(120s)
   tab = open_tab("/")
@@ -156,4 +136,22 @@ test "a weld that has just become due starts empty, whatever drafts were left be
   }
 
   expect tab.value("Pass 1 current") == ""
+}
+
+test "a deleted record leaves no half-entered weld behind" {
+  tab = open_tab("/beams/2/joints/7")
+  tab.type("Pass 1 current", "251")
+  expect (tab.stored(:unsent, "drafts") else "").contains("251")
+  tab.click("Beam G-204")
+  delete_beam(tab)
+  expect not (tab.stored(:unsent, "drafts") else "").contains("251")
+}
+
+test "deleting a record leaves another beam's half-entered weld alone" {
+  tab = open_tab("/beams/2/joints/7")
+  tab.type("Pass 1 current", "251")
+  tab.visit("/beams/1")
+  delete_beam(tab)
+  tab.visit("/beams/2/joints/7")
+  expect tab.value("Pass 1 current") == "251"
 }

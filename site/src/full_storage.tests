@@ -4,7 +4,10 @@ import test_tabs { BrowserTab, css, open_tab }
 import ./rules/fixtures { first_version_records }
 import ./rules/plant { Plant }
 import ./rules/samples { sample_plant }
-import ./steps { Job, begin, correct_weld, delete_beam, download, fill_weld, lengthen_weld, outcomes, saved_records, start_beam, storage_quota }
+import ./steps {
+  Job, begin, correct_weld, delete_beam, download, fill_weld, lengthen_weld, outcomes,
+  saved_records, start_beam, storage_quota,
+}
 
 with test_tabs
 
@@ -81,13 +84,6 @@ test "damaged text can be discarded from storage that the first version filled" 
   expect json.try_decode<Plant>(saved_records(tab)) == sample_plant()
 }
 
-test "saving what the second version saved leaves no copy of it to take up the room" {
-  tab = open_tab("/beams/2/joints/3")
-  tab.store(:unsent, "records", json.encode(sample_plant()))
-  correct_weld(tab)
-  expect tab.stored_keys(:unsent) == ["drafts", "records"]
-}
-
 test "a download keeps a weld that there was no room to save, and warns of it" {
   set_time_limit(120s)
   tab = open_tab("/beams/2/joints/7")
@@ -98,4 +94,11 @@ test "a download keeps a weld that there was no room to save, and warns of it" {
   expect tab.has_text(css(".toast"), "being corrected for J7.")
   tab.click("J7 End plate at 12,000 mm")
   expect tab.value("Pass 1 current") == "251"
+}
+
+test "a result that can't be saved is reported" {
+  tab = begin(:inspect)  // Its draft is saved by now, so only the records have anything to save.
+  tab.set_storage_full(true)
+  tab.click("Record inspection")
+  expect tab.screen().contains("Your changes couldn't be saved on this device.")
 }

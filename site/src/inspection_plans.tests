@@ -1,8 +1,8 @@
 // How a joint's plan decides when it's accepted.
-import json
 import test_tabs { BrowserTab, css, open_tab }
-import ./rules/fixtures { first_version_records }
-import ./steps { download, figures, inspect, new_splice, open_file, outcomes, owed, plans, weld_splice }
+import ./steps {
+  download, figures, inspect, new_splice, open_file, outcomes, owed, plans, weld_splice,
+}
 
 with test_tabs
 
@@ -70,19 +70,6 @@ test "a splice is released once each method has passed after the wait, and its f
       "Accepted. Ultrasonic inspection by Mei Lin on Feb 3, 2027.",
       "Accepted. Visual inspection by Rosa Diaz on Feb 4, 2027.",
     ]
-}
-
-test "a released file from before there were plans opens, released and with none" {
-  first_version = json.parse(first_version_records()).at("beams").item(0).item(1).json()
-  second_version = first_version
-    .replace(`{"weld"`, `{"stet_version":2,"weld"`)
-    .replace(`"inspection":`, `"inspections":[`)
-    .replace(`"}}`, `"}]}`)
-  tab = open_tab("/")
-  open_file(tab, each(first_version, second_version).replace("B-117", "B-118"))
-  tab.click("Full record")
-  expect tab.texts(css("h1, .stamp b")) == ["Weld record B-118", "Released"]
-  expect plans(tab) == List.filled(4, "Inspection plan: none.")
 }
 
 test "each repair starts the plan and the wait afresh, and owes what rejected the joint" {

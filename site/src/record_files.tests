@@ -1,6 +1,4 @@
-import json
 import test_tabs { BrowserTab, css, open_tab }
-import ./rules/fixtures { first_version_records }
 import ./steps { open_file }
 
 with test_tabs
@@ -23,14 +21,6 @@ test "a downloaded record opens in another browser, with its failures" {
   tab.click("Full record")
   expect tab.texts(css("h1")) == ["Weld record B-118"]
   expect tab.texts(css(".stats dd")) == ["4 of 4", "10", "1", "1"]
-}
-
-test "a file that the first version made opens with the same results" {
-  beam = json.parse(first_version_records()).at("beams").item(1).item(1).json()
-  tab = opened(beam.replace("G-204", "G-205"))
-  tab.click("Full record")
-  expect tab.texts(css("h1")) == ["Weld record G-205"]
-  expect tab.texts(css(".stats dd")) == ["3 of 7", "28", "4", "2"]
 }
 
 test "a file can't replace a released record" {

@@ -176,6 +176,22 @@ pub fn open_file(tab: BrowserTab, text: Str) {
   tab.type(css("input[type=file]"), "record.json")
 }
 
+// G-204, with J3 accepted and J7 welded.
+pub fn tablet_file() -> Text {
+  tablet = open_tab("/beams/2/joints/3", browser: "tablet")
+  inspect(tablet, "Ultrasonic", "2027-01-07")
+  tablet.click("J7: Not welded")
+  fill_weld(tablet)
+  tablet.click("Record weld")
+  tablet.click("Beam G-204")
+  download(tablet)
+}
+
+pub fn bring_back(office: BrowserTab, file: Str) {
+  office.click("Beams")
+  open_file(office, file)
+}
+
 // How the question before an update always begins.
 pub const update_opening =
   "The file's details, joints and welds replace the ones here. Every result is kept."

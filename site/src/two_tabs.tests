@@ -1,6 +1,9 @@
 // What happens when a record changes while a form or a question about it is open.
 import test_tabs { css, open_tab }
-import ./steps { Job, accept, add_stiffener, begin, correct_weld, edit_details, fill_weld, ready_beam, saved_records }
+import ./steps {
+  Job, accept, add_stiffener, begin, correct_weld, edit_details, fill_weld, outcomes, problems,
+  ready_beam, saved_records,
+}
 
 with test_tabs
 
@@ -105,4 +108,17 @@ test "a yes to correcting a weld doesn't undo another tab's correction of it" {
   expect first.has_text(css(".toast"), "Another tab changed")
   second.reload()
   expect second.value("Pass 2 speed") == "290"
+}
+
+test "a tab that missed a correction can't accept the weld that it never showed" {
+  tab = open_tab("/beams/2/joints/7")
+  fill_weld(tab)
+  tab.click("Record weld")
+  saved = saved_records(tab)
+  tab.store(:unsent, "records", saved.replace("2027-02-01", "2027-02-02"), is_heard: false)
+  accept(tab)
+  expect problems(tab)
+    == ["Another tab changed this record, so nothing was saved here. Open it again."]
+  tab.reload()
+  expect outcomes(tab) == ["Needs inspection"] and tab.is_visible("Feb 2, 2027")
 }

@@ -5,14 +5,16 @@ import ./rules/beam { Beam, Piece }
 import ./rules/fixtures { stiffener }
 import ./rules/joint { Setup }
 import ./rules/plan { Plan }
-import ./steps { add_stiffener, correct_weld, download, edit_details, fill_weld, inspect, open_file, saved_records, start_p1, update_opening, wait_field }
+import ./steps {
+  add_stiffener, bring_back, correct_weld, download, edit_details, fill_weld, inspect, open_file,
+  saved_records, start_p1, update_opening, wait_field,
+}
 
 with test_tabs
 
 // Opens the tablet's beam in the office, and checks that the question names just these.
 fn expect_named(office: BrowserTab, tablet: BrowserTab, losses: [Text]) {
-  office.click("Beams")
-  open_file(office, download(tablet))
+  bring_back(office, download(tablet))
   count = if losses.size > 1 { " Check all {losses.size} changes below." } else { "" }
   expect office.texts(css("dialog p")) == [(["{update_opening}{count}"] + losses).join(" ")]
 }

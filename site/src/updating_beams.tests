@@ -1,34 +1,19 @@
 // A beam goes to the shop floor on a tablet, and its file comes back to the office.
 import json
 import test_tabs { BrowserTab, css, open_tab }
-import ./rules/fixtures { friday, stiffener }
-import ./rules/plan { Plan }
 import ./rules/plant { Plant }
 import ./rules/samples { sample_plant }
-import ./steps { add_stiffener, begin, correct_weld, download, edit_details, figures, fill_weld, fill_work, inspect, marks, open_file, owed, saved_records, start_beam, start_p1, type_pass, update_opening, wait_field }
+import ./steps {
+  add_stiffener, bring_back, download, edit_details, figures, fill_weld, fill_work, inspect, marks,
+  open_file, owed, saved_records, start_beam, start_p1, tablet_file, wait_field,
+}
 
 with test_tabs
 
 const question = "Update G-204 from this file?"
 
-fn bring_back(office: BrowserTab, file: Str) {
-  office.click("Beams")
-  open_file(office, file)
-}
-
 fn says(tab: BrowserTab, notice: Str) -> Bool {
   tab.is_visible(notice) and not tab.is_visible(css("dialog"))
-}
-
-// G-204, with J3 accepted and J7 welded.
-fn tablet_file() -> Text {
-  tablet = open_tab("/beams/2/joints/3", browser: "tablet")
-  inspect(tablet, "Ultrasonic", "2027-01-07")
-  tablet.click("J7: Not welded")
-  fill_weld(tablet)
-  tablet.click("Record weld")
-  tablet.click("Beam G-204")
-  download(tablet)
 }
 
 test "a file updates its beam only after a yes, and is then up to date" {
@@ -176,121 +161,4 @@ test "an update that can't be saved changes nothing, and keeps a half-entered we
   expect office.texts(css(".stats dd"))[1] == "28" and figures(office)[1] == "28"
   office.visit("/beams/2/joints/7")
   expect office.value("Pass 1 current") == "251"
-}
-
-fn warns_of(tab: BrowserTab, joints: Str, losses: Str = "") -> Bool {
-  detail = "{update_opening} What's half entered for {joints} will be lost. {losses}"
-  tab.texts(css("dialog p")) == [Text(detail.trim())]
-}
-
-fn field(tab: BrowserTab, joint: Int, label: Str) -> Text {
-  tab.visit("/beams/2/joints/{joint}")
-  tab.value(label)
-}
-
-test "a half-entered weld goes only after a yes, and only if its joint changes" {
-  set_time_limit(240s)
-  (file, office) = (tablet_file(), open_tab("/beams/2/joints/2"))
-  type_pass(office, 1, "252", "28", "300")
-  office.click("J7: Not welded")
-  type_pass(office, 1, "257", "28", "300")
-  bring_back(office, file)
-  expect warns_of(office, "J7")
-  office.click("Cancel")
-  expect field(office, 2, "Pass 1 current") == "252" and field(office, 7, "Pass 1 current") == "257"
-
-  bring_back(office, file)
-  office.click("Update")
-  expect field(office, 2, "Pass 1 current") == "252"
-  office.click("J7: Needs inspection")
-  correct_weld(office)
-  expect office.value("Pass 1 current") == "250"
-}
-
-// G-204, with nothing changed but a plan for each of these joints.
-fn with_plans(numbers: [Int]) -> Text {
-  var beam = copy sample_plant().beams[2]
-  for number in numbers {
-    beam.change_joint(number, :plan(Plan { methods: [:visual], wait: 0 }), friday)
-  }
-
-  json.encode(beam)
-}
-
-test "each kind of half-entered work goes with a change to its joint, even from an open form" {
-  set_time_limit(240s)
-  (office, other) = (open_tab("/"), open_tab("/beams/2/joints/2"))
-  other.type("Welder", "Ada Okafor (W11)")
-  for number in [5, 6] {
-    other.click("J{number}: Accepted")
-    other.click("Inspect again")
-    other.type("Note (optional)", "By the lug.")
-  }
-
-  other.click("J3: Needs inspection")
-  other.type("Note (optional)", "No echo.")
-  other.click("J7: Not welded")
-  other.type("Pass 1 current", "257")
-  open_file(office, with_plans([1, 2, 3, 6, 7]))
-  expect warns_of(office, "J2, J3, J6 and J7")
-  office.click("Update")
-  expect other.value("Pass 1 current") == ""
-  expect field(office, 2, "Welder") == "" and field(office, 3, "Note (optional)") == ""
-  expect field(office, 5, "Note (optional)") == "By the lug."
-  office.click("J6: Accepted")
-  expect not office.is_visible(css("form"))
-}
-
-test "a form that was emptied again isn't named, and another beam's is left alone" {
-  set_time_limit(240s)
-  office = open_tab("/")
-  open_file(office, json.encode(sample_plant().beams[2]).replace("G-204", "G-205"))
-  office.click("J7 End plate at 12,000 mm")
-  office.type("Pass 1 current", "257")
-  for number in [2, 7] {
-    office.visit("/beams/2/joints/{number}")
-    for text in ["2", ""] { office.type("Pass 1 current", text) }
-  }
-
-  bring_back(office, with_plans([2, 7]))
-  expect office.is_visible(update_opening)
-  office.click("Update")
-  office.visit("/beams/3/joints/7")
-  expect office.value("Pass 1 current") == "257"
-}
-
-test "a removed joint's weld is named, and a joint that the file brings starts empty" {
-  set_time_limit(120s)
-  entry = `{"rows":[{"current":"257"}]}`
-  entries = [7, 8].map(number => "[\{\"beam\":2,\"joint\":{number},\"attempt\":0},{entry}]")
-  office = open_tab("/")
-  office.store(:unsent, "drafts", "\{\"entries\":[{entries.join(",")}]}")
-  var file = copy sample_plant().beams[2]
-  file.remove_joint(7)
-  _ = file.add_joint(stiffener)
-  open_file(office, json.encode(file))
-  expect warns_of(office, "J7", losses: "J7 would go.")
-  office.click("Update")
-  expect field(office, 8, "Pass 1 current") == ""
-}
-
-test "the question names a half-written inspection that the file's release would end" {
-  set_time_limit(120s)
-  office = begin(:release)
-  office.click("Cancel")
-  office.visit("/beams/1/joints/3")
-  office.click("Inspect again")
-  office.click("Reject")
-  bring_back(office, json.encode(sample_plant().beams[1]))
-  expect warns_of(office, "J3", losses: "The beam would be released and locked.")
-}
-
-test "a yes doesn't drop a weld that another tab began after the question" {
-  set_time_limit(120s)
-  (office, other) = (open_tab("/"), open_tab("/beams/2/joints/7"))
-  open_file(office, with_plans([7]))
-  other.type("Pass 1 current", "257")
-  office.click("Update")
-  expect office.has_text(css(".toast"), "G-204 wasn't updated. Another tab changed this record")
-  expect office.stored(:unsent, "records") is none and field(office, 7, "Pass 1 current") == "257"
 }

@@ -1,5 +1,7 @@
 import test_tabs { BrowserTab, css, open_tab }
-import ../steps { accept, begin, figures, fill_weld, outcomes, owed, plans, problems, saved_records, wait_field }
+import ../steps {
+  accept, begin, figures, fill_weld, outcomes, owed, plans, problems, saved_records, wait_field,
+}
 
 with test_tabs
 

@@ -1,5 +1,5 @@
 import test_tabs { css, open_tab }
-import ../steps { accept, correct_weld, fill_weld, outcomes }
+import ../steps { accept, correct_weld, figures, fill_weld, outcomes }
 
 with test_tabs
 
@@ -52,45 +52,14 @@ test "a joint that hasn't been welded can be removed, after a yes" {
   expect tab.address() == "/beams/2" and tab.count(css(".row-link")) == 6
 }
 
-const weld_goes = "The weld entered for it goes too."
-
-test "removing a joint says so if its weld goes too" {
+test "a weld is taken off the record only after a yes" {
   set_time_limit(120s)
-  tab = open_tab("/beams/2/joints/7")
-  tab.click("Remove joint")
-  expect tab.is_visible("Remove J7?") and not tab.is_visible(weld_goes)
+  tab = open_tab("/beams/2/joints/3")
+  tab.click("Correct the latest weld")
+  expect tab.texts(css("dialog :is(h2, p)"))
+    == ["Correct J3's latest weld?", "The weld will be off the record until it's recorded again."]
   tab.click("Cancel")
-  fill_weld(tab)
-  tab.click("Record weld")
-  correct_weld(tab)
-  tab.click("Remove joint")
-  expect tab.is_visible("Remove J7?") and tab.is_visible(weld_goes)
-  tab.click("Cancel")
-  expect tab.value("Pass 1 current") == "250"
-  tab.click("Remove joint")
-  tab.click("Remove")
-  expect tab.count(css(".row-link")) == 6
-  expect not (tab.stored(:unsent, "drafts") else "").contains("250")
-}
-
-test "any one thing that's entered for a joint is spoken of, until it's cleared" {
-  set_time_limit(240s)
-  (field, entered, cleared): (Str, Str, Str) = each(
-    ("Procedure", "WPS-101 Flux-cored fillets", "Choose…"),
-    ("Position", "Flat", "Choose…"),
-    ("Welder", "Ada Okafor (W11)", "Choose…"),
-    ("Welding date", "2027-02-01", ""),
-    ("Pass 1 current", "x", " "),
-    ("Pass 2 voltage", "27,", ""),
-    ("Pass 2 speed", "3", ""),
-  )
-  tab = open_tab("/beams/2/joints/7")
-  tab.click("Add pass")
-  for text in [entered, cleared] {
-    tab.type(field, text)
-    tab.reload()
-    tab.click("Remove joint")
-    expect tab.is_visible(weld_goes) == (text == entered)
-    tab.click("Cancel")
-  }
+  expect tab.stored_keys(:unsent).is_empty() and figures(tab)[1] == "28"
+  tab.click("Inspections due")
+  expect tab.texts(css(".row-link")) == ["G-204 J3"]
 }

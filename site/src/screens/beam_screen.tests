@@ -1,5 +1,5 @@
 import test_tabs { css, open_tab }
-import ../steps { add_stiffener, delete_beam, edit_details, problems, start_beam }
+import ../steps { add_stiffener, edit_details, problems, start_beam }
 
 with test_tabs
 
@@ -78,22 +78,4 @@ test "a new joint is drawn where it will go, and is saved as the kind that was c
   tab.type("Second plate's thickness, in mm", "12")
   tab.click("Save joint")
   expect tab.is_visible("J8 Web splice at 3,000 mm")
-}
-
-test "a deleted record leaves no half-entered weld behind" {
-  tab = open_tab("/beams/2/joints/7")
-  tab.type("Pass 1 current", "251")
-  expect (tab.stored(:unsent, "drafts") else "").contains("251")
-  tab.click("Beam G-204")
-  delete_beam(tab)
-  expect not (tab.stored(:unsent, "drafts") else "").contains("251")
-}
-
-test "deleting a record leaves another beam's half-entered weld alone" {
-  tab = open_tab("/beams/2/joints/7")
-  tab.type("Pass 1 current", "251")
-  tab.visit("/beams/1")
-  delete_beam(tab)
-  tab.visit("/beams/2/joints/7")
-  expect tab.value("Pass 1 current") == "251"
 }

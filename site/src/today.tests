@@ -1,5 +1,6 @@
+// Which date the page takes for today's.
 import test_tabs { BrowserTab, css, open_blank_tab, open_tab, wait }
-import ./steps { accept, add_stiffener, begin, fill_weld, outcomes, problems, saved_records, start_beam }
+import ./steps { accept, add_stiffener, fill_weld, problems, start_beam }
 
 with test_tabs
 
@@ -53,31 +54,4 @@ test "today moves on in a page that's left open past midnight" {
   wait(1h)
   tab.click("Record weld")
   expect tab.value("Inspection date") == "2027-03-01"
-}
-
-test "a result that can't be saved is reported" {
-  tab = begin(:inspect)  // Its draft is saved by now, so only the records have anything to save.
-  tab.set_storage_full(true)
-  tab.click("Record inspection")
-  expect tab.screen().contains("Your changes couldn't be saved on this device.")
-}
-
-test "a tab that missed a correction can't accept the weld that it never showed" {
-  tab = open_tab("/beams/2/joints/7")
-  fill_weld(tab)
-  tab.click("Record weld")
-  saved = saved_records(tab)
-  tab.store(:unsent, "records", saved.replace("2027-02-01", "2027-02-02"), is_heard: false)
-  accept(tab)
-  expect problems(tab)
-    == ["Another tab changed this record, so nothing was saved here. Open it again."]
-  tab.reload()
-  expect outcomes(tab) == ["Needs inspection"] and tab.is_visible("Feb 2, 2027")
-}
-
-test "damaged records are set aside, and not lost, by the next save" {
-  tab = open_tab("/")
-  tab.store(:unsent, "records", `{"beams":[[1,`)
-  start_beam(tab, "C-1")
-  expect tab.stored(:unsent, "damaged/1") == `{"beams":[[1,`
 }

@@ -1,6 +1,9 @@
-// An inspection that's entered after one with a later date.
+// An inspection counts by its own date, even if it's entered after one with a later date.
 import test_tabs { BrowserTab, css, open_tab }
-import ./steps { download, figures, fill_weld, inspect, open_file, outcomes, owed, problems, start_p1, wait_field, weld_splice }
+import ./steps {
+  download, figures, fill_weld, inspect, open_file, outcomes, owed, problems, start_p1, wait_field,
+  weld_splice,
+}
 
 with test_tabs
 

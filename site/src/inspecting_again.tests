@@ -1,6 +1,8 @@
 // What happens when a weld that has been accepted is inspected again.
 import test_tabs { css, open_tab }
-import ./steps { accept, begin, delete_beam, download, fill_work, inspect, open_file, outcomes, problems, ready_beam }
+import ./steps {
+  accept, delete_beam, download, fill_work, inspect, open_file, outcomes, problems, ready_beam,
+}
 
 with test_tabs
 
@@ -119,26 +121,6 @@ test "a later inspection that's canceled leaves the joint looking finished" {
   expect tab.is_focused("Inspect again")
   tab.reload()
   expect outcomes(tab) == ["Accepted"] and not tab.is_visible(css("form"))
-}
-
-test "releasing a beam says so if a half-written inspection goes with it" {
-  set_time_limit(120s)
-  tab = begin(:release)
-  expect not tab.has_text(css("dialog"), "inspection")
-  tab.click("Cancel")
-  tab.visit("/beams/1/joints/3")
-  tab.click("Inspect again")
-  tab.click("Reject")
-  tab.click("Beam B-117")
-  tab.type("Signed by", "Mei Lin")
-  tab.click("Sign and release")
-  expect tab.has_text(
-    css("dialog"),
-    "The inspection begun for J3 isn't recorded, and never can be.",
-  )
-  tab.click("Release")
-  tab.visit("/beams/1/joints/3")
-  expect outcomes(tab) == ["Failed", "Accepted"] and not tab.is_visible(css("form"))
 }
 
 test "a later inspection stays with its own joint, and is recorded once from two tabs" {

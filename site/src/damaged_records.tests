@@ -2,7 +2,10 @@
 import json
 import test_tabs { BrowserTab, css, open_tab }
 import ./rules/samples { sample_plant }
-import ./steps { Job, begin, marks, problems, saved_records, start_beam, storage_quota }
+import ./steps {
+  Job, begin, bring_back, download, marks, open_file, problems, saved_records, start_beam, start_p1,
+  storage_quota, update_opening,
+}
 
 with test_tabs
 
@@ -185,4 +188,28 @@ test "damaged records are reported" {
   expect not tab.is_visible(css(".alert"))
   tab.store(:unsent, "records", "[")
   expect tab.has_text(css(".alert"), "damaged")
+}
+
+test "files update a sound beam and bring back a damaged one, and the text stays as it was found" {
+  set_time_limit(240s)
+  tab = open_tab("/beams/1")
+  roof_beam = download(tab)
+  tab.visit("/beams/2")
+  girder = download(tab)
+  tab.click("Beams")
+  start_p1(tab)
+  edited = saved_records(tab).replace("2026-12-11", "2026-12-01")
+  tab.store(:unsent, "records", edited, is_heard: false)
+  tab.reload()
+  expect marks(tab) == ["P-1", "G-204"] and tab.is_visible(warning)
+
+  open_file(tab, girder.replace("Sample: harbor footbridge", "Pier"))
+  expect tab.texts(css("dialog p"))
+    == ["{update_opening} The project would change from “Sample: harbor footbridge” to “Pier”."]
+  tab.click("Update")
+  expect tab.texts(css("hgroup p")) == ["Pier · Plate girder 900 × 300 · 12,000 mm"]
+  bring_back(tab, roof_beam)
+  expect not tab.is_visible(css("dialog")) and tab.is_visible("Released Dec 11, 2026")
+  tab.reload()
+  expect marks(tab) == ["B-117", "P-1", "G-204"] and offered(tab) == [edited]
 }

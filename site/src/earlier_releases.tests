@@ -1,7 +1,9 @@
 // A beam that was signed under the earlier rule stays released, and no other is let off today's.
 import test_tabs { BrowserTab, css, open_tab }
 import ./rules/fixtures { earlier_release }
-import ./steps { download, inspect, open_file, outcomes, owed, start_beam }
+import ./steps {
+  bring_back, download, figures, inspect, open_file, outcomes, owed, start_beam, update_opening,
+}
 
 with test_tabs
 
@@ -74,4 +76,25 @@ test "a file that's released today isn't opened with a reweld's acceptance edite
   expect tablet.is_visible("That file isn't a weld record, or its history breaks the rules.")
   open_file(tablet, file)
   expect tablet.is_visible("Released Mar 1, 2027")
+}
+
+test "an earlier release that comes as an update ends what its joint owed, and its draft" {
+  set_time_limit(240s)
+  tab = open_tab("/")
+  open_file(tab, unsigned())
+  tab.click("J1 Stiffener at 4,000 mm")
+  tab.type("Note (optional)", "At the toe.")
+  tab.click("Inspections due")
+  expect tab.texts(css("tbody tr"))
+    == ["G-204 J3 Ultrasonic Jan 6, 2027", "P-1 J1 Magnetic particle Feb 6, 2027"]
+
+  bring_back(tab, earlier_release())
+  expect tab.texts(css("dialog p")) == [
+    "{update_opening} What's half entered for J1 will be lost. The beam would be released and locked.",
+  ]
+  tab.click("Update")
+  expect figures(tab, id: 3) == ["1 of 1", "3", "2", "2"]
+  expect_released_and_accepted(tab)
+  tab.click("J1 Stiffener at 4,000 mm")
+  expect tab.texts(css(".standing .badge")) == ["Accepted"]
 }

@@ -6,8 +6,8 @@ import ./rules/fixtures { friday, stiffener }
 import ./rules/plan { Plan }
 import ./rules/samples { sample_plant }
 import ./steps {
-  Form, begin, bring_back, correct_weld, download, figures, fill_weld, open_file, open_form,
-  outcomes, tablet_file, type_pass, update_opening,
+  Form, begin, bring_back, correct_weld, download, figures, fill_weld, inspect, open_file,
+  open_form, outcomes, start_p1, tablet_file, type_pass, update_opening,
 }
 
 with test_tabs
@@ -247,4 +247,75 @@ test "a yes doesn't drop a weld that another tab began after the question" {
   office.click("Update")
   expect office.has_text(css(".toast"), "G-204 wasn't updated. Another tab changed this record")
   expect office.stored(:unsent, "records") is none and field(office, 7, "Pass 1 current") == "257"
+}
+
+// Asks to release P-1, checks that the question names just these joints, and says no.
+fn expect_release_ends(tab: BrowserTab, joints: [Str]) {
+  tab.click("Sign and release")
+  lost = joints.map(joint => " The inspection begun for {joint} isn't recorded, and never can be.")
+  expect tab.texts(css("dialog p")) == [
+    "Its record is signed with today's date and locked. No joint can be added afterward.{lost.join("")}",
+  ]
+  tab.click("Cancel")
+}
+
+test "a download and a release name the same inspections, in order, and none that's only opened" {
+  set_time_limit(240s)
+  tab = open_tab("/")
+  start_p1(tab, joints: 3)
+  for number in 1..=3 {
+    tab.visit("/beams/3/joints/{number}")
+    fill_weld(tab)
+    tab.click("Record weld")
+    inspect(tab, "Visual", "2027-02-02")
+  }
+
+  for number in [3, 1, 2] {
+    tab.click("J{number}: Accepted")
+    tab.click("Inspect again")
+    if number != 2 { tab.type("Note (optional)", "At the toe.") }
+  }
+
+  expect_download_lacks(tab, "J1 and J3", id: 3)
+  expect_release_ends(tab, ["J1", "J3"])
+  tab.visit("/beams/3/joints/1")
+  tab.click("Cancel")
+  expect_download_lacks(tab, "J3", id: 3)
+  expect_release_ends(tab, ["J3"])
+}
+
+test "an inspection that waits for a corrected weld is named by a download, and not by a removal" {
+  set_time_limit(240s)
+  tab = open_tab("/beams/2/joints/7")
+  fill_weld(tab)
+  tab.click("Record weld")
+  tab.type("Note (optional)", "At the toe.")
+  correct_weld(tab)
+  tab.click("Remove joint")
+  expect tab.is_visible(weld_goes)
+  tab.click("Cancel")
+
+  for label in ["Procedure", "Position", "Welder"] { tab.type(label, "Choose…") }
+  tab.type("Welding date", "")
+  type_pass(tab, 1, "", "", "")
+  tab.click("Remove joint")
+  expect tab.is_visible("Remove J7?") and not tab.is_visible(weld_goes)
+  tab.click("Cancel")
+  expect_download_lacks(tab, "J7")
+
+  tab.visit("/beams/2/joints/7")
+  fill_weld(tab, day: "2027-02-02")
+  tab.click("Record weld")
+  expect tab.value("Note (optional)") == "At the toe."
+}
+
+test "a repair is half entered only while it differs from what its form starts with" {
+  set_time_limit(120s)
+  tab = open_form(:repair)
+  expect tab.value("Procedure") == "wps_101" and tab.value("Position") == "horizontal"
+  tab.type("Position", "Flat")
+  expect_download_lacks(tab, "J2")
+  tab.visit(Form.repair.address())
+  tab.type("Position", "Horizontal")
+  expect_download_lacks(tab, none)
 }

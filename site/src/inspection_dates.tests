@@ -1,8 +1,8 @@
 // An inspection counts by its own date, even if it's entered after one with a later date.
 import test_tabs { BrowserTab, css, open_tab }
 import ./steps {
-  download, figures, fill_weld, inspect, open_file, outcomes, owed, problems, start_p1, wait_field,
-  weld_splice,
+  download, figures, fill_weld, fill_work, inspect, open_file, outcomes, owed, problems, start_beam,
+  start_p1, wait_field, weld_splice,
 }
 
 with test_tabs
@@ -85,4 +85,33 @@ test "of several acceptances on the latest date, the last entered is the final o
 
   tab.visit("/beams/2/record")
   expect tab.texts(css(".acceptance"))[5] == "Final acceptance: first weld, by Bea on Jan 9, 2027"
+}
+
+test "a beam with late reports is released, and downloads the same after a save and a reload" {
+  set_time_limit(240s)
+  tab = open_tab("/")
+  start_p1(tab)
+  tab.click("J1 Stiffener at 4,000 mm")
+  fill_weld(tab)
+  tab.click("Record weld")
+  inspect(tab, "Visual", "2027-02-05")
+  tab.click("Inspect again")
+  inspect(tab, "Magnetic particle", "2027-02-03", is_rejected: true)
+  fill_work(tab, "2027-02-05")
+  tab.click("Record weld")
+  inspect(tab, "Magnetic particle", "2027-02-07")
+  inspect(tab, "Visual", "2027-02-06")
+  tab.click("Beam P-1")
+  tab.click("Sign and release")
+  tab.click("Release")
+  expect figures(tab, id: 3) == ["1 of 1", "2", "1", "1"]
+  expect tab.texts(css(".acceptance")) == ["Final acceptance: repair 1, by Mei Lin on Feb 7, 2027"]
+
+  tab.visit("/beams/3")
+  file = download(tab)
+  tab.click("Beams")
+  start_beam(tab, "P-2")
+  tab.reload()
+  tab.visit("/beams/3")
+  expect download(tab) == file
 }

@@ -40,10 +40,10 @@ pub fn add_stiffener(tab: BrowserTab, distance: Str = "2000", plates: (Str, Str)
   tab.click("Save joint")
 }
 
-// Makes beam 3, which is P-1, with one stiffener of 14 + 12 mm whose plan is Visual.
-pub fn start_p1(tab: BrowserTab) {
+// Makes beam 3, which is P-1, with stiffeners of 14 + 12 mm whose plan is Visual.
+pub fn start_p1(tab: BrowserTab, joints: Int = 1) {
   start_beam(tab, "P-1")
-  add_stiffener(tab, distance: "4000", plates: ("14", "12"))
+  for _ in 0..joints { add_stiffener(tab, distance: "4000", plates: ("14", "12")) }
 }
 
 pub const wait_field = "Wait after welding, in days"

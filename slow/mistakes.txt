@@ -219,7 +219,7 @@ A plan is fixed only by an inspection, and not by a failure
 A plan is strengthened with no question
   in: forms/plan_dialog.stet
   change: if seen.has_result() {
-  to: if seen.status() == :accepted {
+  to: if seen.status_if_unreleased() == :accepted {
   caught by: proof
 
 A new joint's wait isn't saved
@@ -301,7 +301,7 @@ An update's question compares the file with itself
 An earlier release is drawn as needing inspection
   in: drawings/callouts.stet
   change: beam.status_of(joint)
-  to: joint.status()
+  to: joint.status_if_unreleased()
   caught by: earlier_releases.tests
 
 A new release passes for an earlier one

@@ -64,8 +64,9 @@ pub fn forget_beam(id: Int) {
 }
 
 // A draft at any other place is left over from a step that's been recorded, and no form shows it.
-fn is_half_entered(id: Int, number: Int, joint: Joint) -> Bool {
-  if joint.status() is :uninspected | :accepted {
+fn is_half_entered(id: Int, beam: Beam, number: Int) -> Bool {
+  joint = beam.joints[number]
+  if beam.status_of(joint) is :uninspected | :accepted {
     return find_inspection(Place.of_next_inspection(id, number, joint)) is not none
   }
 
@@ -78,7 +79,7 @@ fn is_half_entered(id: Int, number: Int, joint: Joint) -> Bool {
 pub fn half_entered(id: Int, beam: Beam) -> List<Int> {
   if beam.release is not none { return [] }
   @store.read_again()
-  beam.joints.keys().filter(number => is_half_entered(id, number, beam.joints[number]))
+  beam.joints.keys().filter(number => is_half_entered(id, beam, number))
 }
 
 // The joints whose half-entered weld or inspection an update from this file would end. A release

@@ -25,7 +25,7 @@ pub view LaterInspection(place: Place, joint: Joint) {
   }
 
   if @is_asked_for or drafts.find_inspection(place) is not none {
-    <InspectionForm place={place} joint={joint} on.cancel={cancel()}/>
+    <InspectionForm place={place} joint={joint} can_cancel={true} on.cancel={cancel()}/>
   } else {
     <div class="row offer">
       <button id="inspect-again" on.click={open()}>
@@ -35,7 +35,7 @@ pub view LaterInspection(place: Place, joint: Joint) {
   }
 }
 
-pub view InspectionForm(place: Place, joint: Joint, on.cancel) {
+pub view InspectionForm(place: Place, joint: Joint, can_cancel: Bool = false, on.cancel) {
   var inspector = drafts.inspector
   var opened_on = records.today()
   live saved = drafts.find_inspection(place) else InspectionEntry {
@@ -140,7 +140,7 @@ pub view InspectionForm(place: Place, joint: Joint, on.cancel) {
     <Problem text={@problem}/>
     <footer>
       <button class="primary">"Record inspection"</button>
-      if joint.status() == :accepted {
+      if can_cancel {
         <button type="button" on.click={on.cancel()}>"Cancel"</button>
       }
       <small class="muted">"A result can't be changed afterward."</small>

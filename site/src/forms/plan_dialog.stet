@@ -61,7 +61,7 @@ fn change_plan(id: Int, number: Int, seen: Joint, plan: Plan?) -> Bool {
   var trial = copy seen
   trial.set_plan(plan)
   if seen.has_result() {
-    reopens = seen.status() == :accepted and trial.status() != :accepted
+    reopens = seen.status_if_unreleased() == :accepted and trial.status_if_unreleased() != :accepted
     detail = "It will require {plan_text(plan)}. This can't be undone."
       + if reopens { " The joint will need inspection again." } else { "" }
     if not await dialog.confirm(

@@ -5,7 +5,8 @@ import widgets/dialog
 import ../drafts { Place }
 import ../parts/problem { Problem }
 import ../records
-import ../rules/beam { Beam, Release }
+import ../rules/beam { Beam }
+import ../rules/release { Release }
 
 pub view ReleaseForm(id: Int, beam: Beam) {
   var inspector = drafts.inspector

@@ -84,7 +84,9 @@ fn record(place: Place, seen: Joint, weld: Weld) {
   // The weld is tried on a copy first, so that nobody is asked to confirm one that's then refused.
   var trial = copy seen
   trial.add_weld(weld, records.today())
-  if trial.status() == :failed and not await confirm_failure(weld, trial.seam()) { return }
+  if trial.status_if_unreleased() == :failed and not await confirm_failure(weld, trial.seam()) {
+    return
+  }
 
   records.apply(place.beam, :joint(place.joint, seen, :weld(weld)))
   drafts.forget_welds(place.beam, place.joint)

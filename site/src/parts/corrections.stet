@@ -12,7 +12,7 @@ import ../rules/joint { Joint }
 pub view Corrections(id: Int, beam: Beam, number: Int, joint: Joint) {
   var is_editing = false
 
-  if joint.status() == :unwelded {
+  if beam.status_of(joint) == :unwelded {
     <button class="ghost" on.click={@is_editing = true}>
       <Icon name={icons.pencil}/>"Edit joint"
     </button>

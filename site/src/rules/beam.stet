@@ -6,6 +6,7 @@ import ./attempt { Attempt, Status }
 import ./joint { Joint, JointChange, Setup, allows_step, keeps_results, took_step }
 import ./plan { asks_as_much, required_methods }
 import ./refusal { Refusal }
+import ./release { Release }
 import ./terms { Method }
 
 pub type Length = Int where 1 <= it <= 999_999, "Enter a whole number of millimeters."
@@ -17,16 +18,6 @@ pub fn Piece.summary(self) -> Text {
   parts: List<Text> = [@project, @section, "{@length.with_commas()} mm"]
   parts.filter(part => not part.is_empty()).join(" · ")
 }
-
-// `rules_version` is none in an earlier release: one that was signed before a full reweld owed
-// every method that had rejected its joint.
-pub data Release { inspector: Text, day: Date, rules_version: Int? = none }
-
-pub fn Release.new(inspector: Text, day: Date) -> Release {
-  Release { inspector, day, rules_version: 2 }
-}
-
-pub fn Release.is_earlier(self) -> Bool { @rules_version is none }
 
 // Joints are kept by their numbers, and a number is never used twice. A new field here, or in a
 // Joint, an Attempt or a Plant, has to go in saved_text.stet too.
@@ -53,15 +44,9 @@ pub type Beam {
 // A downloaded file is a Beam, and may be opened by a later version of the page.
 pub Beam is Json { is_saved = true }
 
-// A beam that has left the plant is judged by the rules that it was signed under.
-fn Release.excuses(self, joint: Joint) -> Bool {
-  latest = joint.attempts.last() else return false
-  @is_earlier() and joint.meets_earlier_rule() and latest.last_day() <= @day
-}
-
 fn was_accepted_by(joint: Joint, day: Date) -> Bool {
   latest = joint.attempts.last() else return false
-  joint.status() == :accepted and latest.last_day() <= day
+  joint.status_if_unreleased() == :accepted and latest.last_day() <= day
 }
 
 pub spec fn keeps_history(was: Beam, now: Beam) -> Bool {
@@ -91,12 +76,18 @@ pub fn Beam.new(piece: Piece) -> Beam {
   Beam { piece, joints: Map(), release: none, next_number: 1 }
 }
 
-// The status of one of this beam's joints. Nothing is owed any more after an earlier release.
+// The status of one of this beam's joints, and the only one that the page shows. It differs from
+// the joint's own only where an earlier release excuses the joint (see release.stet).
 pub fn Beam.status_of(self, joint: Joint) -> Status {
-  claim result == joint.status() or (@release is some(release) and release.is_earlier())
+  claim result == joint.status_if_unreleased()
+    or (@release is some(release) and release.is_earlier())
   claim if @release is not none and @joints.values().has(joint) { result == :accepted }
 
-  if @release is some(release) and release.excuses(joint) { :accepted } else { joint.status() }
+  if @release is some(release) and release.excuses(joint) {
+    :accepted
+  } else {
+    joint.status_if_unreleased()
+  }
 }
 
 // The status of the weld at `index`, which may not be recorded yet. Only a failure is repaired.
@@ -349,7 +340,8 @@ pub proof fn released_welds_met_their_plans(beam: Beam, number: Int, method: Met
 // Nor may a file make a failed joint good. The failed weld stays, so only a new one can do that.
 pub proof fn updates_clear_no_failure(beam: Beam, file: Beam, number: Int) {
   require can_update(beam, file) and beam.joints.has(number) and file.joints.has(number)
-  require beam.joints[number].status() == :failed and file.joints[number].status() != :failed
+  require beam.joints[number].status_if_unreleased() == :failed
+    and file.joints[number].status_if_unreleased() != :failed
 
   spec was = beam.joints[number]
   spec now = file.joints[number]

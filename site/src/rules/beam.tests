@@ -1,4 +1,4 @@
-import ./fixtures { bad_weld, earlier_release, friday, good_weld, inspected, january, stiffener }
+import ./fixtures { bad_weld, friday, good_weld, inspected, january, stiffener }
 
 const girder = Piece { mark: "B-1", project: "", section: "", length: 6000 }
 
@@ -74,15 +74,4 @@ test "joints stay on the beam, and a removed joint's number isn't used again" {
   expect beam.describe(Piece { ..girder, length: 2999 }) fails :off_the_beam
   beam.remove_joint(1)
   expect beam.add_joint(stiffener) == 2
-}
-
-test "an earlier release is still held to the rules that it was signed under" {
-  expect json.decode<Beam>(earlier_release()).is_complete()
-  (real, forged): (Str, Str) = each(
-    (`"magnetic","verdict":"accepted"`, `"visual","verdict":"accepted"`),
-    (`"methods":["visual"]`, `"methods":["visual","magnetic"]`),
-    (`"wait":0`, `"wait":2`),
-    (`"2027-03-01"`, `"2027-02-06"`),
-  )
-  expect json.try_decode<Beam>(earlier_release().replace(real, forged)) is none
 }

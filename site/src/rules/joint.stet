@@ -107,7 +107,7 @@ fn Joint.owes(self, method: Method) -> Bool {
 }
 
 // Whether the method is owed, if no weld before the one at `first` can answer a rejection.
-fn Joint.owes_from(self, first: Int, method: Method) -> Bool {
+pub fn Joint.owes_from(self, first: Int, method: Method) -> Bool {
   require 0 <= first < @attempts.size
 
   latest = @attempts[@attempts.size - 1]
@@ -125,8 +125,9 @@ pub fn Joint.owed_methods(self) -> List<Method> {
   Method.all.filter(method => @owes(method))
 }
 
-// A screen shows `Beam.status_of` instead, which knows of the beam's release.
-pub fn Joint.status(self) -> Status {
+// For the rules, and for trying out a change, which a released beam never takes. For a joint that's
+// on a beam, call `Beam.status_of`.
+pub fn Joint.status_if_unreleased(self) -> Status {
   claim (result == :unwelded) == @attempts.is_empty()
   claim if @attempts.last() is some(latest) { (result == :failed) == latest.has_failed(@seam()) }
 
@@ -142,19 +143,6 @@ pub fn Joint.status(self) -> Status {
   } else {
     :accepted
   }
-}
-
-// Earlier versions of the page let an acceptance answer a rejection even once it was cut out.
-pub fn Joint.meets_earlier_rule(self) -> Bool {
-  claim if result {
-    @attempts.last() is some(latest)
-      and every method in required_methods(@setup.plan) { latest.has_passed(method, @wait()) }
-  }
-
-  latest = @attempts.last() else return false
-  not latest.has_failed(@seam())
-    and not latest.inspections.is_empty()
-    and not Method.all.any(method => @owes_from(0, method))
 }
 
 pub fn Joint.has_result(self) -> Bool {
@@ -268,7 +256,7 @@ pub fn Joint.add_weld(edit self, weld: Weld, today: Date) {
     identical(self, old self)
   }
 
-  claim if succeeds { @status() != :accepted }
+  claim if succeeds { @status_if_unreleased() != :accepted }
   spec fits = if old @attempts.last() is some(latest) {
     repairs(weld, latest, old @seam())
   } else {
@@ -278,7 +266,7 @@ pub fn Joint.add_weld(edit self, weld: Weld, today: Date) {
   claim succeeds == (fits and weld.day <= today)
 
   if @attempts.last() is some(latest) {
-    if @status() != :failed { fail Refusal.no_repair_needed }
+    if @status_if_unreleased() != :failed { fail Refusal.no_repair_needed }
     if weld.day < latest.last_day() { fail Refusal.too_early(latest.last_day()) }
   }
 
@@ -297,10 +285,10 @@ pub fn Joint.inspect(edit self, inspection: Inspection, today: Date) {
   }
 
   claim if succeeds {
-    (@status() == :failed) == (inspection.verdict is :rejected(_))
+    (@status_if_unreleased() == :failed) == (inspection.verdict is :rejected(_))
   }
 
-  if @status() is :unwelded | :failed { fail Refusal.nothing_to_inspect }
+  if @status_if_unreleased() is :unwelded | :failed { fail Refusal.nothing_to_inspect }
   latest = @attempts.size - 1
   earliest = @attempts[latest].weld.day
   if inspection.day < earliest {
@@ -321,7 +309,7 @@ pub fn Joint.withdraw(edit self) {
 // The harm that must never happen is that bad metal stays in an accepted joint. The metal of
 // attempt `i` is still there if every repair since has been local.
 pub proof fn accepted_metal_is_sound(joint: Joint, i: Int) {
-  require joint.status() == :accepted and 0 <= i < joint.attempts.size
+  require joint.status_if_unreleased() == :accepted and 0 <= i < joint.attempts.size
   require every later in i + 1..joint.attempts.size { joint.attempts[later].weld.extent == :local }
 
   spec final_procedure = joint.attempts[joint.attempts.size - 1].weld.procedure
@@ -334,7 +322,7 @@ pub proof fn accepted_metal_is_sound(joint: Joint, i: Int) {
 
 // Nor may a joint be accepted on the strength of an inspection of some earlier weld.
 pub proof fn acceptance_is_of_the_latest_weld(joint: Joint) {
-  require joint.status() == :accepted
+  require joint.status_if_unreleased() == :accepted
 
   claim joint.attempts.last() is some(latest)
     and not latest.inspections.is_empty()
@@ -344,7 +332,7 @@ pub proof fn acceptance_is_of_the_latest_weld(joint: Joint) {
 // Nor while a method that rejected one of its welds has yet to pass a later one, whose metal is
 // still in the joint.
 pub proof fn rejections_are_answered(joint: Joint, rejected: Int, rejection: Inspection) {
-  require joint.status() == :accepted and 0 <= rejected < joint.attempts.size
+  require joint.status_if_unreleased() == :accepted and 0 <= rejected < joint.attempts.size
   require joint.attempts[rejected].inspections.has(rejection) and rejection.verdict != :accepted
 
   claim any later in rejected + 1..joint.attempts.size {

@@ -13,12 +13,12 @@ fn cracked() -> Joint {
 }
 
 test "a joint is accepted once a conforming weld has passed its inspection" {
-  expect Joint(stiffener).status() == :unwelded
+  expect Joint(stiffener).status_if_unreleased() == :unwelded
   var joint = welded(good_weld())
-  expect joint.status() == :uninspected
+  expect joint.status_if_unreleased() == :uninspected
   expect joint.add_weld(good_weld(), friday) fails :no_repair_needed
   joint.inspect(inspected(:accepted), friday)
-  expect joint.status() == :accepted
+  expect joint.status_if_unreleased() == :accepted
   expect joint.add_weld(good_weld(), friday) fails :no_repair_needed
 }
 
@@ -26,20 +26,21 @@ test "no inspection can rescue a failed weld" {
   for start in [welded(bad_weld()), cracked()] {
     var joint = copy start
     expect joint.inspect(inspected(:accepted, day: 6), friday) fails :nothing_to_inspect
-    expect joint.status() == :failed
+    expect joint.status_if_unreleased() == :failed
   }
 }
 
 test "a repair keeps the failure, and waits for the method that found it" {
   var joint = cracked()
   joint.add_weld(Weld { ..good_weld(day: 6), extent: :local }, friday)
-  expect joint.status() == :uninspected
+  expect joint.status_if_unreleased() == :uninspected
   by_eye = Inspection { ..inspected(:accepted, day: 7), method: :visual }
   joint.inspect(by_eye, friday)
-  expect joint.status() == :uninspected and joint.owed_methods() == [Method.ultrasonic]
+  expect joint.status_if_unreleased() == :uninspected
+    and joint.owed_methods() == [Method.ultrasonic]
   expect joint.withdraw() fails :has_result
   joint.inspect(inspected(:accepted, day: 7), friday)
-  expect joint.status() == :accepted and joint.attempts[0] == cracked().attempts[0]
+  expect joint.status_if_unreleased() == :accepted and joint.attempts[0] == cracked().attempts[0]
 }
 
 test "a repair owes each method that rejected a weld, until that has passed a later one" {
@@ -57,7 +58,7 @@ test "a repair owes each method that rejected a weld, until that has passed a la
   joint.add_weld(Weld { ..good_weld(day: 5), extent: :local }, friday)
   expect joint.owed_methods() == [Method.magnetic]
   joint.inspect(Inspection { ..inspected(:accepted, day: 5), method: :magnetic }, friday)
-  expect joint.status() == :accepted and joint.failure_count() == 4
+  expect joint.status_if_unreleased() == :accepted and joint.failure_count() == 4
 }
 
 test "a repair can change the procedure only by replacing the whole weld" {
@@ -110,30 +111,11 @@ test "a saved joint isn't read with an inspection before its weld, or after a re
   saved = json.encode(joint)
   expect json.try_decode<Joint>(saved) == joint
   by_eye = saved.replace(`"2027-01-06","method":"ultrasonic"`, `"2027-01-06","method":"visual"`)
-  expect json.decode<Joint>(by_eye).status() == :uninspected
+  expect json.decode<Joint>(by_eye).status_if_unreleased() == :uninspected
   expect json.try_decode<Joint>(saved.replace("2027-01-06", "2027-01-08")) is not none
   (real, forged): (Str, Str) = each(
     (`"2027-01-06"`, `"2027-01-04"`),
     (`"ultrasonic","verdict":"accepted"`, `"ultrasonic","verdict":{"rejected":"slag"}`),
   )
   expect json.try_decode<Joint>(saved.replace(real, forged)) is none
-}
-
-// A repair's first inspection once had to use the method of the latest rejection, and any
-// acceptance then accepted the weld.
-test "a history that an earlier version allowed keeps its result for an earlier release" (
-  results: List<(Method, Bool, Bool)>,
-) {
-  var joint = welded(good_weld()), rejected_by: Method? = none
-  for (chosen, is_accepted, is_botched) in results {
-    method = rejected_by else chosen
-    verdict = if is_accepted { attempt.Verdict.accepted } else { attempt.Verdict.rejected(:crack) }
-    joint.inspect(Inspection { ..inspected(verdict), method }, friday)
-    expect joint.meets_earlier_rule() == is_accepted and (joint.status() != :failed) == is_accepted
-    rejected_by = if is_accepted { none } else { method }
-    if is_accepted { continue }
-    if is_botched { joint.add_weld(bad_weld(), friday) }
-    joint.add_weld(good_weld(), friday)
-    expect joint.status() == :uninspected
-  }
 }

@@ -132,7 +132,8 @@ fn expect_model_agrees(events: [Event]) {
       expect record(edit joint, event, model) fails _
     }
 
-    expect joint.status() == model.status() and joint.failure_count() == model.failures
+    expect joint.status_if_unreleased() == model.status()
+      and joint.failure_count() == model.failures
     if model.status() == :uninspected { expect joint.owed_methods() == model.owed() }
   }
 }

@@ -1,7 +1,8 @@
 import ./attempt { Inspection, Verdict }
-import ./beam { Beam, Piece, Release }
+import ./beam { Beam, Piece }
 import ./fixtures { bad_weld, friday, good_weld, inspected, january, stiffener }
 import ./joint { Joint, Setup }
+import ./release { Release }
 import ./weld
 
 const strict = Plan { methods: [:visual, :ultrasonic], wait: 2 }
@@ -44,7 +45,7 @@ test "a longer wait brings back a rejection that an earlier repair had answered"
   joint.add_weld(weld.Weld { ..good_weld(day: 2), extent: :local }, friday)
   joint.inspect(by(:visual, :accepted, 8), friday)
   joint.set_plan(Plan { methods: [:visual], wait: 1 })
-  expect joint.status() == :accepted
+  expect joint.status_if_unreleased() == :accepted
   joint.set_plan(Plan { methods: [:visual], wait: 2 })
-  expect joint.status() == :uninspected and joint.owed_methods() == [Method.magnetic]
+  expect joint.status_if_unreleased() == :uninspected and joint.owed_methods() == [Method.magnetic]
 }

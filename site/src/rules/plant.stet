@@ -3,11 +3,12 @@ import json { Json }
 import time { Date }
 import unicode
 import ./beam {
-  Beam, Piece, Release, added_joint, can_change_joint, can_describe, can_remove_joint, can_sign,
-  can_update, changed_joint, differs_only_at, keeps_history, keeps_welded_joints, took_file,
+  Beam, Piece, added_joint, can_change_joint, can_describe, can_remove_joint, can_sign, can_update,
+  changed_joint, differs_only_at, keeps_history, keeps_welded_joints, took_file,
 }
 import ./joint { Joint, JointChange, Setup }
 import ./refusal { Refusal }
+import ./release { Release }
 
 pub type Plant { pub readonly beams: Map<Int, Beam>, pub readonly next_id: Int }
   // A new record can't take the place of an old one.

@@ -1,11 +1,12 @@
 // The two made-up records that a first visit shows. They're built by the same steps as any other,
 // so they keep the same rules.
 import ./attempt { Inspection, Verdict }
-import ./beam { Beam, Piece, Release }
+import ./beam { Beam, Piece }
 import ./joint { JointChange, Setup }
 import ./pass { Pass }
 import ./plant { Plant }
 import ./procedure { Procedure }
+import ./release { Release }
 import ./terms { Detail, Method, Position }
 import ./units { Distance, Plates, Tenths, known_date }
 import ./weld { Extent, Weld }

@@ -5,9 +5,10 @@
 // version wrote it, unless it has several inspections.
 import json { Json }
 import ./attempt { Attempt, Inspection }
-import ./beam { Beam, Piece, Release }
+import ./beam { Beam, Piece }
 import ./joint { Joint, Setup }
 import ./plant { Plant }
+import ./release { Release }
 import ./weld { Weld }
 
 data SavedPlant { beams: List<(Int, SavedBeam)>, next_id: Int }

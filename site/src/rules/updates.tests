@@ -1,11 +1,12 @@
 // Updating a beam from a file that was made from another copy of its record.
 import json
-import ./beam { Beam, Piece, Release }
+import ./beam { Beam, Piece }
 import ./fixtures { bad_weld, friday, good_weld, inspected, january, stiffener }
 import ./joint { Joint, JointChange, Setup }
 import ./plan { Plan }
 import ./plant { Plant }
 import ./refusal { Refusal }
+import ./release { Release }
 import ./samples { sample_plant }
 
 fn girder() -> Beam { sample_plant().beams[2] }

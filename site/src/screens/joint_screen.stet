@@ -103,7 +103,7 @@ view History(id: Int, beam: Beam, number: Int, joint: Joint) {
         }
       </AttemptCard>
     }
-    if joint.status() is :unwelded | :failed {
+    if beam.status_of(joint) is :unwelded | :failed {
       <AttemptCard key={@next} number={number} joint={joint} index={@next} status={:unwelded}>
         <WeldForm place={Place { beam: id, joint: number, attempt: @next }} joint={joint}/>
       </AttemptCard>
@@ -112,7 +112,8 @@ view History(id: Int, beam: Beam, number: Int, joint: Joint) {
 }
 
 view NextStep(id: Int, beam: Beam) {
-  live open = beam.joints.keys().first_where(number => beam.joints[number].status() != :accepted)
+  live open =
+    beam.joints.keys().first_where(number => beam.status_of(beam.joints[number]) != :accepted)
 
   <div class="row">
     if @open is some(number) {

@@ -16,12 +16,12 @@ h1 { font-size: 2.1rem }
 h2 { font-size: 1.4rem }
 h3 { font-size: 1.1rem }
 
-/* Whatever has a status takes its color from --tone. */
-:root { --good: var(--success); --bad: var(--destructive); --waiting: var(--warning); --idle: var(--muted-foreground) }
-[data-status=accepted] { --tone: var(--good); --tone-soft: var(--success-soft) }
-[data-status=failed] { --tone: var(--bad); --tone-soft: var(--destructive-soft) }
-[data-status=uninspected] { --tone: var(--waiting); --tone-soft: var(--warning-soft) }
-[data-status=unwelded] { --tone: var(--idle); --tone-soft: var(--secondary) }
+/* Whatever has a tone (see tone.stet) takes its color from --tone. */
+:root { --good: var(--success); --bad: var(--destructive); --caution: var(--warning); --neutral: var(--muted-foreground) }
+[data-tone=good] { --tone: var(--good); --tone-soft: var(--success-soft) }
+[data-tone=bad] { --tone: var(--bad); --tone-soft: var(--destructive-soft) }
+[data-tone=caution] { --tone: var(--caution); --tone-soft: var(--warning-soft) }
+[data-tone=neutral] { --tone: var(--neutral); --tone-soft: var(--secondary) }
 
 /* Drawings are blueprints on a screen, and black on white on paper. */
 .blueprint {
@@ -36,7 +36,7 @@ h3 { font-size: 1.1rem }
 @media screen {
   .blueprint {
     --paper: var(--blueprint); --line: #bcd3ee; --steel: #254567; --steel-edge: #41688f;
-    --good: #5fdc9b; --bad: #ff8073; --waiting: #ffc857; --idle: #bcd3ee;
+    --good: #5fdc9b; --bad: #ff8073; --caution: #ffc857; --neutral: #bcd3ee;
     background:
       linear-gradient(#ffffff0b 1px, transparent 0) center / 20px 20px,
       linear-gradient(90deg, #ffffff0b 1px, transparent 0) center / 20px 20px,

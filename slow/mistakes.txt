@@ -4,7 +4,7 @@
 The printout hides each failed weld
   in: screens/record_screen.css
   change: .tools { display: none }
-  to: .tools, .trace :global(.attempt[data-status=failed]) { display: none }
+  to: .tools, .trace :global(.attempt[data-tone=bad]) { display: none }
   caught by: screens/printing.tests
 
 A beam is released after a no

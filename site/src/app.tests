@@ -16,9 +16,8 @@ test "the first screen lists the beams, newest first, with how far each has come
 
 test "a drawing has each joint at its distance, with its status" {
   tab = open_tab("/")
-  expect tab.texts(css("article:first-child .joint[data-status=failed] text")).sorted()
-    == ["J2", "J4"]
-  expect tab.texts(css("article:first-child .joint[data-status=uninspected] text")) == ["J3"]
+  expect tab.texts(css("article:first-child .joint[data-tone=bad] text")).sorted() == ["J2", "J4"]
+  expect tab.texts(css("article:first-child .joint[data-tone=caution] text")) == ["J3"]
 
   // J4 is halfway along the girder.
   expect tab.attribute(css("article:first-child [data-joint='4'] .part"), "transform")

@@ -2,7 +2,6 @@
 import locale
 import time { Date }
 import unicode
-import ./rules/attempt { Status }
 import ./rules/entry { Entry, is_entry_of }
 import ./rules/gauge { gauge, range_text }
 import ./rules/pass { Pass }
@@ -12,10 +11,12 @@ import ./rules/weld { Seam, Weld, is_approved, was_qualified }
 import ./rules/welder { Qualification, Welder, Work }
 import ./words { plate_range, plates_text, positions_text }
 
-pub data Check { title: Text, status: Status, reasons: List<Text> = [] }
+pub type Answer = met | not_met | not_checked
+
+pub data Check { title: Text, answer: Answer, reasons: List<Text> = [] }
 
 spec fn shows(check: Check, is_met: Bool) -> Bool {
-  check.status == if is_met { Status.accepted } else { Status.failed }
+  check.answer == if is_met { Answer.met } else { Answer.not_met }
 }
 
 // Each of the three checks passes or fails with its own part of the rules.
@@ -28,7 +29,7 @@ spec fn tell_the_truth(checks: [Check], weld: Weld, seam: Seam) -> Bool {
 
 pub fn checks_of(weld: Weld, seam: Seam) -> List<Check> {
   claim tell_the_truth(result, weld, seam)
-  claim weld.conforms(seam) == every it in result { it.status == :accepted }
+  claim weld.conforms(seam) == every it in result { it.answer == :met }
 
   [
     check_procedure(weld.procedure, seam, weld.position),
@@ -40,7 +41,7 @@ pub fn checks_of(weld: Weld, seam: Seam) -> List<Check> {
 fn check_procedure(procedure: Procedure, seam: Seam, position: Position) -> Check {
   misfits = seam.misfits(procedure, position)
   if misfits.is_empty() {
-    return Check { title: "{procedure.code} covers this joint", status: :accepted }
+    return Check { title: "{procedure.code} covers this joint", answer: :met }
   }
 
   var reasons = List<Text>()
@@ -58,7 +59,7 @@ fn check_procedure(procedure: Procedure, seam: Seam, position: Position) -> Chec
     )
   }
 
-  Check { title: "{procedure.code} doesn't cover this joint", status: :failed, reasons }
+  Check { title: "{procedure.code} doesn't cover this joint", answer: :not_met, reasons }
 }
 
 fn check_welder(welder: Welder, work: Work, day: Date) -> Check {
@@ -66,7 +67,7 @@ fn check_welder(welder: Welder, work: Work, day: Date) -> Check {
     (from, until) = (locale.date(held.valid.low), locale.date(held.valid.high))
     return Check {
       title: "{welder.full_name} was qualified on {locale.date(day)}",
-      status: :accepted,
+      answer: :met,
       reasons: ["{held.number} runs from {from} to {until}."],
     }
   }
@@ -79,7 +80,7 @@ fn check_welder(welder: Welder, work: Work, day: Date) -> Check {
 
   Check {
     title: "{welder.full_name} wasn't qualified on {locale.date(day)}",
-    status: :failed,
+    answer: :not_met,
     reasons,
   }
 }
@@ -113,10 +114,10 @@ fn check_passes(procedure: Procedure, seam: Seam, position: Position?, passes: [
   }
 
   if reasons.is_empty() {
-    return Check { title: "Every pass is within {procedure.code}", status: :accepted }
+    return Check { title: "Every pass is within {procedure.code}", answer: :met }
   }
 
-  Check { title: "Not every pass is within {procedure.code}", status: :failed, reasons }
+  Check { title: "Not every pass is within {procedure.code}", answer: :not_met, reasons }
 }
 
 fn breaches(procedure: Procedure, pass: Pass, number: Int) -> List<Text> {
@@ -159,7 +160,11 @@ pub fn checks_so_far(entry: Entry, seam: Seam) -> List<Check> {
 }
 
 fn waiting(subject: Str, needs: Str) -> Check {
-  Check { title: "{subject} not checked yet", status: :unwelded, reasons: ["This needs {needs}."] }
+  Check {
+    title: "{subject} not checked yet",
+    answer: :not_checked,
+    reasons: ["This needs {needs}."],
+  }
 }
 
 fn procedure_so_far(entry: Entry, seam: Seam) -> Check? {
@@ -185,5 +190,5 @@ fn passes_so_far(entry: Entry, seam: Seam) -> Check? {
   passes = entry.passes()
   verdict = check_passes(try entry.procedure, seam, entry.position, passes)
   is_unfinished = passes.is_empty() or passes.has(none)
-  if is_unfinished and verdict.status != :failed { none } else { verdict }
+  if is_unfinished and verdict.answer != :not_met { none } else { verdict }
 }

@@ -9,7 +9,7 @@ import ./words { failure_text }
 with Intl = messages.English {}
 
 fn complaints(weld: Weld, seam: Seam) -> List<Text> {
-  checks_of(weld, seam).filter(it => it.status == :failed).flat_map(it => it.reasons)
+  checks_of(weld, seam).filter(it => it.answer == :not_met).flat_map(it => it.reasons)
 }
 
 test "the sentences agree with the verdict, for every procedure, welder and position" {
@@ -104,7 +104,7 @@ test "the sentences name just what's wrong, on any steel, day and passes" (rolls
   expect checks[0].title.contains("doesn't cover") == is_misfit
   expect checks[1].title.contains("wasn't qualified") == findings.has(:welder)
   expect checks[2].title.contains("Not every pass") == has_bad_pass
-  expect checks.all(it => it.status == :accepted or not it.reasons.is_empty())
+  expect checks.all(it => it.answer == :met or not it.reasons.is_empty())
   for index in 0..weld.passes.size {
     expect checks[2].reasons.any(it => it.starts_with("Pass {index + 1}:"))
       == findings.has(:pass(index))

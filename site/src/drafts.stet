@@ -66,7 +66,7 @@ pub fn forget_beam(id: Int) {
 // A draft at any other place is left over from a step that's been recorded, and no form shows it.
 fn is_half_entered(id: Int, beam: Beam, number: Int) -> Bool {
   joint = beam.joints[number]
-  if beam.status_of(joint) is :uninspected | :accepted {
+  if beam.status_of(joint) is :needs_inspection | :accepted {
     return find_inspection(Place.of_next_inspection(id, number, joint)) is not none
   }
 

@@ -17,7 +17,7 @@ fn saved_earlier(beam: Str) -> BrowserTab {
 fn expect_released_and_accepted(tab: BrowserTab) {
   for address in ["/beams/3/joints/1", "/beams/3/record", "/due", "/beams/3"] {
     tab.visit(address)
-    expect tab.count(css("[data-status=uninspected], .alert, .owed, form")) == 0
+    expect tab.count(css("[data-tone=caution], .alert, .owed, form")) == 0
     match address {
       "/beams/3/joints/1" => expect outcomes(tab) == ["Failed", "Failed", "Accepted"]
       "/beams/3/record" => expect tab.texts(css(".stamp b, .stats div:first-child dd, .acceptance"))

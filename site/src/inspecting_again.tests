@@ -67,7 +67,7 @@ test "a late crack is repaired and inspected twice, and a copy has all four insp
     "Accepted. Magnetic particle inspection by Mei Lin on Jan 7, 2027.",
     "Accepted. Visual inspection by Rosa Diaz on Jan 8, 2027.",
   ]
-  expect tab.count(css(".trace:has(#j6-0) .inspection[data-status=failed]")) == 1
+  expect tab.count(css(".trace:has(#j6-0) .inspection[data-tone=bad]")) == 1
 }
 
 test "a later rejection stops the release, even in a file that's been edited to get past it" {

@@ -53,7 +53,7 @@ test "each acceptance counts by its own date, and the latest date is the final o
   office.click("Record weld")
   inspect(office, "Visual", "2027-02-05")
   inspect(office, "Magnetic particle", "2027-02-02")
-  expect office.texts(css(".inspection[data-status=uninspected]"))
+  expect office.texts(css(".inspection[data-tone=caution]"))
     == ["Accepted. Too early to count. Magnetic particle inspection by Mei Lin on Feb 2, 2027."]
   expect owed(office) == ["Owes: Magnetic particle. First day that counts: Feb 3, 2027."]
   inspect(office, "Magnetic particle", "2027-02-03")

@@ -50,10 +50,10 @@ pub fn attempt_title(index: Int) -> Text {
 
 // A status as it's said of one attempt. A failure that's been repaired no longer "needs repair".
 pub table outcome(status: Status) -> Str {
-  :accepted    => "Accepted"
-  :failed      => "Failed"
-  :uninspected => "Needs inspection"
-  :unwelded    => "Not recorded yet"
+  :accepted         => "Accepted"
+  :failed           => "Failed"
+  :needs_inspection => "Needs inspection"
+  :unwelded         => "Not recorded yet"
 }
 
 pub fn refusal_text(refusal: Refusal) -> Text {

@@ -12,10 +12,10 @@
 .label rect { fill: var(--tone); stroke: var(--tone); stroke-width: 1.5 }
 .label text { fill: var(--paper); font-size: 22px; font-weight: 700; text-anchor: middle }
 
-[data-status=unwelded] .weld { stroke-dasharray: 1 8; stroke-width: 3 }
-[data-status=unwelded] .label rect { fill: var(--paper) }
-[data-status=unwelded] .label text { fill: var(--tone) }
-[data-status=unwelded] .sign { stroke: var(--tone) }
+[data-tone=neutral] .weld { stroke-dasharray: 1 8; stroke-width: 3 }
+[data-tone=neutral] .label rect { fill: var(--paper) }
+[data-tone=neutral] .label text { fill: var(--tone) }
+[data-tone=neutral] .sign { stroke: var(--tone) }
 
 a { text-decoration: none; outline: none }
 a:is(:hover, :focus-visible) .label rect { stroke: white; stroke-width: 4 }

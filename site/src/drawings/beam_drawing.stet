@@ -2,6 +2,7 @@
 import ../rules/attempt { Status }
 import ../rules/beam { Beam }
 import ../rules/terms { Detail }
+import ../tone { tone_of }
 import ./callouts { Callout, callouts }
 
 const row_height = 44
@@ -25,7 +26,7 @@ pub view BeamDrawing(beam: Beam, id: Int? = none) {
     <text class="length" x="500" y={282 + @below}>"{beam.piece.length.with_commas()} mm"</text>
     // The outer rows come first, so that their leaders pass behind the inner rows' labels.
     for callout in @placed.sorted_by(it => -it.row) {
-      <g class="joint" data-status={callout.status} data-joint={callout.number}>
+      <g class="joint" data-tone={tone_of(callout.status)} data-joint={callout.number}>
         <g class="part" transform="translate({callout.x} 140)"><Part detail={callout.detail}/></g>
         if id is some(beam_id) {
           <a
@@ -106,7 +107,7 @@ view Sign(status: Status) {
   match status {
     :accepted => <path class="sign" d="M-6 0l4 5 8-10"/>
     :failed => <path class="sign" d="M-5-5l10 10M5-5l-10 10"/>
-    :uninspected => <path class="sign" d="M2 2l5 5M-1-6a5 5 0 1 0 .1 0"/>
+    :needs_inspection => <path class="sign" d="M2 2l5 5M-1-6a5 5 0 1 0 .1 0"/>
     :unwelded => <path class="sign" d="M-5 0h10"/>
   }
 }

@@ -1,9 +1,9 @@
 // A sketch of a joint cut through, with a numbered bead for each pass.
-import ../rules/attempt { Status }
 import ../rules/pass { Pass }
 import ../rules/procedure { Procedure }
 import ../rules/units { Plates, Thickness }
 import ../rules/weld { Extent, Seam }
+import ../tone { Tone }
 import ../words { thickness_text }
 import ./beads { Point, Wedge, point }
 
@@ -33,7 +33,7 @@ pub view CrossSection(seam: Seam, extent: Extent, procedure: Procedure?, passes:
     for step in 0..@beads.size {
       index = @beads.size - 1 - step
       bead = @beads[index]
-      <g class="bead" data-status={bead_status(procedure, passes[index])}>
+      <g class="bead" data-tone={bead_tone(procedure, passes[index])}>
         <path d={bead.outline}/>
         if passes.size <= 15 {
           <text x={bead.middle.x} y={bead.middle.y}>"{index + 1}"</text>
@@ -47,9 +47,9 @@ view PlateLabel(at: Point, thickness: Thickness) {
   <text class="thickness" x={at.x} y={at.y}>"{thickness_text(thickness)} mm"</text>
 }
 
-fn bead_status(procedure: Procedure?, pass: Pass?) -> Status {
-  (some(chosen), some(readings)) = (procedure, pass) else return :unwelded
-  if chosen.allows(readings) { :accepted } else { :failed }
+fn bead_tone(procedure: Procedure?, pass: Pass?) -> Tone {
+  (some(chosen), some(readings)) = (procedure, pass) else return :neutral
+  if chosen.allows(readings) { :good } else { :bad }
 }
 
 // The thicker plate is drawn `most` units thick, and the other in proportion, down to `least`.

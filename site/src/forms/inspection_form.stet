@@ -107,7 +107,7 @@ pub view InspectionForm(place: Place, joint: Joint, can_cancel: Bool = false, on
     </div>
     <div class="fields">
       <div class="verdict" role="radiogroup" aria-label="Result">
-        <label data-status="accepted">
+        <label data-tone="good">
           <input
             type="radio"
             name="decision"
@@ -116,7 +116,7 @@ pub view InspectionForm(place: Place, joint: Joint, can_cancel: Bool = false, on
           />
           "Accept"
         </label>
-        <label data-status="failed">
+        <label data-tone="bad">
           <input
             type="radio"
             name="decision"

@@ -19,7 +19,7 @@ pub view WeldForm(place: Place, joint: Joint) {
   var entry = @saved
   var problem: Text? = none
   live checks = checks_so_far(@entry, joint.seam())
-  live is_failing = @checks.any(it => it.status == :failed)
+  live is_failing = @checks.any(it => it.answer == :not_met)
 
   task keep_draft {
     restart on @entry

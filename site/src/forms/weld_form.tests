@@ -16,7 +16,7 @@ test "a conforming weld is recorded once, and then needs inspection" {
   type_pass(tab, 2, "265", "27.5", "320")
   tab.press("enter")
   expect tab.texts(css("output")) == ["1.40", "1.37", "–"]
-  expect tab.count(css(".checks [data-status=accepted]")) == 3
+  expect tab.count(css(".checks [data-tone=good]")) == 3
   tab.double_click("Record weld")
   expect outcomes(tab) == ["Needs inspection"]
   expect tab.texts(css(".figure")) == ["250", "28.0", "300", "1.40", "265", "27.5", "320", "1.37"]
@@ -27,9 +27,9 @@ test "changing the procedure moves the failure from one pass to the other" {
   tab = filled_form()
   tab.click("Add pass")
   type_pass(tab, 2, "190", "24", "200")
-  expect tab.texts(css(".bead[data-status=failed]")) == ["2"]
+  expect tab.texts(css(".bead[data-tone=bad]")) == ["2"]
   tab.type("Procedure", "WPS-102 Flux-cored, all positions")
-  expect tab.texts(css(".bead[data-status=failed]")) == ["1"]
+  expect tab.texts(css(".bead[data-tone=bad]")) == ["1"]
   tab.click("Remove pass 1")
   expect tab.value("Pass 1 current") == "190" and tab.is_visible("Record weld")
 }

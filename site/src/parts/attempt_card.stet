@@ -8,20 +8,26 @@ import ../rules/attempt { Attempt, Inspection, Status }
 import ../rules/joint { Joint }
 import ../rules/plan { Wait }
 import ../rules/weld { Seam, Weld }
+import ../tone { Tone, tone_of }
 import ../words { attempt_title, extent_text, failure_text, outcome, owed_text }
-import ./badges { StatusBadge, StatusIcon }
+import ./badges { Badge, StatusIcon }
 import ./check_list { CheckList }
 import ./pass_table { PassTable }
 
 // The frame of the attempt at `index`, which may not be recorded yet. A repair's frame links to the
 // failure that it answers.
 pub view AttemptCard(number: Int, joint: Joint, index: Int, status: Status, children: view()) {
-  <article class="attempt card stack" id="j{number}-{index}" data-status={status} tabindex="-1">
+  <article
+    class="attempt card stack"
+    id="j{number}-{index}"
+    data-tone={tone_of(status)}
+    tabindex="-1"
+  >
     <header>
       <div class="row">
         <span class="joint-name">"J{number}"</span>
         <h3>{attempt_title(index)}</h3>
-        <StatusBadge status={status}><StatusIcon status={status}/>{outcome(status)}</StatusBadge>
+        <Badge tone={tone_of(status)}><StatusIcon status={status}/>{outcome(status)}</Badge>
         if joint.attempts.get(index - 1) is some(failed) {
           <a class="cause end" href="#j{number}-{index - 1}">
             <Icon name={icons.corner_left_up}/>
@@ -79,12 +85,12 @@ view WeldFacts(weld: Weld, is_repair: Bool) {
 }
 
 view InspectionResult(inspection: Inspection, is_too_early: Bool) {
-  live status: Status = match inspection.verdict {
-    :accepted => if is_too_early { :uninspected } else { :accepted }
-    :rejected(_) => :failed
+  live tone: Tone = match inspection.verdict {
+    :accepted => if is_too_early { :caution } else { :good }
+    :rejected(_) => :bad
   }
 
-  <p class="inspection" data-status={@status}>
+  <p class="inspection" data-tone={@tone}>
     <b>
       match inspection.verdict {
         :accepted => "Accepted."

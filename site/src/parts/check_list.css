@@ -3,5 +3,5 @@ li { display: flex; gap: .55rem; margin: 0 }
 b { font-weight: 600 }
 p { margin: .1rem 0 0; font-size: .85rem; color: var(--muted-foreground) }
 .mark { display: grid; flex: none; place-items: center; width: 1.4rem; height: 1.4rem; border-radius: 50%; color: var(--tone); background: var(--tone-soft) }
-[data-status=failed] b, [data-status=unwelded] b { color: var(--tone) }
-[data-status=failed] p { color: var(--foreground) }
+[data-tone=bad] b, [data-tone=neutral] b { color: var(--tone) }
+[data-tone=bad] p { color: var(--foreground) }

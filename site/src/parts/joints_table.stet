@@ -3,8 +3,9 @@ import extra/data_table { column }
 import ../rules/attempt { Attempt, Status }
 import ../rules/beam { Beam }
 import ../rules/joint { Joint }
+import ../tone { tone_of }
 import ../words { plates_text }
-import ./badges { StatusBadge, Trail }
+import ./badges { Badge, Trail }
 
 // The procedure and the welder are those of the latest weld.
 data JointRow {
@@ -58,7 +59,7 @@ pub view JointsTable(id: Int, beam: Beam) {
         "history" => if beam.joints.get(row.number) is some(joint) {
           <Trail beam={beam} joint={joint}/>
         }
-        "status" => <StatusBadge status={row.status}>{row.status.label}</StatusBadge>
+        "status" => <Badge tone={tone_of(row.status)}>{row.status.label}</Badge>
         else => "{@table.cell_text(row, field)}"
       }
     }

@@ -23,12 +23,12 @@ pub Attempt is Json {
 data AttemptV1 { weld: Weld, inspection: Inspection? = none }
 pub AttemptV1 is Json
 
-// A weld is `uninspected` until it has had every inspection that it needs.
-pub table Status | label: Str {
-  failed         | "Needs repair"
-  uninspected    | "Needs inspection"
-  unwelded       | "Not welded"
-  accepted       | "Accepted"
+// How far a joint, or one of its welds, has come.
+pub table Status   | label: Str {
+  failed           | "Needs repair"
+  needs_inspection | "Needs inspection"
+  unwelded         | "Not welded"
+  accepted         | "Accepted"
 }
 
 pub fn Attempt.new(weld: Weld) -> Attempt {

@@ -10,7 +10,7 @@ pub data Due { beam: Int, mark: Text, number: Int, owed: List<Method>, first_day
 spec fn is_due(due: Due, beam: Beam) -> Bool {
   beam.joints.get(due.number) is some(joint)
     and joint.attempts.last() is some(latest)
-    and beam.status_of(joint) == :uninspected
+    and beam.status_of(joint) == :needs_inspection
     and due.mark == beam.piece.mark
     and due.owed == joint.owed_methods()
     and time.days_between(latest.weld.day, due.first_day) == joint.wait()
@@ -20,7 +20,7 @@ pub fn inspections_due(beams: Map<Int, Beam>) -> List<Due> {
   // The harm is that a joint which needs inspection is forgotten.
   claim every id, beam in beams {
     every number, joint in beam.joints {
-      if beam.status_of(joint) == :uninspected {
+      if beam.status_of(joint) == :needs_inspection {
         any due in result { due.beam == id and due.number == number }
       }
     }
@@ -36,7 +36,7 @@ pub fn inspections_due(beams: Map<Int, Beam>) -> List<Due> {
 fn due_on(id: Int, beam: Beam) -> List<Due> {
   claim every due in result { due.beam == id and is_due(due, beam) }
   claim every number, joint in beam.joints {
-    if beam.status_of(joint) == :uninspected {
+    if beam.status_of(joint) == :needs_inspection {
       any due in result { due.number == number }
     }
   }
@@ -45,7 +45,7 @@ fn due_on(id: Int, beam: Beam) -> List<Due> {
   for number, joint in beam.joints {
     invariant every due in found { due.beam == id and is_due(due, beam) }
 
-    if beam.status_of(joint) == :uninspected and joint.attempts.last() is some(latest) {
+    if beam.status_of(joint) == :needs_inspection and joint.attempts.last() is some(latest) {
       first_day = latest.first_day_that_counts(joint.wait())
       found.push(Due {
         beam: id,

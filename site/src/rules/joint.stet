@@ -139,7 +139,7 @@ pub fn Joint.status_if_unreleased(self) -> Status {
   latest = @attempts.last() else return :unwelded
   if latest.has_failed(@seam()) { return :failed }
   if latest.inspections.is_empty() or Method.all.any(method => @owes(method)) {
-    :uninspected
+    :needs_inspection
   } else {
     :accepted
   }

@@ -15,7 +15,7 @@ fn cracked() -> Joint {
 test "a joint is accepted once a conforming weld has passed its inspection" {
   expect Joint(stiffener).status_if_unreleased() == :unwelded
   var joint = welded(good_weld())
-  expect joint.status_if_unreleased() == :uninspected
+  expect joint.status_if_unreleased() == :needs_inspection
   expect joint.add_weld(good_weld(), friday) fails :no_repair_needed
   joint.inspect(inspected(:accepted), friday)
   expect joint.status_if_unreleased() == :accepted
@@ -33,10 +33,10 @@ test "no inspection can rescue a failed weld" {
 test "a repair keeps the failure, and waits for the method that found it" {
   var joint = cracked()
   joint.add_weld(Weld { ..good_weld(day: 6), extent: :local }, friday)
-  expect joint.status_if_unreleased() == :uninspected
+  expect joint.status_if_unreleased() == :needs_inspection
   by_eye = Inspection { ..inspected(:accepted, day: 7), method: :visual }
   joint.inspect(by_eye, friday)
-  expect joint.status_if_unreleased() == :uninspected
+  expect joint.status_if_unreleased() == :needs_inspection
     and joint.owed_methods() == [Method.ultrasonic]
   expect joint.withdraw() fails :has_result
   joint.inspect(inspected(:accepted, day: 7), friday)
@@ -111,7 +111,7 @@ test "a saved joint isn't read with an inspection before its weld, or after a re
   saved = json.encode(joint)
   expect json.try_decode<Joint>(saved) == joint
   by_eye = saved.replace(`"2027-01-06","method":"ultrasonic"`, `"2027-01-06","method":"visual"`)
-  expect json.decode<Joint>(by_eye).status_if_unreleased() == :uninspected
+  expect json.decode<Joint>(by_eye).status_if_unreleased() == :needs_inspection
   expect json.try_decode<Joint>(saved.replace("2027-01-06", "2027-01-08")) is not none
   (real, forged): (Str, Str) = each(
     (`"2027-01-06"`, `"2027-01-04"`),

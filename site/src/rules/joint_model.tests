@@ -50,7 +50,7 @@ fn Model.owed(self) -> List<Method> {
 fn Model.status(self) -> Status {
   if not @is_welded { return :unwelded }
   if @has_failed { return :failed }
-  if @on_this_weld.is_empty() or not @owed().is_empty() { :uninspected } else { :accepted }
+  if @on_this_weld.is_empty() or not @owed().is_empty() { :needs_inspection } else { :accepted }
 }
 
 // Returns none if the event is to be refused.
@@ -134,7 +134,7 @@ fn expect_model_agrees(events: [Event]) {
 
     expect joint.status_if_unreleased() == model.status()
       and joint.failure_count() == model.failures
-    if model.status() == :uninspected { expect joint.owed_methods() == model.owed() }
+    if model.status() == :needs_inspection { expect joint.owed_methods() == model.owed() }
   }
 }
 

@@ -47,5 +47,6 @@ test "a longer wait brings back a rejection that an earlier repair had answered"
   joint.set_plan(Plan { methods: [:visual], wait: 1 })
   expect joint.status_if_unreleased() == :accepted
   joint.set_plan(Plan { methods: [:visual], wait: 2 })
-  expect joint.status_if_unreleased() == :uninspected and joint.owed_methods() == [Method.magnetic]
+  expect joint.status_if_unreleased() == :needs_inspection
+    and joint.owed_methods() == [Method.magnetic]
 }

@@ -31,6 +31,6 @@ test "a history that an earlier version allowed keeps its result for an earlier 
     if is_accepted { continue }
     if is_botched { joint.add_weld(bad_weld(), friday) }
     joint.add_weld(good_weld(), friday)
-    expect joint.status_if_unreleased() == :uninspected
+    expect joint.status_if_unreleased() == :needs_inspection
   }
 }

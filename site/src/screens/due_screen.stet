@@ -3,7 +3,7 @@ import locale
 import time { Date }
 import extra/data_table { column }
 import ../layout { Layout }
-import ../parts/badges { StatusBadge }
+import ../parts/badges { Badge }
 import ../records
 import ../rules/due { Due, inspections_due }
 import ../words { owed_text }
@@ -61,7 +61,7 @@ view DueScreen() at "/due" in Layout {
         "methods" => "{row.methods}"
         else => <span>
           "{row.day} "
-          if row.is_waiting { <StatusBadge status={:uninspected}>"Waiting"</StatusBadge> }
+          if row.is_waiting { <Badge tone={:caution}>"Waiting"</Badge> }
         </span>
       }
     }

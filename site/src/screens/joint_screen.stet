@@ -5,7 +5,7 @@ import ../forms/plan_dialog { EditPlan }
 import ../forms/weld_form { WeldForm }
 import ../layout { Layout, Missing }
 import ../parts/attempt_card { AttemptCard, Owed, RecordedAttempt }
-import ../parts/badges { StatusBadge, StatusIcon }
+import ../parts/badges { Badge, StatusIcon }
 import ../parts/corrections { Corrections }
 import ../parts/plan_line { PlanLine }
 import ../parts/sheet_mark { SheetMark }
@@ -13,6 +13,7 @@ import ../records
 import ../rules/attempt { Status }
 import ../rules/beam { Beam }
 import ../rules/joint { Joint }
+import ../tone { tone_of }
 import ../words { setup_text }
 
 view JointScreen(id: Int, number: Int) at "/beams/{id}/joints/{number}" in Layout {
@@ -28,7 +29,7 @@ view JointScreen(id: Int, number: Int) at "/beams/{id}/joints/{number}" in Layou
       <div class="row standing">
         <Corrections id={id} beam={beam} number={number} joint={joint}/>
         <OpenStepLink number={number} joint={joint} status={status}/>
-        <StatusBadge status={status}>{status.label}</StatusBadge>
+        <Badge tone={tone_of(status)}>{status.label}</Badge>
       </div>
     </header>
     <div class="row">
@@ -51,7 +52,7 @@ view OpenStepLink(number: Int, joint: Joint, status: Status) {
     <a class="button" href="#j{number}-{@count}">
       <Icon name={icons.arrow_down}/>"Enter the repair"
     </a>
-  } else if status == :uninspected {
+  } else if status == :needs_inspection {
     <a class="button" href="#j{number}-{@count - 1}"><Icon name={icons.arrow_down}/>"Inspect"</a>
   }
 }
@@ -64,7 +65,7 @@ view JointLinks(id: Int, beam: Beam, current: Int) {
       <a
         class="pill"
         href="/beams/{id}/joints/{number}"
-        data-status={status}
+        data-tone={tone_of(status)}
         aria-label="J{number}: {status.label}"
         aria-current={if number == current { "page" }}
       >
@@ -90,7 +91,7 @@ view History(id: Int, beam: Beam, number: Int, joint: Joint) {
           is_repair={index > 0}
         />
         match status {
-          :uninspected => {
+          :needs_inspection => {
             <Owed joint={joint} latest={attempt}/>
             <InspectionForm key={@place.inspection} place={@place} joint={joint}/>
           }

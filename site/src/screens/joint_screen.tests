@@ -29,7 +29,7 @@ test "a weld shows its readings, its limits and each pass's heat input" {
 }
 
 test "a pass that would fit another procedure still fails" {
-  expect open_tab("/beams/2/joints/2").texts(css(".checks [data-status=failed] p")) == [
+  expect open_tab("/beams/2/joints/2").texts(css(".checks [data-tone=bad] p")) == [
     "Pass 3: current of 195 is under 220–300 A.",
     "Pass 3: voltage of 24.0 is under 25.0–30.0 V.",
     "Pass 3 would fit WPS-102, but limits can't be borrowed.",
@@ -37,7 +37,7 @@ test "a pass that would fit another procedure still fails" {
 }
 
 test "a welder who is qualified today wasn't on the day of this weld" {
-  expect open_tab("/beams/2/joints/4").texts(css(".checks [data-status=failed] div > *")) == [
+  expect open_tab("/beams/2/joints/4").texts(css(".checks [data-tone=bad] div > *")) == [
     "Nils Lindqvist wasn't qualified on Dec 15, 2026",
     "Q-1401 ended on Nov 30, 2026.",
     "Q-1402 didn't begin until Dec 21, 2026.",
@@ -46,8 +46,8 @@ test "a welder who is qualified today wasn't on the day of this weld" {
 
 test "the cross section has a bead for each pass, and marks the one that failed" {
   tab = open_tab("/beams/2/joints/3")
-  expect tab.texts(css("#j3-0 .bead[data-status=accepted]")) == ["6", "5", "4", "2", "1"]
-  expect tab.texts(css("#j3-0 .bead[data-status=failed]")) == ["3"]
+  expect tab.texts(css("#j3-0 .bead[data-tone=good]")) == ["6", "5", "4", "2", "1"]
+  expect tab.texts(css("#j3-0 .bead[data-tone=bad]")) == ["3"]
   expect tab.texts(css("#j3-0 .thickness")) == ["25 mm", "30 mm"]
   expect tab.count(css(".old-metal")) == 1 and tab.count(css("#j3-2 .old-metal")) == 1
 }

@@ -43,7 +43,7 @@ test "the printout keeps each failed weld whole, with why it failed" {
   ]
   expect tab.texts(css(".figure:not([data-side=within])"))
     == ["195 under", "24.0 under", "2.71 over"]
-  expect tab.texts(css(".checks [data-status=failed] b")) == [
+  expect tab.texts(css(".checks [data-tone=bad] b")) == [
     "Not every pass is within WPS-101",
     "Not every pass is within WPS-103",
     "Nils Lindqvist wasn't qualified on Dec 15, 2026",

@@ -10,6 +10,7 @@ import ../parts/sheet_mark { SheetMark }
 import ../records
 import ../rules/beam { Beam }
 import ../rules/joint { Joint }
+import ../tone { tone_of }
 import ../words { acceptance_text, setup_text }
 
 view RecordScreen(id: Int) at "/beams/{id}/record" in Layout {
@@ -40,11 +41,11 @@ view RecordScreen(id: Int) at "/beams/{id}/record" in Layout {
 
 view Stamp(beam: Beam) {
   if beam.release is some(release) {
-    <p class="stamp" data-status="accepted">
+    <p class="stamp" data-tone="good">
       <b>"Released"</b>"{release.inspector}, {locale.date(release.day)}"
     </p>
   } else {
-    <p class="stamp" data-status="failed">
+    <p class="stamp" data-tone="bad">
       <b>"Not released"</b>"This beam may not leave the plant"
     </p>
   }
@@ -73,7 +74,7 @@ view Trace(beam: Beam, number: Int, joint: Joint) {
       <hgroup>
         <h2>"J{number} {joint.setup.detail.label}"</h2><p>{setup_text(joint.setup)}</p>
       </hgroup>
-      <p class="acceptance" data-status={@standing}>{acceptance_text(joint, @standing)}</p>
+      <p class="acceptance" data-tone={tone_of(@standing)}>{acceptance_text(joint, @standing)}</p>
     </header>
     <PlanLine plan={joint.setup.plan}/>
     <div class="stack history">
@@ -86,7 +87,7 @@ view Trace(beam: Beam, number: Int, joint: Joint) {
             wait={joint.wait()}
             is_repair={index > 0}
           />
-          if status == :uninspected { <Owed joint={joint} latest={attempt}/> }
+          if status == :needs_inspection { <Owed joint={joint} latest={attempt}/> }
         </AttemptCard>
       }
     </div>

@@ -3,7 +3,7 @@ import locale
 import time { Date }
 import extra/data_table { column }
 import ../layout { Layout }
-import ../parts/badges { StatusBadge }
+import ../parts/badges { Badge }
 import ../records
 import ../rules/units { known_date }
 import ../rules/welder { Qualification, qualifications }
@@ -64,11 +64,11 @@ view Cell(held: Qualification, field: Str, day: Date) {
 
 view Standing(held: Qualification, day: Date) {
   if held.valid.has(day) {
-    <StatusBadge status={:accepted}>"Valid"</StatusBadge>
+    <Badge tone={:good}>"Valid"</Badge>
   } else if day < held.valid.low {
-    <StatusBadge status={:unwelded}>"Not yet valid"</StatusBadge>
+    <Badge tone={:neutral}>"Not yet valid"</Badge>
   } else {
-    <StatusBadge status={:failed}>"Expired"</StatusBadge>
+    <Badge tone={:bad}>"Expired"</Badge>
   }
 }
 

@@ -59,7 +59,7 @@ Every joint is saved as a stiffener
   caught by: screens/beam_screen.tests
 
 A deleted record's drafts stay
-  in: screens/beam_screen.stet
+  in: records.stet
   change: drafts.forget_beam(id)
   to: drafts.forget_beam(id + 1)
   caught by: drafts.tests
@@ -198,8 +198,8 @@ Later damage takes the place of earlier text
 
 A weld with only passes entered goes unmentioned
   in: rules/entry.stet
-  change: and @rows.all(row => row.is_blank())
-  to: and @rows.any(row => row.is_blank())
+  change: or @rows.any(row => not row.is_blank())
+  to: or @rows.all(row => not row.is_blank())
   caught by: half_entered_work.tests
 
 # These are in inspection plans, the saved text and the drawing.

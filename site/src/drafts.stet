@@ -6,10 +6,15 @@ import ./rules/beam { Beam }
 import ./rules/entry { Entry }
 import ./rules/inspection_entry { InspectionEntry }
 import ./rules/joint { Joint }
+import ./rules/plant { Change }
 
 // `attempt` is the index that the weld has, or will have, in its joint's history. `inspection` is
 // how many inspections that weld has had, so that one's draft is never taken for the next one's.
 pub data Place { beam: Int, joint: Int, attempt: Int, inspection: Int = 0 }
+
+pub fn Place.of_next_weld(id: Int, number: Int, joint: Joint) -> Place {
+  Place { beam: id, joint: number, attempt: joint.attempts.size }
+}
 
 pub fn Place.of_next_inspection(id: Int, number: Int, joint: Joint) -> Place {
   count = joint.attempts.last()?.inspections.size else 0
@@ -26,18 +31,10 @@ live store = storage.slot("drafts", @earlier.value, area: :unsent)
 
 pub fn find(place: Place) -> Entry? { @store.value.entries.get(place) }
 
-pub fn has_first_weld(id: Int, number: Int) -> Bool {
-  find(Place { beam: id, joint: number, attempt: 0 }) is some(entry) and not entry.is_blank()
-}
-
 // Returns whether it was saved. The page says so by itself if it wasn't.
 pub fn keep(place: Place, entry: Entry) -> ignorable Bool {
   @store.change(it => it.entries[place] = entry)
   not @store.has_failed
-}
-
-pub fn forget_welds(id: Int, number: Int) {
-  @store.change(it => it.entries.retain((place, _) => place.beam != id or place.joint != number))
 }
 
 pub fn find_inspection(place: Place) -> InspectionEntry? { @store.value.inspections.get(place) }
@@ -46,21 +43,18 @@ pub fn keep_inspection(place: Place, entry: InspectionEntry) {
   @store.change(it => it.inspections[place] = entry)
 }
 
-pub fn forget_inspection(place: Place) {
+pub fn cancel_inspection(place: Place) {
   @store.change(it => it.inspections.retain((other, _) => other != place))
 }
 
-fn Drafts.forget_where(edit self, is_over: pure fn(Place) -> Bool) {
-  @entries.retain((place, _) => not is_over(place))
-  @inspections.retain((place, _) => not is_over(place))
-}
+// What's half entered
+//
+// A download and three questions speak of it. A tab that was frozen may not have heard of another
+// tab's draft yet, so the download and the update read the storage afresh. The release and the
+// removal go by what this tab has heard, and so can miss that draft (see README.md's limits).
 
-pub fn forget_joint(id: Int, number: Int) {
-  @store.change(it => it.forget_where(place => place.beam == id and place.joint == number))
-}
-
-pub fn forget_beam(id: Int) {
-  @store.change(it => it.forget_where(place => place.beam == id))
+fn has_weld(id: Int, number: Int, joint: Joint) -> Bool {
+  find(Place.of_next_weld(id, number, joint)) is some(entry) and entry.is_begun_for(joint)
 }
 
 // A draft at any other place is left over from a step that's been recorded, and no form shows it.
@@ -71,23 +65,49 @@ fn is_half_entered(id: Int, beam: Beam, number: Int) -> Bool {
   }
 
   // A weld that's being corrected keeps the inspection that was begun for it.
-  next = Place { beam: id, joint: number, attempt: joint.attempts.size }
-  (find(next) is some(entry) and entry.is_begun_for(joint)) or find_inspection(next) is not none
+  has_weld(id, number, joint) or find_inspection(Place.of_next_weld(id, number, joint)) is not none
 }
 
-// The joints that have work in a form, which includes a weld that's being corrected.
-pub fn half_entered(id: Int, beam: Beam) -> List<Int> {
-  if beam.release is not none { return [] }
-  @store.read_again()
+// The numbers of the joints that have work in a form, which includes a weld that's being corrected.
+fn half_entered(id: Int, beam: Beam) -> List<Int> {
   beam.joints.keys().filter(number => is_half_entered(id, beam, number))
 }
 
-// The joints whose half-entered weld or inspection an update from this file would end. A release
-// ends them all, since it locks the record.
+// A released beam has no forms, whatever drafts were left in them.
+pub fn missing_from_file(id: Int, beam: Beam) -> List<Int> {
+  if beam.release is not none { return [] }
+  @store.read_again()
+  half_entered(id, beam)
+}
+
+// An update ends the work on each joint that it changes, or on all of them if it releases the beam.
 pub fn ended_by_update(id: Int, seen: Beam, file: Beam) -> List<Int> {
-  half_entered(id, seen).filter(number => {
+  missing_from_file(id, seen).filter(number => {
     file.joints.get(number) != seen.joints[number] or file.release is not none
   })
+}
+
+// Every joint is accepted by now, so this work is all inspections.
+pub fn ended_by_release(id: Int, beam: Beam) -> List<Int> { half_entered(id, beam) }
+
+// The question speaks only of a weld, though an inspection that was begun for it goes as well.
+pub fn removal_ends_weld(id: Int, number: Int, joint: Joint) -> Bool { has_weld(id, number, joint) }
+
+// Dropping drafts
+//
+// Only records.stet calls these, once it has saved the change that ends the drafts.
+
+fn Drafts.forget_where(edit self, is_over: pure fn(Place) -> Bool) {
+  @entries.retain((place, _) => not is_over(place))
+  @inspections.retain((place, _) => not is_over(place))
+}
+
+pub fn forget_beam(id: Int) {
+  @store.change(it => it.forget_where(place => place.beam == id))
+}
+
+pub fn forget_joint(id: Int, number: Int) {
+  @store.change(it => it.forget_where(place => place.beam == id and place.joint == number))
 }
 
 pub fn forget_changed_joints(id: Int, was: Beam, now: Beam) {
@@ -95,6 +115,21 @@ pub fn forget_changed_joints(id: Int, was: Beam, now: Beam) {
     place.beam == id and was.joints.get(place.joint) != now.joints.get(place.joint)
   }))
 }
+
+pub fn forget_ended_by(id: Int, change: Change) {
+  match change {
+    // A corrected weld gets back the inspection that was begun for it.
+    :joint(number, _, :weld(_)) => forget_welds(id, number)
+    :joint(number, _, :inspect(_)) | :remove_joint(number, _) => forget_joint(id, number)
+    :joint(_, _, :set_up(_) | :plan(_) | :withdraw) | :describe(_, _) | :sign(_, _) => {}
+  }
+}
+
+fn forget_welds(id: Int, number: Int) {
+  @store.change(it => it.entries.retain((place, _) => place.beam != id or place.joint != number))
+}
+
+// The inspector's name
 
 live last_inspector = storage.slot<Text>("inspector", "")
 

@@ -13,7 +13,7 @@ import ./words { joints_text, refusal_text, update_text }
 pub fn download(id: Int, beam: Beam) {
   name = "weld-record-{beam.piece.mark}.json"
   Files.download(Files.from_bytes(name, "application/json", json.encode(beam)))
-  unrecorded = drafts.half_entered(id, beam)
+  unrecorded = drafts.missing_from_file(id, beam)
   if not unrecorded.is_empty() {
     toasts.show(
       "The file lacks what's half entered or being corrected for {joints_text(unrecorded)}. Record that work, and download it again.",

@@ -102,11 +102,11 @@ fn drop_needless_copy(earlier: Plant) {
 // Returns the beam's id.
 pub fn add_beam(beam: Beam) -> Int {
   day = today()
-  id = save(plant => plant.add(beam, day))
+  new_id = save(plant => plant.add(beam, day))
 
   // Ids and numbers start over if the records are damaged, so an old draft may have this one.
-  drafts.forget_beam(id)
-  id
+  drafts.forget_beam(new_id)
+  new_id
 }
 
 // This reads the storage afresh, since a tab that was frozen may not have heard of a change yet.
@@ -128,7 +128,10 @@ pub fn update_beam(id: Int, seen: Beam, file: Beam) {
   drafts.forget_changed_joints(id, seen, file)
 }
 
-pub fn remove_beam(id: Int, seen: Beam) { save(plant => plant.remove(id, seen)) }
+pub fn remove_beam(id: Int, seen: Beam) {
+  save(plant => plant.remove(id, seen))
+  drafts.forget_beam(id)
+}
 
 // Returns the joint's number.
 pub fn add_joint(id: Int, setup: Setup) -> Int {
@@ -140,6 +143,7 @@ pub fn add_joint(id: Int, setup: Setup) -> Int {
 pub fn apply(id: Int, change: Change) {
   day = today()
   save(plant => plant.change(id, change, day))
+  drafts.forget_ended_by(id, change)
 }
 
 // For a refusal that has no form left to show it in.

@@ -20,7 +20,7 @@ pub view LaterInspection(place: Place, joint: Joint) {
 
   fn cancel() {
     @is_asked_for = false
-    drafts.forget_inspection(place)
+    drafts.cancel_inspection(place)
     Window.focus("inspect-again")
   }
 
@@ -74,7 +74,6 @@ pub view InspectionForm(place: Place, joint: Joint, can_cancel: Bool = false, on
 
     if inspection.inspector.is_empty() { return "Enter the inspector's name." }
     records.apply(place.beam, :joint(place.joint, joint, :inspect(inspection)))
-    drafts.forget_joint(place.beam, place.joint)
     drafts.remember_inspector(inspection.inspector)
     none
   }

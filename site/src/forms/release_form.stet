@@ -2,7 +2,7 @@ import icons { Icon }
 import router
 import unicode
 import widgets/dialog
-import ../drafts { Place }
+import ../drafts
 import ../parts/problem { Problem }
 import ../records
 import ../rules/beam { Beam }
@@ -18,13 +18,13 @@ pub view ReleaseForm(id: Int, beam: Beam) {
     name: Text = unicode.trim(@inspector)
     @problem = if name.is_empty() { "Enter your name to sign." } else { none }
     if @problem is not none { return }
-    begun = begun_inspections(id, seen)
+    begun = drafts.ended_by_release(id, seen)
     detail = "Its record is signed with today's date and locked. No joint can be added afterward."
       + begun
         .map(it => " The inspection begun for J{it} isn't recorded, and never can be.")
         .join("")
     if not await dialog.confirm("Release this beam?", detail: detail, accept: "Release") { return }
-    if begun_inspections(id, seen) != begun { return records.warn(:out_of_date) }
+    if drafts.ended_by_release(id, seen) != begun { return records.warn(:out_of_date) }
 
     drafts.remember_inspector(name)
     if records.apply_or_warn(id, :sign(seen, Release(name, records.today()))) {
@@ -40,11 +40,4 @@ pub view ReleaseForm(id: Int, beam: Beam) {
     <button class="primary"><Icon name={icons.stamp}/>"Sign and release"</button>
     <Problem text={@problem}/>
   </form>
-}
-
-// The numbers of the joints that have a half-written inspection.
-fn begun_inspections(id: Int, beam: Beam) -> List<Int> {
-  beam.joints.keys().filter(number => {
-    drafts.find_inspection(Place.of_next_inspection(id, number, beam.joints[number])) is not none
-  })
 }

@@ -89,7 +89,6 @@ fn record(place: Place, seen: Joint, weld: Weld) {
   }
 
   records.apply(place.beam, :joint(place.joint, seen, :weld(weld)))
-  drafts.forget_welds(place.beam, place.joint)
 }
 
 fn confirm_failure(weld: Weld, seam: Seam) -> Bool {

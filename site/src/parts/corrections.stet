@@ -66,7 +66,7 @@ fn reopen(id: Int, number: Int, joint: Joint) {
 action ask_to_remove(id: Int, number: Int, seen: Joint) {
   skip if running
 
-  has_weld = drafts.has_first_weld(id, number)
+  has_weld = drafts.removal_ends_weld(id, number, seen)
   detail = if has_weld { "The weld entered for it goes too." } else { "" }
   if not await dialog.confirm(
     "Remove J{number}?",
@@ -77,9 +77,9 @@ action ask_to_remove(id: Int, number: Int, seen: Joint) {
     return
   }
 
-  if drafts.has_first_weld(id, number) and not has_weld { return records.warn(:out_of_date) }
-  if records.apply_or_warn(id, :remove_joint(number, seen)) {
-    drafts.forget_joint(id, number)
-    router.replace("/beams/{id}")
+  if drafts.removal_ends_weld(id, number, seen) and not has_weld {
+    return records.warn(:out_of_date)
   }
+
+  if records.apply_or_warn(id, :remove_joint(number, seen)) { router.replace("/beams/{id}") }
 }

@@ -106,10 +106,6 @@ pub fn Entry.from_weld(weld: Weld) -> Entry {
   }
 }
 
-pub fn Entry.is_blank(self) -> Bool {
-  Entry { ..self, rows: [] } == Entry { rows: [] } and @rows.all(row => row.is_blank())
-}
-
 // Whether it holds anything that the joint's form doesn't start with.
 pub fn Entry.is_begun_for(self, joint: Joint) -> Bool {
   Entry { ..self, rows: [] } != Entry { ..Entry.next_for(joint), rows: [] }

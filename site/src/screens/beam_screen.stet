@@ -2,7 +2,6 @@ import icons { Icon }
 import router
 import widgets/dialog
 import widgets/menus
-import ../drafts
 import ../drawings/beam_drawing { BeamDrawing }
 import ../forms/beam_dialog { BeamDialog }
 import ../forms/joint_dialog { JointDialog }
@@ -81,7 +80,6 @@ action ask_to_delete(id: Int, seen: Beam) {
     is_destructive: true,
   ) {
     records.remove_beam(id, seen) catch refusal { return records.warn(refusal) }
-    drafts.forget_beam(id)
     router.replace("/")
   }
 }

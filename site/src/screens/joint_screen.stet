@@ -106,7 +106,7 @@ view History(id: Int, beam: Beam, number: Int, joint: Joint) {
     }
     if beam.status_of(joint) is :unwelded | :failed {
       <AttemptCard key={@next} number={number} joint={joint} index={@next} status={:unwelded}>
-        <WeldForm place={Place { beam: id, joint: number, attempt: @next }} joint={joint}/>
+        <WeldForm place={Place.of_next_weld(id, number, joint)} joint={joint}/>
       </AttemptCard>
     }
   </div>

@@ -20,10 +20,10 @@ The release's two answers are swapped
   caught by: forms/release_form.tests
 
 Today is the date in UTC
-  in: records.stet
+  in: clock.stet
   change: locale.local_date(Clock.now()) else time.date(Clock.now())
   to: locale.local_date(Clock.now(), zone: "UTC") else time.date(Clock.now())
-  caught by: today.tests
+  caught by: clock.tests
 
 WPS-301 allows 200 A
   in: rules/procedure.stet
@@ -133,7 +133,7 @@ The table of joints stops at its first page
   caught by: screens/printing.tests
 
 A save that fails goes unreported
-  in: records.stet
+  in: record_store.stet
   change: area: :unsent
   to: area: :unsent, shows_notice: false
   caught by: full_storage.tests
@@ -160,14 +160,14 @@ A file is judged against the samples' last day
 
 A weld is withdrawn though its draft wasn't saved
   in: parts/corrections.stet
-  change: { return records.warn(:not_saved) }
-  to: { records.warn(:not_saved) }
+  change: { return warn(:not_saved) }
+  to: { warn(:not_saved) }
   caught by: proof
 
 A change that wasn't saved is shown as made
-  in: records.stet
-  change: plant = copy earlier
-  to: _ = (plant.beams.size, earlier.beams.size)
+  in: record_store.stet
+  change: it = copy before
+  to: _ = (it.beams.size, before.beams.size)
   caught by: full_storage.tests
 
 # These are in later inspections, damaged records and the questions.
@@ -185,9 +185,9 @@ The final acceptance names a weld's first inspection
   caught by: inspecting_again.tests
 
 A save writes over damaged text that wasn't kept
-  in: records.stet
+  in: damaged_texts.stet
   change: { fail Refusal.damage_not_kept }
-  to: { warn(:damage_not_kept) }
+  to: { _ = Refusal.damage_not_kept }
   caught by: proof
 
 Later damage takes the place of earlier text
@@ -306,8 +306,8 @@ An earlier release is drawn as needing inspection
 
 A new release passes for an earlier one
   in: forms/release_form.stet
-  change: Release(name, records.today())
-  to: Release { inspector: name, day: records.today() }
+  change: Release(name, clock.today())
+  to: Release { inspector: name, day: clock.today() }
   caught by: proof
 
 The final acceptance names the last one entered
@@ -318,6 +318,6 @@ The final acceptance names the last one entered
 
 A yes writes over another tab's correction
   in: parts/corrections.stet
-  change: != seen { return records.warn(:out_of_date) }
-  to: != seen { records.warn(:out_of_date) }
+  change: != seen { return warn(:out_of_date) }
+  to: != seen { warn(:out_of_date) }
   caught by: two_tabs.tests

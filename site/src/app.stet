@@ -1,8 +1,10 @@
 // A fabrication record for the welds on steel beams.
 import widgets/dialog
+import ./clock
 import ./damaged_texts
 import ./drafts { Place }
 import ./layout { Layout, Missing }
+import ./record_store
 import ./records
 import ./rules/entry { Entry }
 import ./rules/losses
@@ -73,19 +75,20 @@ spec fn holds_latest_weld(place: Place, entry: Entry, id: Int, change: Change) -
 // Damaged text is discarded only after a yes, and is otherwise written over only once it's kept.
 claim before damaged_texts.discard(_) { dialog.confirm returned true }
 
-claim before records.write_over(text) {
+claim before record_store.write_over(text) {
   damaged_texts.keep(text) returned true or dialog.confirm returned true
 }
 
-// The rules judge each date against today's. Only the samples are added as of a fixed day.
-claim before Plant.change(_, _, _, day) { records.today returned day }
+// No save goes around the one that first moves damaged text out of its way.
+claim never uses record_store.change except [records.save]
 
-claim before Plant.update(_, _, _, _, day) { records.today returned day }
+// The rules judge each date against today's. Only the samples are added as of a fixed day.
+claim before Plant.change(_, _, _, day) { clock.today returned day }
+
+claim before Plant.update(_, _, _, _, day) { clock.today returned day }
 
 claim before Plant.add(_, beam, day) {
-  records.today returned day
-    or samples.roof_beam returned beam
-    or samples.bridge_girder returned beam
+  clock.today returned day or samples.roof_beam returned beam or samples.bridge_girder returned beam
 }
 
 view NotFound() at else in Layout { <Missing what="page"/> }

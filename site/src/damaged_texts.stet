@@ -1,6 +1,8 @@
 // Saved records that couldn't be read, as they were found. Each text has a key of its own, and
 // isn't wrapped in anything, so damage to one can't reach another.
 import storage
+import ./record_store
+import ./rules/refusal { Refusal }
 
 const prefix = "damaged/"
 
@@ -8,9 +10,16 @@ const prefix = "damaged/"
 const earlier_key = "records.unread"
 
 // The oldest is first.
-pub var all = read_all()
+var kept = read_all()
 
-live other_tabs = storage.watch("", on.outside_change: @all = read_all())
+live other_tabs = storage.watch("", on.outside_change: @kept = read_all())
+
+// Each text that hasn't been discarded, even one that there's no room to set aside.
+pub live all = if record_store.unreadable is some(text) and not @kept.has(text) {
+  @kept + [text]
+} else {
+  @kept
+}
 
 fn numbers() -> List<u32> {
   names = Storage.keys(:unsent)
@@ -24,17 +33,35 @@ fn keys() -> List<Text> {
 fn read_all() -> List<Text> { keys().filter_map(key => Storage.get(:unsent, key)) }
 
 // Returns whether the text is now kept.
-pub fn keep(text: Str) -> Bool {
+fn keep(text: Str) -> Bool {
   key = "{prefix}{Int(numbers().last() else 0) + 1}"
   is_kept = read_all().has(text) or Storage.set_if_unchanged(:unsent, key, none, text)
-  @all = read_all()
+  @kept = read_all()
   is_kept
 }
 
+// This doesn't wait for a save, since more damage may come first. If it fails, a save tries again.
+task set_aside {
+  restart on record_store.unreadable
+
+  if record_store.unreadable is some(text) { _ = keep(text) }
+}
+
+// Before a save, moves any damaged text out of the records' place.
+pub fn make_way() {
+  record_store.look_again()
+  if copy record_store.unreadable is some(text) {
+    if not keep(text) { fail Refusal.damage_not_kept }
+    record_store.write_over(text)
+  }
+}
+
 pub fn discard(text: Str) {
+  record_store.look_again()
+  if record_store.unreadable == text { record_store.write_over(text) }
   for key in keys() {
     if Storage.get(:unsent, key) == text { _ = Storage.set(:unsent, key, none) }
   }
 
-  @all = read_all()
+  @kept = read_all()
 }

@@ -1,5 +1,6 @@
 import icons { Icon }
 import unicode
+import ../clock
 import ../drafts { Place }
 import ../parts/problem { Problem }
 import ../records
@@ -37,7 +38,7 @@ pub view LaterInspection(place: Place, joint: Joint) {
 
 pub view InspectionForm(place: Place, joint: Joint, can_cancel: Bool = false, on.cancel) {
   var inspector = drafts.inspector
-  var opened_on = records.today()
+  var opened_on = clock.today()
   live saved = drafts.find_inspection(place) else InspectionEntry {
     inspector: @inspector,
     day: @opened_on,

@@ -1,5 +1,6 @@
 import time { Date }
 import widgets/dialog
+import ../clock
 import ../drawings/beam_drawing { BeamDrawing }
 import ../parts/problem { Problem }
 import ../records
@@ -42,7 +43,7 @@ pub view JointDialog(
   live methods = @chosen else usual_methods(@detail.shape)
   var wait: Wait? = wait_of(joint?.setup.plan)
   var problem: Text? = none
-  var today = records.today()
+  var today = clock.today()
 
   fn save() {
     plates = Plates { first: @first?.mm else return, second: @second?.mm else return }

@@ -1,9 +1,9 @@
 import icons { Icon }
 import widgets/dialog
 import ../parts/problem { Problem }
-import ../records
 import ../rules/joint { Joint }
 import ../rules/plan { Plan, Wait, plan_of, required_methods }
+import ../warnings { apply_or_warn }
 import ../words { plan_text, refusal_text }
 import ./plan_fields { PlanFields }
 
@@ -74,5 +74,5 @@ fn change_plan(id: Int, number: Int, seen: Joint, plan: Plan?) -> Bool {
   }
 
   // If another tab has released the beam meanwhile, the dialog has gone, and can't show why.
-  records.apply_or_warn(id, :joint(number, seen, :plan(plan)))
+  apply_or_warn(id, :joint(number, seen, :plan(plan)))
 }

@@ -2,11 +2,12 @@ import icons { Icon }
 import router
 import unicode
 import widgets/dialog
+import ../clock
 import ../drafts
 import ../parts/problem { Problem }
-import ../records
 import ../rules/beam { Beam }
 import ../rules/release { Release }
+import ../warnings { apply_or_warn, warn }
 
 pub view ReleaseForm(id: Int, beam: Beam) {
   var inspector = drafts.inspector
@@ -24,10 +25,10 @@ pub view ReleaseForm(id: Int, beam: Beam) {
         .map(it => " The inspection begun for J{it} isn't recorded, and never can be.")
         .join("")
     if not await dialog.confirm("Release this beam?", detail: detail, accept: "Release") { return }
-    if drafts.ended_by_release(id, seen) != begun { return records.warn(:out_of_date) }
+    if drafts.ended_by_release(id, seen) != begun { return warn(:out_of_date) }
 
     drafts.remember_inspector(name)
-    if records.apply_or_warn(id, :sign(seen, Release(name, records.today()))) {
+    if apply_or_warn(id, :sign(seen, Release(name, clock.today()))) {
       router.push("/beams/{id}/record")
     }
   }

@@ -1,5 +1,5 @@
 // The fields that say who made a weld, when and how.
-import ../records
+import ../clock
 import ../rules/entry { Entry }
 import ../rules/procedure { Procedure }
 import ../rules/terms { Position }
@@ -35,7 +35,7 @@ pub view WeldFields(edit entry: Entry) {
     </label>
     <div class="dated">
       <label>"Welding date" <input id="day" type="date" value={edit @entry.day}/></label>
-      <button type="button" on.click={@entry.day = records.today()}>"Today"</button>
+      <button type="button" on.click={@entry.day = clock.today()}>"Today"</button>
     </div>
   </div>
 }

@@ -1,6 +1,7 @@
 // The form for a joint's next weld, which is checked as it's typed.
 import widgets/dialog
 import ../checks { checks_so_far }
+import ../clock
 import ../drafts { Place }
 import ../drawings/cross_section { CrossSection }
 import ../parts/check_list { CheckList }
@@ -10,6 +11,7 @@ import ../rules/attempt { Attempt }
 import ../rules/entry { Entry, Gap }
 import ../rules/joint { Joint }
 import ../rules/weld { Seam, Weld }
+import ../warnings { warn }
 import ../words { failure_text, refusal_text }
 import ./pass_editor { PassEditor, focus_reading }
 import ./weld_fields { ExtentField, WeldFields }
@@ -46,7 +48,7 @@ pub view WeldForm(place: Place, joint: Joint) {
       @problem = refusal_text(refusal)
 
       // If another tab recorded a weld first, this form has gone, and can't show why.
-      if refusal is :out_of_date { records.warn(refusal) }
+      if refusal is :out_of_date { warn(refusal) }
     }
   }
 
@@ -83,7 +85,7 @@ pub view WeldForm(place: Place, joint: Joint) {
 fn record(place: Place, seen: Joint, weld: Weld) {
   // The weld is tried on a copy first, so that nobody is asked to confirm one that's then refused.
   var trial = copy seen
-  trial.add_weld(weld, records.today())
+  trial.add_weld(weld, clock.today())
   if trial.status_if_unreleased() == :failed and not await confirm_failure(weld, trial.seam()) {
     return
   }

@@ -8,6 +8,7 @@ import ../records
 import ../rules/beam { Beam }
 import ../rules/entry { Entry }
 import ../rules/joint { Joint }
+import ../warnings { apply_or_warn, warn }
 
 pub view Corrections(id: Int, beam: Beam, number: Int, joint: Joint) {
   var is_editing = false
@@ -48,7 +49,7 @@ action ask_to_reopen(id: Int, number: Int, seen: Joint) {
   }
 
   // Another tab may have begun to correct it meanwhile, and that draft mustn't be written over.
-  if records.current_joint(id, number) != seen { return records.warn(:out_of_date) }
+  if records.current_joint(id, number) != seen { return warn(:out_of_date) }
   reopen(id, number, seen)
 }
 
@@ -57,10 +58,8 @@ fn reopen(id: Int, number: Int, joint: Joint) {
   latest = joint.attempts.last() else return
   index = joint.attempts.size - 1
   place = Place { beam: id, joint: number, attempt: index }
-  if not drafts.keep(place, Entry.from_weld(latest.weld)) { return records.warn(:not_saved) }
-  if records.apply_or_warn(id, :joint(number, joint, :withdraw)) {
-    router.replace("#j{number}-{index}")
-  }
+  if not drafts.keep(place, Entry.from_weld(latest.weld)) { return warn(:not_saved) }
+  if apply_or_warn(id, :joint(number, joint, :withdraw)) { router.replace("#j{number}-{index}") }
 }
 
 action ask_to_remove(id: Int, number: Int, seen: Joint) {
@@ -77,9 +76,7 @@ action ask_to_remove(id: Int, number: Int, seen: Joint) {
     return
   }
 
-  if drafts.removal_ends_weld(id, number, seen) and not has_weld {
-    return records.warn(:out_of_date)
-  }
+  if drafts.removal_ends_weld(id, number, seen) and not has_weld { return warn(:out_of_date) }
 
-  if records.apply_or_warn(id, :remove_joint(number, seen)) { router.replace("/beams/{id}") }
+  if apply_or_warn(id, :remove_joint(number, seen)) { router.replace("/beams/{id}") }
 }

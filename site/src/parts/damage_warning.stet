@@ -1,18 +1,20 @@
 // Says that some records couldn't be read, for as long as their text is kept.
 import widgets/dialog
-import ../records
+import ../damaged_texts
+import ../record_store
+import ../warnings { warn }
 
 pub view DamageWarning() {
-  if not records.damaged.is_empty() {
+  if not damaged_texts.all.is_empty() {
     <div class="alert danger damage" role="alert">
       <div class="stack">
         <p>
           <b>"Some records couldn't be read"</b>
           " They're damaged, or break the rules, so they aren't shown. Their text is kept until you discard it."
-          if records.are_stand_ins { " These are the samples instead." }
+          if record_store.has_stand_ins { " These are the samples instead." }
         </p>
         <ul class="stack">
-          for index, text in records.damaged key index {
+          for index, text in damaged_texts.all key index {
             <DamagedText number={index + 1} text={text}/>
           }
         </ul>
@@ -54,6 +56,6 @@ action ask_to_discard(number: Int, text: Text) {
     accept: "Discard for good",
     is_destructive: true,
   ) {
-    records.discard_damaged(text) catch refusal { records.warn(refusal) }
+    damaged_texts.discard(text) catch refusal { warn(refusal) }
   }
 }

@@ -13,6 +13,7 @@ import ../parts/sheet_mark { SheetMark }
 import ../record_files
 import ../records
 import ../rules/beam { Beam }
+import ../warnings { warn }
 
 view BeamScreen(id: Int) at "/beams/{id}" in Layout {
   if records.beams.get(id) is some(beam) {
@@ -79,7 +80,7 @@ action ask_to_delete(id: Int, seen: Beam) {
     accept: "Delete",
     is_destructive: true,
   ) {
-    records.remove_beam(id, seen) catch refusal { return records.warn(refusal) }
+    records.remove_beam(id, seen) catch refusal { return warn(refusal) }
     router.replace("/")
   }
 }

@@ -2,6 +2,7 @@ import fields
 import locale
 import time { Date }
 import extra/data_table { column }
+import ../clock
 import ../layout { Layout }
 import ../parts/badges { Badge }
 import ../records
@@ -23,7 +24,7 @@ fn due_row(due: Due, today: Date) -> DueRow {
 }
 
 view DueScreen() at "/due" in Layout {
-  var today = records.today()
+  var today = clock.today()
   live columns = [
     column("name", "Joint", sortable: false),
     column("methods", "Methods owed", sortable: false),
@@ -36,7 +37,7 @@ view DueScreen() at "/due" in Layout {
   task follow_the_date {
     loop {
       await sleep(1m)
-      if @today != records.today() { @today = records.today() }
+      if @today != clock.today() { @today = clock.today() }
     }
   }
 

@@ -2,9 +2,9 @@ import fields
 import locale
 import time { Date }
 import extra/data_table { column }
+import ../clock
 import ../layout { Layout }
 import ../parts/badges { Badge }
-import ../records
 import ../rules/units { known_date }
 import ../rules/welder { Qualification, qualifications }
 import ../words { plate_range, positions_text }
@@ -17,7 +17,7 @@ data QualificationRow { welder: Text, index: Int }
 QualificationRow is fields.Fields
 
 view WeldersScreen() at "/welders" in Layout {
-  var day = records.today()
+  var day = clock.today()
   live columns = [
     column("welder", "Welder"),
     column("scope", "Qualified for", has_data: false),

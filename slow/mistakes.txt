@@ -242,8 +242,8 @@ A weld is still waiting on its first day
 
 The first version's records grow as they're saved
   in: rules/saved_text.stet
-  change: attempt.inspections.size <= 1
-  to: attempt.inspections.size < 0
+  change: inspections.size <= 1
+  to: inspections.size < 0
   caught by: full_storage.tests
 
 The rows of labels overlap

@@ -106,7 +106,7 @@ test "text is kept from when it's found, though nothing is saved before more dam
   expect tab.has_text(css(".damage"), "These are the samples instead.")
 }
 
-test "text that an earlier version set aside is offered too, and outlasts later damage" {
+test "text that the first version set aside is offered too, and outlasts later damage" {
   set_time_limit(120s)
   tab = open_tab("/")
   tab.store(:unsent, "records.unread", "earlier")

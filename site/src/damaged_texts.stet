@@ -1,13 +1,9 @@
 // Saved records that couldn't be read, as they were found. Each text has a key of its own, and
 // isn't wrapped in anything, so damage to one can't reach another.
 import storage
+import ./formats { damaged_prefix, first_version_damaged_key }
 import ./record_store
 import ./rules/refusal { Refusal }
-
-const prefix = "damaged/"
-
-// Earlier versions of the page set one text aside here.
-const earlier_key = "records.unread"
 
 // The oldest is first.
 var kept = read_all()
@@ -23,18 +19,18 @@ pub live all = if record_store.unreadable is some(text) and not @kept.has(text) 
 
 fn numbers() -> List<u32> {
   names = Storage.keys(:unsent)
-  names.filter_map(name => u32.of(try (try name.strip_prefix(prefix)).to_int())).sorted()
+  names.filter_map(name => u32.of(try (try name.strip_prefix(damaged_prefix)).to_int())).sorted()
 }
 
 fn keys() -> List<Text> {
-  [Text(earlier_key)] + numbers().map(number => "{prefix}{number}")
+  [Text(first_version_damaged_key)] + numbers().map(number => "{damaged_prefix}{number}")
 }
 
 fn read_all() -> List<Text> { keys().filter_map(key => Storage.get(:unsent, key)) }
 
 // Returns whether the text is now kept.
 fn keep(text: Str) -> Bool {
-  key = "{prefix}{Int(numbers().last() else 0) + 1}"
+  key = "{damaged_prefix}{Int(numbers().last() else 0) + 1}"
   is_kept = read_all().has(text) or Storage.set_if_unchanged(:unsent, key, none, text)
   @kept = read_all()
   is_kept

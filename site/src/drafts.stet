@@ -2,6 +2,7 @@
 // an inspector who's called away, or who looks up a procedure, loses nothing.
 import json { Json }
 import storage
+import ./formats { drafts_key, inspector_key }
 import ./rules/beam { Beam }
 import ./rules/entry { Entry }
 import ./rules/inspection_entry { InspectionEntry }
@@ -25,9 +26,9 @@ data Drafts { entries: Map<Place, Entry> = Map(), inspections: Map<Place, Inspec
 Drafts is Json
 
 // Drafts have to outlast a crash, as the records do, since a weld that's being corrected is kept
-// nowhere else. They start from any that an earlier version of the page left in :local.
-live earlier = storage.slot("drafts", Drafts {})
-live store = storage.slot("drafts", @earlier.value, area: :unsent)
+// nowhere else. So they're in :unsent.
+live first_version_store = storage.slot(drafts_key, Drafts {})
+live store = storage.slot(drafts_key, @first_version_store.value, area: :unsent)
 
 pub fn find(place: Place) -> Entry? { @store.value.entries.get(place) }
 
@@ -131,7 +132,7 @@ fn forget_welds(id: Int, number: Int) {
 
 // The inspector's name
 
-live last_inspector = storage.slot<Text>("inspector", "")
+live last_inspector = storage.slot<Text>(inspector_key, "")
 
 // The name that was last signed in this browser, which the next form starts with.
 pub live inspector = @last_inspector.value

@@ -1,4 +1,4 @@
-// What earlier versions of the page saved or downloaded still opens.
+// What each version of the page saved or downloaded still opens.
 import json
 import test_tabs { css, open_blank_tab, open_tab }
 import ./rules/fixtures { first_version_records }
@@ -36,7 +36,7 @@ test "saving what the second version saved leaves no copy of it to take up the r
   expect tab.stored_keys(:unsent) == ["drafts", "records"]
 }
 
-test "a draft that an earlier version kept is still there, even once another has been saved" {
+test "a draft that the first version kept is still there, even once another has been saved" {
   set_time_limit(120s)
   tab = open_blank_tab()
   earlier_text = `{"entries":[[{"beam":2,"joint":7,"attempt":0},{"rows":[{"current":"251"}]}]]}`
@@ -47,7 +47,7 @@ test "a draft that an earlier version kept is still there, even once another has
   expect tab.value("Pass 1 current") == "251"
 }
 
-test "an inspection that an earlier version kept is still there, but isn't taken for a later one" {
+test "an inspection that the first version kept is still there, but isn't taken for a later one" {
   set_time_limit(120s)
   entry = `{"inspector":"Mei Lin","day":"2027-02-03","method":"ultrasonic","note":"No echo."}`
   (waiting, accepted) = (`{"beam":2,"joint":3,"attempt":2}`, `{"beam":2,"joint":6,"attempt":0}`)

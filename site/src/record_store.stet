@@ -1,16 +1,15 @@
 // Reads and writes the one saved text that holds all the records.
 import json
 import storage
+import ./formats { records_key, replaced_records_key }
 import ./rules/plant { Plant }
 import ./rules/refusal { Refusal }
 import ./rules/salvage { salvage }
 import ./rules/samples { sample_plant }
 import ./rules/saved_text { saved_text }
 
-const key = "records"
-
-live store = storage.slot(key, sample_plant(), to_text: saved_text, area: :unsent)
-live other_tabs = storage.watch(key, on.outside_change: look_again())
+live store = storage.slot(records_key, sample_plant(), to_text: saved_text, area: :unsent)
+live other_tabs = storage.watch(records_key, on.outside_change: look_again())
 
 // The saved text, while it can't be read whole. It stays in place until there's a change to save.
 pub var unreadable = find_unreadable()
@@ -22,7 +21,7 @@ pub live plant = @salvaged else @store.value
 pub live has_stand_ins = @unreadable is not none and @salvaged is none
 
 fn find_unreadable() -> Text? {
-  if @store.is_unreadable { Storage.get(:unsent, key) } else { none }
+  if @store.is_unreadable { Storage.get(:unsent, records_key) } else { none }
 }
 
 pub fn look_again() {
@@ -32,7 +31,10 @@ pub fn look_again() {
 
 // Saves the records that are shown in place of the damaged text.
 pub fn write_over(text: Str) {
-  if not Storage.set_if_unchanged(:unsent, key, text, saved_text(@plant)) { fail Refusal.not_saved }
+  if not Storage.set_if_unchanged(:unsent, records_key, text, saved_text(@plant)) {
+    fail Refusal.not_saved
+  }
+
   look_again()
 }
 
@@ -48,11 +50,10 @@ pub fn change<R: Owned>(make_change: pure fn(edit Plant) -> R fails Refusal) -> 
   answer
 }
 
-// A slot keeps a copy of any text whose fields a save leaves out. The second version's text loses
-// nothing by being shortened, and its copy could take up half of the storage for good.
+// Text loses nothing by having its welds shortened, and the slot's copy of it could take up half of
+// the storage for good.
 fn drop_needless_copy(before: Plant) {
-  copy_key = "{key}.replaced"
-  if Storage.get(:unsent, copy_key) is some(text) and text == json.encode(before) {
-    _ = Storage.set(:unsent, copy_key, none)
+  if Storage.get(:unsent, replaced_records_key) is some(text) and text == json.encode(before) {
+    _ = Storage.set(:unsent, replaced_records_key, none)
   }
 }

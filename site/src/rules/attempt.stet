@@ -19,7 +19,7 @@ pub Attempt is Json {
   }
 }
 
-// Older records and files have at most one inspection for a weld.
+// A weld's short form (see formats.stet).
 data AttemptV1 { weld: Weld, inspection: Inspection? = none }
 pub AttemptV1 is Json
 

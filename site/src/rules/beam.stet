@@ -19,8 +19,7 @@ pub fn Piece.summary(self) -> Text {
   parts.filter(part => not part.is_empty()).join(" · ")
 }
 
-// Joints are kept by their numbers, and a number is never used twice. A new field here, or in a
-// Joint, an Attempt or a Plant, has to go in saved_text.stet too.
+// Joints are kept by their numbers, and a number is never used twice.
 pub type Beam {
   pub readonly piece: Piece,
   pub readonly joints: Map<Int, Joint>,

@@ -13,7 +13,7 @@ pub const fillet = Seam { shape: :fillet, plates: Plates { first: 12.0, second: 
 pub const strong_pass = Pass { current: 260, voltage: 27.0, speed: 330 }
 pub const gentle_pass = Pass { current: 190, voltage: 24.0, speed: 200 }
 
-// The samples, as they were saved when a weld could have only one inspection.
+// The samples, as the first version saved them (see formats.stet).
 const first_version: [u8] = embed "first_version.json"
 
 pub fn first_version_records() -> Text { first_version.utf8_lossy() }

@@ -16,7 +16,7 @@ test "an earlier release is still held to the rules that it was signed under" {
 
 // A repair's first inspection once had to use the method of the latest rejection, and any
 // acceptance then accepted the weld.
-test "a history that an earlier version allowed keeps its result for an earlier release" (
+test "a history that the first two versions allowed keeps its result for an earlier release" (
   results: List<(Method, Bool, Bool)>,
 ) {
   var joint = Joint(stiffener), rejected_by: Method? = none

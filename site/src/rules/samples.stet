@@ -58,7 +58,7 @@ fn roof_beam() -> Beam {
     inspected("2026-12-10", :magnetic, :accepted),
   ])
 
-  // It's an earlier release, so that the copies which earlier versions saved are the same record.
+  // It's an earlier release, so that it's the same record in every version of the page.
   beam.sign(Release { inspector, day: known_date("2026-12-11") }, last_day)
   beam
 }

@@ -1,8 +1,11 @@
 // Writes the records as the browser keeps them. They're read back as a Plant.
 //
-// The text must never be longer than an earlier version made it. Otherwise records that nearly fill
-// the storage couldn't be saved again, even with a beam deleted. So a weld is written as the first
-// version wrote it, unless it has several inspections.
+// The text must never be longer than any version made it. Otherwise records that nearly fill the
+// storage couldn't be saved again, even with a beam deleted. So each weld that fits the short form
+// is written in it (see formats.stet).
+//
+// That takes a copy of each type that holds a weld. The functions here take those types apart by
+// patterns with no `..`, so a field that's added to one won't compile until it's named here too.
 import json { Json }
 import ./attempt { Attempt, Inspection }
 import ./beam { Beam, Piece }
@@ -31,23 +34,26 @@ data SavedAttempt {
 }
 
 pub fn saved_text(plant: Plant) -> Text {
-  beams = plant.beams.map((id, beam) => (id, saved_beam(beam)))
-  json.encode(SavedPlant { beams, next_id: plant.next_id })
+  Plant { beams, next_id } = plant
+  json.encode(SavedPlant { beams: beams.map((id, beam) => (id, saved_beam(beam))), next_id })
 }
 
 fn saved_beam(beam: Beam) -> SavedBeam {
-  joints = beam.joints.map((number, joint) => (number, saved_joint(joint)))
-  SavedBeam { piece: beam.piece, joints, release: beam.release, next_number: beam.next_number }
+  Beam { piece, joints, release, next_number } = beam
+  saved_joints = joints.map((number, joint) => (number, saved_joint(joint)))
+  SavedBeam { piece, joints: saved_joints, release, next_number }
 }
 
 fn saved_joint(joint: Joint) -> SavedJoint {
-  SavedJoint { setup: joint.setup, attempts: joint.attempts.map(saved_attempt) }
+  Joint { setup, attempts } = joint
+  SavedJoint { setup, attempts: attempts.map(saved_attempt) }
 }
 
 fn saved_attempt(attempt: Attempt) -> SavedAttempt {
-  if attempt.inspections.size <= 1 {
-    SavedAttempt { weld: attempt.weld, inspection: attempt.inspections.first() }
+  Attempt { weld, inspections } = attempt
+  if inspections.size <= 1 {
+    SavedAttempt { weld, inspection: inspections.first() }
   } else {
-    SavedAttempt { stet_version: 2, weld: attempt.weld, inspections: attempt.inspections }
+    SavedAttempt { stet_version: 2, weld, inspections }
   }
 }

@@ -115,7 +115,7 @@ Choosing Overhead records a vertical weld
   caught by: forms/weld_form.tests
 
 The full record leaves out a repair's extent
-  in: screens/record_screen.stet
+  in: parts/attempt_card.stet
   change: is_repair={index > 0}
   to: is_repair={index > 1}
   caught by: screens/record_screen.tests
@@ -229,7 +229,7 @@ A new joint's wait isn't saved
   caught by: forms/joint_dialog.tests
 
 The printed record doesn't mark an early acceptance
-  in: screens/record_screen.stet
+  in: parts/attempt_card.stet
   change: wait={joint.wait()}
   to: wait={0}
   caught by: inspection_plans.tests

@@ -1,10 +1,11 @@
-// One section of a joint's history, as it stands on record.
+// The sections of a joint's history, as it stands on record.
 import icons { Icon }
 import locale
 import unicode
 import ../checks { checks_of }
 import ../drawings/cross_section { CrossSection }
 import ../rules/attempt { Attempt, Inspection, Status }
+import ../rules/beam { Beam }
 import ../rules/joint { Joint }
 import ../rules/plan { Wait }
 import ../rules/weld { Seam, Weld }
@@ -13,6 +14,24 @@ import ../words { attempt_title, extent_text, failure_text, outcome, owed_text }
 import ./badges { Badge, StatusIcon }
 import ./check_list { CheckList }
 import ./pass_table { PassTable }
+
+// A card for each recorded weld. `form` is given the weld's status, and is drawn at the card's
+// foot.
+pub view RecordedWelds(beam: Beam, number: Int, joint: Joint, form: view(Status) = view(_) {}) {
+  for index, attempt in joint.attempts key index {
+    status = beam.status_of_weld(joint, index)
+    <AttemptCard number={number} joint={joint} index={index} status={status}>
+      <RecordedAttempt
+        attempt={attempt}
+        seam={joint.seam()}
+        wait={joint.wait()}
+        is_repair={index > 0}
+      />
+      if status == :needs_inspection { <Owed joint={joint} latest={attempt}/> }
+      form(status)
+    </AttemptCard>
+  }
+}
 
 // The frame of the attempt at `index`, which may not be recorded yet. A repair's frame links to the
 // failure that it answers.
@@ -40,7 +59,7 @@ pub view AttemptCard(number: Int, joint: Joint, index: Int, status: Status, chil
   </article>
 }
 
-pub view RecordedAttempt(attempt: Attempt, seam: Seam, wait: Wait, is_repair: Bool) {
+view RecordedAttempt(attempt: Attempt, seam: Seam, wait: Wait, is_repair: Bool) {
   <div class="weld-sheet">
     <div class="stack">
       <WeldFacts weld={attempt.weld} is_repair={is_repair}/>
@@ -65,7 +84,7 @@ pub view RecordedAttempt(attempt: Attempt, seam: Seam, wait: Wait, is_repair: Bo
 }
 
 // What `latest`, the joint's latest weld, still needs.
-pub view Owed(joint: Joint, latest: Attempt) {
+view Owed(joint: Joint, latest: Attempt) {
   <p class="owed">
     <b>"Owes: {owed_text(joint.owed_methods())}."</b>
     " First day that counts: {locale.date(latest.first_day_that_counts(joint.wait()))}."

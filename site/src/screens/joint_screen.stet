@@ -4,7 +4,7 @@ import ../forms/inspection_form { InspectionForm, LaterInspection }
 import ../forms/plan_dialog { EditPlan }
 import ../forms/weld_form { WeldForm }
 import ../layout { Layout, Missing }
-import ../parts/attempt_card { AttemptCard, Owed, RecordedAttempt }
+import ../parts/attempt_card { AttemptCard, RecordedWelds }
 import ../parts/badges { Badge, StatusIcon }
 import ../parts/corrections { Corrections }
 import ../parts/plan_line { PlanLine }
@@ -81,29 +81,15 @@ view History(id: Int, beam: Beam, number: Int, joint: Joint) {
 
   <div class="stack history">
     <h2 class="sr-only">"History"</h2>
-    for index, attempt in joint.attempts key index {
-      status = beam.status_of_weld(joint, index)
-      <AttemptCard number={number} joint={joint} index={index} status={status}>
-        <RecordedAttempt
-          attempt={attempt}
-          seam={joint.seam()}
-          wait={joint.wait()}
-          is_repair={index > 0}
-        />
-        match status {
-          :needs_inspection => {
-            <Owed joint={joint} latest={attempt}/>
-            <InspectionForm key={@place.inspection} place={@place} joint={joint}/>
-          }
-          :accepted if beam.release is none => <LaterInspection
-            key={@place.inspection}
-            place={@place}
-            joint={joint}
-          />
-          else => {}
+    <RecordedWelds beam={beam} number={number} joint={joint}>
+      view form(status) {
+        if status == :needs_inspection {
+          <InspectionForm key={@place.inspection} place={@place} joint={joint}/>
+        } else if status == :accepted and beam.release is none {
+          <LaterInspection key={@place.inspection} place={@place} joint={joint}/>
         }
-      </AttemptCard>
-    }
+      }
+    </RecordedWelds>
     if beam.status_of(joint) is :unwelded | :failed {
       <AttemptCard key={@next} number={number} joint={joint} index={@next} status={:unwelded}>
         <WeldForm place={Place.of_next_weld(id, number, joint)} joint={joint}/>

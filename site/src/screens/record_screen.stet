@@ -3,7 +3,7 @@ import icons { Icon }
 import locale
 import ../drawings/beam_drawing { BeamDrawing }
 import ../layout { Layout, Missing }
-import ../parts/attempt_card { AttemptCard, Owed, RecordedAttempt }
+import ../parts/attempt_card { RecordedWelds }
 import ../parts/joints_table { JointsTable }
 import ../parts/plan_line { PlanLine }
 import ../parts/sheet_mark { SheetMark }
@@ -77,19 +77,6 @@ view Trace(beam: Beam, number: Int, joint: Joint) {
       <p class="acceptance" data-tone={tone_of(@standing)}>{acceptance_text(joint, @standing)}</p>
     </header>
     <PlanLine plan={joint.setup.plan}/>
-    <div class="stack history">
-      for index, attempt in joint.attempts key index {
-        status = beam.status_of_weld(joint, index)
-        <AttemptCard number={number} joint={joint} index={index} status={status}>
-          <RecordedAttempt
-            attempt={attempt}
-            seam={joint.seam()}
-            wait={joint.wait()}
-            is_repair={index > 0}
-          />
-          if status == :needs_inspection { <Owed joint={joint} latest={attempt}/> }
-        </AttemptCard>
-      }
-    </div>
+    <div class="stack history"><RecordedWelds beam={beam} number={number} joint={joint}/></div>
   </section>
 }

@@ -65,7 +65,8 @@ pub fn refusal_text(refusal: Refusal) -> Text {
     :has_welds => "This joint has been welded, so it can't be changed or removed."
     :wait_needs_method => "A wait needs at least one method."
     :weaker_plan => "This joint has a result, so its plan can only gain methods or a longer wait."
-    :too_early(day) => "The date can't be before {locale.date(day)}, when the last step was done."
+    :before_the_last_step(day) =>
+      "The date can't be before {locale.date(day)}, when the last step was done."
     :before_the_weld(day) => "The date can't be before {locale.date(day)}, when this weld was made."
     :in_the_future => "The date can't be in the future."
     :off_the_beam => "That would put a joint beyond the end of the beam."

@@ -261,7 +261,7 @@ pub fn Beam.sign(edit self, release: Release, today: Date) {
     if joint.attempts.last() is some(latest) { earliest = max(earliest, latest.last_day()) }
   }
 
-  if release.day < earliest { fail Refusal.too_early(earliest) }
+  if release.day < earliest { fail Refusal.before_the_last_step(earliest) }
   @release = release
 }
 

@@ -23,7 +23,7 @@ test "a beam is released only once it has joints, and all of them are accepted" 
 test "a release is dated from the latest inspection to today" {
   var beam = Beam(girder)
   for day in [5, 7, 6] { add_accepted_joint(edit beam, day) }
-  expect beam.sign(signed(4), friday) fails :too_early(Date { day: 7, .. })
+  expect beam.sign(signed(4), friday) fails :before_the_last_step(Date { day: 7, .. })
   expect beam.sign(signed(9), friday) fails :in_the_future
   beam.sign(signed(7), friday)
 }
@@ -33,7 +33,7 @@ test "a release waits for a joint's latest inspection, and a later rejection sto
   add_accepted_joint(edit beam, 5)
   beam.change_joint(1, :inspect(inspected(:accepted, day: 7)), friday)
   beam.change_joint(1, :inspect(inspected(:accepted, day: 6)), friday)
-  expect beam.sign(signed(6), friday) fails :too_early(Date { day: 7, .. })
+  expect beam.sign(signed(6), friday) fails :before_the_last_step(Date { day: 7, .. })
   expect not beam.is_dated_by(january(6))
   beam.change_joint(1, :inspect(inspected(:rejected(:crack), day: 7)), friday)
   expect beam.sign(signed(8), friday) fails :not_all_accepted

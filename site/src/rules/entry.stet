@@ -131,6 +131,7 @@ spec fn are_filled_in(rows: [Row]) -> Bool {
 }
 
 // The weld is the one that was entered. It has each pass that was typed, in order, and no other.
+// So a pass that's hard to read is never just left out and unchecked.
 pub spec fn is_entry_of(entry: Entry, weld: Weld) -> Bool {
   entry.extent == weld.extent
     and entry.procedure == weld.procedure
@@ -152,13 +153,6 @@ pub fn Entry.to_weld(self) -> Weld {
   spec has_fields = (@procedure, @position, @welder, @day) is (some(_), some(_), some(_), some(_))
   claim succeeds == (has_fields and are_filled_in(@rows))
   claim if succeeds { is_entry_of(self, result) }
-
-  // A pass that's hard to read is never just left out, and so left unchecked.
-  claim if succeeds {
-    every i in 0..@rows.size {
-      @rows[i].is_blank() or (i < result.passes.size and @rows[i].pass() == result.passes[i])
-    }
-  }
 
   Weld {
     extent: @extent,

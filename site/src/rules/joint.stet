@@ -267,7 +267,7 @@ pub fn Joint.add_weld(edit self, weld: Weld, today: Date) {
 
   if @attempts.last() is some(latest) {
     if @status_if_unreleased() != :failed { fail Refusal.no_repair_needed }
-    if weld.day < latest.last_day() { fail Refusal.too_early(latest.last_day()) }
+    if weld.day < latest.last_day() { fail Refusal.before_the_last_step(latest.last_day()) }
   }
 
   if weld.day > today { fail Refusal.in_the_future }
@@ -292,7 +292,9 @@ pub fn Joint.inspect(edit self, inspection: Inspection, today: Date) {
   latest = @attempts.size - 1
   earliest = @attempts[latest].weld.day
   if inspection.day < earliest {
-    if @attempts[latest].inspections.is_empty() { fail Refusal.too_early(earliest) }
+    // The mistake is the same either way. But once the weld has an inspection, it's no longer the
+    // last step, so the sentence has to name the weld.
+    if @attempts[latest].inspections.is_empty() { fail Refusal.before_the_last_step(earliest) }
     fail Refusal.before_the_weld(earliest)
   }
 

@@ -77,15 +77,15 @@ test "a weld that broke its limits can't be patched, and nor can bare steel" {
 
 test "nothing is dated before the weld or the failure that it follows, or after today" {
   var joint = cracked()
-  expect joint.add_weld(good_weld(day: 4), friday) fails :too_early(_)
+  expect joint.add_weld(good_weld(day: 4), friday) fails :before_the_last_step(_)
   expect joint.add_weld(good_weld(day: 9), friday) fails :in_the_future
   joint.add_weld(good_weld(day: 5), friday)
-  expect joint.inspect(inspected(:accepted, day: 4), friday) fails :too_early(_)
+  expect joint.inspect(inspected(:accepted, day: 4), friday) fails :before_the_last_step(_)
   expect joint.inspect(inspected(:accepted, day: 9), friday) fails :in_the_future
   joint.inspect(inspected(:accepted, day: 8), friday)
   expect joint.inspect(inspected(:accepted, day: 4), friday) fails :before_the_weld(_)
   joint.inspect(inspected(:rejected(:crack), day: 5), friday)
-  expect joint.add_weld(good_weld(day: 7), friday) fails :too_early(_)
+  expect joint.add_weld(good_weld(day: 7), friday) fails :before_the_last_step(_)
   joint.add_weld(good_weld(day: 8), friday)
 }
 

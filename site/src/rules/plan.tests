@@ -20,7 +20,10 @@ test "a release waits for every method in the plan, each after the wait" {
     beam.change_joint(1, :inspect(by(method, :accepted, day)), friday)
   }
 
-  expect beam.sign(Release { inspector: "Rosa", day: january(3) }, friday) fails :too_early(_)
+  expect beam.sign(
+    Release { inspector: "Rosa", day: january(3) },
+    friday,
+  ) fails :before_the_last_step(_)
   beam.sign(Release { inspector: "Rosa", day: january(4) }, friday)
   expect beam.change_joint(1, :plan(Plan { ..strict, wait: 3 }), friday) fails :released
 }

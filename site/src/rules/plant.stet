@@ -214,7 +214,6 @@ pub fn Plant.update(edit self, id: Int, seen: Beam, file: Beam, today: Date) {
 
 pub fn Plant.remove(edit self, id: Int, seen: Beam) {
   claim succeeds == ((old @beams).get(id) == seen)
-  claim every other, beam in old @beams { other == id or @beams.get(other) == beam }
   claim if succeeds { not @beams.has(id) } else { identical(self, old self) }
   claim leaves_other_beams(old self, self, id)
 

@@ -9,7 +9,7 @@ pub type Refusal =
   | has_welds
   | wait_needs_method
   | weaker_plan
-  | too_early(Date)
+  | before_the_last_step(Date)
   | before_the_weld(Date)
   | in_the_future
   | off_the_beam

@@ -319,3 +319,13 @@ test "a repair is half entered only while it differs from what its form starts w
   tab.type("Position", "Horizontal")
   expect_download_lacks(tab, none)
 }
+
+test "a download names work that this tab hasn't heard of yet" {
+  set_time_limit(120s)
+  tab = open_tab("/beams/2")
+  expect_download_lacks(tab, none)
+  draft = `{"entries":[[{"beam":2,"joint":7,"attempt":0},{"rows":[{"current":"251"}]}]]}`
+  tab.store(:unsent, "drafts", draft, is_heard: false)
+  _ = download(tab)
+  expect tab.has_text(css(".toast"), "being corrected for J7.")
+}

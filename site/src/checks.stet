@@ -152,6 +152,11 @@ pub fn checks_so_far(entry: Entry, seam: Seam) -> List<Check> {
     if is_entry_of(entry, weld) { tell_the_truth(result, weld, seam) }
   }
 
+  // A filled-in form has the same passes as its weld, so their check is the same.
+  prove every weld: Weld {
+    if is_entry_of(entry, weld) { entry.passes() == weld.passes.map(pass => some(pass)) }
+  }
+
   [
     procedure_so_far(entry, seam) else waiting("Procedure", "the procedure and the position"),
     welder_so_far(entry, seam) else waiting("Welder", "the procedure, position, welder and date"),

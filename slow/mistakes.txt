@@ -1,4 +1,4 @@
-# Mistakes for plant_mistakes.py. Paths start at site/src.
+# Mistakes for plant_mistakes.py. Paths start at site/src, and an import is added to the file.
 # These once got past every proof and test.
 
 The printout hides each failed weld
@@ -154,6 +154,7 @@ Deleting a record drops every beam's drafts
 
 A file is judged against the samples' last day
   in: records.stet
+  import: ./rules/samples
   change: plant.add(beam, day)
   to: plant.add(beam, if day > samples.last_day { samples.last_day } else { day })
   caught by: proof
@@ -193,7 +194,7 @@ A save writes over damaged text that wasn't kept
 Later damage takes the place of earlier text
   in: damaged_texts.stet
   change: Storage.set_if_unchanged(:unsent, key, none, text)
-  to: Storage.set(:unsent, key.first_bytes(prefix.size) + "1", text)
+  to: Storage.set(:unsent, key.first_bytes(damaged_prefix.size) + "1", text)
   caught by: damaged_records.tests
 
 A weld with only passes entered goes unmentioned

@@ -33,7 +33,8 @@ def verdict_with(mistake, copy):
     source = path.read_text()
     if source.count(mistake["change"]) != 1:
         return "the text to change isn't there exactly once"
-    path.write_text(source.replace(mistake["change"], mistake["to"]))
+    needed = f"import {mistake['import']}\n" if "import" in mistake else ""
+    path.write_text(needed + source.replace(mistake["change"], mistake["to"]))
     said = verdict(copy, mistake["caught by"])
     path.write_text(source)
     return said
